@@ -1,0 +1,57 @@
+// Finds the words in a text. The manuals and the query both go through here, so they agree on what
+// a word is.
+import text_search
+import unicode
+
+// The bytes of a text from `start` up to but not including `end`.
+pub data Span { start: Size, end: Size } where start <= end
+
+// `key` is the word without its case and accents, which is how words are compared.
+pub data Word { span: Span, key: Key }
+pub type Key = Text where not it.is_empty()
+
+// `standalone` is for scripts that put no spaces between words. Each character counts as a word, so
+// that any run of them can be found as a phrase.
+type Role = letter | standalone | accent | separator
+
+fn role(char: Char) -> Role {
+  if char is 'a'..='z' | 'A'..='Z' | '0'..='9' { return :letter }
+  if Int(char) < 128 { return :separator }
+
+  // A soft hyphen only says where a word may be broken.
+  if char == '\u{ad}' { return :accent }
+  match unicode.category(char).label[0] {
+    'L' | 'N' => if is_written_without_spaces(char) { :standalone } else { :letter }
+    'M' => :accent
+    else => :separator
+  }
+}
+
+fn is_written_without_spaces(char: Char) -> Bool {
+  char == 'ー'
+    or unicode.script(char) is :han | :hiragana | :katakana | :thai | :lao | :khmer | :myanmar
+}
+
+fn key_of(word: Str) -> Text {
+  if word.bytes.is_ascii() { return word.lower_ascii() }
+  text_search.fold(unicode.fold_full(unicode.nfkc(word.replace("\u{ad}", ""))))
+}
+
+fn add_word(edit found: List<Word>, text: Str, span: Span) {
+  // Folding leaves nothing of a few characters that Unicode calls letters.
+  if Key.of(key_of(text[span.start..span.end])) is some(key) { found.push(Word { span, key }) }
+}
+
+// Returns the runs of letters and digits, in order.
+pub fn split(text: Str) -> List<Word> {
+  var found = List<Word>(), start = 0, current = Role.separator
+  for (at, char) in unicode.char_indices(text) {
+    next = role(char)
+    if next is :accent or (next is :letter and current is :letter) { continue }
+    if current is not :separator { add_word(edit found, text, Span { start, end: at }) }
+    (start, current) = (at, next)
+  }
+
+  if current is not :separator { add_word(edit found, text, Span { start, end: text.size }) }
+  found
+}
