@@ -1,0 +1,131 @@
+// Reads Markdown's blocks, a line at a time. Anything that it doesn't know is kept as prose, so no
+// file is refused and its words can always be found.
+import ./pages { Page }
+
+const tab_width = 4
+const code_indent = 4
+
+// The line that opened a block of code: its run of backticks or tildes, and its indent.
+type Fence { marks: Text, indent: Size }
+
+type Parser {
+  page: Page,
+  // The lines of the paragraph that's being read, joined by spaces.
+  paragraph: Text = "",
+  fence: Fence? = none,
+  // Whether the next block gets a blank row above it.
+  is_spaced: Bool = false,
+}
+
+pub fn parse(path: Str, source: Str) -> Page {
+  var parser = Parser { page: Page { path } }
+  lines = source.trim_prefix("\u{feff}").lines().map(line => with_plain_spaces(line))
+  for line in lines[front_matter_size(lines)..] { parser.read_line(line) }
+  parser.end_paragraph()
+  take parser.page
+}
+
+// Expands tabs, and turns the other characters that could break a row into spaces.
+fn with_plain_spaces(line: Str) -> Text {
+  var plain = "", column = 0
+  for char in line.chars {
+    if char == '\t' {
+      spaces = tab_width - column % tab_width
+      plain.add(" ".repeat(spaces))
+      column += spaces
+    } else {
+      is_break = char is '\n'..='\r' | '\u{85}' | '\u{2028}' | '\u{2029}'
+      plain.push_char(if is_break { ' ' } else { char })
+      column += 1
+    }
+  }
+
+  plain.trim_end()
+}
+
+// Returns how many lines at the top are settings for a site generator, between two `---` lines.
+fn front_matter_size(lines: [Text]) -> Size {
+  if lines.size < 3 or lines[0] != "---" { return 0 }
+  (name, value) = lines[1].cut(':')
+  if value is none or name.has(' ') { return 0 }
+  if lines[1..].find_where(line => line == "---") is some(last) { last + 2 } else { 0 }
+}
+
+fn Parser.read_line(edit self, line: Str) {
+  content = line.trim_start()
+  indent = line.size - content.size
+  if @fence is some(fence) {
+    if content.starts_with(fence.marks) and is_run_of(content, fence.marks[0]) {
+      (@fence, @is_spaced) = (none, true)
+    } else {
+      @add(:code, line[min(indent, fence.indent)..])
+    }
+  } else if content.is_empty() {
+    @leave_space()
+  } else if indent >= code_indent and @paragraph.is_empty() {
+    @add(:code, line[code_indent..])
+  } else if opening_fence(content) is some(marks) {
+    @leave_space()
+    @fence = Fence { marks, indent }
+  } else if marked_heading(content) is some((level, title)) {
+    @end_paragraph()
+    @add_heading(level, title)
+  } else if not @paragraph.is_empty() and underline_level(content) is some(level) {
+    @add_heading(level, replace(edit @paragraph, ""))
+  } else if is_rule(content) {
+    @leave_space()
+    @add(:rule, "")
+    @is_spaced = true
+  } else {
+    if not @paragraph.is_empty() { @paragraph.push(' ') }
+    @paragraph.add(content)
+  }
+}
+
+fn Parser.add(edit self, kind: pages.BlockKind, content: Str) {
+  @page.add_block(kind, content, @is_spaced)
+  @is_spaced = false
+}
+
+fn Parser.add_heading(edit self, level: Int, title: Str) {
+  @is_spaced = true
+  @add(:heading(level), title)
+  @is_spaced = true
+}
+
+fn Parser.end_paragraph(edit self) {
+  if not @paragraph.is_empty() { @add(:prose, replace(edit @paragraph, "")) }
+}
+
+fn Parser.leave_space(edit self) {
+  @end_paragraph()
+  @is_spaced = true
+}
+
+fn is_run_of(content: Str, mark: u8) -> Bool { content.bytes.all(byte => byte == mark) }
+
+fn opening_fence(content: Str) -> Str? {
+  if content.starts_with("~~~") { return content[..content.skip(0, "~")] }
+  ticks = content.skip(0, "`")
+  if ticks >= 3 and not content[ticks..].has('`') { content[..ticks] } else { none }
+}
+
+// Reads a line such as `## Title`, which may end with more # marks.
+fn marked_heading(content: Str) -> (Int, Str)? {
+  level = content.skip(0, "#")
+  if level is not 1..=6 or content.get(level) != ' ' { return none }
+  title = content[level..].trim()
+  unclosed = title.trim_end_chars("#")
+  (level, if unclosed.ends_with(" ") { unclosed.trim_end() } else { title })
+}
+
+fn underline_level(content: Str) -> Int? {
+  if is_run_of(content, '=') { 1 } else if is_run_of(content, '-') { 2 } else { none }
+}
+
+fn is_rule(content: Str) -> Bool {
+  mark = content[0]
+  mark is '-' | '*' | '_'
+    and content.bytes.all(byte => byte == mark or byte == ' ')
+    and content.bytes.count(byte => byte == mark) >= 3
+}

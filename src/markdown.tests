@@ -1,0 +1,56 @@
+// Returns each section as "heading: the rest", with | between its blocks.
+fn outline(source: Str) -> List<Text> {
+  page = parse("a.md", source)
+  page.sections.map(section => {
+    heading = page.text_at(section.heading)
+    rest = page.text[section.heading.end..section.span.end]
+    body = if heading.is_empty() { rest } else { rest.trim_prefix("\n") }
+    "{heading}: {body.replace("\n", "|")}"
+  })
+}
+
+fn kinds(source: Str) -> List<pages.BlockKind> {
+  parse("a.md", source).blocks.map(block => block.kind)
+}
+
+test "a page is split at headings of every level" {
+  expect outline("Intro\n# Pump\nOne\ntwo\n\nThree\n### Filter ###\n## C#\nLast")
+    == [": Intro", "Pump: One two|Three", "Filter: ", "C#: Last"]
+  expect outline("").is_empty()
+}
+
+test "a heading may be underlined" {
+  source = "Pump\n====\nOne\n\nFilter\n---\nTwo\n\n---\n"
+  expect outline(source) == ["Pump: One", "Filter: Two|"]
+  expect kinds(source) == [:heading(1), :prose, :heading(2), :prose, :rule]
+}
+
+test "a # in code or before a word doesn't start a section" {
+  expect outline("# Shell\n```sh\n# comment\n\n\trun\n```\n#4 bolts\n\n    # more")
+    == ["Shell: # comment||    run|#4 bolts|# more"]
+}
+
+test "a fence is closed only by its own kind of mark" {
+  expect outline("~~~~\n```\n~~~\n~~~~\n# After") == [": ```|~~~", "After: "]
+}
+
+test "front matter, a byte-order mark and CR LF leave no trace" {
+  expect outline("\u{feff}---\r\nslug: x\r\n---\r\n# Pump\r\nOne\r\n") == ["Pump: One"]
+  expect outline("---\nMind this: it's hot\n\n---\n") == [": |Mind this: it's hot|"]
+}
+
+test "the title is the first heading, or else the path" {
+  expect parse("a.md", "Intro\n## Pump\n# Valve").title() == "Pump"
+  expect parse("a.md", "Intro").title() == "a.md"
+}
+
+const fragments: List<Text> = [
+  "\n", "\n\n", " ", "    ", "\t", "\r", "# ", "---", "===", "```", "é", "pump",
+]
+
+test "blocks and sections cover the text, whatever the source" (choices: List<u8>, tail: Text) {
+  page = parse("a.md", choices.map(choice => fragments[choice % fragments.size]).join("") + tail)
+  expect page.blocks.map(block => "{page.text_at(block.span)}\n").join("") == page.text
+  expect page.sections.map(section => "{page.text_at(section.span)}\n").join("") == page.text
+  expect page.text.count("\n") == page.blocks.size
+}

@@ -1,0 +1,43 @@
+// A manual page once its markup has been read.
+import ./words { Span }
+
+pub type BlockKind = heading(level: Int) | prose | code | rule
+
+// A heading, a paragraph or one line of code. `is_spaced` asks for a blank row above it.
+pub data Block { kind: BlockKind, span: Span, is_spaced: Bool }
+
+// A heading and all that follows it, up to the next heading of any level. The text above a page's
+// first heading is a section whose `heading` is empty.
+pub data Section { heading: Span, span: Span }
+
+// `text` is what a reader sees, with no markup, and with a line break after each block and nowhere
+// else. Every Span in a page is a part of it, so one offset names a place for both the search and
+// the screen.
+pub data Page {
+  path: Text,
+  text: Text = "",
+  blocks: List<Block> = [],
+  sections: List<Section> = [],
+}
+
+pub fn Page.text_at(self, span: Span) -> Str { @text[span.start..span.end] }
+
+// Returns the first heading, or the file's path if there's none.
+pub fn Page.title(self) -> Str {
+  first = @sections.first_where(section => section.heading.start < section.heading.end)
+  if first is some(section) { @text_at(section.heading) } else { @path }
+}
+
+pub fn Page.add_block(edit self, kind: BlockKind, content: Str, is_spaced: Bool) {
+  span = Span { start: @text.size, end: @text.size + content.size }
+  @text.add("{content}\n")
+  @blocks.push(Block { kind, span, is_spaced })
+
+  if kind is :heading(_) {
+    @sections.push(Section { heading: span, span })
+  } else if edit @sections.last() is some(section) {
+    section.span = Span { start: section.span.start, end: span.end }
+  } else {
+    @sections.push(Section { heading: Span { start: 0, end: 0 }, span })
+  }
+}
