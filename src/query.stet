@@ -1,0 +1,59 @@
+// Reads what the user has typed so far. Every text is a query, including one that's half written.
+import ./index { Pattern, Phrase }
+import ./words { Span, Word }
+
+// A word this long also finds the words that start with it, so that "filter" finds "filters".
+const min_stem_chars = 4
+
+// One word of the query, and where it was typed.
+pub data Typed { span: Span, pattern: Pattern }
+
+pub data Query { wanted: List<Phrase> = [], excluded: List<Phrase> = [], typed: List<Typed> = [] }
+
+// Text between spaces, or between quotes. One such as P-200 has several words, and is a phrase.
+type Term { start: Size, is_quoted: Bool = false, is_excluded: Bool = false }
+
+pub fn parse(text: Str) -> Query {
+  var query = Query {}, term = Term { start: 0 }, at = 0
+  for char in text.chars {
+    next = at + char.utf8_size()
+    is_quote = char is '"' | '“' | '”' | '„'
+    if is_quote and not term.is_quoted {
+      query.add(text, term, at)
+      term = Term { start: next, is_quoted: true, is_excluded: text[term.start..at] == "-" }
+    } else if is_quote or (char.is_space() and not term.is_quoted) {
+      query.add(text, term, at)
+      term = Term { start: next }
+    }
+
+    at = next
+  }
+
+  query.add(text, term, text.size)
+  query
+}
+
+fn Query.add(edit self, text: Str, term: Term, end: Size) {
+  written = text[term.start..end]
+  is_excluded = term.is_excluded or (not term.is_quoted and has_minus(written))
+  found = words.split(written)
+  var patterns = List<Pattern>()
+  for number, word in found {
+    span = Span { start: term.start + word.span.start, end: term.start + word.span.end }
+    is_being_typed = span.end == text.size
+    is_stem = not term.is_quoted and number == found.size - 1 and is_long(word)
+
+    // An exclusion is exact, or its first letter would hide nearly every section.
+    pattern = Pattern { key: word.key, is_prefix: not is_excluded and (is_being_typed or is_stem) }
+    patterns.push(pattern)
+    @typed.push(Typed { span, pattern })
+  }
+
+  phrase = Phrase.of(patterns) else return
+  if is_excluded { @excluded.push_unique(phrase) } else { @wanted.push_unique(phrase) }
+}
+
+// Someone who types --force is looking for that option.
+fn has_minus(written: Str) -> Bool { written.starts_with("-") and not written.starts_with("--") }
+
+fn is_long(word: Word) -> Bool { word.key.char_count() >= min_stem_chars }

@@ -1,0 +1,43 @@
+fn written(phrase: Phrase) -> Text {
+  phrase.map(pattern => "{pattern.key}{if pattern.is_prefix { "*" } else { "" }}").join(" ")
+}
+
+// Returns each phrase in brackets, with * after a prefix and - before an exclusion.
+fn meaning(text: Str) -> Text {
+  query = parse(text)
+  wanted = query.wanted.map(phrase => "[{written(phrase)}]")
+  (wanted + query.excluded.map(phrase => "-[{written(phrase)}]")).join(" ")
+}
+
+test "a long word is a prefix, and a short one is while it's being typed" {
+  expect meaning("Oil filter ca") == "[oil] [filter*] [ca*]"
+  expect meaning("oil filter cap ") == "[oil] [filter*] [cap]"
+}
+
+test "quoted words are exact" {
+  expect meaning(`"main valve" “Filter”`) == "[main valve] [filter]"
+  expect meaning(`oil"main valve"cap `) == "[oil] [main valve] [cap]"
+}
+
+test "a phrase works before its quote is closed" {
+  expect meaning(`"main va`) == "[main va*]"
+  expect meaning(`"main valve `) == "[main valve]"
+}
+
+test "a minus excludes a whole word or a phrase" {
+  expect meaning(`pump -"cold start" -diesel`) == "[pump*] -[cold start] -[diesel]"
+}
+
+test "other dashes don't exclude" {
+  expect meaning(`P-200 --force "-40" - oil`) == "[p 200] [force*] [40] [oil*]"
+}
+
+test "marks alone and repeats add nothing" {
+  expect meaning(`- "" ?! -"`) == "" and meaning("oil oil ") == "[oil]"
+}
+
+test "each word knows where it was typed" (text: Text) {
+  for typed in parse(text).typed {
+    expect words.split(text[typed.span.start..typed.span.end])[0].key == typed.pattern.key
+  }
+}
