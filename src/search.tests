@@ -33,6 +33,34 @@ test "an exclusion hides only the sections that have it" {
   expect headings([engine], "-diesel") == "" and headings([engine], "") == ""
 }
 
+test "a match in a heading outranks any number in a body" {
+  expect headings(["# Care\npump oil\n# Pump\ncare oil"], "pump") == "Pump, Care"
+  expect headings(["# Care\n{"pump ".repeat(500)}\n# Pump\n{"oil ".repeat(900)}"], "pump")
+    == "Pump, Care"
+}
+
+test "a short heading comes before a long one" {
+  expect headings(["# Ordering a new filter\n# Filter"], "filter")
+    == "Filter, Ordering a new filter"
+}
+
+test "a whole word comes before a longer one" {
+  expect headings(["# A\npinion\n# B\npin"], "pin") == "B, A"
+}
+
+test "more matches, or a shorter section, come first" {
+  expect headings(["# A\noil cap fan\n# B\noil oil fan"], "oil") == "B, A"
+  expect headings(["# A\noil cap fan cap fan\n# B\noil"], "oil") == "B, A"
+}
+
+test "a rare word counts for more than a common one" {
+  expect headings(["# Oil\nseal\n# Seal\noil\n# C\noil\n# D\noil"], "oil seal") == "Seal, Oil"
+}
+
+test "sections that tie stay in the manuals' order" {
+  expect headings(["# B\noil\n# A\noil", "# C\noil"], "oil") == "B, A, C"
+}
+
 type Word = oil | cap | fan
 type Sample { heading: Word, paragraphs: List<List<Word>> }
 type Term { first: Word, second: Word?, is_excluded: Bool }
@@ -61,5 +89,18 @@ test "it lists what a plain text search does" (samples: List<Sample>, first: Ter
   for number, sample in samples {
     is_expected = terms.all(term => sample.has(term) != term.is_excluded)
     expect results.count(found => found.section == number) == Int(is_expected)
+  }
+}
+
+test "swapping a match into the heading raises a section" (
+  heading: List<Word>,
+  before: List<Word>,
+  after: List<Word>,
+  other: Word,
+) {
+  lower = "# {spaced(heading)} seal\n{spaced(before)} pump {spaced(after)} {other.name}"
+  higher = "# {spaced(heading)} pump\n{spaced(before)} seal {spaced(after)} {other.name}"
+  for typed in ["pump", "pu", "pump {other.name}", "{other.name} pump"] {
+    expect run(library_of([lower, higher]), query.parse(typed))[0].section == 1
   }
 }

@@ -1,0 +1,87 @@
+// How much a section's matches are worth. It's BM25 with a field for the heading, in whole numbers
+// so that the order can be proved.
+
+// A whole word counts for more than one that only starts with what was typed.
+pub const whole_weight = 4
+pub const partial_weight = 1
+
+// However often a body has a term, it earns less than this, and one match in a heading earns more.
+const body_ceiling = 1000
+const heading_floor = 1500
+
+// A match earns more in a short heading, so "Filter" comes before "Ordering a new filter".
+const short_heading_bonus = 6000
+
+// How slowly a body's worth grows with its matches, before its length is added.
+const base_damping = 30
+
+// One wanted phrase in one section. `heading` and `body` add up the weights of its matches there.
+pub data Tally { rarity: Size, heading: Size, body: Size }
+
+// `length_percent` compares the section's number of words with the average section's.
+pub data Shape { heading_words: Size, length_percent: Size }
+
+// Returns more for a phrase that fewer sections have. It's never 0, so every phrase counts.
+pub fn rarity(holding: Size, total: Size) -> Size {
+  require holding <= total
+  claim result > 0
+
+  odds = (F64(total - holding) + 0.5) / (F64(holding) + 0.5)
+  1 + ((100.0 * (1.0 + odds).ln()).to_int(0, 10_000) else panic("the log of a count is small"))
+}
+
+pub fn score(tallies: [Tally], shape: Shape) -> Int {
+  claim result == tallies.sum(tally => exact_worth(tally, shape))
+
+  var total = 0
+  for tally in tallies { total += worth(tally, shape) }
+  total
+}
+
+fn worth(tally: Tally, shape: Shape) -> Int {
+  claim result == exact_worth(tally, shape)
+
+  tally.rarity * (heading_worth(tally.heading, shape) + body_worth(tally.body, shape))
+}
+
+fn heading_worth(weight: Size, shape: Shape) -> Int {
+  weight * (heading_floor + short_heading_bonus / (shape.heading_words + 1))
+}
+
+// Each repeat adds less than the last, and a long section needs more of them.
+fn body_worth(weight: Size, shape: Shape) -> Int {
+  claim 0 <= result < body_ceiling
+
+  matches_percent = 100 * weight / whole_weight
+  body_ceiling * matches_percent / (matches_percent + base_damping + shape.length_percent)
+}
+
+// `worth` with no limit on its numbers, since a proof can't add up calls that might overflow.
+spec fn exact_worth(tally: Tally, shape: Shape) -> Int {
+  per_weight = heading_floor + short_heading_bonus / (shape.heading_words + 1)
+  percent = 100 * tally.body / whole_weight
+  body = body_ceiling * percent / (percent + base_damping + shape.length_percent)
+  tally.rarity * (tally.heading * per_weight + body)
+}
+
+// Of two sections that differ only in that some matches have moved from the body to the heading,
+// the one with more in its heading scores higher.
+pub proof fn heading_outranks_body(higher: [Tally], lower: [Tally], shape: Shape, term: Size) {
+  require higher.size == lower.size, term < higher.size
+  require every other in 0..higher.size { other == term or higher[other] == lower[other] }
+  require higher[term].rarity == lower[term].rarity, higher[term].rarity > 0
+  require higher[term].heading > lower[term].heading
+
+  claim score(higher, shape) > score(lower, shape)
+
+  prove exact_worth(higher[term], shape) > exact_worth(lower[term], shape)
+  prove higher == lower.with_item_at(term, higher[term])
+}
+
+// Repeating a word in the body can't bury the section that's named after it, whatever their sizes.
+pub proof fn repeats_never_bury_a_heading(named: Tally, repeating: Tally, a: Shape, b: Shape) {
+  require named.rarity == repeating.rarity, named.rarity > 0
+  require named.heading > 0, repeating.heading == 0
+
+  claim score([named], a) > score([repeating], b)
+}
