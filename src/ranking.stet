@@ -5,8 +5,10 @@
 pub const whole_weight = 4
 pub const partial_weight = 1
 
-// However often a body has a term, it earns less than this, and one match in a heading earns more.
+// However often a body has a term, it earns less than `body_ceiling`, and `near_bonus` on top of
+// that is still less than one match in a heading.
 const body_ceiling = 1000
+const near_bonus = 450
 const heading_floor = 1500
 
 // A match earns more in a short heading, so "Filter" comes before "Ordering a new filter".
@@ -16,7 +18,8 @@ const short_heading_bonus = 6000
 const base_damping = 30
 
 // One wanted phrase in one section. `heading` and `body` add up the weights of its matches there.
-pub data Tally { rarity: Size, heading: Size, body: Size }
+// `is_near` says that it's in the heading or the best passage, and so is read with the others.
+pub data Tally { rarity: Size, heading: Size, body: Size, is_near: Bool }
 
 // `length_percent` compares the section's number of words with the average section's.
 pub data Shape { heading_words: Size, length_percent: Size }
@@ -41,7 +44,8 @@ pub fn score(tallies: [Tally], shape: Shape) -> Int {
 fn worth(tally: Tally, shape: Shape) -> Int {
   claim result == exact_worth(tally, shape)
 
-  tally.rarity * (heading_worth(tally.heading, shape) + body_worth(tally.body, shape))
+  bonus = if tally.is_near { near_bonus } else { 0 }
+  tally.rarity * (heading_worth(tally.heading, shape) + body_worth(tally.body, shape) + bonus)
 }
 
 fn heading_worth(weight: Size, shape: Shape) -> Int {
@@ -61,7 +65,7 @@ spec fn exact_worth(tally: Tally, shape: Shape) -> Int {
   per_weight = heading_floor + short_heading_bonus / (shape.heading_words + 1)
   percent = 100 * tally.body / whole_weight
   body = body_ceiling * percent / (percent + base_damping + shape.length_percent)
-  tally.rarity * (tally.heading * per_weight + body)
+  tally.rarity * (tally.heading * per_weight + body + if tally.is_near { near_bonus } else { 0 })
 }
 
 // Of two sections that differ only in that some matches have moved from the body to the heading,

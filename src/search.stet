@@ -1,11 +1,17 @@
 // Finds the sections that answer a query, and puts the best first.
 import ./index { Index, Phrase }
 import ./library { IndexedSection, Library }
+import ./passages { Match }
 import ./query { Query }
 import ./ranking { Shape, Tally }
+import ./words { Span }
 
-// `section` is a place in `Library.sections`.
-pub data Found { section: Size, score: Int }
+// - `section`: a place in `Library.sections`.
+// - `matches`: where they are in the page, in order.
+// - `opening`: the match to open the page at.
+// - `quoted`: the match to build the excerpt around. A result shows its heading anyway, so this is
+//   in the body if any is.
+pub data Found { section: Size, score: Int, matches: List<Span>, opening: Span, quoted: Span }
 
 spec fn holds(index: Index, section: IndexedSection, phrase: Phrase) -> Bool {
   any start in section.first..section.end { index.has_phrase_at(phrase, start) }
@@ -77,21 +83,52 @@ fn Lookup.weight_at(self, index: Index, start: Size) -> Size {
   if is_whole { ranking.whole_weight } else { ranking.partial_weight }
 }
 
-fn Lookup.weight_between(self, index: Index, first: Size, end: Size) -> Size {
-  @starts_between(first, end).sum(start => Int(@weight_at(index, start)))
+// Returns the matches that start at the positions `first..end`, in order.
+fn matches_between(library: Library, wanted: [Lookup], first: Size, end: Size) -> List<Match> {
+  var matches = List<Match>()
+  for term, lookup in wanted {
+    for position in lookup.starts_between(first, end) {
+      weight = lookup.weight_at(library.index, position)
+      span = library.span_of(position, lookup.phrase.size)
+      matches.push(Match { term, position, weight, span })
+    }
+  }
+
+  matches.sort_by_int(found => found.position)
+  matches
+}
+
+fn weight_of(matches: [Match], term: Size) -> Size {
+  matches.sum(found => if found.term == term { Int(found.weight) } else { 0 })
 }
 
 fn assess(library: Library, number: Size, wanted: [Lookup]) -> Found {
   claim result.section == number
 
   section = library.sections[number]
-  tallies = wanted.map(lookup => Tally {
-    rarity: lookup.rarity,
-    heading: lookup.weight_between(library.index, section.first, section.body),
-    body: lookup.weight_between(library.index, section.body, section.end),
+  heading = matches_between(library, wanted, section.first, section.body)
+  body = matches_between(library, wanted, section.body, section.end)
+  terms = List.filled_by(wanted.size, term => passages.Term {
+    rarity: wanted[term].rarity,
+    is_in_heading: weight_of(heading, term) > 0,
   })
 
-  Found { section: number, score: ranking.score(tallies, shape_of(library, section)) }
+  passage = passages.best(body, terms)
+  tallies = List.filled_by(wanted.size, term => Tally {
+    rarity: terms[term].rarity,
+    heading: weight_of(heading, term),
+    body: weight_of(body, term),
+    is_near: terms[term].is_in_heading or weight_of(passage, term) > 0,
+  })
+
+  // A listed section has every term, so what its heading lacks is in its body.
+  Found {
+    section: number,
+    score: ranking.score(tallies, shape_of(library, section)),
+    matches: (heading + body).map(found => found.span),
+    opening: if terms.all(term => term.is_in_heading) { heading[0].span } else { passage[0].span },
+    quoted: if passage.is_empty() { heading[0].span } else { passage[0].span },
+  }
 }
 
 fn shape_of(library: Library, section: IndexedSection) -> Shape {

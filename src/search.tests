@@ -61,6 +61,40 @@ test "sections that tie stay in the manuals' order" {
   expect headings(["# B\noil\n# A\noil", "# C\noil"], "oil") == "B, A, C"
 }
 
+const filler = "and so on ".repeat(10)
+
+test "words that are near each other come before words that are far apart" {
+  expect headings(["# A\noil {filler} seal\n# B\n{filler} oil seal"], "oil seal") == "B, A"
+}
+
+// Returns the two words from where the best result opens.
+fn opening(source: Str, typed: Str) -> Text {
+  library = library_of([source])
+  found = run(library, query.parse(typed))[0]
+  library.pages[0].text[found.opening.start..].replace("\n", " ").split_n(' ', 3)[..2].join(" ")
+}
+
+test "a result opens where the most of the query comes together" {
+  expect opening("oil one oil oil {filler} seal two {filler} seal three oil", "oil seal")
+    == "seal three"
+}
+
+test "the tighter passage wins, then the one with more matches, and then the earlier" {
+  expect opening("oil one two seal {filler} oil seal", "oil seal") == "oil seal"
+  expect opening("oil one {filler} oil two oil", "oil") == "oil two"
+  expect opening("oil one {filler} oil two", "oil") == "oil one"
+}
+
+test "a result opens at a whole word rather than a longer one" {
+  expect opening("pinion one {filler} pin two", "pin") == "pin two"
+}
+
+test "a result opens at its heading only if that has the whole query" {
+  source = "# Oil seal\noil one seal {filler} torque two"
+  expect opening(source, "seal oil") == "Oil seal"
+  expect opening(source, "seal oil torque") == "torque two"
+}
+
 type Word = oil | cap | fan
 type Sample { heading: Word, paragraphs: List<List<Word>> }
 type Term { first: Word, second: Word?, is_excluded: Bool }
