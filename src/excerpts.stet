@@ -1,0 +1,64 @@
+// Cuts a short piece out of a section, to show a match with the words around it.
+import unicode
+import ./pages { Page }
+import ./words { Span }
+
+// `text` is the page's text at `span`.
+pub data Excerpt { span: Span, text: Str }
+
+// Returns about `columns` of `section`, around `found`. A match that's wider than that is kept
+// whole.
+pub fn around(page: Page, section: Span, found: Span, columns: Size) -> Excerpt {
+  require section.start <= found.start, found.end <= section.end <= page.text.size
+  claim result.text.bytes == page.text.bytes[result.span.start..result.span.end]
+  claim section.start <= result.span.start and result.span.end <= section.end
+  claim result.span.start <= found.start and found.end <= result.span.end
+
+  before = page.text[section.start..found.start]
+  after = page.text[found.end..section.end]
+  room = columns - unicode.display_width(page.text_at(found))
+
+  // What follows a match matters more, so it has the first call on three quarters of the room.
+  reserved = unicode.display_width(tail(after, room - room / 4))
+  kept_before = lead(before, room - reserved)
+  kept_after = tail(after, room - unicode.display_width(kept_before))
+  span = Span { start: found.start - kept_before.size, end: found.end + kept_after.size }
+  Excerpt { span, text: page.text_at(span) }
+}
+
+// Returns the end of `before`. It starts at its block's start if that fits, and otherwise at a
+// sentence or a word if there's one.
+fn lead(before: Str, columns: Int) -> Str {
+  claim result.size <= before.size
+
+  var rest = before, used = 0
+  while rest.next_back() is some(char) {
+    used += width(char)
+    kept = before[rest.size + char.utf8_size()..]
+    if char == '\n' { return kept.trim_start() }
+    if used > columns {
+      return kept.cut_text(". ").1 else (if char == ' ' { kept } else { kept.cut(' ').1 else kept })
+    }
+  }
+
+  before
+}
+
+// Returns the start of `after`, ending at a word's end if there's one.
+fn tail(after: Str, columns: Int) -> Str {
+  claim result.size <= after.size
+
+  var used = 0, word_end: Size? = none
+  for (at, char) in unicode.char_indices(after) {
+    if char.is_space() { word_end = at }
+    used += width(char)
+    if used > columns { return after[..word_end else at] }
+  }
+
+  after
+}
+
+// A line break is drawn as a space.
+fn width(char: Char) -> Int {
+  if char == '\n' { 1 } else { unicode.char_width(char) }
+}
