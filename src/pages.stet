@@ -22,6 +22,8 @@ pub data Page {
 
 pub fn Page.text_at(self, span: Span) -> Str { @text[span.start..span.end] }
 
+pub fn Page.starts_block(self, at: Size) -> Bool { at == 0 or @text[at - 1] == '\n' }
+
 // Returns the first heading, or the file's path if there's none.
 pub fn Page.title(self) -> Str {
   first = @sections.first_where(section => section.heading.start < section.heading.end)

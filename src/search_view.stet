@@ -1,0 +1,130 @@
+// The search screen: the query, and below it the ranked sections.
+import extra/term_ui as ui
+import extra/tui { Run, StyledRange }
+import ./app { App }
+import ./excerpts
+import ./pages { Page }
+import ./search { Found }
+import ./styles
+import ./words { Span }
+
+// The columns beside a result, for the selection's bar and the scrollbar.
+const margins = 4
+
+// An excerpt is meant to take two rows, and wrapping wastes a little of each.
+const excerpt_rows = 2
+const wrapping_slack = 12
+const max_excerpt_width = 110
+
+pub fn show(edit app: App) {
+  ui.row(() => {
+    ui.label("Search: ", style: styles.accent)
+    var typed = copy app.typed
+    _ = ui.text_input("query", edit typed, placeholder: `words, "a phrase", -excluded`)
+    if typed != app.typed { app.search_for(typed) }
+  })
+
+  ui.label(summary(app), style: styles.muted)
+  ui.separator()
+  ui.with_size((columns, _) => {
+    if app.is_browsing() { page_list(edit app) } else { result_list(edit app, columns) }
+  })
+
+  escape = if app.typed.is_empty() { "quit" } else { "clear" }
+  ui.label("↑↓ choose  Esc {escape}", style: styles.muted)
+  if ui.is_pressed(:escape) {
+    if app.typed.is_empty() { ui.quit() } else { app.search_for("") }
+  }
+}
+
+fn summary(app: App) -> Text {
+  if app.is_browsing() {
+    count = app.library.pages.size.with_noun("page", "pages")
+    if app.problem_count == 0 { return count }
+    "{count}. Quit to see {app.problem_count.with_noun("file", "files")} that couldn't be fully read."
+  } else if app.query.wanted.is_empty() {
+    "Add a word to look for."
+  } else if app.results.is_empty() {
+    "No section matches."
+  } else {
+    app.results.size.with_noun("section", "sections")
+  }
+}
+
+fn page_list(edit app: App) {
+  app.selected = ui.list(
+    "pages",
+    app.library.pages.size,
+    app.selected,
+    takes_focus: false,
+    place => {
+      page = app.library.pages[place]
+      is_selected = place == app.selected
+      title = Run { text: page.title(), style: title_style(is_selected) }
+      list_row(is_selected, [title, Run { text: "  {page.path}", style: styles.muted }])
+    },
+  )
+}
+
+fn result_list(edit app: App, columns: Size) {
+  width = (columns - margins).clamp(1, max_excerpt_width)
+  app.selected = ui.list("results", app.results.size, app.selected, takes_focus: false, place => {
+    found = app.results[place]
+    indexed = app.library.sections[found.section]
+    page = app.library.pages[indexed.page]
+    is_selected = place == app.selected
+    list_row(is_selected, title_runs(page, indexed.section.heading, found, is_selected))
+    var rows = tui.wrap(excerpt_runs(page, indexed.section.span, found, width), width)
+    for edit row in rows {
+      tui.trim_row_end(edit row)
+      list_row(is_selected, row)
+    }
+
+    ui.label("")
+  })
+}
+
+fn list_row(is_selected: Bool, take runs: List<Run>) {
+  runs.insert(0, Run { text: if is_selected { "▌ " } else { "  " }, style: styles.accent })
+  ui.styled_text(runs, wraps: false)
+}
+
+fn title_style(is_selected: Bool) -> tui.Style {
+  if is_selected { styles.accent } else { styles.strong }
+}
+
+// The heading, and then the page that it's in.
+fn title_runs(page: Page, heading: Span, found: Found, is_selected: Bool) -> List<Run> {
+  style = title_style(is_selected)
+  text = page.text_at(heading)
+  var runs = with_matches(text, heading, style, found)
+  if text.is_empty() { runs.push(Run { text: page.title(), style }) }
+  is_title_shown = text.is_empty() or text == page.title()
+  source = if is_title_shown { "  {page.path}" } else { "  {page.title()} · {page.path}" }
+  runs.push(Run { text: source, style: styles.muted })
+  runs
+}
+
+fn excerpt_runs(page: Page, section: Span, found: Found, width: Size) -> List<Run> {
+  excerpt =
+    excerpts.around(page, section, found.quoted, excerpt_rows * max(width - wrapping_slack, 0))
+  span = excerpt.span
+  var runs = with_matches(excerpt.text.replace("\n", " "), span, styles.plain, found)
+  ellipsis = Run { text: "…", style: styles.muted }
+  if not page.starts_block(span.start) { runs.insert(0, ellipsis) }
+  if span.end < section.end { runs.push(ellipsis) }
+  runs
+}
+
+// `text` is what the page has at `span`.
+fn with_matches(text: Str, span: Span, style: tui.Style, found: Found) -> List<Run> {
+  var ranges: List<StyledRange> = [StyledRange { start: span.start, end: span.end, style }]
+  for matched in found.matches {
+    if matched.start >= span.end { break }
+    if matched.end > span.start {
+      ranges.push(StyledRange { start: matched.start, end: matched.end, style: styles.found })
+    }
+  }
+
+  tui.styled_runs(text, ranges, span.start)
+}
