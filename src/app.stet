@@ -1,4 +1,5 @@
 // The program's state, and what the user can do to it. This module knows nothing about the screen.
+import ./corrections
 import ./library { Library }
 import ./query { Query }
 import ./search { Found }
@@ -11,6 +12,7 @@ pub type App {
   pub readonly typed: Text = "",
   pub readonly query: Query = Query {},
   pub readonly results: List<Found> = [],
+  pub readonly suggestion: Text? = none,
   pub selected: Size = 0,
 }
 
@@ -23,5 +25,10 @@ pub fn App.is_browsing(self) -> Bool { @query.typed.is_empty() }
 pub fn App.search_for(edit self, take typed: Text) {
   @query = query.parse(typed)
   @results = search.run(@library, @query)
+  @suggestion = corrections.suggest(@library, typed, @query)
   (@typed, @selected) = (typed, 0)
+}
+
+pub fn App.accept_suggestion(edit self) {
+  if @suggestion is some(corrected) { @search_for(corrected) }
 }

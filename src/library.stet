@@ -52,3 +52,9 @@ fn Library.add_words(edit self, page: Page, span: Span) {
 pub fn Library.span_of(self, position: Size, count: Size) -> Span {
   Span { start: @spans[position].start, end: @spans[position + count - 1].end }
 }
+
+// Returns the word at `position` as its page spells it.
+pub fn Library.written_at(self, position: Size) -> Str {
+  section = @sections[@sections.partition_point(each => each.end <= position)]
+  @pages[section.page].text_at(@spans[position])
+}

@@ -24,7 +24,7 @@ pub fn show(edit app: App) {
     if typed != app.typed { app.search_for(typed) }
   })
 
-  ui.label(summary(app), style: styles.muted)
+  ui.styled_text(status_runs(app), wraps: false)
   ui.separator()
   ui.with_size((columns, _) => {
     if app.is_browsing() { page_list(edit app) } else { result_list(edit app, columns) }
@@ -32,9 +32,20 @@ pub fn show(edit app: App) {
 
   escape = if app.typed.is_empty() { "quit" } else { "clear" }
   ui.label("↑↓ choose  Esc {escape}", style: styles.muted)
+  if ui.is_pressed(:tab) { app.accept_suggestion() }
   if ui.is_pressed(:escape) {
     if app.typed.is_empty() { ui.quit() } else { app.search_for("") }
   }
+}
+
+fn status_runs(app: App) -> List<Run> {
+  corrected = app.suggestion else return [Run { text: summary(app), style: styles.muted }]
+  [
+    Run { text: "Did you mean ", style: styles.notice },
+    Run { text: corrected.trim(), style: styles.strong },
+    Run { text: "? Press Tab.", style: styles.notice },
+    Run { text: "  {summary(app)}", style: styles.muted },
+  ]
 }
 
 fn summary(app: App) -> Text {

@@ -73,6 +73,13 @@ test "it says why there are no results" {
   expect screen.press(" prime").contains("No section matches.")
 }
 
+test "a misspelling draws a suggestion, and Tab takes it" {
+  var screen = Screen.new([pump, boiler])
+  expect screen.press("main vlave").contains("Did you mean main valve? Press Tab.")
+  expect screen.press("\t").starts_with("Search: main valve\n2 sections\n")
+  expect screen.press("\t mesh").starts_with("Search: main valve mesh\n1 section\n")
+}
+
 test "Esc clears the query, and then quits" {
   var screen = Screen.new([pump, boiler])
   _ = screen.press("pump")

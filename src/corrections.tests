@@ -1,0 +1,61 @@
+import ./helpers { library_of }
+import ./search
+
+const manual = "# Pressure\nCalibrate the valve. The valve has a value. Part 4471 is in the Café."
+
+fn suggestion(typed: Str) -> Text? { suggest(library_of([manual]), typed, query.parse(typed)) }
+
+test "it mends a character that's missing, added, wrong or swapped" {
+  expect suggestion(each("presure", "presssure", "prassure", "perssure", "presur")) == "pressure"
+}
+
+test "only the unknown words change" {
+  expect suggestion(`The  "valev has" -presure zzzzzz`) == `The  "valve has" -pressure zzzzzz`
+}
+
+test "a word that's half typed is compared with the starts of words" {
+  expect suggestion("calb") == "calibrate"
+  expect suggestion(`"calb"`) is none
+}
+
+test "the commoner word wins a tie" { expect suggestion("valxe") == "valve" }
+
+test "a correction keeps the manuals' accents" { expect suggestion("caffe") == "Café" }
+
+test "there's none for a known word, a far one, a short one or a number" {
+  expect suggestion(each("value", "calib", "turbine", "vxlxe", "iz ", "4472", "")) is none
+}
+
+type Letter = a | b | c
+
+fn spelled(letters: [Letter]) -> Text { letters.first_items(6).map(letter => letter.name).join("") }
+
+fn plain_distance(a: Str, b: Str) -> Int {
+  if a.is_empty() or b.is_empty() { return a.size + b.size }
+  var best = plain_distance(a[1..], b[1..]) + Int(a[0] != b[0])
+  best = min(best, min(plain_distance(a[1..], b), plain_distance(a, b[1..])) + 1)
+  if a.size > 1 and b.size > 1 and a[0] == b[1] and a[1] == b[0] {
+    best = min(best, plain_distance(a[2..], b[2..]) + 1)
+  }
+
+  best
+}
+
+test "distances agree with their definition" (first: List<Letter>, second: List<Letter>) {
+  (typed, word) = (spelled(first), spelled(second))
+  var ruler = Ruler.new(typed)
+  _ = ruler.measure("cabbac", 2)  // What this leaves in the rows mustn't matter.
+  distance = ruler.measure(word, 2)
+  expect min(distance.to_whole, 3) == min(plain_distance(typed, word), 3)
+  to_start = List.filled_by(word.size + 1, end => plain_distance(typed, word[..end])).min()
+  expect min(distance.to_start, 3) == min(to_start else 0, 3)
+}
+
+test "a correction is a word of the manuals" (known: List<List<Letter>>, letters: List<Letter>) {
+  vocabulary = known.map(word => spelled(word))
+  library = library_of([vocabulary.join(" ")])
+  typed = spelled(letters)
+  if suggest(library, typed, query.parse(typed)) is some(corrected) {
+    expect vocabulary.has(corrected) and search.run(library, query.parse(corrected)).size == 1
+  }
+}
