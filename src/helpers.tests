@@ -7,3 +7,13 @@ pub fn library_of(sources: [Str]) -> Library {
   for number, source in sources { library.add(markdown.parse("{number}.md", source)) }
   library
 }
+
+const fragments: List<Text> = [
+  "\n", "\n\n", " ", "    ", "\t", "\r", "\n# ", "\n---\n", "\n===\n", "\n```\n", "é", "滤芯",
+  "pump ", "valve ", "oil", "47",
+]
+
+// Returns a jumble of markup and words.
+pub fn any_page(choices: [u8]) -> Text {
+  choices.map(choice => fragments[choice % fragments.size]).join("")
+}

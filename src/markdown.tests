@@ -1,3 +1,5 @@
+import ./helpers { any_page }
+
 // Returns each section as "heading: the rest", with | between its blocks.
 fn outline(source: Str) -> List<Text> {
   page = parse("a.md", source)
@@ -44,12 +46,8 @@ test "the title is the first heading, or else the path" {
   expect parse("a.md", "Intro").title() == "a.md"
 }
 
-const fragments: List<Text> = [
-  "\n", "\n\n", " ", "    ", "\t", "\r", "# ", "---", "===", "```", "é", "pump",
-]
-
 test "blocks and sections cover the text, whatever the source" (choices: List<u8>, tail: Text) {
-  page = parse("a.md", choices.map(choice => fragments[choice % fragments.size]).join("") + tail)
+  page = parse("a.md", any_page(choices) + tail)
   expect page.blocks.map(block => "{page.text_at(block.span)}\n").join("") == page.text
   expect page.sections.map(section => "{page.text_at(section.span)}\n").join("") == page.text
   expect page.text.count("\n") == page.blocks.size

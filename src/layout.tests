@@ -1,0 +1,47 @@
+import ./helpers { any_page }
+import ./markdown
+
+fn drawn(page: Page, layout: Layout) -> List<Text> {
+  var frame = tui.Frame.new((layout.width, layout.rows.size))
+  for row, pieces in layout.rows {
+    for piece in pieces {
+      text = match piece.content {
+        :words(_, span) => page.text_at(span).trim_end()
+        :decoration(marks) => marks[..]
+      }
+
+      frame.put(piece.column, row, text, tui.Style {})
+    }
+  }
+
+  frame.text().split('\n').map(line => "{line}")
+}
+
+fn rows_of(source: Str, width: Width) -> List<Text> {
+  page = markdown.parse("a.md", source)
+  drawn(page, Layout(page, width))
+}
+
+test "prose wraps at spaces, and the main headings are underlined" {
+  expect rows_of("# Pump\nPrime it before\nthe first start.\n\n***\n### Oil", 12)
+    == ["Pump", "════", "", "Prime it", "before the", "first start.", "", "────────────", "", "Oil"]
+}
+
+test "code keeps its lines and indents, and shows where one wraps" {
+  expect rows_of("```\nif dry:\n\n  stop --all pumps\n```", 14)
+    == ["▏ if dry:", "▏", "▏   stop --all", "↪ pumps"]
+}
+
+test "a word that's wider than the page is split" {
+  expect rows_of("abcdefgh", 3) == ["abc", "def", "gh"]
+}
+
+test "each word is drawn on the row that it's said to be on" (choices: List<u8>, columns: u8) {
+  page = markdown.parse("a.md", any_page(choices))
+  layout = Layout(page, 2 + columns % 60)
+  rows = drawn(page, layout)
+  for word in words.split(page.text) {
+    on_its_rows = rows[layout.row_of(word.span.start)..layout.row_of(word.span.end - 1) + 1]
+    expect page.text_at(word.span).char_list().all(char => on_its_rows.join("").contains("{char}"))
+  }
+}
