@@ -1,0 +1,98 @@
+// An open page: how far it's scrolled, and which match has the focus.
+import ./layout { Layout, Width }
+import ./pages { Page }
+import ./words { Span }
+
+pub type Height = Size where it >= 1
+pub data Window { width: Width, height: Height }
+
+pub type Direction = forward | backward
+
+// `number` is a place in the reader's `matches`.
+pub data Focus { number: Size, span: Span }
+
+// `page` is a place in `Library.pages`, `matches` is in order, and `top` is the first row shown.
+pub type Reader {
+  pub readonly page: Size,
+  pub readonly matches: List<Span>,
+  pub readonly layout: Layout,
+  pub readonly height: Height,
+  pub readonly top: Size = 0,
+  pub readonly focus: Focus? = none,
+}
+
+pub fn Reader.new(number: Size, page: Page, take matches: List<Span>, window: Window) -> Reader {
+  Reader { page: number, matches, layout: Layout(page, window.width), height: window.height }
+}
+
+pub fn Reader.shows(self, offset: Size) -> Bool { @top <= @layout.row_of(offset) < @top + @height }
+
+// Scrolls by this many rows, and stops at either end of the page.
+pub fn Reader.scroll(edit self, rows: Int) { @top = (@top + rows).clamp(0, @last_top()) }
+
+fn Reader.last_top(self) -> Size { max(@layout.rows.size - @height, 0) }
+
+// Focuses on the match that covers `opening`, and shows it with its section's heading if both fit.
+pub fn Reader.open_at(edit self, section: Span, opening: Span) {
+  require @matches.any(span => covers(span, opening))
+  claim @focus is some(focus) and covers(focus.span, opening) and @shows(focus.span.start)
+
+  number = @matches.find_where(span => covers(span, opening)) else panic("it's required")
+  @top = min(@layout.row_of(section.start), @last_top())
+
+  // A match that's barely on the screen would leave the rest of its passage below the edge.
+  is_cramped = @layout.row_of(opening.start) >= @top + @height - @height / 4
+  if is_cramped { @top = @top_for(opening) }
+  @focus_on(Focus { number, span: @matches[number] })
+}
+
+fn covers(outer: Span, inner: Span) -> Bool {
+  outer.start <= inner.start and inner.end <= outer.end
+}
+
+// Moves the focus to the next or previous match, and goes around at the ends. If the user has
+// scrolled away from the focus, it starts from what's on the screen.
+pub fn Reader.hop(edit self, direction: Direction) {
+  claim if not @matches.is_empty() {
+    @focus is some(focus) and @matches.has(focus.span) and @shows(focus.span.start)
+  }
+
+  stops = @matches
+  if stops.is_empty() { return }
+  next = if @focus is some(focus) and @shows(focus.span.start) {
+    if direction is :forward { focus.number + 1 } else { focus.number - 1 }
+  } else if direction is :forward {
+    stops.find_where(span => @layout.row_of(span.start) >= @top) else 0
+  } else {
+    stops.find_last_where(span => @layout.row_of(span.start) < @top + @height) else -1
+  }
+
+  number = next.floor_mod(stops.size)
+  @focus_on(Focus { number, span: stops[number] })
+}
+
+fn Reader.focus_on(edit self, focus: Focus) {
+  claim @focus == focus and @shows(focus.span.start)
+
+  @focus = focus
+  is_whole = @shows(focus.span.start) and @shows(max(focus.span.end - 1, focus.span.start))
+  if not is_whole { @top = @top_for(focus.span) }
+}
+
+// Returns the `top` that puts `span` a quarter of the way down, with some of what leads up to it.
+fn Reader.top_for(self, span: Span) -> Size {
+  claim result <= @layout.row_of(span.start) < result + @height
+
+  row = @layout.row_of(span.start)
+  min(max(row - @height / 4, 0), max(@last_top(), row - @height + 1))
+}
+
+// Keeps the same text in view when the window changes.
+pub fn Reader.fit(edit self, page: Page, window: Window) {
+  if window.width == @layout.width and window.height == @height { return }
+  offset = @layout.offset_of(@top) else page.text.size
+  visible = if @focus is some(focus) and @shows(focus.span.start) { focus } else { none }
+  (@layout, @height) = (Layout(page, window.width), window.height)
+  @top = min(@layout.row_of(offset), @last_top())
+  if visible is some(focus) { @focus_on(focus) }
+}
