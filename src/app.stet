@@ -2,10 +2,11 @@
 import ./corrections
 import ./library { Library }
 import ./query { Query }
+import ./reader { Reader, Window }
 import ./search { Found }
 
 // While nothing has been typed, the list has the pages in place of results. `selected` is a place
-// in whichever list that is.
+// in whichever list that is. `reader` is the open page, which hides the list.
 pub type App {
   pub readonly library: Library,
   pub readonly problem_count: Size,
@@ -14,6 +15,7 @@ pub type App {
   pub readonly results: List<Found> = [],
   pub readonly suggestion: Text? = none,
   pub selected: Size = 0,
+  pub reader: Reader? = none,
 }
 
 pub fn App.new(take library: Library, problem_count: Size = 0) -> App {
@@ -31,4 +33,25 @@ pub fn App.search_for(edit self, take typed: Text) {
 
 pub fn App.accept_suggestion(edit self) {
   if @suggestion is some(corrected) { @search_for(corrected) }
+}
+
+pub fn App.open_selected(edit self, window: Window) {
+  if @is_browsing() {
+    if @selected < @library.pages.size { @reader = @reader_for(@selected, window) }
+  } else if @results.get(@selected) is some(found) {
+    indexed = @library.sections[found.section]
+    var opened = @reader_for(indexed.page, window)
+    opened.open_at(indexed.section.span, found.opening)
+    @reader = opened
+  }
+}
+
+fn App.reader_for(self, page: Size, window: Window) -> Reader {
+  Reader(page, @library.pages[page], search.matches_in_page(@library, @query, page), window)
+}
+
+pub fn App.close_page(edit self) { @reader = none }
+
+pub fn App.fit(edit self, window: Window) {
+  if edit @reader is some(open) { open.fit(@library.pages[open.page], window) }
 }

@@ -43,6 +43,18 @@ pub fn run(library: Library, query: Query) -> List<Found> {
   results
 }
 
+// Returns where the wanted phrases are in one page, in order, whichever sections they're in.
+pub fn matches_in_page(library: Library, query: Query, page: Size) -> List<Span> {
+  wanted = query.wanted.map(phrase => look_up(library, phrase))
+  var spans = List<Span>()
+  for section in library.sections {
+    if section.page != page { continue }
+    spans.append(merged(matches_between(library, wanted, section.first, section.end)))
+  }
+
+  spans
+}
+
 fn is_listed(section: Size, wanted: [Lookup], excluded: [Lookup]) -> Bool {
   not wanted.is_empty()
     and wanted.all(lookup => lookup.is_in[section])
@@ -98,6 +110,20 @@ fn matches_between(library: Library, wanted: [Lookup], first: Size, end: Size) -
   matches
 }
 
+// Joins matches that overlap, as when two terms fit the same word, so that each is visited once.
+fn merged(matches: [Match]) -> List<Span> {
+  var spans = List<Span>()
+  for found in matches {
+    if edit spans.last() is some(last) and found.span.start < last.end {
+      last = Span { start: last.start, end: max(last.end, found.span.end) }
+    } else {
+      spans.push(found.span)
+    }
+  }
+
+  spans
+}
+
 fn weight_of(matches: [Match], term: Size) -> Size {
   matches.sum(found => if found.term == term { Int(found.weight) } else { 0 })
 }
@@ -125,7 +151,7 @@ fn assess(library: Library, number: Size, wanted: [Lookup]) -> Found {
   Found {
     section: number,
     score: ranking.score(tallies, shape_of(library, section)),
-    matches: (heading + body).map(found => found.span),
+    matches: merged(heading + body),
     opening: if terms.all(term => term.is_in_heading) { heading[0].span } else { passage[0].span },
     quoted: if passage.is_empty() { heading[0].span } else { passage[0].span },
   }

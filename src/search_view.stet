@@ -4,6 +4,7 @@ import extra/tui { Run, StyledRange }
 import ./app { App }
 import ./excerpts
 import ./pages { Page }
+import ./reader { Window }
 import ./search { Found }
 import ./styles
 import ./words { Span }
@@ -16,12 +17,14 @@ const excerpt_rows = 2
 const wrapping_slack = 12
 const max_excerpt_width = 110
 
-pub fn show(edit app: App) {
+// `window` is the room that a page would have if one were opened.
+pub fn show(edit app: App, window: Window) {
   ui.row(() => {
     ui.label("Search: ", style: styles.accent)
     var typed = copy app.typed
-    _ = ui.text_input("query", edit typed, placeholder: `words, "a phrase", -excluded`)
+    is_entered = ui.text_input("query", edit typed, placeholder: `words, "a phrase", -excluded`)
     if typed != app.typed { app.search_for(typed) }
+    if is_entered { app.open_selected(window) }
   })
 
   ui.styled_text(status_runs(app), wraps: false)
@@ -31,7 +34,7 @@ pub fn show(edit app: App) {
   })
 
   escape = if app.typed.is_empty() { "quit" } else { "clear" }
-  ui.label("↑↓ choose  Esc {escape}", style: styles.muted)
+  ui.label("↑↓ choose  Enter open  Esc {escape}", style: styles.muted)
   if ui.is_pressed(:tab) { app.accept_suggestion() }
   if ui.is_pressed(:escape) {
     if app.typed.is_empty() { ui.quit() } else { app.search_for("") }
@@ -129,12 +132,9 @@ fn excerpt_runs(page: Page, section: Span, found: Found, width: Size) -> List<Ru
 
 // `text` is what the page has at `span`.
 fn with_matches(text: Str, span: Span, style: tui.Style, found: Found) -> List<Run> {
-  var ranges: List<StyledRange> = [StyledRange { start: span.start, end: span.end, style }]
-  for matched in found.matches {
-    if matched.start >= span.end { break }
-    if matched.end > span.start {
-      ranges.push(StyledRange { start: matched.start, end: matched.end, style: styles.found })
-    }
+  var ranges: List<StyledRange> = [styles.over(span, style)]
+  for matched in words.overlapping(found.matches, span, each => each) {
+    ranges.push(styles.over(matched, styles.found))
   }
 
   tui.styled_runs(text, ranges, span.start)

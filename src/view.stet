@@ -1,6 +1,7 @@
 // Chooses the screen to show.
 import extra/term_ui as ui
 import ./app { App }
+import ./page_view
 import ./search_view
 import ./styles
 
@@ -8,4 +9,10 @@ import ./styles
 pub const theme = ui.Theme { selection: styles.plain, inactive_selection: styles.plain }
 
 // This runs again after every key, so it changes the state only in response to one.
-pub fn show(edit app: App) { search_view.show(edit app) }
+pub fn show(edit app: App) {
+  ui.with_size((columns, rows) => {
+    window = page_view.window_for(columns, rows)
+    app.fit(window)
+    if app.reader is none { search_view.show(edit app, window) } else { page_view.show(edit app) }
+  })
+}

@@ -87,3 +87,68 @@ test "Esc clears the query, and then quits" {
   _ = screen.press(escape)
   expect screen.session.has_quit()
 }
+
+const long_page =
+  "# Boiler\nCheck the gauge.\n{"\nAnd so on.\n".repeat(30)}\nTap the stuck gauge glass."
+
+test "Enter opens the formatted page at the match" {
+  var screen = Screen.new([pump, boiler])
+  expect screen.press("rinse\r").lines()[..11] == [
+    " Pump  0.md                    match 1 of 1 · 100%",
+    "─".repeat(50),
+    " Prime the pump before the first start, and never",
+    " let it run dry.",
+    "",
+    " Filter",
+    " ──────",
+    "",
+    " Shut the main valve, then unscrew the bowl and",
+    " rinse the mesh in clean water until it runs",
+    " clear. Fit a new seal.",
+  ]
+  expect screen.in_style(styles.focused_match) == ["rinse"]
+}
+
+test "it opens at the best passage, and n and p hop between the matches" {
+  var screen = Screen.new([long_page])
+  opened = screen.press("stuck gauge\r")
+  expect opened.contains("Tap the stuck gauge") and opened.contains("match 2 of 3")
+  expect screen.press("n").contains("match 3 of 3")
+  expect screen.press("n").contains("Check the gauge")
+  expect screen.press("p").contains("Tap the stuck gauge")
+}
+
+test "two terms that fit one word make one match" {
+  var screen = Screen.new([pump])
+  expect screen.press("\"main valve\" valve\r").contains("match 1 of 1")
+  expect screen.in_style(styles.focused_match) == ["main valve"]
+}
+
+test "a page from the list opens at its top, and scrolls" {
+  var screen = Screen.new([pump, long_page])
+  expect screen.press("{down}\r").lines()[2] == " Boiler"
+  expect screen.press(down).lines()[2] == " ══════"
+  expect screen.press("G").contains("gauge glass") and screen.press("g").contains("Check the gauge")
+  expect not screen.press(" ").contains("Check the gauge")
+}
+
+test "Esc goes back to the results as they were" {
+  var screen = Screen.new([pump, boiler])
+  listed = screen.press("filter{down}")
+  expect screen.press("\r").contains("1.md") and screen.press(escape) == listed
+  expect screen.press(" main").starts_with("Search: filter main\n")
+}
+
+test "the match stays on the screen through a resize" {
+  var screen = Screen.new([long_page])
+  _ = screen.press("glass\r")
+  screen.session.resize(each((12, 5), (200, 80)))
+  expect screen.in_style(styles.focused_match) == ["glass"]
+}
+
+test "Enter does nothing without a result, and q quits from a page" {
+  var screen = Screen.new([pump])
+  expect screen.press("zzz\rq").starts_with("Search: zzzq") and not screen.session.has_quit()
+  _ = screen.press("\x15\rq")
+  expect screen.session.has_quit()
+}

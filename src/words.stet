@@ -6,6 +6,12 @@ import unicode
 // The bytes of a text from `start` up to but not including `end`.
 pub data Span { start: Size, end: Size } where start <= end
 
+// Returns the items that share some text with `span`. Their spans have to be in order and apart.
+pub fn overlapping<T>(items: [T], span: Span, span_of: fn(T) -> Span) -> [T] {
+  rest = items[items.partition_point(item => span_of(item).end <= span.start)..]
+  rest[..rest.partition_point(item => span_of(item).start < span.end)]
+}
+
 // `key` is the word without its case and accents, which is how words are compared.
 pub data Word { span: Span, key: Key }
 pub type Key = Text where not it.is_empty()

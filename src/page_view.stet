@@ -1,0 +1,102 @@
+// The screen for an open page.
+import extra/term_ui as ui
+import extra/tui { Frame, Run, Style, StyledRange }
+import ./app { App }
+import ./pages { BlockKind, Page }
+import ./reader { Reader, Window }
+import ./styles
+import ./words { Span }
+
+// The rows above and below the page, and the blank columns on each side of it.
+const frame_rows = 3
+const margin = 1
+
+// Longer lines than this are tiring to read.
+const max_width = 100
+
+// Returns the room that a screen of this size has for a page.
+pub fn window_for(columns: Size, rows: Size) -> Window {
+  Window { width: (columns - 2 * margin).clamp(1, max_width), height: max(rows - frame_rows, 1) }
+}
+
+pub fn show(edit app: App) {
+  if app.reader is some(open) { draw(app.library.pages[open.page], open) }
+  handle_keys(edit app)
+}
+
+fn draw(page: Page, open: Reader) {
+  ui.row(gap: 2, () => {
+    title = Run { text: " {page.title()}", style: styles.accent }
+    path = Run { text: "  {page.path}", style: styles.muted }
+    ui.styled_text([title, path], wraps: false, width: :fill)
+    ui.label(position(open))
+  })
+
+  ui.separator()
+  ui.canvas((edit frame) => draw_rows(edit frame, page, open))
+  ui.label("n/p match  ↑↓ Space scroll  Esc search  q quit", style: styles.muted)
+}
+
+fn handle_keys(edit app: App) {
+  if is_any_pressed([:escape, :char('/')]) { app.close_page() }
+  if ui.is_pressed(:char('q')) { ui.quit() }
+
+  edit open = app.reader else return
+  screenful = max(open.height - 1, 1)
+  if is_any_pressed([:char('n')]) { open.hop(:forward) }
+  if is_any_pressed([:char('p'), :char('N')]) { open.hop(:backward) }
+  if is_any_pressed([:down, :char('j')]) { open.scroll(1) }
+  if is_any_pressed([:up, :char('k')]) { open.scroll(-1) }
+  if is_any_pressed([:page_down, :char(' ')]) { open.scroll(screenful) }
+  if is_any_pressed([:page_up, :char('b')]) { open.scroll(-screenful) }
+  if is_any_pressed([:end, :char('G')]) { open.scroll(open.layout.rows.size) }
+  if is_any_pressed([:home, :char('g')]) { open.scroll(-open.layout.rows.size) }
+}
+
+fn is_any_pressed(keys: [tui.Key]) -> Bool { keys.any(key => ui.is_pressed(key)) }
+
+fn position(open: Reader) -> Text {
+  rows = open.layout.rows.size
+  percent = if open.top + open.height >= rows { 100 } else { 100 * (open.top + open.height) / rows }
+  if open.focus is some(focus) {
+    "match {focus.number + 1} of {open.matches.size} · {percent}%"
+  } else if open.matches.is_empty() {
+    "{percent}%"
+  } else {
+    "{open.matches.size.with_noun("match", "matches")} · {percent}%"
+  }
+}
+
+fn draw_rows(edit frame: Frame, page: Page, open: Reader) {
+  for row in 0..open.height {
+    pieces = open.layout.rows.get(open.top + row) else break
+    for piece in pieces {
+      match piece.content {
+        :decoration(marks) => frame.put(margin + piece.column, row, marks, styles.muted)
+        :words(kind, span) => {
+          runs = tui.styled_runs(page.text_at(span), ranges(open, kind, span), span.start)
+          frame.put_row(margin + piece.column, row, runs)
+        }
+      }
+    }
+  }
+}
+
+// Returns the styles for one piece of a row. Later ones win.
+fn ranges(open: Reader, kind: BlockKind, span: Span) -> List<StyledRange> {
+  var styled: List<StyledRange> = [styles.over(span, block_style(kind))]
+  for found in words.overlapping(open.matches, span, each => each) {
+    styled.push(styles.over(found, styles.found))
+  }
+
+  if open.focus is some(focus) { styled.push(styles.over(focus.span, styles.focused_match)) }
+  styled
+}
+
+fn block_style(kind: BlockKind) -> Style {
+  match kind {
+    :heading(level) => if level <= 3 { styles.accent } else { styles.strong }
+    :code => styles.code
+    :prose | :rule => styles.plain
+  }
+}
