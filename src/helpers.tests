@@ -10,7 +10,7 @@ pub fn library_of(sources: [Str]) -> Library {
 
 const fragments: List<Text> = [
   "\n", "\n\n", " ", "    ", "\t", "\r", "\n# ", "\n---\n", "\n===\n", "\n```\n", "é", "滤芯",
-  "pump ", "valve ", "oil", "47",
+  "pump ", "valve ", "oil", "47", "*", "**", "`", "_",
 ]
 
 // Returns a jumble of markup and words.

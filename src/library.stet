@@ -36,7 +36,7 @@ fn Library.add_words(edit self, page: Page, span: Span) {
     found = words.split(block)
     for word in found {
       @index.add(word.key)
-      @spans.push(Span { start: start + word.span.start, end: start + word.span.end })
+      @spans.push(word.span.moved(start))
     }
 
     if not found.is_empty() {

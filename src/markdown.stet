@@ -1,6 +1,7 @@
 // Reads Markdown's blocks, a line at a time. Anything that it doesn't know is kept as prose, so no
 // file is refused and its words can always be found.
-import ./pages { Page }
+import ./inline
+import ./pages { Page, RichText }
 
 const tab_width = 4
 const code_indent = 4
@@ -83,7 +84,8 @@ fn Parser.read_line(edit self, line: Str) {
 }
 
 fn Parser.add(edit self, kind: pages.BlockKind, content: Str) {
-  @page.add_block(kind, content, @is_spaced)
+  rich = if kind is :code { RichText { text: content } } else { inline.parse(content) }
+  @page.add_block(kind, rich, @is_spaced)
   @is_spaced = false
 }
 

@@ -2,7 +2,7 @@
 import extra/term_ui as ui
 import extra/tui { Frame, Run, Style, StyledRange }
 import ./app { App }
-import ./pages { BlockKind, Page }
+import ./pages { BlockKind, Look, Page }
 import ./reader { Reader, Window }
 import ./styles
 import ./words { Span }
@@ -74,7 +74,7 @@ fn draw_rows(edit frame: Frame, page: Page, open: Reader) {
       match piece.content {
         :decoration(marks) => frame.put(margin + piece.column, row, marks, styles.muted)
         :words(kind, span) => {
-          runs = tui.styled_runs(page.text_at(span), ranges(open, kind, span), span.start)
+          runs = tui.styled_runs(page.text_at(span), ranges(page, open, kind, span), span.start)
           frame.put_row(margin + piece.column, row, runs)
         }
       }
@@ -83,8 +83,13 @@ fn draw_rows(edit frame: Frame, page: Page, open: Reader) {
 }
 
 // Returns the styles for one piece of a row. Later ones win.
-fn ranges(open: Reader, kind: BlockKind, span: Span) -> List<StyledRange> {
-  var styled: List<StyledRange> = [styles.over(span, block_style(kind))]
+fn ranges(page: Page, open: Reader, kind: BlockKind, span: Span) -> List<StyledRange> {
+  base = block_style(kind)
+  var styled: List<StyledRange> = [styles.over(span, base)]
+  for mark in words.overlapping(page.marks, span, each => each.span) {
+    styled.push(styles.over(mark.span, with_look(base, mark.look)))
+  }
+
   for found in words.overlapping(open.matches, span, each => each) {
     styled.push(styles.over(found, styles.found))
   }
@@ -99,4 +104,9 @@ fn block_style(kind: BlockKind) -> Style {
     :code => styles.code
     :prose | :rule => styles.plain
   }
+}
+
+fn with_look(base: Style, look: Look) -> Style {
+  color = if look.is_code { styles.code.color } else { base.color }
+  Style { ..base, color, bold: base.bold or look.is_strong, italic: look.is_emphasized }
 }

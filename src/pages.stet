@@ -6,6 +6,12 @@ pub type BlockKind = heading(level: Int) | prose | code | rule
 // A heading, a paragraph or one line of code. `is_spaced` asks for a blank row above it.
 pub data Block { kind: BlockKind, span: Span, is_spaced: Bool }
 
+pub data Look { is_strong: Bool = false, is_emphasized: Bool = false, is_code: Bool = false }
+pub data Marked { span: Span, look: Look }
+
+// One block's content. Its spans count from the start of `text`, and are in order and apart.
+pub data RichText { text: Text, marks: List<Marked> = [] }
+
 // A heading and all that follows it, up to the next heading of any level. The text above a page's
 // first heading is a section whose `heading` is empty.
 pub data Section { heading: Span, span: Span }
@@ -18,6 +24,7 @@ pub data Page {
   text: Text = "",
   blocks: List<Block> = [],
   sections: List<Section> = [],
+  marks: List<Marked> = [],
 }
 
 pub fn Page.text_at(self, span: Span) -> Str { @text[span.start..span.end] }
@@ -30,10 +37,13 @@ pub fn Page.title(self) -> Str {
   if first is some(section) { @text_at(section.heading) } else { @path }
 }
 
-pub fn Page.add_block(edit self, kind: BlockKind, content: Str, is_spaced: Bool) {
-  span = Span { start: @text.size, end: @text.size + content.size }
-  @text.add("{content}\n")
+pub fn Page.add_block(edit self, kind: BlockKind, content: RichText, is_spaced: Bool) {
+  span = Span { start: @text.size, end: @text.size + content.text.size }
+  @text.add("{content.text}\n")
   @blocks.push(Block { kind, span, is_spaced })
+  for mark in content.marks {
+    @marks.push(Marked { ..mark, span: mark.span.moved(span.start) })
+  }
 
   if kind is :heading(_) {
     @sections.push(Section { heading: span, span })

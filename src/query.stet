@@ -39,7 +39,7 @@ fn Query.add(edit self, text: Str, term: Term, end: Size) {
   found = words.split(written)
   var patterns = List<Pattern>()
   for number, word in found {
-    span = Span { start: term.start + word.span.start, end: term.start + word.span.end }
+    span = word.span.moved(term.start)
     is_being_typed = span.end == text.size
     is_stem = not term.is_quoted and number == found.size - 1 and is_long(word)
 

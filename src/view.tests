@@ -152,3 +152,9 @@ test "Enter does nothing without a result, and q quits from a page" {
   _ = screen.press("\x15\rq")
   expect screen.session.has_quit()
 }
+
+test "emphasis is drawn as a style, and a phrase is found across it" {
+  var screen = Screen.new(["Intro\n\n**Never** run `purge` with the *main* valve shut."])
+  expect screen.press("\"main valve\"\r").contains(" Never run purge with the main valve shut.")
+  expect screen.in_style(styles.strong) == ["Never"] and screen.in_style(styles.code) == ["purge"]
+}

@@ -6,6 +6,8 @@ import unicode
 // The bytes of a text from `start` up to but not including `end`.
 pub data Span { start: Size, end: Size } where start <= end
 
+pub fn Span.moved(self, by: Size) -> Span { Span { start: @start + by, end: @end + by } }
+
 // Returns the items that share some text with `span`. Their spans have to be in order and apart.
 pub fn overlapping<T>(items: [T], span: Span, span_of: fn(T) -> Span) -> [T] {
   rest = items[items.partition_point(item => span_of(item).end <= span.start)..]

@@ -1,0 +1,43 @@
+// Returns the text, with each marked piece as <text:looks>.
+fn marked(source: Str) -> Text {
+  rich = parse(source)
+  var out = "", done = 0
+  for mark in rich.marks {
+    flags = [(mark.look.is_strong, "S"), (mark.look.is_emphasized, "E"), (mark.look.is_code, "C")]
+    looks = flags.filter(flag => flag.0).map(flag => "{flag.1}").join("")
+    out.add(
+      "{rich.text[done..mark.span.start]}<{rich.text[mark.span.start..mark.span.end]}:{looks}>"
+    )
+    done = mark.span.end
+  }
+
+  out + rich.text[done..]
+}
+
+test "stars and underscores emphasize, and may nest" {
+  expect marked("*a* _b_ **c** __d__ ***e***") == "<a:E> <b:E> <c:S> <d:S> <e:SE>"
+  expect marked("**Never *ever* `rm`**.") == "<Never :S><ever:SE>< :S><rm:SC>."
+  expect marked("请**不要**打开") == "请<不要:S>打开"
+}
+
+test "marks that aren't emphasis are shown as written" {
+  source = each("2*3*4", "2**8 or 2**16", "a * b * c", "max_flow_rate", "**open", "C:\\dir", "R&D")
+  expect marked(source) == source
+}
+
+test "nothing inside code is markup" {
+  expect marked("`*a* \\` and `` b`c ``") == "<*a* \\:C> and <b`c:C>"
+  expect marked("``a`") == "``a`"
+}
+
+test "escapes and entities stand for their characters" {
+  expect marked("\\*a\\* &lt;5&deg; &amp;lt;") == "*a* <5° &lt;"
+}
+
+const alphabet = "*_` \\aé".char_list()
+
+test "no letter is lost or added, however the marks fall" (choices: List<u8>) {
+  source = choices.map(choice => "{alphabet[choice % alphabet.size]}").join("")
+  expect parse(source).text.count("a") == source.count("a")
+  expect marked(source).count("é") == source.count("é")
+}
