@@ -43,7 +43,8 @@ test "it's a piece of the section, has the match and fits" (
   after: Text,
   columns: u8,
 ) {
-  source = "x {before.replace("\n", " ")} zqz {after.replace("\n", " ")}"
+  // It's indented as code, so that markup in the generated text can't hide the word.
+  source = "    x {before.replace("\n", " ")} zqz {after.replace("\n", " ")}"
   [excerpt] = excerpts(source, `"zqz"`, columns) else panic("one section has it")
   expect excerpt.contains("zqz") and library_of([source]).pages[0].text.contains(excerpt)
   expect excerpt.char_list().sum(char => unicode.char_width(char)) <= max(Int(columns), 3)

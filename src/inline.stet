@@ -1,9 +1,14 @@
-// Reads the markup inside one block: emphasis, code and escapes.
-import ./pages { Look, Marked, RichText }
+// Reads the markup inside one block: emphasis, code, links and escapes.
+import unicode
+import ./pages { Link, Look, Marked, RichText }
 import ./words { Span }
 
-const markup = ascii_set("\\`*_&")
+const markup = ascii_set("\\`*_&[]<")
+const address_end = ascii_set("<> ")
 const punctuation = ascii_set("!\"#$%&'()*+,-./:;<=>?@[\\]^_`\{|}~")
+
+// CommonMark's limit. It keeps a line of nested brackets from taking quadratic time.
+const max_label_bytes = 999
 
 const entities: List<(Text, Text)> = [
   ("&amp;", "&"),
@@ -18,16 +23,27 @@ const entities: List<(Text, Text)> = [
 // plain text until its partner turns up, so one that has no partner stays as it was written.
 type Token { text: Str, is_code: Bool = false, strong: Int = 0, emphasis: Int = 0 }
 
-// `stars` and `underscores` are the tokens that may still be closed.
+// A `[` or `![` that may begin a link. `token` is its own, and its label is at `start`.
+type Bracket { token: Size, start: Size, is_image: Bool }
+
+// A link that covers the tokens `first..end`.
+type TokenLink { first: Size, end: Size, target: Text }
+
+// The targets that a page defines with lines such as `[label]: target`, by `label_key`.
+pub type References = Map<Text, Text>
+
+// `stars`, `underscores` and `brackets` are what may still be closed.
 type Scanner {
   source: Str,
   at: Size = 0,
   tokens: List<Token> = [],
   stars: List<Size> = [],
   underscores: List<Size> = [],
+  brackets: List<Bracket> = [],
+  links: List<TokenLink> = [],
 }
 
-pub fn parse(source: Str) -> RichText {
+pub fn parse(source: Str, references: References) -> RichText {
   var scanner = Scanner { source }
   while scanner.at < source.size {
     match source[scanner.at] {
@@ -35,6 +51,9 @@ pub fn parse(source: Str) -> RichText {
       '`' => scanner.read_code()
       '*' | '_' => scanner.read_emphasis()
       '&' => scanner.read_entity()
+      '[' => scanner.open_bracket()
+      ']' => scanner.close_bracket(references)
+      '<' => scanner.read_address()
       else => scanner.keep(scanner.rest().find_in(markup) else scanner.rest().size)
     }
   }
@@ -115,15 +134,97 @@ fn is_in_word(byte: u8, is_star: Bool) -> Bool {
   byte.is_letter() or byte.is_digit() or (byte >= 128 and not is_star)
 }
 
+fn Scanner.open_bracket(edit self) {
+  is_image = @source.get(@at - 1) == '!' and @source.get(@at - 2) != '\\'
+  @brackets.push(Bracket { token: @tokens.size, start: @at + 1, is_image })
+  @keep(1)
+}
+
+// A terminal can't show a picture, so its description stands in for it.
+fn Scanner.close_bracket(edit self, references: References) {
+  bracket = @brackets.pop() else return @keep(1)
+  label = @source[bracket.start..@at]
+  after = @source[@at + 1..]
+  (target, size) =
+    (written_target(after) else defined_target(label, after, references)) else return @keep(1)
+
+  @at += 1 + size
+  @tokens[bracket.token].text = ""
+  if bracket.is_image {
+    @tokens[bracket.token - 1].text = @tokens[bracket.token - 1].text.trim_suffix("!")
+  } else {
+    @add_link(bracket.token, target)
+  }
+}
+
+// Links can't nest, so no bracket that's still open can begin one.
+fn Scanner.add_link(edit self, first: Size, take target: Text) {
+  @links.push(TokenLink { first, end: @tokens.size, target })
+  @brackets.clear()
+}
+
+// Reads `(target "title")` from the start of `text`, and returns the target and the bytes used.
+fn written_target(text: Str) -> (Text, Size)? {
+  if not text.starts_with("(") { return none }
+  var depth = 0
+  for at, byte in text.bytes {
+    if byte == ']' { return none }
+    depth += Int(byte == '(') - Int(byte == ')')
+    if depth == 0 { return (try destination(text[1..at]), at + 1) }
+  }
+
+  none
+}
+
+// Returns a link's target without its angle brackets or its title, or none if it's just words.
+pub fn destination(written: Str) -> Text? {
+  bare = written.trim()
+  if bare.strip_prefix("<") is some(inside) { return inside.cut('>').0 }
+  target = bare.cut_text(" \"").0.cut_text(" '").0.trim()
+  if target.has(' ') { none } else { target }
+}
+
+// Reads the rest of `[label][name]`, `[label][]` or `[label]`, of which `after` follows the label.
+fn defined_target(label: Str, after: Str, references: References) -> (Text, Size)? {
+  var name = label, size = 0
+  if after.first_bytes(max_label_bytes).strip_prefix("[") is some(rest)
+      and rest.find(']') is some(end) {
+    if end > 0 { name = rest[..end] }
+    size = end + 2
+  }
+
+  if name.size > max_label_bytes { return none }
+  (try references.get(label_key(name)), size)
+}
+
+pub fn label_key(label: Str) -> Text { unicode.fold_full(label.trim()) }
+
+// Reads a link such as <https://example.com>.
+fn Scanner.read_address(edit self) {
+  rest = @source[@at + 1..]
+  address = rest[..rest.find_in(address_end) else rest.size]
+  if rest.get(address.size) != '>' or not address.contains("://") { return @keep(1) }
+  @tokens.push(Token { text: address })
+  @add_link(@tokens.size - 1, address)
+  @at += address.size + 2
+}
+
 fn Scanner.finish(self) -> RichText {
   var rich = RichText { text: "" }, strong = 0, emphasis = 0
+  var offsets: List<Size> = [0]
   for token in @tokens {
     span = Span { start: rich.text.size, end: rich.text.size + token.text.size }
     look = Look { is_strong: strong > 0, is_emphasized: emphasis > 0, is_code: token.is_code }
     if look != Look {} and not token.text.is_empty() { rich.marks.push(Marked { span, look }) }
     rich.text.add(token.text)
+    offsets.push(span.end)
     strong += token.strong
     emphasis += token.emphasis
+  }
+
+  for link in @links {
+    span = Span { start: offsets[link.first], end: offsets[link.end] }
+    if span.start < span.end { rich.links.push(Link { span, target: link.target }) }
   }
 
   rich

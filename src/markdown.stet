@@ -11,6 +11,7 @@ type Fence { marks: Text, indent: Size }
 
 type Parser {
   page: Page,
+  references: inline.References,
   // The lines of the paragraph that's being read, joined by spaces.
   paragraph: Text = "",
   fence: Fence? = none,
@@ -19,8 +20,11 @@ type Parser {
 }
 
 pub fn parse(path: Str, source: Str) -> Page {
-  var parser = Parser { page: Page { path } }
   lines = source.trim_prefix("\u{feff}").lines().map(line => with_plain_spaces(line))
+
+  // A link may come before its definition. If a label is defined twice, the first one counts.
+  references = Map.of_pairs(lines.filter_map(line => definition(line.trim_start())).reversed())
+  var parser = Parser { page: Page { path }, references }
   for line in lines[front_matter_size(lines)..] { parser.read_line(line) }
   parser.end_paragraph()
   take parser.page
@@ -77,14 +81,14 @@ fn Parser.read_line(edit self, line: Str) {
     @leave_space()
     @add(:rule, "")
     @is_spaced = true
-  } else {
+  } else if not @paragraph.is_empty() or definition(content) is none {
     if not @paragraph.is_empty() { @paragraph.push(' ') }
     @paragraph.add(content)
   }
 }
 
 fn Parser.add(edit self, kind: pages.BlockKind, content: Str) {
-  rich = if kind is :code { RichText { text: content } } else { inline.parse(content) }
+  rich = if kind is :code { RichText { text: content } } else { inline.parse(content, @references) }
   @page.add_block(kind, rich, @is_spaced)
   @is_spaced = false
 }
@@ -119,6 +123,14 @@ fn marked_heading(content: Str) -> (Int, Str)? {
   title = content[level..].trim()
   unclosed = title.trim_end_chars("#")
   (level, if unclosed.ends_with(" ") { unclosed.trim_end() } else { title })
+}
+
+// Reads a line such as `[label]: target`. A footnote, or a sentence after the colon, is prose.
+fn definition(content: Str) -> (Text, Text)? {
+  (label, rest) = (try content.strip_prefix("[")).cut_text("]:")
+  target = try inline.destination(try rest)
+  if label.starts_with("^") or label.has(']') or target.is_empty() { return none }
+  (inline.label_key(label), target)
 }
 
 fn underline_level(content: Str) -> Int? {

@@ -1,4 +1,5 @@
 import ./helpers { any_page }
+import ./words
 
 // Returns each section as "heading: the rest", with | between its blocks.
 fn outline(source: Str) -> List<Text> {
@@ -41,9 +42,19 @@ test "front matter, a byte-order mark and CR LF leave no trace" {
   expect outline("---\nMind this: it's hot\n\n---\n") == [": |Mind this: it's hot|"]
 }
 
+test "a definition isn't shown, and may follow its links" {
+  page = parse("a.md", "See [oil].\n\n[Oil]: oil.md \"Oil\"\n[^1]: Daily\n\n[Note]: keep it dry")
+  expect page.text == "See oil.\n[^1]: Daily\n[Note]: keep it dry\n"
+  expect page.links.map(link => link.target) == ["oil.md"]
+}
+
 test "the title is the first heading, or else the path" {
   expect parse("a.md", "Intro\n## Pump\n# Valve").title() == "Pump"
   expect parse("a.md", "Intro").title() == "a.md"
+}
+
+fn are_in_order(spans: [words.Span]) -> Bool {
+  spans.flat_map(span => [span.start, span.end]).is_sorted()
 }
 
 test "blocks and sections cover the text, whatever the source" (choices: List<u8>, tail: Text) {
@@ -51,4 +62,6 @@ test "blocks and sections cover the text, whatever the source" (choices: List<u8
   expect page.blocks.map(block => "{page.text_at(block.span)}\n").join("") == page.text
   expect page.sections.map(section => "{page.text_at(section.span)}\n").join("") == page.text
   expect page.text.count("\n") == page.blocks.size
+  expect are_in_order(page.links.map(link => link.span))
+  expect are_in_order(page.marks.map(mark => mark.span))
 }

@@ -9,8 +9,11 @@ pub data Block { kind: BlockKind, span: Span, is_spaced: Bool }
 pub data Look { is_strong: Bool = false, is_emphasized: Bool = false, is_code: Bool = false }
 pub data Marked { span: Span, look: Look }
 
+// `target` is as the page wrote it, such as ../pump.md#priming.
+pub data Link { span: Span, target: Text }
+
 // One block's content. Its spans count from the start of `text`, and are in order and apart.
-pub data RichText { text: Text, marks: List<Marked> = [] }
+pub data RichText { text: Text, marks: List<Marked> = [], links: List<Link> = [] }
 
 // A heading and all that follows it, up to the next heading of any level. The text above a page's
 // first heading is a section whose `heading` is empty.
@@ -25,6 +28,7 @@ pub data Page {
   blocks: List<Block> = [],
   sections: List<Section> = [],
   marks: List<Marked> = [],
+  links: List<Link> = [],
 }
 
 pub fn Page.text_at(self, span: Span) -> Str { @text[span.start..span.end] }
@@ -43,6 +47,10 @@ pub fn Page.add_block(edit self, kind: BlockKind, content: RichText, is_spaced: 
   @blocks.push(Block { kind, span, is_spaced })
   for mark in content.marks {
     @marks.push(Marked { ..mark, span: mark.span.moved(span.start) })
+  }
+
+  for link in content.links {
+    @links.push(Link { ..link, span: link.span.moved(span.start) })
   }
 
   if kind is :heading(_) {
