@@ -1,0 +1,44 @@
+import ./markdown
+
+const site: List<Page> = [
+  markdown.parse("index.md", "# Home"),
+  markdown.parse(
+    "pump/care.md",
+    "# Care\n## Oil & seals\n## Setup\nOne\n## Setup\nTwo\n## Étape 1",
+  ),
+  markdown.parse("pump/spare parts.md", "# Parts"),
+]
+
+// Returns the page that a link in pump/care.md leads to, and its text from that place on.
+fn followed(target: Str) -> Text {
+  destination = resolve(site, 1, target)
+  page = site[destination.page]
+  "{page.path}: {page.text[destination.offset..].replace("\n", " ")}"
+}
+
+test "a path is relative to the page, or to the top if it starts with a slash" {
+  expect followed(each("../index.md", "/index.md", "./.././index.md")) == "index.md: Home "
+  expect followed(each("spare%20parts.md", "spare parts.md")) == "pump/spare parts.md: Parts "
+}
+
+test "a web site's address finds its source" {
+  expect followed(each("../index.html", "../index", "..", "/?from=care")) == "index.md: Home "
+}
+
+test "an anchor names a heading" {
+  expect followed("#oil--seals").starts_with("pump/care.md: Oil & seals")
+  expect followed("care.md#Setup").starts_with("pump/care.md: Setup One")
+  expect followed("#setup-1").starts_with("pump/care.md: Setup Two")
+  expect followed("#%C3%A9tape-1") == "pump/care.md: Étape 1 "
+}
+
+test "an anchor that isn't there leads to the page's top" {
+  expect resolve(site, 1, "/index.md#gone") == Destination { page: 0, offset: 0, is_exact: false }
+}
+
+test "a link that leaves the manuals goes nowhere" {
+  expect followed(
+    each("https://a.example/x.md", "mailto:a@b", "//a/b", "../../index.md")
+  ) fails :outside
+  expect followed("gone.md") fails :missing
+}
