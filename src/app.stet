@@ -1,12 +1,14 @@
 // The program's state, and what the user can do to it. This module knows nothing about the screen.
 import ./corrections
 import ./library { Library }
+import ./links
 import ./query { Query }
 import ./reader { Reader, Window }
 import ./search { Found }
 
 // While nothing has been typed, the list has the pages in place of results. `selected` is a place
-// in whichever list that is. `reader` is the open page, which hides the list.
+// in whichever list that is. `reader` is the open page, which hides the list, and `trail` has the
+// pages whose links led to it. `notice` says what went wrong at the last key.
 pub type App {
   pub readonly library: Library,
   pub readonly problem_count: Size,
@@ -16,6 +18,8 @@ pub type App {
   pub readonly suggestion: Text? = none,
   pub selected: Size = 0,
   pub reader: Reader? = none,
+  pub readonly trail: List<Reader> = [],
+  pub notice: Text? = none,
 }
 
 pub fn App.new(take library: Library, problem_count: Size = 0) -> App {
@@ -50,7 +54,34 @@ fn App.reader_for(self, page: Size, window: Window) -> Reader {
   Reader(page, @library.pages[page], search.matches_in_page(@library, @query, page), window)
 }
 
-pub fn App.close_page(edit self) { @reader = none }
+// Returns the target of the link that has the focus, if that's on the screen.
+pub fn App.focused_target(self) -> Str? {
+  open = try @reader
+  focus = try open.visible_focus()
+  if focus.stop is :link { @library.pages[open.page].links[focus.number].target } else { none }
+}
+
+pub fn App.follow_link(edit self, window: Window) {
+  (some(target), some(from)) = (@focused_target(), @reader?.page) else return
+  destination = links.resolve(@library.pages, from, target) catch dead_end {
+    @notice = match dead_end {
+      :outside => "Outside these manuals: {target}"
+      :missing => "No such page: {target}"
+    }
+
+    return
+  }
+
+  if not destination.is_exact { @notice = "No such heading: {target}" }
+  var opened = @reader_for(destination.page, window)
+  opened.scroll_to(destination.offset)
+  if replace(edit @reader, opened) is some(left) { @trail.push(left) }
+}
+
+// Goes back along the last link, or to the search if there was none.
+pub fn App.go_back(edit self) { @reader = @trail.pop() }
+
+pub fn App.close_page(edit self) { (@reader, @trail) = (none, []) }
 
 pub fn App.fit(edit self, window: Window) {
   if edit @reader is some(open) { open.fit(@library.pages[open.page], window) }

@@ -19,9 +19,10 @@ pub fn window_for(columns: Size, rows: Size) -> Window {
   Window { width: (columns - 2 * margin).clamp(1, max_width), height: max(rows - frame_rows, 1) }
 }
 
-pub fn show(edit app: App) {
+pub fn show(edit app: App, window: Window) {
   if app.reader is some(open) { draw(app.library.pages[open.page], open) }
-  handle_keys(edit app)
+  bottom_line(app)
+  handle_keys(edit app, window)
 }
 
 fn draw(page: Page, open: Reader) {
@@ -34,17 +35,38 @@ fn draw(page: Page, open: Reader) {
 
   ui.separator()
   ui.canvas((edit frame) => draw_rows(edit frame, page, open))
-  ui.label("n/p match  ↑↓ Space scroll  Esc search  q quit", style: styles.muted)
 }
 
-fn handle_keys(edit app: App) {
+fn bottom_line(app: App) {
+  if app.notice is some(notice) {
+    ui.label(" {notice}", style: styles.notice)
+  } else if app.focused_target() is some(target) {
+    ui.label(" Enter follows {target}", style: styles.muted)
+  } else {
+    ui.label(
+      " n/p match  Tab link  ↑↓ Space scroll  ← back  Esc search  q quit",
+      style: styles.muted,
+    )
+  }
+}
+
+fn handle_keys(edit app: App, window: Window) {
+  ui.intercept_keys(_ => {
+    app.notice = none
+    false
+  })
+
+  if is_any_pressed([:enter, :right]) { app.follow_link(window) }
+  if is_any_pressed([:backspace, :left]) { app.go_back() }
   if is_any_pressed([:escape, :char('/')]) { app.close_page() }
   if ui.is_pressed(:char('q')) { ui.quit() }
 
   edit open = app.reader else return
   screenful = max(open.height - 1, 1)
-  if is_any_pressed([:char('n')]) { open.hop(:forward) }
-  if is_any_pressed([:char('p'), :char('N')]) { open.hop(:backward) }
+  if is_any_pressed([:char('n')]) { open.hop(:found, :forward) }
+  if is_any_pressed([:char('p'), :char('N')]) { open.hop(:found, :backward) }
+  if ui.is_pressed(:tab) { open.hop(:link, :forward) }
+  if ui.is_pressed(:tab, mods: :shift) { open.hop(:link, :backward) }
   if is_any_pressed([:down, :char('j')]) { open.scroll(1) }
   if is_any_pressed([:up, :char('k')]) { open.scroll(-1) }
   if is_any_pressed([:page_down, :char(' ')]) { open.scroll(screenful) }
@@ -58,7 +80,7 @@ fn is_any_pressed(keys: [tui.Key]) -> Bool { keys.any(key => ui.is_pressed(key))
 fn position(open: Reader) -> Text {
   rows = open.layout.rows.size
   percent = if open.top + open.height >= rows { 100 } else { 100 * (open.top + open.height) / rows }
-  if open.focus is some(focus) {
+  if open.focus is some(focus) and focus.stop is :found {
     "match {focus.number + 1} of {open.matches.size} · {percent}%"
   } else if open.matches.is_empty() {
     "{percent}%"
@@ -90,11 +112,19 @@ fn ranges(page: Page, open: Reader, kind: BlockKind, span: Span) -> List<StyledR
     styled.push(styles.over(mark.span, with_look(base, mark.look)))
   }
 
+  for link in words.overlapping(open.links, span, each => each) {
+    styled.push(styles.over(link, styles.link))
+  }
+
   for found in words.overlapping(open.matches, span, each => each) {
     styled.push(styles.over(found, styles.found))
   }
 
-  if open.focus is some(focus) { styled.push(styles.over(focus.span, styles.focused_match)) }
+  if open.focus is some(focus) {
+    style = if focus.stop is :found { styles.focused_match } else { styles.focused_link }
+    styled.push(styles.over(focus.span, style))
+  }
+
   styled
 }
 

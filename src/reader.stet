@@ -1,4 +1,4 @@
-// An open page: how far it's scrolled, and which match has the focus.
+// An open page: how far it's scrolled, and which match or link has the focus.
 import ./layout { Layout, Width }
 import ./pages { Page }
 import ./words { Span }
@@ -8,13 +8,17 @@ pub data Window { width: Width, height: Height }
 
 pub type Direction = forward | backward
 
-// `number` is a place in the reader's `matches`.
-pub data Focus { number: Size, span: Span }
+// What the focus can rest on.
+pub type Stop = found | link
 
-// `page` is a place in `Library.pages`, `matches` is in order, and `top` is the first row shown.
+// `number` is a place in the reader's `matches` or `links`.
+pub data Focus { stop: Stop, number: Size, span: Span }
+
+// `page` is a place in `Library.pages`, the spans are in order, and `top` is the first row shown.
 pub type Reader {
   pub readonly page: Size,
   pub readonly matches: List<Span>,
+  pub readonly links: List<Span>,
   pub readonly layout: Layout,
   pub readonly height: Height,
   pub readonly top: Size = 0,
@@ -22,13 +26,16 @@ pub type Reader {
 }
 
 pub fn Reader.new(number: Size, page: Page, take matches: List<Span>, window: Window) -> Reader {
-  Reader { page: number, matches, layout: Layout(page, window.width), height: window.height }
+  links = page.links.map(link => link.span)
+  Reader { page: number, matches, links, layout: Layout(page, window.width), height: window.height }
 }
 
 pub fn Reader.shows(self, offset: Size) -> Bool { @top <= @layout.row_of(offset) < @top + @height }
 
 // Scrolls by this many rows, and stops at either end of the page.
 pub fn Reader.scroll(edit self, rows: Int) { @top = (@top + rows).clamp(0, @last_top()) }
+
+pub fn Reader.scroll_to(edit self, offset: Size) { @top = min(@layout.row_of(offset), @last_top()) }
 
 fn Reader.last_top(self) -> Size { max(@layout.rows.size - @height, 0) }
 
@@ -38,28 +45,37 @@ pub fn Reader.open_at(edit self, section: Span, opening: Span) {
   claim @focus is some(focus) and covers(focus.span, opening) and @shows(focus.span.start)
 
   number = @matches.find_where(span => covers(span, opening)) else panic("it's required")
-  @top = min(@layout.row_of(section.start), @last_top())
+  @scroll_to(section.start)
 
   // A match that's barely on the screen would leave the rest of its passage below the edge.
   is_cramped = @layout.row_of(opening.start) >= @top + @height - @height / 4
   if is_cramped { @top = @top_for(opening) }
-  @focus_on(Focus { number, span: @matches[number] })
+  @focus_on(Focus { stop: :found, number, span: @matches[number] })
 }
 
 fn covers(outer: Span, inner: Span) -> Bool {
   outer.start <= inner.start and inner.end <= outer.end
 }
 
-// Moves the focus to the next or previous match, and goes around at the ends. If the user has
-// scrolled away from the focus, it starts from what's on the screen.
-pub fn Reader.hop(edit self, direction: Direction) {
-  claim if not @matches.is_empty() {
-    @focus is some(focus) and @matches.has(focus.span) and @shows(focus.span.start)
+fn Reader.stops(self, stop: Stop) -> [Span] {
+  if stop is :found { @matches } else { @links }
+}
+
+// Returns the focus, unless the user has scrolled away from it.
+pub fn Reader.visible_focus(self) -> Focus? {
+  if @focus is some(focus) and @shows(focus.span.start) { focus } else { none }
+}
+
+// Moves the focus to the next or previous stop of this kind, and goes around at the ends. If the
+// focus isn't on one that's visible, it starts from what's on the screen.
+pub fn Reader.hop(edit self, stop: Stop, direction: Direction) {
+  claim if not @stops(stop).is_empty() {
+    @focus is some(focus) and @stops(stop).has(focus.span) and @shows(focus.span.start)
   }
 
-  stops = @matches
+  stops = @stops(stop)
   if stops.is_empty() { return }
-  next = if @focus is some(focus) and @shows(focus.span.start) {
+  next = if @visible_focus() is some(focus) and focus.stop == stop {
     if direction is :forward { focus.number + 1 } else { focus.number - 1 }
   } else if direction is :forward {
     stops.find_where(span => @layout.row_of(span.start) >= @top) else 0
@@ -68,7 +84,7 @@ pub fn Reader.hop(edit self, direction: Direction) {
   }
 
   number = next.floor_mod(stops.size)
-  @focus_on(Focus { number, span: stops[number] })
+  @focus_on(Focus { stop, number, span: stops[number] })
 }
 
 fn Reader.focus_on(edit self, focus: Focus) {
@@ -91,8 +107,8 @@ fn Reader.top_for(self, span: Span) -> Size {
 pub fn Reader.fit(edit self, page: Page, window: Window) {
   if window.width == @layout.width and window.height == @height { return }
   offset = @layout.offset_of(@top) else page.text.size
-  visible = if @focus is some(focus) and @shows(focus.span.start) { focus } else { none }
+  visible = @visible_focus()
   (@layout, @height) = (Layout(page, window.width), window.height)
-  @top = min(@layout.row_of(offset), @last_top())
+  @scroll_to(offset)
   if visible is some(focus) { @focus_on(focus) }
 }

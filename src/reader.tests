@@ -22,7 +22,7 @@ test "it opens with the heading at the top if the match is near it" {
 test "hopping visits each match in turn, and goes around" {
   var reader = reader_with([3, 5, 39]), visited = List<Text>()
   for direction in [Direction.forward, :forward, :forward, :forward, :backward, :backward] {
-    reader.hop(direction)
+    reader.hop(:found, direction)
     visited.push("{reader.focused_text()} from {reader.top}")
   }
 
@@ -32,17 +32,17 @@ test "hopping visits each match in turn, and goes around" {
 
 test "after scrolling away, a hop starts from the screen" {
   var reader = reader_with([3, 10, 22, 25, 35])
-  reader.hop(:forward)
+  reader.hop(:found, :forward)
   reader.scroll(20)
   direction = each(Direction.all)
-  reader.hop(direction)
+  reader.hop(:found, direction)
   expect reader.focused_text() == if direction is :forward { "row 22" } else { "row 25" }
 }
 
 test "scrolling stops at the ends, and there may be nothing to hop to" {
   var reader = reader_with([])
   reader.scroll(99)
-  reader.hop(:forward)
+  reader.hop(:found, :forward)
   expect reader.top == 32 and reader.focus is none
   reader.scroll(-99)
   expect reader.top == 0
@@ -54,7 +54,7 @@ test "a resize keeps the place, and keeps the focus in view" {
   reader.fit(numbered, Window { width: 6, height: 8 })
   expect reader.top == 20  // Each line now takes two rows.
   reader.fit(numbered, Window { width: 20, height: 8 })
-  reader.hop(:forward)
+  reader.hop(:found, :forward)
   expect reader.top == 10
   reader.fit(numbered, Window { width: 20, height: 2 })
   expect reader.top == 16

@@ -9,6 +9,8 @@ pub const accent = Style { color: :cyan, bold: true }
 pub const notice = Style { color: :yellow }
 pub const found = Style { color: :yellow, bold: true, underline: true }
 pub const focused_match = Style { color: :yellow, bold: true, reverse: true }
+pub const link = Style { color: :cyan, underline: true }
+pub const focused_link = Style { color: :cyan, reverse: true }
 pub const code = Style { color: :green }
 
 pub fn over(span: Span, style: Style) -> StyledRange {

@@ -13,6 +13,10 @@ pub fn show(edit app: App) {
   ui.with_size((columns, rows) => {
     window = page_view.window_for(columns, rows)
     app.fit(window)
-    if app.reader is none { search_view.show(edit app, window) } else { page_view.show(edit app) }
+    if app.reader is none {
+      search_view.show(edit app, window)
+    } else {
+      page_view.show(edit app, window)
+    }
   })
 }

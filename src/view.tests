@@ -158,3 +158,49 @@ test "emphasis is drawn as a style, and a phrase is found across it" {
   expect screen.press("\"main valve\"\r").contains(" Never run purge with the main valve shut.")
   expect screen.in_style(styles.strong) == ["Never"] and screen.in_style(styles.code) == ["purge"]
 }
+
+const back_tab = "\x1b[Z"
+const left = "\x1b[D"
+
+const contents = """
+  # Contents
+  [Gauge](1.md#glass), [lost](9.md), [web](https://a.example), [renamed](1.md#old)
+  """
+
+const gauge =
+  "# Boiler\n{"\nAnd so on.\n".repeat(30)}\n## Glass\n[Tap it](0.md).\n{"\nMore.\n".repeat(9)}"
+
+test "Tab and Shift-Tab go through the links" {
+  var screen = Screen.new([contents, gauge])
+  expect screen.press("\r\t\t").contains("Enter follows 9.md")
+  expect screen.in_style(styles.focused_link) == ["lost"]
+  _ = screen.press("{back_tab}{back_tab}")
+  expect screen.in_style(styles.focused_link) == ["renamed"]
+}
+
+test "Enter follows a link to its heading, and Left retraces each step" {
+  var screen = Screen.new([contents, gauge])
+  results = screen.press("renamed")
+  first = screen.press("\r\t")
+  expect screen.press("\r").lines()[2] == " Glass"
+  second = screen.press("\t")
+  expect screen.press("\r").starts_with(" Contents")
+    and screen.in_style(styles.found) == ["renamed"]
+  expect screen.press(left) == second and screen.press(left) == first
+  expect screen.press(left) == results
+}
+
+test "a link that goes nowhere says so until the next key" {
+  var screen = Screen.new([contents, gauge])
+  expect screen.press("\r\t\t\r").ends_with("No such page: 9.md")
+  expect screen.press("\t").ends_with("Enter follows https://a.example")
+  expect screen.press("\r").ends_with("Outside these manuals: https://a.example")
+  renamed = screen.press("\t\r")
+  expect renamed.starts_with(" Boiler") and renamed.ends_with("No such heading: 1.md#old")
+}
+
+test "Esc leaves the whole trail" {
+  var screen = Screen.new([contents, gauge])
+  _ = screen.press("\r\t\r")
+  expect screen.press(escape).contains("2 pages") and screen.press("\r{left}").contains("2 pages")
+}
