@@ -1,7 +1,7 @@
 // Breaks a page into rows of a given width. Rows refer to the page's text by offset, so a match
 // can be found on the screen whatever the width is.
 import extra/tui
-import ./pages { Block, BlockKind, Page }
+import ./pages { Block, BlockKind, Margin, Page }
 import ./words { Span }
 
 pub type Width = Size where it >= 1
@@ -43,26 +43,39 @@ pub fn Layout.offset_of(self, row: Size) -> Size? {
 
 fn Layout.add_block(edit self, page: Page, block: Block) {
   first = @rows.size
+
+  // A long line of code wraps, since a match past the edge couldn't be seen.
+  margin = if block.kind is :code {
+    Margin { first: "{block.margin.first}▏ ", rest: "{block.margin.rest}↪ " }
+  } else {
+    block.margin
+  }
+
+  // On a narrow screen, the margin gives way to the text.
+  left = min(margin.first.char_count(), @width / 2)
+  room = @width - left
+  @flow(page, block, first, left, room)
   match block.kind {
-    :prose => @flow(page, block, first, 0, @width)
-    :heading(level) => {
-      @flow(page, block, first, 0, @width)
-      if level <= 2 {
-        length = min(tui.display_width(page.text_at(block.span)), @width)
-        @decorate(@rows.size, 0, (if level == 1 { "═" } else { "─" }).repeat(length))
-      }
+    :heading(level) if level <= 2 => {
+      length = min(tui.display_width(page.text_at(block.span)), room)
+      @decorate(@rows.size, left, (if level == 1 { "═" } else { "─" }).repeat(length))
     }
-    :code => {
-      // A long line of code wraps, since a match past the edge couldn't be seen.
-      gutter = if @width > 2 { 2 } else { 0 }
-      @flow(page, block, first, gutter, @width - gutter)
-      if gutter > 0 {
-        for row in first..@rows.size {
-          @decorate(row, 0, if row == first { "▏" } else { "↪" })
-        }
-      }
-    }
-    :rule => @decorate(first, 0, "─".repeat(@width))
+    :rule => @decorate(first, left, "─".repeat(room))
+    :heading(_) | :prose | :code => {}
+  }
+
+  @add_margin(margin, first, left)
+}
+
+// Draws a margin beside every row from `first_row` on.
+fn Layout.add_margin(edit self, margin: Margin, first_row: Size, columns: Size) {
+  if columns == 0 { return }
+  for row in first_row..@rows.size {
+    @decorate(
+      row,
+      0,
+      (if row == first_row { margin.first } else { margin.rest }).first_chars(columns),
+    )
   }
 }
 

@@ -32,6 +32,35 @@ test "code keeps its lines and indents, and shows where one wraps" {
     == ["▏ if dry:", "▏", "▏   stop --all", "↪ pumps"]
 }
 
+test "list items hang from their markers, and nest" {
+  expect rows_of(
+    "Steps:\n1. Shut the main\nvalve\n   - hot\n   * cold\n2) Drain\n\n   Wait.\n\nDone",
+    16,
+  )
+    == [
+      "Steps:", "1. Shut the main", "   valve", "   • hot", "   • cold", "2) Drain", "", "   Wait.",
+      "", "Done",
+    ]
+}
+
+test "steps that are all written as 1 are counted" {
+  expect rows_of("1. a\n\n1. b\n1. c\n7. d", 9) == ["1. a", "", "2. b", "3. c", "7. d"]
+}
+
+test "a number or a dash in a sentence doesn't start a list" {
+  expect rows_of("Torque to\n45. Then\n-5 is fine", 40) == ["Torque to 45. Then -5 is fine"]
+  expect rows_of("* * *", 3) == ["───"]
+}
+
+test "quotes and code may be inside an item, and end with it" {
+  expect rows_of("- > Hot oil\n  > burns\n  ```\n  # cool\n- Next", 12)
+    == ["• │ Hot oil", "  │ burns", "", "  ▏ # cool", "• Next"]
+}
+
+test "deep nesting still leaves room for the text" {
+  expect rows_of("> > > > > oil", 8) == ["│ │ oil"]
+}
+
 test "a word that's wider than the page is split" {
   expect rows_of("abcdefgh", 3) == ["abc", "def", "gh"]
 }

@@ -1,6 +1,7 @@
 // Reads Markdown's blocks, a line at a time. Anything that it doesn't know is kept as prose, so no
 // file is refused and its words can always be found.
 import ./inline
+import ./nesting { Nesting, is_rule }
 import ./pages { Page, RichText }
 
 const tab_width = 4
@@ -15,6 +16,7 @@ type Parser {
   // The lines of the paragraph that's being read, joined by spaces.
   paragraph: Text = "",
   fence: Fence? = none,
+  nesting: Nesting = Nesting.new(),
   // Whether the next block gets a blank row above it.
   is_spaced: Bool = false,
 }
@@ -56,16 +58,44 @@ fn front_matter_size(lines: [Text]) -> Size {
   if lines[1..].find_where(line => line == "---") is some(last) { last + 2 } else { 0 }
 }
 
-fn Parser.read_line(edit self, line: Str) {
+fn Parser.read_line(edit self, text: Str) {
+  var line = @nesting.strip(text)
+  if @fence is some(fence) and @nesting.continues(line) { return @read_code(line.content, fence) }
+  @fence = none
+
+  is_in_paragraph = not @paragraph.is_empty()
+  @nesting.read_marks(edit line, is_in_paragraph)
+
+  // The later lines of a paragraph may leave out their indent or their quote mark.
+  is_carried_on = is_in_paragraph and not line.opens_container() and is_prose(line.content.trim())
+  if not @nesting.continues(line) and not is_carried_on {
+    @end_paragraph()
+    @nesting.enter(line)
+  }
+
+  @read_content(line.content)
+}
+
+fn is_prose(content: Str) -> Bool {
+  not content.is_empty()
+    and opening_fence(content) is none
+    and marked_heading(content) is none
+    and not is_rule(content)
+}
+
+fn Parser.read_code(edit self, line: Str, fence: Fence) {
+  content = line.trim_start()
+  if content.starts_with(fence.marks) and is_run_of(content, fence.marks[0]) {
+    (@fence, @is_spaced) = (none, true)
+  } else {
+    @add(:code, line[min(line.size - content.size, fence.indent)..])
+  }
+}
+
+fn Parser.read_content(edit self, line: Str) {
   content = line.trim_start()
   indent = line.size - content.size
-  if @fence is some(fence) {
-    if content.starts_with(fence.marks) and is_run_of(content, fence.marks[0]) {
-      (@fence, @is_spaced) = (none, true)
-    } else {
-      @add(:code, line[min(indent, fence.indent)..])
-    }
-  } else if content.is_empty() {
+  if content.is_empty() {
     @leave_space()
   } else if indent >= code_indent and @paragraph.is_empty() {
     @add(:code, line[code_indent..])
@@ -89,7 +119,7 @@ fn Parser.read_line(edit self, line: Str) {
 
 fn Parser.add(edit self, kind: pages.BlockKind, content: Str) {
   rich = if kind is :code { RichText { text: content } } else { inline.parse(content, @references) }
-  @page.add_block(kind, rich, @is_spaced)
+  @page.add_block(kind, rich, @nesting.next_margin(), @is_spaced)
   @is_spaced = false
 }
 
@@ -135,11 +165,4 @@ fn definition(content: Str) -> (Text, Text)? {
 
 fn underline_level(content: Str) -> Int? {
   if is_run_of(content, '=') { 1 } else if is_run_of(content, '-') { 2 } else { none }
-}
-
-fn is_rule(content: Str) -> Bool {
-  mark = content[0]
-  mark is '-' | '*' | '_'
-    and content.bytes.all(byte => byte == mark or byte == ' ')
-    and content.bytes.count(byte => byte == mark) >= 3
 }

@@ -3,8 +3,11 @@ import ./words { Span }
 
 pub type BlockKind = heading(level: Int) | prose | code | rule
 
+// The bullets, numbers and quote bars to the left of a block's first row, and of its other rows.
+pub data Margin { first: Text = "", rest: Text = "" }
+
 // A heading, a paragraph or one line of code. `is_spaced` asks for a blank row above it.
-pub data Block { kind: BlockKind, span: Span, is_spaced: Bool }
+pub data Block { kind: BlockKind, span: Span, margin: Margin, is_spaced: Bool }
 
 pub data Look { is_strong: Bool = false, is_emphasized: Bool = false, is_code: Bool = false }
 pub data Marked { span: Span, look: Look }
@@ -41,10 +44,16 @@ pub fn Page.title(self) -> Str {
   if first is some(section) { @text_at(section.heading) } else { @path }
 }
 
-pub fn Page.add_block(edit self, kind: BlockKind, content: RichText, is_spaced: Bool) {
+pub fn Page.add_block(
+  edit self,
+  kind: BlockKind,
+  content: RichText,
+  take margin: Margin,
+  is_spaced: Bool,
+) {
   span = Span { start: @text.size, end: @text.size + content.text.size }
   @text.add("{content.text}\n")
-  @blocks.push(Block { kind, span, is_spaced })
+  @blocks.push(Block { kind, span, margin, is_spaced })
   for mark in content.marks {
     @marks.push(Marked { ..mark, span: mark.span.moved(span.start) })
   }

@@ -1,0 +1,121 @@
+// Tracks the list items and quotes that a line of Markdown is inside.
+import ./pages { Margin }
+
+// No screen has room for more, so deeper marks are left in the text.
+const max_depth = 32
+
+// A numbered item. Authors often write 1 for every step, and leave the counting to the viewer.
+type Step { written: Int, shown: Int }
+
+// `indent` is how far an item's content is from its marker's line. `marker` is drawn only once.
+type Item { indent: Size, marker: Text, step: Step? = none, is_drawn: Bool = false }
+
+type Container = quote | item(Item)
+
+pub type Nesting { open: List<Container> = [] }
+
+// A line carries on the first `kept` open containers, and then begins those in `opened`.
+pub type Line { pub content: Str, kept: Size, opened: List<Container> }
+
+pub fn Nesting.new() -> Nesting { Nesting {} }
+
+// Takes the marks and indents of the open containers off a line, as far as it has them.
+pub fn Nesting.strip(self, text: Str) -> Line {
+  from text
+
+  var content = text
+  for kept, container in @open {
+    inside = match container {
+      :quote => after_quote_mark(content)
+      :item(item) if content.skip(0, " ") >= item.indent => content[item.indent..]
+      :item(_) => if content.is_empty() { content } else { none }
+    }
+
+    content = inside else return Line { content, kept, opened: [] }
+  }
+
+  Line { content, kept: @open.size, opened: [] }
+}
+
+// Takes off the marks that begin new containers.
+pub fn Nesting.read_marks(self, edit line: Line, is_in_paragraph: Bool) {
+  while line.kept + line.opened.size < max_depth and line.content.skip(0, " ") < 4 {
+    if after_quote_mark(line.content) is some(inside) {
+      line.opened.push(:quote)
+      line.content = inside
+      continue
+    }
+
+    var item = list_item(line.content) else return
+    if item.step is some(step) and line.opened.is_empty() {
+      // A sentence may wrap just before a number that ends it.
+      if is_in_paragraph and line.kept == @open.size and step.written != 1 { return }
+      if @open.get(line.kept) is some(:item(Item { step: some(previous), .. }))
+          and previous.written == step.written {
+        item.step = Step { ..step, shown: previous.shown + 1 }
+        item.marker = "{previous.shown + 1}. "
+      }
+    }
+
+    line.content = line.content[item.indent..]
+    line.opened.push(:item(item))
+  }
+}
+
+pub fn Line.opens_container(self) -> Bool { not @opened.is_empty() }
+
+pub fn Nesting.continues(self, line: Line) -> Bool {
+  line.kept == @open.size and not line.opens_container()
+}
+
+pub fn Nesting.enter(edit self, line: Line) {
+  @open.truncate(line.kept)
+  @open.extend(line.opened)
+}
+
+// Returns what to draw to the left of the next block.
+pub fn Nesting.next_margin(edit self) -> Margin {
+  var margin = Margin {}
+  for edit container in @open {
+    if edit container is :item(item) {
+      blank = " ".repeat(item.marker.char_count())
+      margin.first.add(if item.is_drawn { blank } else { item.marker })
+      margin.rest.add(blank)
+      item.is_drawn = true
+    } else {
+      margin.first.add("│ ")
+      margin.rest.add("│ ")
+    }
+  }
+
+  margin
+}
+
+fn after_quote_mark(content: Str) -> Str? {
+  (try content.trim_start().strip_prefix(">")).trim_prefix(" ")
+}
+
+fn list_item(content: Str) -> Item? {
+  text = content.trim_start()
+  (mark, rest) = text.cut(' ')
+  spaces = (try rest).skip(0, " ")
+
+  // After more spaces than this, the item starts with indented code.
+  indent = content.size - text.size + mark.size + 1 + (if spaces < 4 { spaces } else { 0 })
+  if mark is "-" | "*" | "+" {
+    return if is_rule(text) { none } else { Item { indent, marker: "• " } }
+  }
+
+  digits = try (mark.strip_suffix(".") else mark.strip_suffix(")"))
+  if digits.size > 9 { return none }  // CommonMark's limit
+  number = Int(try digits.parse_digits(10))
+  Item { indent, marker: "{mark} ", step: Step { written: number, shown: number } }
+}
+
+// Returns whether `text` is a line such as `---` or `* * *`.
+pub fn is_rule(text: Str) -> Bool {
+  mark = text.get(0) else return false
+  mark is '-' | '*' | '_'
+    and text.bytes.all(byte => byte == mark or byte == ' ')
+    and text.bytes.count(byte => byte == mark) >= 3
+}
