@@ -3,6 +3,8 @@ import unicode
 import ./pages { Page }
 import ./words { Span }
 
+const spaces = ascii_set(" \n")
+
 // `text` is the page's text at `span`.
 pub data Excerpt { span: Span, text: Str }
 
@@ -14,7 +16,7 @@ pub fn around(page: Page, section: Span, found: Span, columns: Size) -> Excerpt 
   claim section.start <= result.span.start and result.span.end <= section.end
   claim result.span.start <= found.start and found.end <= result.span.end
 
-  before = page.text[section.start..found.start]
+  before = page.text[max(section.start, page.line_start(found.start))..found.start]
   after = page.text[found.end..section.end]
   room = columns - unicode.display_width(page.text_at(found))
 
@@ -26,8 +28,7 @@ pub fn around(page: Page, section: Span, found: Span, columns: Size) -> Excerpt 
   Excerpt { span, text: page.text_at(span) }
 }
 
-// Returns the end of `before`. It starts at its block's start if that fits, and otherwise at a
-// sentence or a word if there's one.
+// Returns the end of `before`. If it doesn't all fit, it starts at a sentence or a word if it can.
 fn lead(before: Str, columns: Int) -> Str {
   claim result.size <= before.size
 
@@ -35,13 +36,13 @@ fn lead(before: Str, columns: Int) -> Str {
   while rest.next_back() is some(char) {
     used += width(char)
     kept = before[rest.size + char.utf8_size()..]
-    if char == '\n' { return kept.trim_start() }
     if used > columns {
-      return kept.cut_text(". ").1 else (if char == ' ' { kept } else { kept.cut(' ').1 else kept })
+      return kept.cut_text(". ").1
+        else (if char.is_space() { kept } else { kept.cut_in(spaces).1 else kept })
     }
   }
 
-  before
+  before.trim_start()
 }
 
 // Returns the start of `after`, ending at a word's end if there's one.

@@ -24,6 +24,10 @@ test "it stays inside its section" {
   expect excerpts("# A\nlast pump\n# B\npump first", "pump", 80) == ["last pump", "pump first"]
 }
 
+test "in a table, it starts with the match's row" {
+  expect excerpts("Code | Fault\n-|-\nE1 | Dry\nE2 | Low flow", "flow", 80) == ["E2\nLow flow"]
+}
+
 test "it quotes the heading only if the body has no match" {
   expect excerpts("# Pump\nPrime it.", "pump", 80) == ["Pump\nPrime it."]
   expect excerpts("# Pump\nPrime the pump.", "pump", 80) == ["Prime the pump."]

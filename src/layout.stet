@@ -1,10 +1,15 @@
 // Breaks a page into rows of a given width. Rows refer to the page's text by offset, so a match
 // can be found on the screen whatever the width is.
 import extra/tui
-import ./pages { Block, BlockKind, Margin, Page }
+import ./pages { Block, BlockKind, Cell, Margin, Page }
 import ./words { Span }
 
 pub type Width = Size where it >= 1
+
+const column_gap = 2
+
+// A table is stacked, one cell under another, rather than squeezed into columns narrower than this.
+const min_column_width = 6
 
 // A `decoration` is drawn but isn't part of the page's text, and so can't be searched for.
 pub type Content = words(BlockKind, Span) | decoration(Text)
@@ -22,9 +27,17 @@ pub type Layout {
 
 pub fn Layout.new(page: Page, width: Width) -> Layout {
   var layout = Layout { width }
-  for block in page.blocks {
+  var next = 0
+  while page.blocks.get(next) is some(block) {
     if block.is_spaced and not layout.rows.is_empty() { layout.rows.push([]) }
-    layout.add_block(page, block)
+    if block.kind is :cell(_) {
+      cells = table_at(page.blocks[next..])
+      layout.add_table(page, cells)
+      next += cells.size
+    } else {
+      layout.add_block(page, block)
+      next += 1
+    }
   }
 
   layout
@@ -51,8 +64,7 @@ fn Layout.add_block(edit self, page: Page, block: Block) {
     block.margin
   }
 
-  // On a narrow screen, the margin gives way to the text.
-  left = min(margin.first.char_count(), @width / 2)
+  left = @margin_width(margin)
   room = @width - left
   @flow(page, block, first, left, room)
   match block.kind {
@@ -61,11 +73,79 @@ fn Layout.add_block(edit self, page: Page, block: Block) {
       @decorate(@rows.size, left, (if level == 1 { "═" } else { "─" }).repeat(length))
     }
     :rule => @decorate(first, left, "─".repeat(room))
-    :heading(_) | :prose | :code => {}
+    :heading(_) | :prose | :code | :cell(_) => {}
   }
 
   @add_margin(margin, first, left)
 }
+
+// Returns the cells of the table that `blocks` starts with.
+fn table_at(blocks: [Block]) -> [Block] {
+  others = blocks[1..].find_where(block => block.is_spaced or block.kind is not :cell(_))
+  if others is some(count) { blocks[..count + 1] } else { blocks }
+}
+
+fn cell_of(block: Block) -> Cell {
+  :cell(cell) = block.kind else panic("a table has only cells")
+  cell
+}
+
+fn Layout.add_table(edit self, page: Page, cells: [Block]) {
+  first = @rows.size
+  margin = cells[0].margin
+  left = @margin_width(margin)
+  widths = column_widths(page, cells, @width - left) else return @stack_cells(page, cells)
+
+  var row = first, column = left
+  for number, block in cells {
+    cell = cell_of(block)
+    if cell.column == 0 {
+      if number > 0 and cell_of(cells[number - 1]).is_header {
+        @decorate(
+          @rows.size,
+          left,
+          widths.map(width => "─".repeat(width)).join(" ".repeat(column_gap)),
+        )
+      }
+
+      (row, column) = (@rows.size, left)
+    }
+
+    @flow(page, block, row, column, widths[cell.column])
+    column += widths[cell.column] + column_gap
+  }
+
+  @add_margin(margin, first, left)
+}
+
+fn Layout.stack_cells(edit self, page: Page, cells: [Block]) {
+  for number, block in cells {
+    if number > 0 and cell_of(block).column == 0 { @rows.push([]) }
+    @add_block(page, block)
+  }
+}
+
+// Narrows the widest columns until the table fits. Returns none if it can't.
+fn column_widths(page: Page, cells: [Block], room: Size) -> List<Size>? {
+  var wanted = List<Size>()
+  for block in cells {
+    column = cell_of(block).column
+    wanted.grow_to(column + 1, 1)
+    wanted[column] = max(wanted[column], tui.display_width(page.text_at(block.span)))
+  }
+
+  gaps = column_gap * (wanted.size - 1)
+  for limit in reverse min_column_width..=room {
+    if wanted.sum(width => min(Int(width), limit)) + gaps <= room {
+      return wanted.map(width => min(width, limit))
+    }
+  }
+
+  none
+}
+
+// On a narrow screen, the margin gives way to the text.
+fn Layout.margin_width(self, margin: Margin) -> Size { min(margin.first.char_count(), @width / 2) }
 
 // Draws a margin beside every row from `first_row` on.
 fn Layout.add_margin(edit self, margin: Margin, first_row: Size, columns: Size) {

@@ -61,6 +61,23 @@ test "deep nesting still leaves room for the text" {
   expect rows_of("> > > > > oil", 8) == ["│ │ oil"]
 }
 
+const faults =
+  "Faults:\n| Code | Meaning |\n|:--|--|\n| E1 | The pump ran dry |\n| E2 | `a\\|b` |\nEnd"
+
+test "a table's columns line up" {
+  expect rows_of(faults, 40).join("/")
+    == "Faults://Code  Meaning/────  ────────────────/E1    The pump ran dry/E2    a|b/End"
+}
+
+test "a table's widest cells wrap, and on a tiny screen they're stacked" {
+  expect rows_of(faults, 14)[4..7] == ["E1    The pump", "      ran dry", "E2    a|b"]
+  expect rows_of(faults, 9)[2..8] == ["Code", "Meaning", "", "E1", "The pump", "ran dry"]
+}
+
+test "a row may have more or fewer cells than the header" {
+  expect rows_of("a | b\n-|-\n| c\nd | | e", 20) == ["a  b", "─  ─  ─", "c", "d     e"]
+}
+
 test "a word that's wider than the page is split" {
   expect rows_of("abcdefgh", 3) == ["abc", "def", "gh"]
 }

@@ -2,7 +2,7 @@
 // file is refused and its words can always be found.
 import ./inline
 import ./nesting { Nesting, is_rule }
-import ./pages { Page, RichText }
+import ./pages { Cell, Page, RichText }
 
 const tab_width = 4
 const code_indent = 4
@@ -13,8 +13,9 @@ type Fence { marks: Text, indent: Size }
 type Parser {
   page: Page,
   references: inline.References,
-  // The lines of the paragraph that's being read, joined by spaces.
-  paragraph: Text = "",
+  // The lines of the paragraph that's being read.
+  paragraph: List<Text> = [],
+  is_in_table: Bool = false,
   fence: Fence? = none,
   nesting: Nesting = Nesting.new(),
   // Whether the next block gets a blank row above it.
@@ -71,6 +72,7 @@ fn Parser.read_line(edit self, text: Str) {
   if not @nesting.continues(line) and not is_carried_on {
     @end_paragraph()
     @nesting.enter(line)
+    @is_in_table = false
   }
 
   @read_content(line.content)
@@ -95,6 +97,7 @@ fn Parser.read_code(edit self, line: Str, fence: Fence) {
 fn Parser.read_content(edit self, line: Str) {
   content = line.trim_start()
   indent = line.size - content.size
+  was_in_table = replace(edit @is_in_table, false)
   if content.is_empty() {
     @leave_space()
   } else if indent >= code_indent and @paragraph.is_empty() {
@@ -106,14 +109,18 @@ fn Parser.read_content(edit self, line: Str) {
     @end_paragraph()
     @add_heading(level, title)
   } else if not @paragraph.is_empty() and underline_level(content) is some(level) {
-    @add_heading(level, replace(edit @paragraph, ""))
+    @add_heading(level, @take_paragraph())
+  } else if is_table_divider(content) and @paragraph.pop() is some(header) {
+    @leave_space()
+    @add_cells(header, is_header: true)
+  } else if was_in_table and content.has('|') {
+    @add_cells(content, is_header: false)
   } else if is_rule(content) {
     @leave_space()
     @add(:rule, "")
     @is_spaced = true
   } else if not @paragraph.is_empty() or definition(content) is none {
-    if not @paragraph.is_empty() { @paragraph.push(' ') }
-    @paragraph.add(content)
+    @paragraph.push(content)
   }
 }
 
@@ -129,8 +136,15 @@ fn Parser.add_heading(edit self, level: Int, title: Str) {
   @is_spaced = true
 }
 
+fn Parser.add_cells(edit self, row: Str, is_header: Bool) {
+  for column, text in cells(row) { @add(:cell(Cell { column, is_header }), text.trim()) }
+  @is_in_table = true
+}
+
+fn Parser.take_paragraph(edit self) -> Text { @paragraph.take().join(" ") }
+
 fn Parser.end_paragraph(edit self) {
-  if not @paragraph.is_empty() { @add(:prose, replace(edit @paragraph, "")) }
+  if not @paragraph.is_empty() { @add(:prose, @take_paragraph()) }
 }
 
 fn Parser.leave_space(edit self) {
@@ -161,6 +175,27 @@ fn definition(content: Str) -> (Text, Text)? {
   target = try inline.destination(try rest)
   if label.starts_with("^") or label.has(']') or target.is_empty() { return none }
   (inline.label_key(label), target)
+}
+
+// Returns whether this is the line under a table's header, such as `|---|:-:|`.
+fn is_table_divider(content: Str) -> Bool {
+  content.has('|') and content.has('-') and content.bytes.all(byte => byte is '|' | '-' | ':' | ' ')
+}
+
+// Splits a table's row at each bar that has no backslash before it.
+fn cells(row: Str) -> List<Text> {
+  var found = List<Text>()
+  for part in row.trim_prefix("|").split('|') {
+    if edit found.last() is some(last) and last.ends_with("\\") {
+      _ = last.pop()
+      last.add("|{part}")
+    } else {
+      found.push(part)
+    }
+  }
+
+  if found.size > 1 and found.last() == "" { found.pop() }
+  found
 }
 
 fn underline_level(content: Str) -> Int? {

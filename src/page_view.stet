@@ -132,6 +132,7 @@ fn block_style(kind: BlockKind) -> Style {
   match kind {
     :heading(level) => if level <= 3 { styles.accent } else { styles.strong }
     :code => styles.code
+    :cell(cell) => if cell.is_header { styles.strong } else { styles.plain }
     :prose | :rule => styles.plain
   }
 }

@@ -1,12 +1,16 @@
 // A manual page once its markup has been read.
 import ./words { Span }
 
-pub type BlockKind = heading(level: Int) | prose | code | rule
+// A table is a run of cells, row by row, and begins with its header.
+pub data Cell { column: Size, is_header: Bool }
+
+pub type BlockKind = heading(level: Int) | prose | code | rule | cell(Cell)
 
 // The bullets, numbers and quote bars to the left of a block's first row, and of its other rows.
 pub data Margin { first: Text = "", rest: Text = "" }
 
-// A heading, a paragraph or one line of code. `is_spaced` asks for a blank row above it.
+// A heading, a paragraph, a table's cell or one line of code. `is_spaced` asks for a blank row
+// above it.
 pub data Block { kind: BlockKind, span: Span, margin: Margin, is_spaced: Bool }
 
 pub data Look { is_strong: Bool = false, is_emphasized: Bool = false, is_code: Bool = false }
@@ -37,6 +41,13 @@ pub data Page {
 pub fn Page.text_at(self, span: Span) -> Str { @text[span.start..span.end] }
 
 pub fn Page.starts_block(self, at: Size) -> Bool { at == 0 or @text[at - 1] == '\n' }
+
+// Returns where the block that holds `at` starts, or for a cell, where its table's row does.
+pub fn Page.line_start(self, at: Size) -> Size {
+  number = @blocks.partition_point(block => block.span.end < at)
+  first = if @blocks[number].kind is :cell(cell) { number - cell.column } else { number }
+  @blocks[first].span.start
+}
 
 // Returns the first heading, or the file's path if there's none.
 pub fn Page.title(self) -> Str {
