@@ -3,6 +3,9 @@ import unicode
 import ./pages { Page }
 import ./words { Span }
 
+// What to draw where one block ends and the next begins, so that they don't read as one sentence.
+pub const block_break = " · "
+
 const spaces = ascii_set(" \n")
 
 // `text` is the page's text at `span`.
@@ -18,12 +21,12 @@ pub fn around(page: Page, section: Span, found: Span, columns: Size) -> Excerpt 
 
   before = page.text[max(section.start, page.line_start(found.start))..found.start]
   after = page.text[found.end..section.end]
-  room = columns - unicode.display_width(page.text_at(found))
+  room = columns - width_of(page.text_at(found))
 
   // What follows a match matters more, so it has the first call on three quarters of the room.
-  reserved = unicode.display_width(tail(after, room - room / 4))
+  reserved = width_of(tail(after, room - room / 4))
   kept_before = lead(before, room - reserved)
-  kept_after = tail(after, room - unicode.display_width(kept_before))
+  kept_after = tail(after, room - width_of(kept_before))
   span = Span { start: found.start - kept_before.size, end: found.end + kept_after.size }
   Excerpt { span, text: page.text_at(span) }
 }
@@ -59,7 +62,8 @@ fn tail(after: Str, columns: Int) -> Str {
   after
 }
 
-// A line break is drawn as a space.
 fn width(char: Char) -> Int {
-  if char == '\n' { 1 } else { unicode.char_width(char) }
+  if char == '\n' { block_break.char_count() } else { unicode.char_width(char) }
 }
+
+fn width_of(text: Str) -> Int { text.char_list().sum(char => width(char)) }

@@ -42,6 +42,8 @@ pub fn Page.text_at(self, span: Span) -> Str { @text[span.start..span.end] }
 
 pub fn Page.starts_block(self, at: Size) -> Bool { at == 0 or @text[at - 1] == '\n' }
 
+pub fn Page.ends_block(self, at: Size) -> Bool { @text[at] == '\n' }
+
 // Returns where the block that holds `at` starts, or for a cell, where its table's row does.
 pub fn Page.line_start(self, at: Size) -> Size {
   number = @blocks.partition_point(block => block.span.end < at)

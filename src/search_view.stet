@@ -123,10 +123,11 @@ fn excerpt_runs(page: Page, section: Span, found: Found, width: Size) -> List<Ru
   excerpt =
     excerpts.around(page, section, found.quoted, excerpt_rows * max(width - wrapping_slack, 0))
   span = excerpt.span
-  var runs = with_matches(excerpt.text.replace("\n", " "), span, styles.plain, found)
+  var runs = with_matches(excerpt.text, span, styles.plain, found)
+  for edit run in runs { run.text = run.text.replace("\n", excerpts.block_break) }
   ellipsis = Run { text: "…", style: styles.muted }
   if not page.starts_block(span.start) { runs.insert(0, ellipsis) }
-  if span.end < section.end { runs.push(ellipsis) }
+  if not page.ends_block(span.end) { runs.push(ellipsis) }
   runs
 }
 

@@ -53,6 +53,11 @@ test "a result has its heading, its page and an excerpt" {
   ]
 }
 
+test "an excerpt shows where its blocks meet" {
+  var screen = Screen.new(["# Codes\nCode | Fault\n-|-\nE2 | Low flow\n\nCall us."])
+  expect screen.press("flow").lines()[4] == "▌ E2 · Low flow · Call us."
+}
+
 test "each key narrows the results, and the matches are marked" {
   var screen = Screen.new([pump, boiler])
   expect screen.press("fi").contains("3 sections")
