@@ -74,7 +74,7 @@ pub fn App.follow_link(edit self, window: Window) {
 
   if not destination.is_exact { @notice = "No such heading: {target}" }
   var opened = @reader_for(destination.page, window)
-  opened.scroll_to(destination.offset)
+  opened.jump_to(destination.offset)
   if replace(edit @reader, opened) is some(left) { @trail.push(left) }
 }
 

@@ -33,9 +33,12 @@ pub fn Reader.new(number: Size, page: Page, take matches: List<Span>, window: Wi
 pub fn Reader.shows(self, offset: Size) -> Bool { @top <= @layout.row_of(offset) < @top + @height }
 
 // Scrolls by this many rows, and stops at either end of the page.
-pub fn Reader.scroll(edit self, rows: Int) { @top = (@top + rows).clamp(0, @last_top()) }
+pub fn Reader.scroll(edit self, rows: Int) { @top = (@top + rows).clamp(0, max(@last_top(), @top)) }
 
-pub fn Reader.scroll_to(edit self, offset: Size) { @top = min(@layout.row_of(offset), @last_top()) }
+// Puts `offset` on the top row, even near the page's end, so that it's clear where a link has led.
+pub fn Reader.jump_to(edit self, offset: Size) { @top = @layout.row_of(offset) }
+
+fn Reader.scroll_to(edit self, offset: Size) { @top = min(@layout.row_of(offset), @last_top()) }
 
 fn Reader.last_top(self) -> Size { max(@layout.rows.size - @height, 0) }
 
@@ -67,7 +70,7 @@ pub fn Reader.visible_focus(self) -> Focus? {
 }
 
 // Moves the focus to the next or previous stop of this kind, and goes around at the ends. If the
-// focus isn't on one that's visible, it starts from what's on the screen.
+// focus isn't visible, it starts from what's on the screen.
 pub fn Reader.hop(edit self, stop: Stop, direction: Direction) {
   claim if not @stops(stop).is_empty() {
     @focus is some(focus) and @stops(stop).has(focus.span) and @shows(focus.span.start)
@@ -75,12 +78,14 @@ pub fn Reader.hop(edit self, stop: Stop, direction: Direction) {
 
   stops = @stops(stop)
   if stops.is_empty() { return }
-  next = if @visible_focus() is some(focus) and focus.stop == stop {
-    if direction is :forward { focus.number + 1 } else { focus.number - 1 }
-  } else if direction is :forward {
-    stops.find_where(span => @layout.row_of(span.start) >= @top) else 0
-  } else {
-    stops.find_last_where(span => @layout.row_of(span.start) < @top + @height) else -1
+  next = match (@visible_focus(), direction) {
+    (some(focus), :forward) if focus.stop == stop => focus.number + 1
+    (some(focus), :backward) if focus.stop == stop => focus.number - 1
+    (some(focus), :forward) => stops.find_where(span => span.end > focus.span.start) else 0
+    (some(focus), :backward) => stops.find_last_where(span => span.start < focus.span.end) else -1
+    (none, :forward) => stops.find_where(span => @layout.row_of(span.start) >= @top) else 0
+    (none, :backward) =>
+      stops.find_last_where(span => @layout.row_of(span.start) < @top + @height) else -1
   }
 
   number = next.floor_mod(stops.size)

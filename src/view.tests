@@ -186,7 +186,7 @@ test "Tab and Shift-Tab go through the links" {
 test "Enter follows a link to its heading, and Left retraces each step" {
   var screen = Screen.new([contents, gauge])
   results = screen.press("renamed")
-  first = screen.press("\r\t")
+  first = screen.press("\r\t\t")
   expect screen.press("\r").lines()[2] == " Glass"
   second = screen.press("\t")
   expect screen.press("\r").starts_with(" Contents")
@@ -208,4 +208,15 @@ test "Esc leaves the whole trail" {
   var screen = Screen.new([contents, gauge])
   _ = screen.press("\r\t\r")
   expect screen.press(escape).contains("2 pages") and screen.press("\r{left}").contains("2 pages")
+}
+
+test "Tab goes from a match to the link beside it" {
+  var screen = Screen.new([contents, gauge])
+  expect screen.press("web\r\t").ends_with("Enter follows https://a.example")
+}
+
+test "a link to a page's last section puts that at the top" {
+  var screen = Screen.new(["[Seals](#seals)\n# Seals\nKeep them wet."])
+  expect screen.press("\r\t\r").lines()[2] == " Seals" and screen.press(down).lines()[2] == " Seals"
+  expect screen.press("g").lines()[2..4] == [" Seals", ""]
 }
