@@ -144,8 +144,10 @@ fn column_widths(page: Page, cells: [Block], room: Size) -> List<Size>? {
   none
 }
 
-// On a narrow screen, the margin gives way to the text.
-fn Layout.margin_width(self, margin: Margin) -> Size { min(margin.first.char_count(), @width / 2) }
+// On a narrow screen, the margin gives way to the text, which keeps more than half.
+fn Layout.margin_width(self, margin: Margin) -> Size {
+  min(margin.first.char_count(), (@width - 1) / 2)
+}
 
 // Draws a margin beside every row from `first_row` on.
 fn Layout.add_margin(edit self, margin: Margin, first_row: Size, columns: Size) {

@@ -58,7 +58,8 @@ test "quotes and code may be inside an item, and end with it" {
 }
 
 test "deep nesting still leaves room for the text" {
-  expect rows_of("> > > > > oil", 8) == ["│ │ oil"]
+  expect rows_of("> > > > > oil", 9) == ["│ │ oil"]
+  expect rows_of("    滤芯", 2) == ["滤", "芯"]
 }
 
 const faults =
