@@ -44,10 +44,10 @@ fn Reader.last_top(self) -> Size { max(@layout.rows.size - @height, 0) }
 
 // Focuses on the match that covers `opening`, and shows it with its section's heading if both fit.
 pub fn Reader.open_at(edit self, section: Span, opening: Span) {
-  require @matches.any(span => covers(span, opening))
   claim @focus is some(focus) and covers(focus.span, opening) and @shows(focus.span.start)
 
-  number = @matches.find_where(span => covers(span, opening)) else panic("it's required")
+  number = @matches.find_where(span => covers(span, opening))
+    else panic("a result's match is one of its page's")
   @scroll_to(section.start)
 
   // A match that's barely on the screen would leave the rest of its passage below the edge.

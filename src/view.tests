@@ -1,6 +1,6 @@
 // A Session runs the view with no terminal.
 import extra/tui { Frame }
-import ./helpers { library_of }
+import ./helpers { any_page, library_of }
 
 const down = "\x1b[B"
 const escape = "\x1b"
@@ -219,4 +219,64 @@ test "a link to a page's last section puts that at the top" {
   var screen = Screen.new(["[Seals](#seals)\n# Seals\nKeep them wet."])
   expect screen.press("\r\t\r").lines()[2] == " Seals" and screen.press(down).lines()[2] == " Seals"
   expect screen.press("g").lines()[2..4] == [" Seals", ""]
+}
+
+type Action = type_word(u8) | press(u8) | resize(columns: u8, rows: u8)
+
+const typed_words: List<Text> = ["pump", "val", "oil ", "滤", "\"", " -", " ", "pmup", "47"]
+
+const commands: List<Text> = [
+  "\r",
+  "\r",
+  "\t",
+  "\t",
+  back_tab,
+  "n",
+  "p",
+  " ",
+  "b",
+  "G",
+  down,
+  left,
+  escape,
+  "\x7f",
+]
+
+test "whatever is pressed, an opened result or a hop shows its match" (
+  first: List<u8>,
+  second: List<u8>,
+  actions: List<Action>,
+) {
+  var screen = Screen.new([any_page(first), "# Pump\n{any_page(second)}", contents])
+  for action in actions.first_items(30) {
+    was_listing = screen.app.reader is none and not screen.app.results.is_empty()
+    key = match action {
+      :type_word(choice) => if screen.app.reader is none {
+        typed_words[choice % typed_words.size]
+      } else {
+        "n"
+      }
+      :press(choice) => commands[choice % commands.size]
+      :resize(columns, rows) => {
+        screen.session.resize((columns % 60, rows % 20))
+        ""
+      }
+    }
+
+    _ = screen.press(key)
+    if screen.session.has_quit() { return }
+    open = screen.app.reader else continue
+    frame = screen.frame()
+    is_hop = if key == "\r" {
+      was_listing
+    } else {
+      key is "n" | "p" and not open.matches.is_empty()
+    }
+
+    if is_hop and frame.columns >= 6 and frame.rows >= 4 {
+      focus = open.focus else panic("a match has the focus")
+      text = copy screen.app.library.pages[open.page].text_at(focus.span)
+      expect screen.in_style(styles.focused_match).any(shown => shown.contains(text.first_chars(1)))
+    }
+  }
 }
