@@ -12,3 +12,30 @@
 5. A correction is always a word that the manuals use.
 6. When I open a result or hop to a match, that match is on the screen.
 7. My manuals are never changed, and nothing outside their folder is read.
+
+## Other rules
+Searching:
+- An unquoted word of four or more characters also finds longer words that start with it, and so does any word while it's the last thing typed. Whole words count for more.
+- An exclusion is always exact, and applies to one section and not its page. A query that only excludes finds nothing.
+- Only a single leading minus excludes, so `--force` looks for "force". To look for -40, quote it.
+- A quote that isn't closed runs to the end of the query. Curly quotes work too.
+- A phrase may cross punctuation or a wrapped line, but not the end of a heading, a paragraph, a list item, a table's cell or a line of code.
+- In Chinese, Japanese, Thai, Lao, Khmer and Burmese, each character counts as a word.
+- A section runs to the next heading of any level. Text above the first heading is a section too.
+- Rare words, short headings, short sections and words that are near each other rank higher. Ties stay in the order of the files.
+- A result opens at its heading if that has the whole query, and otherwise at the 18 words of its body that have the most of it.
+- An excerpt comes from the body unless only the heading matches. It shows " · " where two blocks meet, and "…" where it cuts one.
+- A correction is offered for each word that no manual has: within one typo from three characters up, and two from six. Numbers aren't corrected.
+
+Reading:
+- n and p visit the matches in the whole page, including a page that a link led to, and go around at the ends.
+- A link can lead only to a loaded page. Its path is relative to its page, or to the top folder if it starts with a slash, and x or x.html finds x.md. Anchors are named as on GitHub.
+- A link that leads nowhere says so. One whose heading is missing says so and opens the page's top.
+- The Markdown that's understood is headings, paragraphs, lists, quotes, code, tables, rules, emphasis, links and six common entities. A picture shows its description, front matter is hidden, a forced line break is a space, and HTML is shown as written.
+- A star or an underscore inside a word doesn't start emphasis, so 2\*3\*4 stays as it is.
+- Steps that are all written with the same number are counted up from it.
+
+Loading:
+- The folder is read once, at the start. Names that begin with a dot are ignored.
+- Symbolic links, files that can't be read and files with a NUL byte (such as UTF-16) are skipped. Other bytes that aren't UTF-8 are shown as U+FFFD. The first screen counts all of these, and standard error names them.
+- It exits with 1 if the folder can't be listed or has no manuals, or if there's no terminal.
