@@ -39,7 +39,7 @@ Case, accents and punctuation are ignored. Try these on the sample:
 ## How sure it is
 Proved:
 - The index finds a phrase wherever its words are adjacent and in order, and nowhere else. Splitting pages and queries into words, and giving the index those words, are only tested.
-- A section is listed exactly when the index has every wanted phrase in it and no excluded one, and the list is in order of score.
+- If the query looks for anything, a section is listed exactly when the index has every wanted phrase in it and no excluded one, and the list is in order of score.
 - Other things being equal, a match scores more in a heading than in the body, and for a query of one word or phrase, no number of matches in a body beats one in a heading. Counting a section's matches for its score is only tested.
 - An excerpt is one continuous piece of the section that it's cut from, and holds the whole match that it's cut around. That the match lies in that section is checked on every call. Choosing the match and drawing the excerpt are only tested.
 - After you open a result or hop, the row on which the match starts is among those scrolled into view. Working out that row and drawing it are only tested.

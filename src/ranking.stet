@@ -79,7 +79,6 @@ pub proof fn heading_outranks_body(higher: [Tally], lower: [Tally], shape: Shape
   claim score(higher, shape) > score(lower, shape)
 
   prove exact_worth(higher[term], shape) > exact_worth(lower[term], shape)
-  prove higher == lower.with_item_at(term, higher[term])
 }
 
 // Repeating a word in the body can't bury the section that's named after it, whatever their sizes.
