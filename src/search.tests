@@ -39,6 +39,34 @@ test "a match in a heading outranks any number in a body" {
     == "Pump, Care"
 }
 
+const pump_uses = "# Starting\nStart the pump.\n# Stopping\nStop the pump."
+const filters = "# Filter\nPump check weekly.\n# Pump filter\nCheck weekly.\n{pump_uses}"
+
+test "a common word counts for more in a heading, though it makes the heading longer" {
+  typed = each("pump filter", "filter pump", `"pump" "filter"`, "pump filter weekly")
+  expect headings([filters], typed) == "Pump filter, Filter"
+}
+
+test "so does the start of a word" {
+  source = "# Filter\nPumps need checks.\n# Pumps filter\nNeed checks.\n{pump_uses}"
+  expect headings([source], each("pump filter", "pump filter checks")) == "Pumps filter, Filter"
+}
+
+test "a word that wasn't typed still makes a heading longer" {
+  expect headings([filters], "filter") == "Filter, Pump filter"
+  expect headings([filters], "pump") == "Pump filter, Filter, Starting, Stopping"
+}
+
+test "the order of a heading's words doesn't matter" {
+  source = "# Pump filter\nCheck weekly.\n# Filter pump\nCheck weekly.\n{pump_uses}"
+  expect headings([source], "pump filter") == "Pump filter, Filter pump"
+}
+
+test "a match counts for more as a heading than in text that has no heading" {
+  common = "# Use\npump\n".repeat(40)
+  expect headings(["pumps filter", "# Pumps\nfilter", common], "pump filter") == "Pumps, "
+}
+
 test "a short heading comes before a long one" {
   expect headings(["# Ordering a new filter\n# Filter"], "filter")
     == "Filter, Ordering a new filter"
