@@ -166,3 +166,65 @@ test "swapping a match into the heading raises a section" (
     expect run(library_of([lower, higher]), query.parse(typed))[0].section == 1
   }
 }
+
+// What a generated query can ask for, and two texts that match it.
+table Ask    | typed: Str     | whole: Str   | longer: Str {
+  pump       | "pump"         | "pump"       | "pumps"
+  seal       | "seal"         | "seal"       | "sealant"
+  oil        | `"oil"`        | "oil"        | "oil"
+  valve      | "valve"        | "valve"      | "valves"
+  main_valve | `"main valve"` | "main valve" | "main valve"
+  error_code | "E-02-b"       | "E-02-b"     | "E-02-b"
+}
+
+type Mention { ask: Ask, is_longer: Bool }
+type Piece = mention(Mention) | other_word | long_aside | paragraph_break
+type Pieces = List<Piece> where it.size <= 8
+
+fn Mention.text(self) -> Str {
+  if @is_longer { @ask.longer } else { @ask.whole }
+}
+
+fn written(pieces: [Piece], paragraph_break: Str) -> Text {
+  pieces
+    .map(piece => match piece {
+      :mention(mention) => "{mention.text()} "
+      :other_word => "check "
+      :long_aside => filler
+      :paragraph_break => "{paragraph_break}"
+    })
+    .join("")
+}
+
+// A section with nothing in its heading is written as text above a page's first heading.
+fn page_of(heading: Str, body: Str) -> Text {
+  if heading.is_blank() { "{body}" } else { "# {heading}\n{body}" }
+}
+
+// Returns a page of other sections, which make those words far more common than the rest.
+fn page_repeating(common: [Ask]) -> Text {
+  "# Use\n{Ask.all.filter(ask => common.has(ask)).map(ask => ask.whole).join(" ")}\n".repeat(40)
+}
+
+fn typed_for(asks: [Ask]) -> Text { asks.map(ask => ask.typed).join(" ") }
+
+test "moving a match into the heading raises a section" (
+  moved: Mention,
+  others: List<Ask>,
+  common: List<Ask>,
+  heading: Pieces,
+  before: Pieces,
+  after: Pieces,
+) {
+  top = written(heading, "")
+  (start, end) = (written(before, "\n\n"), written(after, "\n\n"))
+  missing = others.filter(ask => not "{top}{start}{end}".contains(ask.whole))
+  rest = "{end}{missing.map(ask => ask.whole).join(" ")}"
+  lower = page_of(top, "{start}{moved.text()} {rest}")
+  higher = page_of(each("{top}{moved.text()}", "{moved.text()} {top}"), "{start}{rest}")
+
+  // The lower one is first in the files, so that a tie fails too.
+  library = library_of([lower, higher, page_repeating(common)])
+  order = run(library, query.parse(typed_for([moved.ask] + others))).map(found => found.section)
+  expect order.filter(section => section < 2) == [1, 0]
+}
