@@ -1,13 +1,12 @@
 # Notes
 
 ## Open questions
-- SPEC.md doesn't name the markup. It's taken to be Markdown.
-- SPEC.md doesn't say whether a section has to hold every typed word. Here it does, so that typing more narrows the list.
+- Moving a match can break up another, as taking "main" out of "main valve" does for the query `main "main valve"`. That section has lost a match, so it's taken not to be "otherwise the same" in rule 3, and it may rank lower.
 
 ## Rules that must always hold
 1. A phrase that I quote matches only where its words are next to each other and in my order.
 2. A section is listed if it has everything that I asked for and nothing that I excluded, and never otherwise.
-3. Other things being equal, a match in a heading outranks one in the body.
+3. Moving a match from a section's body into its heading puts it above a section that's otherwise the same.
 4. Every excerpt is one continuous piece of its section, and has a match in it.
 5. A correction is always a word that the manuals use.
 6. When I open a result or hop to a match, that match is on the screen.
@@ -23,6 +22,7 @@ Searching:
 - In Chinese, Japanese, Thai, Lao, Khmer and Burmese, each character counts as a word.
 - A section runs to the next heading of any level. Text above the first heading is a section too.
 - Rare words, short headings, short sections and words that are near each other rank higher. Ties stay in the order of the files.
+- Only the words that don't match make a heading long.
 - A result opens at its heading if that has the whole query, and otherwise at the 18 words of its body that have the most of it.
 - An excerpt comes from the body unless only the heading matches. It shows " · " where two blocks meet, and "…" where it cuts one.
 - A correction is offered for each word that no manual has: within one typo from three characters up, and two from six. Numbers aren't corrected.
@@ -31,7 +31,7 @@ Reading:
 - n and p visit the matches in the whole page, including a page that a link led to, and go around at the ends.
 - A link can lead only to a loaded page. Its path is relative to its page, or to the top folder if it starts with a slash, and x or x.html finds x.md. Anchors are named as on GitHub.
 - A link that leads nowhere says so. One whose heading is missing says so and opens the page's top.
-- The Markdown that's understood is headings, paragraphs, lists, quotes, code, tables, rules, emphasis, links and six common entities. A picture shows its description, front matter is hidden, a forced line break is a space, and HTML is shown as written.
+- The markup is Markdown. What's understood is headings, paragraphs, lists, quotes, code, tables, rules, emphasis, links and six common entities. A picture shows its description, front matter is hidden, a forced line break is a space, and HTML is shown as written.
 - A star or an underscore inside a word doesn't start emphasis, so 2\*3\*4 stays as it is.
 - Steps that are all written with the same number are counted up from it.
 

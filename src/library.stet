@@ -7,6 +7,12 @@ import ./words { Span }
 // `first..body` are its heading's.
 pub data IndexedSection { page: Size, section: Section, first: Size, body: Size, end: Size }
 
+// A heading that has any words is followed by a gap, which this leaves out.
+pub fn IndexedSection.heading_words(self) -> Size { max(@body - @first - 1, 0) }
+
+// Counts that gap even if there's none, so that moving a word into an empty heading adds nothing.
+pub fn IndexedSection.length(self) -> Size { @heading_words() + 1 + @end - @body }
+
 // `spans` says where in its page the word at each position is.
 pub type Library {
   pub readonly pages: List<Page> = [],

@@ -21,8 +21,10 @@ const base_damping = 30
 // `is_near` says that it's in the heading or the best passage, and so is read with the others.
 pub data Tally { rarity: Size, heading: Size, body: Size, is_near: Bool }
 
+// A heading's length is taken to be the query's, plus the `unmatched_words` that it has besides. If
+// its matches counted, one more would lower the worth of the rest, which may be far rarer.
 // `length_percent` compares the section's number of words with the average section's.
-pub data Shape { heading_words: Size, length_percent: Size }
+pub data Shape { query_words: Size, unmatched_words: Size, length_percent: Size }
 
 // Returns more for a phrase that fewer sections have. It's never 0, so every phrase counts.
 pub fn rarity(holding: Size, total: Size) -> Size {
@@ -49,7 +51,7 @@ fn worth(tally: Tally, shape: Shape) -> Int {
 }
 
 fn heading_worth(weight: Size, shape: Shape) -> Int {
-  weight * (heading_floor + short_heading_bonus / (shape.heading_words + 1))
+  weight * (heading_floor + short_heading_bonus / (shape.query_words + shape.unmatched_words + 2))
 }
 
 // Each repeat adds less than the last, and a long section needs more of them.
@@ -62,7 +64,7 @@ fn body_worth(weight: Size, shape: Shape) -> Int {
 
 // `worth` with no limit on its numbers, since a proof can't add up calls that might overflow.
 spec fn exact_worth(tally: Tally, shape: Shape) -> Int {
-  per_weight = heading_floor + short_heading_bonus / (shape.heading_words + 1)
+  per_weight = heading_floor + short_heading_bonus / (shape.query_words + shape.unmatched_words + 2)
   percent = 100 * tally.body / whole_weight
   body = body_ceiling * percent / (percent + base_damping + shape.length_percent)
   tally.rarity * (tally.heading * per_weight + body + if tally.is_near { near_bonus } else { 0 })

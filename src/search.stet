@@ -124,6 +124,19 @@ fn merged(matches: [Match]) -> List<Span> {
   spans
 }
 
+// Counts a word once, however many of the matches it's in. They have to be in order.
+fn words_covered(matches: [Match], wanted: [Lookup]) -> Size {
+  var count = 0, covered_to = 0
+  for found in matches {
+    end = found.position + wanted[found.term].phrase.size
+    if end <= covered_to { continue }
+    count += end - max(found.position, covered_to)
+    covered_to = end
+  }
+
+  count
+}
+
 fn weight_of(matches: [Match], term: Size) -> Size {
   matches.sum(found => if found.term == term { Int(found.weight) } else { 0 })
 }
@@ -150,17 +163,23 @@ fn assess(library: Library, number: Size, wanted: [Lookup]) -> Found {
   // A listed section has every term, so what its heading lacks is in its body.
   Found {
     section: number,
-    score: ranking.score(tallies, shape_of(library, section)),
+    score: ranking.score(tallies, shape_of(library, section, wanted, heading)),
     matches: merged(heading + body),
     opening: if terms.all(term => term.is_in_heading) { heading[0].span } else { passage[0].span },
     quoted: if passage.is_empty() { heading[0].span } else { passage[0].span },
   }
 }
 
-fn shape_of(library: Library, section: IndexedSection) -> Shape {
-  length = section.end - section.first
+// `heading` has the matches in the section's heading, in order.
+fn shape_of(
+  library: Library,
+  section: IndexedSection,
+  wanted: [Lookup],
+  heading: [Match],
+) -> Shape {
   Shape {
-    heading_words: section.body - section.first,
-    length_percent: 100 * length * library.sections.size / library.index.size(),
+    query_words: wanted.sum(lookup => lookup.phrase.size),
+    unmatched_words: section.heading_words() - words_covered(heading, wanted),
+    length_percent: 100 * section.length() * library.sections.size / library.index.size(),
   }
 }

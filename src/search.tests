@@ -57,6 +57,13 @@ test "a word that wasn't typed still makes a heading longer" {
   expect headings([filters], "pump") == "Pump filter, Filter, Starting, Stopping"
 }
 
+test "a heading's word is discounted once, however many matches it's in" {
+  source = "# Old main valve seal\n# Main valve seal\n# Old spare main valve seal"
+  typed = each(`"main valve" "valve seal"`, `"main valve seal" valve`, `main "main valve seal" se`)
+  expect headings([source], typed)
+    == "Main valve seal, Old main valve seal, Old spare main valve seal"
+}
+
 test "the order of a heading's words doesn't matter" {
   source = "# Pump filter\nCheck weekly.\n# Filter pump\nCheck weekly.\n{pump_uses}"
   expect headings([source], "pump filter") == "Pump filter, Filter pump"
