@@ -1,5 +1,6 @@
 // How much a section's matches are worth. It's BM25 with a field for the heading, in whole numbers
 // so that the order can be proved.
+part proofs/ranking
 
 // A whole word counts for more than one that only starts with what was typed.
 pub const whole_weight = 4
@@ -64,23 +65,60 @@ fn body_worth(weight: Size, shape: Shape) -> Int {
 
 // `worth` with no limit on its numbers, since a proof can't add up calls that might overflow.
 spec fn exact_worth(tally: Tally, shape: Shape) -> Int {
-  per_weight = heading_floor + short_heading_bonus / (shape.query_words + shape.unmatched_words + 2)
-  percent = 100 * tally.body / whole_weight
-  body = body_ceiling * percent / (percent + base_damping + shape.length_percent)
-  tally.rarity * (tally.heading * per_weight + body + if tally.is_near { near_bonus } else { 0 })
+  tally.rarity * exact_matches(tally, shape) + near_bonus * nearness(tally)
 }
 
-// Of two sections that differ only in that some matches have moved from the body to the heading,
-// the one with more in its heading scores higher.
-pub proof fn heading_outranks_body(higher: [Tally], lower: [Tally], shape: Shape, term: Size) {
-  require higher.size == lower.size, term < higher.size
-  require every other in 0..higher.size { other == term or higher[other] == lower[other] }
-  require higher[term].rarity == lower[term].rarity, higher[term].rarity > 0
-  require higher[term].heading > lower[term].heading
+spec fn exact_matches(tally: Tally, shape: Shape) -> Int {
+  tally.heading * exact_per_weight(shape) + exact_body(tally.body, shape)
+}
 
-  claim score(higher, shape) > score(lower, shape)
+spec fn exact_per_weight(shape: Shape) -> Int {
+  heading_floor + short_heading_bonus / (shape.query_words + shape.unmatched_words + 2)
+}
 
-  prove exact_worth(higher[term], shape) > exact_worth(lower[term], shape)
+spec fn exact_body(weight: Size, shape: Shape) -> Int {
+  percent = 100 * weight / whole_weight
+  body_ceiling * percent / (percent + base_damping + shape.length_percent)
+}
+
+spec fn nearness(tally: Tally) -> Int {
+  if tally.is_near { tally.rarity } else { 0 }
+}
+
+// No match has left the heading, and the body only has fewer if the heading has more.
+spec fn Tally.is_no_worse_than(self, other: Tally) -> Bool {
+  @rarity == other.rarity
+    and (@heading > other.heading or (@heading == other.heading and @body >= other.body))
+}
+
+spec fn Shape.is_no_longer_than(self, other: Shape) -> Bool {
+  @query_words == other.query_words
+    and @unmatched_words <= other.unmatched_words
+    and @length_percent <= other.length_percent
+}
+
+// Moving a match of `term` from the body into the heading raises the score, whatever the rarities.
+// Other terms' matches may move with it, as the words of a phrase do. The rest of the body closes
+// up, so another passage may become the best, and the section may get shorter.
+pub proof fn heading_outranks_body(
+  higher: [Tally],
+  lower: [Tally],
+  a: Shape,
+  b: Shape,
+  term: Size,
+) {
+  require higher.size == lower.size, term < higher.size, a.is_no_longer_than(b)
+  require every at, tally in higher { tally.is_no_worse_than(lower[at]) }
+  require higher[term].heading > lower[term].heading, higher[term].rarity > 0
+  require higher.without(term).sum(nearness) >= lower.without(term).sum(nearness)
+
+  claim score(higher, a) > score(lower, b)
+
+  term_keeps_its_worth(higher[term], lower[term], a, b)
+  terms_keep_their_worth(higher.without(term), lower.without(term), a, b)
+  sum_without(higher, term, tally => exact_worth(tally, a))
+  sum_without(lower, term, tally => exact_worth(tally, b))
+  prove exact_worth(higher[term], a) > exact_worth(lower[term], b)
 }
 
 // Repeating a word in the body can't bury the section that's named after it, whatever their sizes.

@@ -1,0 +1,55 @@
+// The lemmas behind `heading_outranks_body`.
+part of ranking
+
+// One more match in the heading is worth more than all that the body can give, nearness included.
+proof fn term_keeps_its_worth(higher: Tally, lower: Tally, a: Shape, b: Shape) {
+  require higher.is_no_worse_than(lower), a.is_no_longer_than(b)
+
+  claim exact_matches(higher, a) >= exact_matches(lower, b)
+  claim if higher.heading > lower.heading {
+    exact_matches(higher, a) > exact_matches(lower, b) + near_bonus
+  }
+
+  prove exact_per_weight(a) >= exact_per_weight(b)
+  prove 0 <= exact_body(higher.body, a) and exact_body(lower.body, b) < body_ceiling
+
+  if higher.body >= lower.body {
+    share_grows(
+      100 * higher.body / whole_weight,
+      base_damping + a.length_percent,
+      100 * lower.body / whole_weight,
+      base_damping + b.length_percent,
+    )
+    prove exact_body(higher.body, a) >= exact_body(lower.body, b)
+  }
+}
+
+proof fn share_grows(part: Int, rest: Int, less: Int, more: Int) {
+  require 0 <= less <= part, 0 < rest <= more
+
+  claim body_ceiling * part / (part + rest) >= body_ceiling * less / (less + more)
+
+  share = body_ceiling * less / (less + more)
+  prove share * (less + more) <= body_ceiling * less
+  prove 0 <= share <= body_ceiling
+  prove share * rest <= share * more
+  prove (body_ceiling - share) * less <= (body_ceiling - share) * part
+  prove share * (part + rest) <= body_ceiling * part
+}
+
+// Nearness is taken out, since it can pass from one term to another.
+proof fn terms_keep_their_worth(higher: [Tally], lower: [Tally], a: Shape, b: Shape) {
+  require higher.size == lower.size, a.is_no_longer_than(b)
+  require every at, tally in higher { tally.is_no_worse_than(lower[at]) }
+
+  claim higher.sum(tally => exact_worth(tally, a)) - near_bonus * higher.sum(nearness)
+    >= lower.sum(tally => exact_worth(tally, b)) - near_bonus * lower.sum(nearness)
+
+  if higher.size > 0 {
+    last = higher.size - 1
+    terms_keep_their_worth(higher[..last], lower[..last], a, b)
+    term_keeps_its_worth(higher[last], lower[last], a, b)
+    prove higher[last].rarity * exact_matches(higher[last], a)
+      >= lower[last].rarity * exact_matches(lower[last], b)
+  }
+}
