@@ -74,6 +74,24 @@ test "a match counts for more as a heading than in text that has no heading" {
   expect headings(["pumps filter", "# Pumps\nfilter", common], "pump filter") == "Pumps, "
 }
 
+test "a heading with the whole query comes before one that repeats a part of it" {
+  source = """
+    # Pump to pump piping
+    Check each seal.
+    # Replacing the pump seal
+    Check it.
+    # Storage
+    Keep each seal dry.
+    """
+
+  expect headings([source], "pump seal") == "Replacing the pump seal, Pump to pump piping"
+}
+
+test "a long heading with the whole query comes before a short one with its rarest word" {
+  source = "# Filter\npump\n# Ordering a new filter for the pump\n{pump_uses}"
+  expect headings([source], "pump filter") == "Ordering a new filter for the pump, Filter"
+}
+
 test "a short heading comes before a long one" {
   expect headings(["# Ordering a new filter\n# Filter"], "filter")
     == "Filter, Ordering a new filter"
