@@ -24,9 +24,24 @@ spec fn answers(index: Index, section: IndexedSection, query: Query) -> Bool {
     and (every phrase in query.excluded { not holds(index, section, phrase) })
 }
 
+spec fn heading_has_all(library: Library, section: Size, query: Query) -> Bool {
+  library.sections.get(section) is some(indexed) and every phrase in query.wanted {
+    any start in indexed.first..indexed.body { library.index.has_phrase_at(phrase, start) }
+  }
+}
+
 pub fn run(library: Library, query: Query) -> List<Found> {
   claim every number, section in library.sections {
     result.any(found => found.section == number) == answers(library.index, section, query)
+  }
+
+  // A heading with the whole query is never below one that lacks some of it.
+  claim every place, found in result {
+    every above in result[..place] {
+      if heading_has_all(library, found.section, query) {
+        heading_has_all(library, above.section, query)
+      }
+    }
   }
 
   claim every place in 1..result.size { result[place - 1].score >= result[place].score }

@@ -253,3 +253,33 @@ test "moving a match into the heading raises a section" (
   order = run(library, query.parse(typed_for([moved.ask] + others))).map(found => found.section)
   expect order.filter(section => section < 2) == [1, 0]
 }
+
+type Drawn { heading: Pieces, body: Pieces }
+
+test "headings with the whole query come before all the others" (
+  first: Ask,
+  second: Ask,
+  third: Ask?,
+  common: List<Ask>,
+  drawn: List<Drawn>,
+  padding: Pieces,
+) {
+  var asks: List<Ask> = [first, second]
+  if third is some(ask) { asks.push(ask) }
+  everything = asks.map(ask => ask.whole).join(" ")
+
+  // Every one of these is listed, and the last has the whole query in its heading.
+  var pages = drawn.map(section => {
+    page_of(written(section.heading, ""), "{written(section.body, "\n\n")}{everything}")
+  })
+
+  pages.push(page_of("{written(padding, "")}{everything}", "check"))
+  library = library_of([pages.join("\n"), page_repeating(common)])
+  lacking = run(library, query.parse(typed_for(asks))).map(found => {
+    indexed = library.sections[found.section]
+    heading = library.pages[indexed.page].text_at(indexed.section.heading)
+    not asks.all(ask => heading.contains(ask.whole))
+  })
+
+  expect lacking.is_sorted() and not lacking[0]
+}
