@@ -7,10 +7,11 @@
 1. A phrase that I quote matches only where its words are next to each other and in my order.
 2. A section is listed if it has everything that I asked for and nothing that I excluded, and never otherwise.
 3. Moving a match from a section's body into its heading puts it above a section that's otherwise the same.
-4. Every excerpt is one continuous piece of its section, and has a match in it.
-5. A correction is always a word that the manuals use.
-6. When I open a result or hop to a match, that match is on the screen.
-7. My manuals are never changed, and nothing outside their folder is read.
+4. A heading with all of my query comes before any heading with only part of it, or none.
+5. Every excerpt is one continuous piece of its section, and has a match in it.
+6. A correction is always a word that the manuals use.
+7. When I open a result or hop to a match, that match is on the screen.
+8. My manuals are never changed, and nothing outside their folder is read.
 
 ## Other rules
 Searching:
@@ -21,7 +22,7 @@ Searching:
 - A phrase may cross punctuation or a wrapped line, but not the end of a heading, a paragraph, a list item, a table's cell or a line of code.
 - In Chinese, Japanese, Thai, Lao, Khmer and Burmese, each character counts as a word.
 - A section runs to the next heading of any level. Text above the first heading is a section too.
-- Rare words, short headings, short sections and words that are near each other rank higher. Ties stay in the order of the files.
+- After rules 3 and 4, rare words, short headings, short sections and words that are near each other rank higher. Ties stay in the order of the files.
 - Only the words that don't match make a heading long.
 - A result opens at its heading if that has the whole query, and otherwise at the 18 words of its body that have the most of it.
 - An excerpt comes from the body unless only the heading matches. It shows " · " where two blocks meet, and "…" where it cuts one.

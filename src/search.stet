@@ -7,14 +7,26 @@ import ./ranking { Shape, Tally }
 import ./words { Span }
 
 // - `section`: a place in `Library.sections`.
+// - `is_all_in_heading`: whether its heading has every wanted phrase, which outranks any score.
 // - `matches`: where they are in the page, in order.
 // - `opening`: the match to open the page at.
 // - `quoted`: the match to build the excerpt around. A result shows its heading anyway, so this is
 //   in the body if any is.
-pub data Found { section: Size, score: Int, matches: List<Span>, opening: Span, quoted: Span }
+pub data Found {
+  section: Size,
+  is_all_in_heading: Bool,
+  score: Int,
+  matches: List<Span>,
+  opening: Span,
+  quoted: Span,
+}
 
 spec fn holds(index: Index, section: IndexedSection, phrase: Phrase) -> Bool {
   any start in section.first..section.end { index.has_phrase_at(phrase, start) }
+}
+
+spec fn heading_holds(index: Index, section: IndexedSection, phrase: Phrase) -> Bool {
+  any start in section.first..section.body { index.has_phrase_at(phrase, start) }
 }
 
 // A query that only excludes has no answers, since there would be no match to show.
@@ -25,9 +37,8 @@ spec fn answers(index: Index, section: IndexedSection, query: Query) -> Bool {
 }
 
 spec fn heading_has_all(library: Library, section: Size, query: Query) -> Bool {
-  library.sections.get(section) is some(indexed) and every phrase in query.wanted {
-    any start in indexed.first..indexed.body { library.index.has_phrase_at(phrase, start) }
-  }
+  library.sections.get(section) is some(indexed)
+    and every phrase in query.wanted { heading_holds(library.index, indexed, phrase) }
 }
 
 pub fn run(library: Library, query: Query) -> List<Found> {
@@ -44,17 +55,28 @@ pub fn run(library: Library, query: Query) -> List<Found> {
     }
   }
 
-  claim every place in 1..result.size { result[place - 1].score >= result[place].score }
+  // Otherwise the higher score comes first, and then the earlier section.
+  claim every place in 1..result.size {
+    (above, below) = (result[place - 1], result[place])
+    if heading_has_all(library, above.section, query)
+        == heading_has_all(library, below.section, query) {
+      above.score > below.score or (above.score == below.score and above.section <= below.section)
+    }
+  }
 
   wanted = query.wanted.map(phrase => look_up(library, phrase))
   excluded = query.excluded.map(phrase => look_up(library, phrase))
   var results = List<Found>()
   for number in 0..library.sections.size {
+    invariant every found in results {
+      found.section < number
+        and found.is_all_in_heading == heading_has_all(library, found.section, query)
+    }
+
     if is_listed(number, wanted, excluded) { results.push(assess(library, number, wanted)) }
   }
 
-  // The sort is stable, so sections that tie stay in the manuals' order.
-  results.sort_by(found => -found.score)
+  results.sort_by(found => (not found.is_all_in_heading, -found.score, found.section))
   results
 }
 
@@ -76,27 +98,35 @@ fn is_listed(section: Size, wanted: [Lookup], excluded: [Lookup]) -> Bool {
     and not excluded.any(lookup => lookup.is_in[section])
 }
 
-// The positions at which a phrase starts, and whether it's in each section.
-type Lookup { phrase: Phrase, starts: List<Size>, is_in: List<Bool>, rarity: Size }
+// The positions at which a phrase starts, and whether it's in each section and in its heading.
+type Lookup {
+  phrase: Phrase,
+  starts: List<Size>,
+  is_in: List<Bool>,
+  is_in_heading: List<Bool>,
+  rarity: Size,
+}
 
 fn look_up(library: Library, phrase: Phrase) -> Lookup {
   claim result.is_in.size == library.sections.size
+  claim result.is_in_heading.size == library.sections.size
   claim every number, section in library.sections {
     result.is_in[number] == holds(library.index, section, phrase)
+      and result.is_in_heading[number] == heading_holds(library.index, section, phrase)
   }
 
   starts = library.index.find(phrase)
-  is_in = library.sections.map(section => has_start_in(starts, section))
-  Lookup { phrase, starts, is_in, rarity: ranking.rarity(is_in.count(has => has), is_in.size) }
+  is_in = library.sections.map(section => has_start_in(starts, section.first, section.end))
+  is_in_heading = library.sections.map(section => has_start_in(starts, section.first, section.body))
+  rarity = ranking.rarity(is_in.count(has => has), is_in.size)
+  Lookup { phrase, starts, is_in, is_in_heading, rarity }
 }
 
-fn has_start_in(starts: [Size], section: IndexedSection) -> Bool {
-  claim if starts.is_sorted() {
-    result == starts.any(start => section.first <= start < section.end)
-  }
+fn has_start_in(starts: [Size], first: Size, end: Size) -> Bool {
+  claim if starts.is_sorted() { result == starts.any(start => first <= start < end) }
 
-  next = starts.partition_point(start => start < section.first)
-  next < starts.size and starts[next] < section.end
+  next = starts.partition_point(start => start < first)
+  next < starts.size and starts[next] < end
 }
 
 fn Lookup.starts_between(self, first: Size, end: Size) -> [Size] {
@@ -158,15 +188,17 @@ fn weight_of(matches: [Match], term: Size) -> Size {
 
 fn assess(library: Library, number: Size, wanted: [Lookup]) -> Found {
   claim result.section == number
+  claim result.is_all_in_heading == wanted.all(lookup => lookup.is_in_heading[number])
 
   section = library.sections[number]
   heading = matches_between(library, wanted, section.first, section.body)
   body = matches_between(library, wanted, section.body, section.end)
   terms = List.filled_by(wanted.size, term => passages.Term {
     rarity: wanted[term].rarity,
-    is_in_heading: weight_of(heading, term) > 0,
+    is_in_heading: wanted[term].is_in_heading[number],
   })
 
+  is_all_in_heading = terms.all(term => term.is_in_heading)
   passage = passages.best(body, terms)
   tallies = List.filled_by(wanted.size, term => Tally {
     rarity: terms[term].rarity,
@@ -178,9 +210,10 @@ fn assess(library: Library, number: Size, wanted: [Lookup]) -> Found {
   // A listed section has every term, so what its heading lacks is in its body.
   Found {
     section: number,
+    is_all_in_heading,
     score: ranking.score(tallies, shape_of(library, section, wanted, heading)),
     matches: merged(heading + body),
-    opening: if terms.all(term => term.is_in_heading) { heading[0].span } else { passage[0].span },
+    opening: if is_all_in_heading { heading[0].span } else { passage[0].span },
     quoted: if passage.is_empty() { heading[0].span } else { passage[0].span },
   }
 }
