@@ -116,8 +116,6 @@ pub proof fn heading_outranks_body(
 
   term_keeps_its_worth(higher[term], lower[term], a, b)
   terms_keep_their_worth(higher.without(term), lower.without(term), a, b)
-  sum_without(higher, term, tally => exact_worth(tally, a))
-  sum_without(lower, term, tally => exact_worth(tally, b))
   prove exact_worth(higher[term], a) > exact_worth(lower[term], b)
 }
 

@@ -20,7 +20,6 @@ proof fn term_keeps_its_worth(higher: Tally, lower: Tally, a: Shape, b: Shape) {
       100 * lower.body / whole_weight,
       base_damping + b.length_percent,
     )
-    prove exact_body(higher.body, a) >= exact_body(lower.body, b)
   }
 }
 
@@ -30,11 +29,7 @@ proof fn share_grows(part: Int, rest: Int, less: Int, more: Int) {
   claim body_ceiling * part / (part + rest) >= body_ceiling * less / (less + more)
 
   share = body_ceiling * less / (less + more)
-  prove share * (less + more) <= body_ceiling * less
   prove 0 <= share <= body_ceiling
-  prove share * rest <= share * more
-  prove (body_ceiling - share) * less <= (body_ceiling - share) * part
-  prove share * (part + rest) <= body_ceiling * part
 }
 
 // Nearness is taken out, since it can pass from one term to another.
