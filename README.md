@@ -36,11 +36,19 @@ Case, accents and punctuation are ignored. Try these on the sample:
 | Esc or / | Return to the search |
 | q | Quit |
 
+## The order
+Two things are sure, however many words you type and however common they are, for whole words, starts of words and phrases alike:
+1. A section whose heading has everything that you asked for comes before every section whose heading lacks some of it.
+2. If two sections differ only in that a match has moved from the body into the heading, the one with it in the heading comes first. The heading's being longer by that match doesn't count against it. This leaves out a move that breaks up another match, as taking "main" out of "main valve" does if you asked for both.
+
+Otherwise the order goes by a score, in which rare words, whole words, short headings, short sections and words that are near each other count for more. These are weighed together, so none of them is sure to win. Ties stay in the order of the files.
+
 ## How sure it is
 Proved:
 - The index finds a phrase wherever its words are adjacent and in order, and nowhere else. Splitting pages and queries into words, and giving the index those words, are only tested.
-- If the query looks for anything, a section is listed exactly when the index has every wanted phrase in it and no excluded one, and the list is in order of score.
-- Other things being equal, a match scores more in a heading than in the body, and for a query of one word or phrase, no number of matches in a body beats one in a heading. Counting a section's matches for its score is only tested.
+- If the query looks for anything, a section is listed exactly when the index has every wanted phrase in it and no excluded one.
+- The sections whose heading has every wanted phrase, according to the index, come before all the others. Each of the two groups is in order of score, and then of the sections' places in the index.
+- A section scores more than another if it has more of one wanted phrase in its heading and is no worse otherwise. That means that each phrase has more in its heading, or the same there and no less in its body; that it has no more unmatched words in its heading and is no longer; and that the other phrases, weighed by rarity, are no less near each other. That moving a match in a page gives such counts is only tested, so the second rule of the order is proved for the score and tested for whole pages.
 - An excerpt is one continuous piece of the section that it's cut from, and holds the whole match that it's cut around. That the match lies in that section is checked on every call. Choosing the match and drawing the excerpt are only tested.
 - After you open a result or hop, the row on which the match starts is among those scrolled into view. Working out that row and drawing it are only tested.
 
@@ -53,6 +61,6 @@ Only tested: reading Markdown, choosing the best passage, suggestions, links, lo
 |-|-|
 | folder, markdown, nesting, inline, pages | Turn files into pages of plain text, with sections, styles and links |
 | words, index, library | Index their words by position |
-| query, search, ranking, passages, excerpts, corrections | Answer a query |
+| query, search, ranking, passages, excerpts, corrections | Answer a query. proofs/ has the ranking's lemmas |
 | layout, reader, links | Lay out an open page and move around in it |
 | app, view, search_view, page_view, styles, main | Hold the state, draw it and handle keys |
