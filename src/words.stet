@@ -40,7 +40,9 @@ fn is_written_without_spaces(char: Char) -> Bool {
     or unicode.script(char) is :han | :hiragana | :katakana | :thai | :lao | :khmer | :myanmar
 }
 
-fn key_of(word: Str) -> Text {
+pub fn key_of(word: Str) -> Text {
+  claim if word.bytes.is_ascii() { result == word.lower_ascii() }
+
   if word.bytes.is_ascii() { return word.lower_ascii() }
   text_search.fold(unicode.fold_full(unicode.nfkc(word.replace("\u{ad}", ""))))
 }
@@ -50,14 +52,53 @@ fn add_word(edit found: List<Word>, text: Str, span: Span) {
   if Key.of(key_of(text[span.start..span.end])) is some(key) { found.push(Word { span, key }) }
 }
 
+// Whether `text` has a word with this key at `span`.
+pub spec fn spells(text: Str, span: Span, key: Str) -> Bool {
+  span.start < span.end <= text.size
+    and text.slice(span.start, span.end) is some(written)
+    and key_of(written) == key
+}
+
+spec fn is_alphanumeric(byte: u8) -> Bool { byte.is_letter() or byte.is_digit() }
+
+spec fn is_in_word(found: [Word], at: Int) -> Bool {
+  any word in found { word.span.start <= at < word.span.end }
+}
+
 // Returns the runs of letters and digits, in order.
 pub fn split(text: Str) -> List<Word> {
-  var found = List<Word>(), start = 0, current = Role.separator
-  for (at, char) in unicode.char_indices(text) {
+  claim every word in result { spells(text, word.span, word.key) }
+  claim every place in 1..result.size { result[place - 1].span.end <= result[place].span.start }
+
+  // In plain ASCII, the words are exactly the longest runs of letters and digits.
+  claim if text.bytes.is_ascii() {
+    (every at, byte in text.bytes { is_in_word(result, at) == is_alphanumeric(byte) })
+      and every place in 1..result.size { result[place - 1].span.end < result[place].span.start }
+  }
+
+  var found = List<Word>(), start = 0, at = 0, current = Role.separator
+  for char in text.chars {
+    invariant start <= at and at + _rest.size == text.size and _rest.bytes == text.bytes[at..]
+    invariant every word in found { spells(text, word.span, word.key) and word.span.end <= start }
+    invariant every place in 1..found.size { found[place - 1].span.end <= found[place].span.start }
+    invariant if text.bytes.is_ascii() {
+      (current is :separator or (current is :letter and start < at))
+        and (every i in 0..start { is_in_word(found, i) == is_alphanumeric(text[i]) })
+        and (every i in start..at { is_alphanumeric(text[i]) == (current is :letter) })
+        and (every word in found {
+          word.span.end < if current is :letter { start } else { at }
+        })
+        and every place in 1..found.size { found[place - 1].span.end < found[place].span.start }
+    }
+
     next = role(char)
-    if next is :accent or (next is :letter and current is :letter) { continue }
-    if current is not :separator { add_word(edit found, text, Span { start, end: at }) }
-    (start, current) = (at, next)
+    is_continued = next is :accent or (next is :letter and current is :letter)
+    if not is_continued {
+      if current is not :separator { add_word(edit found, text, Span { start, end: at }) }
+      (start, current) = (at, next)
+    }
+
+    at += char.utf8_size()
   }
 
   if current is not :separator { add_word(edit found, text, Span { start, end: text.size }) }

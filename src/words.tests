@@ -26,3 +26,39 @@ test "words are in order, and each reads back as itself" (text: Text) {
     done = word.span.end
   }
 }
+
+type Part = joins | stands_alone | follows | separates
+
+// Characters beyond ASCII, where the claims stop, with the part that each plays and its key.
+table Sample | written: Str | part: Part    | key: Str {
+  digit      | "7"          | :joins        | "7"
+  capital    | "É"          | :joins        | "e"
+  sharp_s    | "ß"          | :joins        | "ss"
+  ligature   | "ﬁ"          | :joins        | "fi"
+  wide       | "Ｐ"         | :joins        | "p"
+  cyrillic   | "Н"          | :joins        | "н"
+  han        | "滤"         | :stands_alone | "滤"
+  hiragana   | "あ"         | :stands_alone | "あ"
+  katakana   | "ア"         | :stands_alone | "ア"
+  long_vowel | "ー"         | :stands_alone | "ー"
+  thai       | "ก"          | :stands_alone | "ก"
+  lao        | "ກ"          | :stands_alone | "ກ"
+  khmer      | "ក"          | :stands_alone | "ក"
+  burmese    | "က"          | :stands_alone | "က"
+  accent     | "\u{301}"    | :follows      | ""
+  soft_dash  | "\u{ad}"     | :follows      | ""
+  hard_space | "\u{a0}"     | :separates    | ""
+  full_stop  | "。"         | :separates    | ""
+  emoji      | "🔧"         | :separates    | ""
+}
+
+test "any mix of scripts is split as the table says" (samples: List<Sample>) {
+  spaced = samples.map(sample => match sample.part {
+    :joins | :follows => "{sample.key}"
+    :stands_alone => " {sample.key} "
+    :separates => " "
+  })
+
+  expect keys(samples.map(sample => sample.written).join(""))
+    == spaced.join("").words().list().join("|")
+}
