@@ -27,7 +27,7 @@ pub fn parse(path: Str, source: Str) -> Page {
 
   // A link may come before its definition. If a label is defined twice, the first one counts.
   references = Map.of_pairs(lines.filter_map(line => definition(line.trim_start())).reversed())
-  var parser = Parser { page: Page { path }, references }
+  var parser = Parser { page: Page(path), references }
   for line in lines[front_matter_size(lines)..] { parser.read_line(line) }
   parser.end_paragraph()
   take parser.page

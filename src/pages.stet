@@ -29,14 +29,36 @@ pub data Section { heading: Span, span: Span }
 // `text` is what a reader sees, with no markup, and with a line break after each block and nowhere
 // else. Every Span in a page is a part of it, so one offset names a place for both the search and
 // the screen.
-pub data Page {
-  path: Text,
-  text: Text = "",
-  blocks: List<Block> = [],
-  sections: List<Section> = [],
-  marks: List<Marked> = [],
-  links: List<Link> = [],
+pub type Page {
+  pub readonly path: Text,
+  pub readonly text: Text = "",
+  pub readonly blocks: List<Block> = [],
+  pub readonly sections: List<Section> = [],
+  pub readonly marks: List<Marked> = [],
+  pub readonly links: List<Link> = [],
 }
+  // No text is outside a block, or outside a section where no search would find it.
+  claim are_lines_of(@text, @blocks.map(block => block.span))
+  claim are_lines_of(@text, @sections.map(section => section.span))
+
+  // A section starts with its heading, which shares no block with its body.
+  claim every section in @sections {
+    section.heading.start == section.span.start
+      and section.heading.end <= section.span.end < @text.size
+      and (section.heading.start == section.heading.end or @text[section.heading.end] == '\n')
+  }
+
+// Whether `text` is just what's at `spans`, in order, with a line break after each.
+spec fn are_lines_of(text: Str, spans: [Span]) -> Bool {
+  text.size == (if spans.last() is some(last) { last.end + 1 } else { 0 })
+    and every place, span in spans {
+      span.start == (if place == 0 { 0 } else { spans[place - 1].end + 1 })
+        and span.end < text.size
+        and text[span.end] == '\n'
+    }
+}
+
+pub fn Page.new(path: Str) -> Page { Page { path } }
 
 pub fn Page.text_at(self, span: Span) -> Str { @text[span.start..span.end] }
 
@@ -64,6 +86,14 @@ pub fn Page.add_block(
   take margin: Margin,
   is_spaced: Bool,
 ) {
+  claim @text.bytes == old @text.bytes + content.text.bytes + ['\n']
+
+  // A heading starts a section, and nothing else does but the page's top.
+  claim @sections.size == old @sections.size + Int(kind is :heading(_) or old @text.is_empty())
+  claim if kind is :heading(_) {
+    @sections.last()?.heading == Span { start: old @text.size, end: @text.size - 1 }
+  }
+
   span = Span { start: @text.size, end: @text.size + content.text.size }
   @text.add("{content.text}\n")
   @blocks.push(Block { kind, span, margin, is_spaced })
