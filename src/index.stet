@@ -24,6 +24,13 @@ pub type Index {
     number < @vocabulary.size and @vocabulary[number].positions.has(position)
   }
 
+  // The vocabulary has nothing that wasn't added, and counts nothing twice.
+  claim every number, entry in @vocabulary {
+    not entry.positions.is_empty()
+      and entry.positions.all_distinct(position => position)
+      and every position in entry.positions { @sequence.get(position) == number }
+  }
+
 pub fn Index.new() -> Index {
   claim result.size() == 0
 
@@ -73,7 +80,7 @@ pub fn Index.find(self, phrase: Phrase) -> List<Size> {
     if @has_phrase_at(phrase, start) { result.has(start) }
   }
 
-  claim result.is_sorted()
+  claim result.is_sorted() and result.all_distinct(start => start)
 
   // Any of the words would do as the anchor, and the rarest leaves the fewest places to look.
   anchor = phrase.find_min_by(pattern => @count(pattern)) else panic("a phrase has a word")
@@ -111,11 +118,18 @@ fn Index.positions_of(self, pattern: Pattern) -> List<Size> {
     if pattern.fits(@word_at(position)) { result.has(position) }
   }
 
+  claim result.all_distinct(position => position)
+
   numbers = @numbers_of(pattern)
   var positions = List<Size>()
   for done, number in numbers {
     invariant every position, held in @sequence {
       if numbers[..done].has(held) { positions.has(position) }
+    }
+
+    invariant positions.all_distinct(position => position)
+    invariant every position in positions {
+      @sequence.get(position) is some(held) and numbers[..done].has(held)
     }
 
     positions.extend(@vocabulary[number].positions)
@@ -129,12 +143,16 @@ fn Index.numbers_of(self, pattern: Pattern) -> List<Size> {
     if pattern.fits(entry.word) { result.has(number) }
   }
 
+  claim result.all_distinct(number => number)
+
   if not pattern.is_prefix {
     return if @numbers.get(pattern.key) is some(number) { [number] } else { [] }
   }
 
   var numbers = List<Size>()
   for number, entry in @vocabulary {
+    invariant numbers.all_distinct(each => each) and every each in numbers { each < number }
+
     if pattern.fits(entry.word) { numbers.push(number) }
   }
 
