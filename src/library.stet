@@ -1,6 +1,7 @@
 // All the manuals, with the index of their words.
 import ./index { Index }
 import ./pages { Page, Section }
+import ./slots { Slot, block_slots, slots_in }
 import ./words { Span }
 
 // A section of `Library.pages[page]`. Its words have the positions `first..end`, of which
@@ -20,37 +21,157 @@ pub type Library {
   pub readonly index: Index = Index.new(),
   spans: List<Span> = [],
 }
+  claim @spans.size == @index.size()
 
-pub fn Library.new() -> Library { Library {} }
+  // Each section of each page is there once, in the order of the files.
+  claim every number, page in @pages {
+    every section in page.sections {
+      any indexed in @sections { indexed.page == number and indexed.section == section }
+    }
+  }
+  claim every number in 1..@sections.size { comes_before(@sections[number - 1], @sections[number]) }
+
+  // Each position is in exactly one section.
+  claim are_end_to_end(@sections, @index.size())
+
+  // The index has each section's words and nothing else, with a gap after each block.
+  claim every indexed in @sections {
+    @pages.get(indexed.page) is some(page)
+      and page.sections.has(indexed.section)
+      and is_indexed(@index, @spans, page.text, indexed)
+  }
+
+spec fn comes_before(a: IndexedSection, b: IndexedSection) -> Bool {
+  a.page < b.page or (a.page == b.page and a.section.span.end < b.section.span.start)
+}
+
+spec fn are_end_to_end(sections: [IndexedSection], size: Int) -> Bool {
+  size == (if sections.last() is some(last) { last.end } else { 0 })
+    and every number, indexed in sections {
+      indexed.first == (if number == 0 { 0 } else { sections[number - 1].end })
+        and indexed.first <= indexed.body <= indexed.end <= size
+    }
+}
+
+spec fn is_indexed(index: Index, spans: [Span], text: Str, indexed: IndexedSection) -> Bool {
+  Section { heading, span } = indexed.section
+  has_slots(index, spans, indexed.first, indexed.body, slots_in(text, heading.start, heading.end))
+    and has_slots(index, spans, indexed.body, indexed.end, slots_in(text, heading.end, span.end))
+}
+
+spec fn has_slots(index: Index, spans: [Span], first: Int, end: Int, expected: [Slot]) -> Bool {
+  0 <= first
+    and end == first + expected.size
+    and end <= index.size()
+    and end <= spans.size
+    and every position in first..end {
+      slot = expected[position - first]
+      index.word_at(position).bytes == slot.key
+        and spans[position].start == slot.start
+        and spans[position].end == slot.end
+    }
+}
+
+pub fn Library.new() -> Library {
+  claim result.pages.is_empty()
+
+  Library {}
+}
 
 pub fn Library.add(edit self, take page: Page) {
-  for section in page.sections {
+  claim @pages == old @pages + [old page]
+
+  for done, section in page.sections {
+    invariant @sections.size == old @sections.size + done
+      and @sections[..old @sections.size] == old @sections
+    invariant every place in 0..done {
+      added = @sections[old @sections.size + place]
+      added.page == @pages.size and added.section == page.sections[place]
+    }
+
     first = @index.size()
-    @add_words(page, section.heading)
+    add_words(edit @index, edit @spans, page, section.heading)
     body = @index.size()
-    @add_words(page, Span { start: section.heading.end, end: section.span.end })
+    add_words(edit @index, edit @spans, page, Span {
+      start: section.heading.end,
+      end: section.span.end,
+    })
+
     @sections.push(IndexedSection { page: @pages.size, section, first, body, end: @index.size() })
   }
 
   @pages.push(page)
 }
 
-// Each block is followed by a gap, so that a phrase can't run from one into the next.
-fn Library.add_words(edit self, page: Page, span: Span) {
+// Whether the index and the spans have only grown, and are still in step.
+spec fn is_kept(index: Index, spans: [Span], old_index: Index, old_spans: [Span]) -> Bool {
+  spans.size == index.size()
+    and old_index.size() <= index.size()
+    and old_spans.size == old_index.size()
+    and every position in 0..old_index.size() {
+      index.word_at(position) == old_index.word_at(position)
+        and spans[position] == old_spans[position]
+    }
+}
+
+fn add_words(edit index: Index, edit spans: List<Span>, page: Page, span: Span) {
+  proved require spans.size == index.size()
+  claim is_kept(index, spans, old index, old spans)
+  claim has_slots(
+    index,
+    spans,
+    old spans.size,
+    spans.size,
+    slots_in(page.text, span.start, span.end),
+  )
+
   var start = span.start
+  spec var done: [Slot] = []
   for block in page.text_at(span).split('\n') {
-    found = words.split(block)
-    for word in found {
-      @index.add(word.key)
-      @spans.push(word.span.moved(start))
-    }
+    invariant span.start <= start <= span.end + 1
+    invariant _rest.remaining()
+      == if start <= span.end { page.text.bytes[start..span.end].parts('\n') } else { [] }
+    invariant is_kept(index, spans, old index, old spans)
+    invariant has_slots(index, spans, old spans.size, spans.size, done)
+    invariant done + slots_in(page.text, start, span.end)
+      == slots_in(page.text, span.start, span.end)
 
-    if not found.is_empty() {
-      @index.add("")
-      @spans.push(Span { start: start + block.size, end: start + block.size })
-    }
-
+    add_block(edit index, edit spans, page.text, Span { start, end: start + block.size })
+    spec done += block_slots(page.text, start, start + block.size)
     start += block.size + 1
+  }
+}
+
+// A block is followed by a gap, so that a phrase can't run from one into the next.
+fn add_block(edit index: Index, edit spans: List<Span>, text: Str, block: Span) {
+  proved require spans.size == index.size()
+  claim is_kept(index, spans, old index, old spans)
+  claim has_slots(
+    index,
+    spans,
+    old spans.size,
+    spans.size,
+    block_slots(text, block.start, block.end),
+  )
+
+  found = words.split(text[block.start..block.end])
+  for done, word in found {
+    invariant is_kept(index, spans, old index, old spans)
+    invariant has_slots(
+      index,
+      spans,
+      old spans.size,
+      spans.size,
+      block_slots(text, block.start, block.end)[..done],
+    )
+
+    index.add(word.key)
+    spans.push(word.span.moved(block.start))
+  }
+
+  if not found.is_empty() {
+    index.add("")
+    spans.push(Span { start: block.end, end: block.end })
   }
 }
 
