@@ -67,10 +67,12 @@ pub fn Index.add(edit self, word: Str) {
 // What it means for a phrase to match: its first word is at `start`, its second is at the next
 // position, and so on.
 pub spec fn Index.has_phrase_at(self, phrase: [Pattern], start: Int) -> Bool {
-  0 <= start <= @size() - phrase.size and every offset, pattern in phrase {
-    @word_at(start + offset) == pattern.key
-      or (pattern.is_prefix and @word_at(start + offset).starts_with(pattern.key))
-  }
+  0 <= start <= @size() - phrase.size
+    and every offset, pattern in phrase { pattern.accepts(@word_at(start + offset).bytes) }
+}
+
+pub spec fn Pattern.accepts(self, word: [u8]) -> Bool {
+  word == @key.bytes or (@is_prefix and word.starts_with(@key.bytes))
 }
 
 // Returns the positions at which `phrase` starts, in order.

@@ -1,6 +1,6 @@
 // Finds the sections that answer a query, and puts the best first.
 import ./index { Index, Phrase }
-import ./library { IndexedSection, Library }
+import ./library { IndexedSection, Library, index_agrees_with_text }
 import ./passages { Match }
 import ./query { Query }
 import ./ranking { Shape, Tally }
@@ -21,29 +21,21 @@ pub data Found {
   quoted: Span,
 }
 
-spec fn holds(index: Index, section: IndexedSection, phrase: Phrase) -> Bool {
-  any start in section.first..section.end { index.has_phrase_at(phrase, start) }
-}
-
-spec fn heading_holds(index: Index, section: IndexedSection, phrase: Phrase) -> Bool {
-  any start in section.first..section.body { index.has_phrase_at(phrase, start) }
-}
-
 // A query that only excludes has no answers, since there would be no match to show.
-spec fn answers(index: Index, section: IndexedSection, query: Query) -> Bool {
+spec fn answers(library: Library, section: IndexedSection, query: Query) -> Bool {
   not query.wanted.is_empty()
-    and (every phrase in query.wanted { holds(index, section, phrase) })
-    and (every phrase in query.excluded { not holds(index, section, phrase) })
+    and (every phrase in query.wanted { library.has_match(section, phrase) })
+    and (every phrase in query.excluded { not library.has_match(section, phrase) })
 }
 
 spec fn heading_has_all(library: Library, section: Size, query: Query) -> Bool {
   library.sections.get(section) is some(indexed)
-    and every phrase in query.wanted { heading_holds(library.index, indexed, phrase) }
+    and every phrase in query.wanted { library.heading_has_match(indexed, phrase) }
 }
 
 pub fn run(library: Library, query: Query) -> List<Found> {
   claim every number, section in library.sections {
-    result.any(found => found.section == number) == answers(library.index, section, query)
+    result.any(found => found.section == number) == answers(library, section, query)
   }
 
   // A heading with the whole query is never below one that lacks some of it.
@@ -111,8 +103,17 @@ fn look_up(library: Library, phrase: Phrase) -> Lookup {
   claim result.is_in.size == library.sections.size
   claim result.is_in_heading.size == library.sections.size
   claim every number, section in library.sections {
-    result.is_in[number] == holds(library.index, section, phrase)
-      and result.is_in_heading[number] == heading_holds(library.index, section, phrase)
+    result.is_in[number] == library.has_match(section, phrase)
+      and result.is_in_heading[number] == library.heading_has_match(section, phrase)
+  }
+
+  prove every number, section in library.sections {
+    library.has_match(section, phrase)
+        == (any start in section.first..section.end { library.index.has_phrase_at(phrase, start) })
+      and library.heading_has_match(section, phrase)
+        == (any start in section.first..section.body { library.index.has_phrase_at(phrase, start) })
+  } by {
+    index_agrees_with_text(library, number, phrase)
   }
 
   starts = library.index.find(phrase)

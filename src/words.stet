@@ -8,6 +8,8 @@ pub data Span { start: Size, end: Size } where start <= end
 
 pub fn Span.moved(self, by: Size) -> Span { Span { start: @start + by, end: @end + by } }
 
+pub spec fn Span.covers(self, inner: Span) -> Bool { @start <= inner.start and inner.end <= @end }
+
 // Returns the items that share some text with `span`. Their spans have to be in order and apart.
 pub fn overlapping<T>(items: [T], span: Span, span_of: fn(T) -> Span) -> [T] {
   rest = items[items.partition_point(item => span_of(item).end <= span.start)..]
@@ -52,11 +54,17 @@ fn add_word(edit found: List<Word>, text: Str, span: Span) {
   if Key.of(key_of(text[span.start..span.end])) is some(key) { found.push(Word { span, key }) }
 }
 
-// Whether `text` has a word with this key at `span`.
-pub spec fn spells(text: Str, span: Span, key: Str) -> Bool {
-  span.start < span.end <= text.size
-    and text.slice(span.start, span.end) is some(written)
-    and key_of(written) == key
+// Whether `text[start..end]` is a way to write `key`.
+pub spec fn spells(text: Str, start: Int, end: Int, key: [u8]) -> Bool {
+  0 <= start < end <= text.size
+    and text.slice(start, end) is some(written)
+    and key_of(written).bytes == key
+}
+
+pub spec fn are_in_order(found: [Word]) -> Bool {
+  every place, word in found {
+    every earlier in 0..place { found[earlier].span.end <= word.span.start }
+  }
 }
 
 spec fn is_alphanumeric(byte: u8) -> Bool { byte.is_letter() or byte.is_digit() }
@@ -67,8 +75,8 @@ spec fn is_in_word(found: [Word], at: Int) -> Bool {
 
 // Returns the runs of letters and digits, in order.
 pub fn split(text: Str) -> List<Word> {
-  claim every word in result { spells(text, word.span, word.key) }
-  claim every place in 1..result.size { result[place - 1].span.end <= result[place].span.start }
+  claim every word in result { spells(text, word.span.start, word.span.end, word.key.bytes) }
+  claim are_in_order(result)
 
   // In plain ASCII, the words are exactly the longest runs of letters and digits.
   claim if text.bytes.is_ascii() {
@@ -79,8 +87,11 @@ pub fn split(text: Str) -> List<Word> {
   var found = List<Word>(), start = 0, at = 0, current = Role.separator
   for char in text.chars {
     invariant start <= at and at + _rest.size == text.size and _rest.bytes == text.bytes[at..]
-    invariant every word in found { spells(text, word.span, word.key) and word.span.end <= start }
-    invariant every place in 1..found.size { found[place - 1].span.end <= found[place].span.start }
+    invariant every word in found {
+      spells(text, word.span.start, word.span.end, word.key.bytes) and word.span.end <= start
+    }
+
+    invariant are_in_order(found)
     invariant if text.bytes.is_ascii() {
       (current is :separator or (current is :letter and start < at))
         and (every i in 0..start { is_in_word(found, i) == is_alphanumeric(text[i]) })
