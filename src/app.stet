@@ -21,6 +21,7 @@ pub type App {
   pub readonly trail: List<Reader> = [],
   pub notice: Text? = none,
 }
+  claim every found in @results { found.points_at_matches(@library, @query.wanted) }
 
 pub fn App.new(take library: Library, problem_count: Size = 0) -> App {
   App { library, problem_count }
@@ -40,6 +41,13 @@ pub fn App.accept_suggestion(edit self) {
 }
 
 pub fn App.open_selected(edit self, window: Window) {
+  claim if not @is_browsing() and @results.get(@selected) is some(found) {
+    @reader is some(open)
+      and open.page == @library.sections[found.section].page
+      and open.visible_focus() is some(focus)
+      and focus.span.covers(found.opening)
+  }
+
   if @is_browsing() {
     if @selected < @library.pages.size { @reader = @reader_for(@selected, window) }
   } else if @results.get(@selected) is some(found) {
@@ -51,6 +59,13 @@ pub fn App.open_selected(edit self, window: Window) {
 }
 
 fn App.reader_for(self, page: Size, window: Window) -> Reader {
+  claim result.page == page
+  claim every number, section in @library.sections {
+    if section.page == page {
+      search.covers_matches(@library, number, @query.wanted, result.matches)
+    }
+  }
+
   Reader(page, @library.pages[page], search.matches_in_page(@library, @query, page), window)
 }
 

@@ -75,14 +75,18 @@ pub spec fn Pattern.accepts(self, word: [u8]) -> Bool {
   word == @key.bytes or (@is_prefix and word.starts_with(@key.bytes))
 }
 
-// Returns the positions at which `phrase` starts, in order.
-pub fn Index.find(self, phrase: Phrase) -> List<Size> {
-  claim every start in result { @has_phrase_at(phrase, start) }
-  claim every start in 0..@size() {
-    if @has_phrase_at(phrase, start) { result.has(start) }
-  }
+// Whether `starts` has each position at which `phrase` starts, once and in order, and no other.
+pub spec fn Index.are_all_starts(self, phrase: [Pattern], starts: [Size]) -> Bool {
+  (every start in starts { @has_phrase_at(phrase, start) })
+    and (every start in 0..@size() {
+      if @has_phrase_at(phrase, start) { starts.has(start) }
+    })
+    and starts.is_sorted()
+    and starts.all_distinct(start => start)
+}
 
-  claim result.is_sorted() and result.all_distinct(start => start)
+pub fn Index.find(self, phrase: Phrase) -> List<Size> {
+  claim @are_all_starts(phrase, result)
 
   // Any of the words would do as the anchor, and the rarest leaves the fewest places to look.
   anchor = phrase.find_min_by(pattern => @count(pattern)) else panic("a phrase has a word")

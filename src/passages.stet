@@ -7,6 +7,12 @@ const max_words = 18
 // `term` says which of the wanted phrases matched, and `span` is where it is in the page.
 pub data Match { term: Size, position: Size, weight: Size, span: Span }
 
+pub spec fn are_in_order(matches: [Match]) -> Bool {
+  every place, found in matches {
+    every earlier in 0..place { matches[earlier].position <= found.position }
+  }
+}
+
 // What the choice needs to know about one wanted phrase.
 pub data Term { rarity: Size, is_in_heading: Bool }
 
@@ -22,6 +28,8 @@ Merit is Ordered
 // Returns the matches of the best passage, and the earliest if several tie. `matches` are those of
 // the section's body, in order.
 pub fn best(matches: [Match], terms: [Term]) -> [Match] {
+  claim result.is_empty() == matches.is_empty() and every found in result { matches.has(found) }
+
   var start = 0, end = 0, best_merit = Merit {}, weights = List.filled(terms.size, 0)
   for from, first in matches {
     var to = from + 1

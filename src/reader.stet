@@ -26,6 +26,8 @@ pub type Reader {
 }
 
 pub fn Reader.new(number: Size, page: Page, take matches: List<Span>, window: Window) -> Reader {
+  claim result.page == number and result.matches == old matches
+
   links = page.links.map(link => link.span)
   Reader { page: number, matches, links, layout: Layout(page, window.width), height: window.height }
 }
@@ -44,7 +46,9 @@ fn Reader.last_top(self) -> Size { max(@layout.rows.size - @height, 0) }
 
 // Focuses on the match that covers `opening`, and shows it with its section's heading if both fit.
 pub fn Reader.open_at(edit self, section: Span, opening: Span) {
-  claim @focus is some(focus) and covers(focus.span, opening) and @shows(focus.span.start)
+  proved require any span in @matches { span.covers(opening) }
+  claim @page == old @page
+  claim @focus is some(focus) and focus.span.covers(opening) and @shows(focus.span.start)
 
   number = @matches.find_where(span => covers(span, opening))
     else panic("a result's match is one of its page's")
@@ -110,6 +114,8 @@ fn Reader.top_for(self, span: Span) -> Size {
 
 // Keeps the same text in view when the window changes.
 pub fn Reader.fit(edit self, page: Page, window: Window) {
+  claim if (old self).visible_focus() is some(focus) { @visible_focus() == focus }
+
   if window.width == @layout.width and window.height == @height { return }
   offset = @layout.offset_of(@top) else page.text.size
   visible = @visible_focus()

@@ -1,9 +1,15 @@
 // Finds the sections that answer a query, and puts the best first.
+part proofs/search
+
 import ./index { Index, Phrase }
-import ./library { IndexedSection, Library, index_agrees_with_text }
+import ./library {
+  IndexedSection, Library, found_is_written, index_agrees_with_text, spans_are_in_order,
+  written_is_found,
+}
 import ./passages { Match }
 import ./query { Query }
 import ./ranking { Shape, Tally }
+import ./slots
 import ./words { Span }
 
 // - `section`: a place in `Library.sections`.
@@ -33,10 +39,30 @@ spec fn heading_has_all(library: Library, section: Size, query: Query) -> Bool {
     and every phrase in query.wanted { library.heading_has_match(indexed, phrase) }
 }
 
+// Whether `span` is inside this section, and matches one of the phrases.
+pub spec fn is_match_in(library: Library, section: Int, phrases: [Phrase], span: Span) -> Bool {
+  library.sections.get(section) is some(indexed)
+    and indexed.section.span.covers(span)
+    and any phrase in phrases { slots.is_match(library.text_of(indexed), phrase, span) }
+}
+
+// Whether a result is opened at a real match, and its excerpt is built around one that's marked.
+pub spec fn Found.points_at_matches(self, library: Library, phrases: [Phrase]) -> Bool {
+  is_match_in(library, @section, phrases, @opening)
+    and is_match_in(library, @section, phrases, @quoted)
+    and is_covered(@matches, @quoted)
+}
+
+pub spec fn is_covered(spans: [Span], span: Span) -> Bool {
+  any outer in spans { outer.covers(span) }
+}
+
 pub fn run(library: Library, query: Query) -> List<Found> {
   claim every number, section in library.sections {
     result.any(found => found.section == number) == answers(library, section, query)
   }
+
+  claim every found in result { found.points_at_matches(library, query.wanted) }
 
   // A heading with the whole query is never below one that lacks some of it.
   claim every place, found in result {
@@ -58,11 +84,13 @@ pub fn run(library: Library, query: Query) -> List<Found> {
 
   wanted = query.wanted.map(phrase => look_up(library, phrase))
   excluded = query.excluded.map(phrase => look_up(library, phrase))
+  prove phrases_of(wanted) == query.wanted
   var results = List<Found>()
   for number in 0..library.sections.size {
     invariant every found in results {
       found.section < number
         and found.is_all_in_heading == heading_has_all(library, found.section, query)
+        and found.points_at_matches(library, query.wanted)
     }
 
     if is_listed(number, wanted, excluded) { results.push(assess(library, number, wanted)) }
@@ -74,14 +102,64 @@ pub fn run(library: Library, query: Query) -> List<Found> {
 
 // Returns where the wanted phrases are in one page, in order, whichever sections they're in.
 pub fn matches_in_page(library: Library, query: Query, page: Size) -> List<Span> {
+  claim every number, section in library.sections {
+    if section.page == page { covers_matches(library, number, query.wanted, result) }
+  }
+
+  claim every span in result {
+    any number, section in library.sections {
+      section.page == page and starts_with_match(library, number, query.wanted, span)
+    }
+  }
+
   wanted = query.wanted.map(phrase => look_up(library, phrase))
+  prove phrases_of(wanted) == query.wanted
   var spans = List<Span>()
-  for section in library.sections {
-    if section.page != page { continue }
-    spans.append(merged(matches_between(library, wanted, section.first, section.end)))
+  for done, section in library.sections {
+    invariant every number, earlier in library.sections[..done] {
+      if earlier.page == page { covers_matches(library, number, query.wanted, spans) }
+    }
+
+    invariant every span in spans {
+      any number, earlier in library.sections {
+        earlier.page == page and starts_with_match(library, number, query.wanted, span)
+      }
+    }
+
+    if section.page == page { spans.append(matches_in_section(library, done, wanted)) }
   }
 
   spans
+}
+
+// Whether each match in the section is inside one of `spans`.
+pub spec fn covers_matches(
+  library: Library,
+  section: Int,
+  phrases: [Phrase],
+  spans: [Span],
+) -> Bool {
+  every span: Span {
+    if is_match_in(library, section, phrases, span) { is_covered(spans, span) }
+  }
+}
+
+spec fn starts_with_match(library: Library, section: Int, phrases: [Phrase], span: Span) -> Bool {
+  any first: Span {
+    first.start == span.start and is_match_in(library, section, phrases, first)
+  }
+}
+
+fn matches_in_section(library: Library, number: Size, wanted: [Lookup]) -> List<Span> {
+  proved require are_from(library, wanted)
+  claim covers_matches(library, number, phrases_of(wanted), result)
+  claim every span in result { starts_with_match(library, number, phrases_of(wanted), span) }
+
+  section = library.sections[number]
+  matches = matches_between(library, wanted, section.first, section.end)
+  proof are_real(library, number, wanted, matches)
+  proof none_is_missed(library, number, wanted, matches)
+  merged(matches)
 }
 
 fn is_listed(section: Size, wanted: [Lookup], excluded: [Lookup]) -> Bool {
@@ -99,7 +177,15 @@ type Lookup {
   rarity: Size,
 }
 
+spec fn phrases_of(wanted: [Lookup]) -> [Phrase] { wanted.map(lookup => lookup.phrase) }
+
+// Whether each lookup has every start of its phrase, once and in order, and nothing else.
+spec fn are_from(library: Library, wanted: [Lookup]) -> Bool {
+  every lookup in wanted { library.index.are_all_starts(lookup.phrase, lookup.starts) }
+}
+
 fn look_up(library: Library, phrase: Phrase) -> Lookup {
+  claim result.phrase == phrase and library.index.are_all_starts(phrase, result.starts)
   claim result.is_in.size == library.sections.size
   claim result.is_in_heading.size == library.sections.size
   claim every number, section in library.sections {
@@ -131,6 +217,12 @@ fn has_start_in(starts: [Size], first: Size, end: Size) -> Bool {
 }
 
 fn Lookup.starts_between(self, first: Size, end: Size) -> [Size] {
+  proved require @starts.is_sorted()
+  claim every start in result { @starts.has(start) and first <= start < end }
+  claim every start in @starts {
+    if first <= start < end { result.has(start) }
+  }
+
   from = @starts.partition_point(start => start < first)
   @starts[from..@starts.partition_point(start => start < end)]
 }
@@ -141,11 +233,59 @@ fn Lookup.weight_at(self, index: Index, start: Size) -> Size {
   if is_whole { ranking.whole_weight } else { ranking.partial_weight }
 }
 
-// Returns the matches that start at the positions `first..end`, in order.
+// Whether the index has this match, and it starts at one of the positions `first..end`.
+spec fn is_between(library: Library, wanted: [Lookup], found: Match, first: Int, end: Int) -> Bool {
+  wanted.get(found.term) is some(lookup)
+    and first <= found.position < end
+    and library.index.has_phrase_at(lookup.phrase, found.position)
+    and library.is_span_of(found.position, lookup.phrase.size, found.span)
+}
+
+spec fn has_match_at(matches: [Match], term: Int, position: Int) -> Bool {
+  any found in matches { found.term == term and found.position == position }
+}
+
+// Whether these are the matches that start at the positions `first..end`, in order.
+spec fn are_all_between(
+  library: Library,
+  wanted: [Lookup],
+  matches: [Match],
+  first: Int,
+  end: Int,
+) -> Bool {
+  (every found in matches { is_between(library, wanted, found, first, end) })
+    and (every term, lookup in wanted {
+      every position in first..end {
+        if library.index.has_phrase_at(lookup.phrase, position) {
+          has_match_at(matches, term, position)
+        }
+      }
+    })
+    and passages.are_in_order(matches)
+}
+
 fn matches_between(library: Library, wanted: [Lookup], first: Size, end: Size) -> List<Match> {
+  proved require are_from(library, wanted)
+  claim are_all_between(library, wanted, result, first, end)
+
   var matches = List<Match>()
   for term, lookup in wanted {
-    for position in lookup.starts_between(first, end) {
+    invariant every found in matches { is_between(library, wanted, found, first, end) }
+    invariant every earlier in 0..term {
+      every position in first..end {
+        if library.index.has_phrase_at(wanted[earlier].phrase, position) {
+          has_match_at(matches, earlier, position)
+        }
+      }
+    }
+
+    starts = lookup.starts_between(first, end)
+    spec before = matches
+    for done, position in starts {
+      invariant every found in matches { is_between(library, wanted, found, first, end) }
+      invariant before.is_prefix_of(matches)
+      invariant every start in starts[..done] { has_match_at(matches, term, start) }
+
       weight = lookup.weight_at(library.index, position)
       span = library.span_of(position, lookup.phrase.size)
       matches.push(Match { term, position, weight, span })
@@ -158,8 +298,29 @@ fn matches_between(library: Library, wanted: [Lookup], first: Size, end: Size) -
 
 // Joins matches that overlap, as when two terms fit the same word, so that each is visited once.
 fn merged(matches: [Match]) -> List<Span> {
+  proved require every place in 1..matches.size {
+    matches[place - 1].span.start <= matches[place].span.start
+  }
+
+  claim every found in matches { is_covered(result, found.span) }
+  claim every span in result {
+    any found in matches { found.span.start == span.start }
+  }
+
+  claim every place in 1..result.size { result[place - 1].end <= result[place].start }
+
   var spans = List<Span>()
-  for found in matches {
+  for done, found in matches {
+    invariant every earlier in matches[..done] { is_covered(spans, earlier.span) }
+    invariant every span in spans {
+      any earlier in matches[..done] { earlier.span.start == span.start }
+    }
+
+    invariant every place in 1..spans.size { spans[place - 1].end <= spans[place].start }
+    invariant if spans.last() is some(last) {
+      done > 0 and last.start <= matches[done - 1].span.start
+    }
+
     if edit spans.last() is some(last) and found.span.start < last.end {
       last = Span { start: last.start, end: max(last.end, found.span.end) }
     } else {
@@ -188,7 +349,8 @@ fn weight_of(matches: [Match], term: Size) -> Size {
 }
 
 fn assess(library: Library, number: Size, wanted: [Lookup]) -> Found {
-  claim result.section == number
+  proved require are_from(library, wanted)
+  claim result.section == number and result.points_at_matches(library, phrases_of(wanted))
   claim result.is_all_in_heading == wanted.all(lookup => lookup.is_in_heading[number])
 
   section = library.sections[number]
@@ -207,6 +369,8 @@ fn assess(library: Library, number: Size, wanted: [Lookup]) -> Found {
     body: weight_of(body, term),
     is_near: terms[term].is_in_heading or weight_of(passage, term) > 0,
   })
+
+  proof are_real(library, number, wanted, heading + body)
 
   // A listed section has every term, so what its heading lacks is in its body.
   Found {

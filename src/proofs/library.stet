@@ -96,3 +96,17 @@ pub proof fn has_span(library: Library, number: Int, phrase: Phrase, position: I
     phrase[end - 1 - position].accepts(library.index.word_at(end - 1).bytes)
   }
 }
+
+pub proof fn spans_are_in_order(library: Library, number: Int, earlier: Int, later: Int) {
+  require 0 <= number < library.sections.size
+  require library.sections[number].first <= earlier <= later < library.sections[number].end
+
+  claim library.spans[earlier].start <= library.spans[later].start
+
+  indexed = library.sections[number]
+  text = library.text_of(indexed)
+  Section { heading, span } = indexed.section
+  is_in_step(library, number)
+  slots.slots_are_placed(text, heading.start, heading.end)
+  slots.slots_are_placed(text, heading.end, span.end)
+}
