@@ -63,7 +63,11 @@ fn tail(after: Str, columns: Int) -> Str {
 }
 
 fn width(char: Char) -> Int {
-  if char == '\n' { block_break.char_count() } else { unicode.char_width(char) }
+  match char {
+    '\n' => block_break.char_count()
+    '\u{0}'..='\u{1f}' | '\u{7f}'..='\u{9f}' => 1  // A control character is drawn as ?.
+    else => unicode.char_width(char)
+  }
 }
 
 fn width_of(text: Str) -> Int { text.char_list().sum(char => width(char)) }

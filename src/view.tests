@@ -1,6 +1,7 @@
 // A Session runs the view with no terminal.
 import extra/tui { Frame }
 import ./helpers { any_page, library_of }
+import ./words
 
 const down = "\x1b[B"
 const escape = "\x1b"
@@ -279,4 +280,67 @@ test "whatever is pressed, an opened result or a hop shows its match" (
       expect screen.in_style(styles.focused_match).any(shown => shown.contains(text.first_chars(1)))
     }
   }
+}
+
+// Returns the rows of the selected result's excerpt, without the bar to their left.
+fn Screen.excerpt_rows(edit self) -> List<List<tui.Run>> {
+  rows = @frame().runs().filter(row => row.first() is some(run) and run.text.starts_with("▌"))
+  rows[1..].map(row => copy row[1..])
+}
+
+// Leaves out blanks, the scrollbar and the marks that an excerpt adds.
+fn squeezed(text: Str) -> Text {
+  text.char_list()
+    .filter(char => not char.is_space() and char is not '…' | '·' | '│' | '┃' | '█')
+    .map(char => "{char}")
+    .join("")
+}
+
+// What's typed, and how each of its matches begins once it's squeezed and has no punctuation.
+const searches: List<(Text, Text)> = [
+  ("pump", "pump"),
+  ("val", "val"),
+  ("滤芯", "滤芯"),
+  (`"pump valve"`, "pumpvalve"),
+  ("pump -oil", "pump"),
+]
+
+test "each excerpt on the screen is a piece of its section, with a match marked in it" (
+  before: List<u8>,
+  after: List<u8>,
+  search: u8,
+  columns: u8,
+) {
+  (typed, matched) = searches[search % searches.size]
+  source = "{any_page(before)} pump valve 滤芯 {any_page(after)}"
+  var screen = Screen.new([source], (8 + columns % 120, 30))
+  _ = screen.press(typed)
+  library = copy screen.app.library
+  for found in screen.app.results.first_items(4).map(found => found.section) {
+    runs = screen.excerpt_rows().flatten()
+    section = library.pages[0].text_at(library.sections[found].section.span)
+    expect squeezed(section).contains(squeezed(runs.map(run => run.text).join("")))
+    marked = runs.filter(run => run.style == styles.found).map(run => run.text).join("")
+    expect words.split(marked).map(word => word.key).join("").contains(matched)
+    _ = screen.press(down)
+  }
+}
+
+test "an excerpt's match is on the screen, whatever fills the text around it" {
+  filler = each(
+    "x",
+    "滤",
+    "\x08",
+    "\x1b",
+    "\u{80}",
+    "\u{200b}",
+    "e\u{301}",
+    "☀\u{fe0f}",
+    "🇩🇪",
+    ". ",
+    "\u{a0}",
+  )
+  var screen = Screen.new(["{filler.repeat(600)} pump {filler.repeat(600)}"], (40, 10))
+  _ = screen.press("pump")
+  expect screen.in_style(styles.found) == ["pump"] and screen.excerpt_rows().size <= 4
 }
