@@ -1,4 +1,6 @@
 // Cuts a short piece out of a section, to show a match with the words around it.
+part proofs/excerpts
+
 import unicode
 import ./pages { Page }
 import ./words { Span }
@@ -6,15 +8,31 @@ import ./words { Span }
 // What to draw where one block ends and the next begins, so that they don't read as one sentence.
 pub const block_break = " · "
 
+// What to draw where an excerpt cuts a block.
+pub const ellipsis = "…"
+
 const spaces = ascii_set(" \n")
 
 // `text` is the page's text at `span`.
 pub data Excerpt { span: Span, text: Str }
 
+// How the `piece` of a page's text has to read on the screen.
+pub spec fn shown(text: [u8], piece: Span) -> [u8] {
+  if piece.end >= text.size { return [] }
+  (if piece.start == 0 or text[piece.start - 1] == '\n' { [] } else { ellipsis.bytes })
+    + with_breaks(text[piece.start..piece.end])
+    + (if text[piece.end] == '\n' { [] } else { ellipsis.bytes })
+}
+
+pub spec fn with_breaks(text: [u8]) -> [u8] {
+  text.flat_map(byte => if byte == '\n' { block_break.bytes } else { [byte] })
+}
+
 // Returns about `columns` of `section`, around `found`. A match that's wider than that is kept
 // whole.
 pub fn around(page: Page, section: Span, found: Span, columns: Size) -> Excerpt {
   require section.start <= found.start, found.end <= section.end <= page.text.size
+  proved require section.covers(found) and section.end <= page.text.size
   claim result.text.bytes == page.text.bytes[result.span.start..result.span.end]
   claim section.start <= result.span.start and result.span.end <= section.end
   claim result.span.start <= found.start and found.end <= result.span.end

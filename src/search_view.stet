@@ -2,7 +2,7 @@
 import extra/term_ui as ui
 import extra/tui { Run, StyledRange }
 import ./app { App }
-import ./excerpts
+import ./excerpts { Excerpt }
 import ./pages { Page }
 import ./reader { Window }
 import ./search { Found }
@@ -13,7 +13,7 @@ import ./words { Span }
 const margins = 4
 
 // An excerpt is meant to take two rows, and wrapping wastes a little of each.
-const excerpt_rows = 2
+const rows_per_excerpt = 2
 const wrapping_slack = 12
 const max_excerpt_width = 110
 
@@ -88,7 +88,7 @@ fn result_list(edit app: App, columns: Size) {
     page = app.library.pages[indexed.page]
     is_selected = place == app.selected
     list_row(is_selected, title_runs(page, indexed.section.heading, found, is_selected))
-    var rows = tui.wrap(excerpt_runs(page, indexed.section.span, found, width), width)
+    var rows = excerpt_rows(app, place, width)
     for edit row in rows {
       tui.trim_row_end(edit row)
       list_row(is_selected, row)
@@ -119,16 +119,70 @@ fn title_runs(page: Page, heading: Span, found: Found, is_selected: Bool) -> Lis
   runs
 }
 
-fn excerpt_runs(page: Page, section: Span, found: Found, width: Size) -> List<Run> {
-  excerpt =
-    excerpts.around(page, section, found.quoted, excerpt_rows * max(width - wrapping_slack, 0))
-  span = excerpt.span
-  var runs = with_matches(excerpt.text, span, styles.plain, found)
-  for edit run in runs { run.text = run.text.replace("\n", excerpts.block_break) }
-  ellipsis = Run { text: "…", style: styles.muted }
-  if not page.starts_block(span.start) { runs.insert(0, ellipsis) }
-  if not page.ends_block(span.end) { runs.push(ellipsis) }
+spec fn text_of(runs: [Run]) -> [u8] { runs.flat_map(run => run.text.bytes) }
+
+// Returns the excerpt of the result at `place`, wrapped to `width`.
+fn excerpt_rows(app: App, place: Size, width: Size) -> List<List<Run>> {
+  spec found = app.results[place]
+  spec indexed = app.library.sections[found.section]
+
+  // They read as one continuous piece of the section, and have a match of the query as it's
+  // written.
+  claim any piece: Span {
+    indexed.section.span.covers(piece)
+      and piece.covers(found.quoted)
+      and text_of(result.flatten())
+        == excerpts.shown(app.library.pages[indexed.page].text.bytes, piece)
+  }
+
+  claim search.is_match_in(app.library, found.section, app.query.wanted, found.quoted)
+  claim text_of(result.flatten())
+    .contains(app.library.text_of(indexed).bytes[found.quoted.start..found.quoted.end])
+
+  listed = app.results[place]
+  section = app.library.sections[listed.section]
+  page = app.library.pages[section.page]
+  columns = rows_per_excerpt * max(width - wrapping_slack, 0)
+  excerpt = excerpts.around(page, section.section.span, listed.quoted, columns)
+  runs = excerpt_runs(page, excerpt, listed)
+  rows = tui.wrap(runs, width)
+
+  // The terminal library says that it keeps the text, here and in styling, but doesn't prove it.
+  if joined(rows.flatten()) != joined(runs) { panic("wrapping keeps the text") }
+  proof search.is_in_one_block(app.library, listed.section, app.query.wanted, listed.quoted)
+  proof excerpts.shown_has(page.text.bytes, excerpt.span, listed.quoted)
+  rows
+}
+
+fn excerpt_runs(page: Page, excerpt: Excerpt, found: Found) -> List<Run> {
+  proved require excerpt.span.end < page.text.size
+    and excerpt.text.bytes == page.text.bytes[excerpt.span.start..excerpt.span.end]
+  claim text_of(result) == excerpts.shown(page.text.bytes, excerpt.span)
+
+  marked = with_matches(excerpt.text, excerpt.span, styles.plain, found)
+  if joined(marked) != excerpt.text { panic("styling keeps the text") }
+
+  ellipsis = Run { text: excerpts.ellipsis, style: styles.muted }
+  var runs = List<Run>()
+  if not page.starts_block(excerpt.span.start) { runs.push(ellipsis) }
+  spec lead = text_of(runs)
+  for done, run in marked {
+    invariant text_of(runs) == lead + excerpts.with_breaks(text_of(marked[..done]))
+
+    proof excerpts.replace_marks_breaks(run.text.bytes)
+    runs.push(Run { ..run, text: run.text.replace("\n", excerpts.block_break) })
+  }
+
+  if not page.ends_block(excerpt.span.end) { runs.push(ellipsis) }
   runs
+}
+
+fn joined(runs: [Run]) -> Text {
+  claim result.bytes == text_of(runs)
+
+  var text = ""
+  for run in runs { text.add(run.text) }
+  text
 }
 
 // `text` is what the page has at `span`.

@@ -54,3 +54,18 @@ proof fn none_is_missed(library: Library, number: Int, wanted: [Lookup], matches
     }
   }
 }
+
+pub proof fn is_in_one_block(library: Library, section: Int, phrases: [Phrase], span: Span) {
+  require is_match_in(library, section, phrases, span)
+
+  text = library.text_of(library.sections[section])
+  claim span.end < text.size and every at in span.start..span.end { text[at] != '\n' }
+
+  prove every phrase in phrases {
+    if slots.is_match(text, phrase, span) {
+      span.end < text.size and every at in span.start..span.end { text[at] != '\n' }
+    }
+  } by {
+    slots.match_is_in_one_block(text, phrase, span)
+  }
+}
