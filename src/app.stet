@@ -22,6 +22,9 @@ pub type App {
   pub notice: Text? = none,
 }
   claim every found in @results { found.points_at_matches(@library, @query.wanted) }
+  claim if @suggestion is some(suggested) {
+    corrections.is_corrected(@library, @typed, @query, suggested)
+  }
 
 pub fn App.new(take library: Library, problem_count: Size = 0) -> App {
   App { library, problem_count }

@@ -1,24 +1,84 @@
 // Suggests the manuals' own words in place of ones that they don't have.
 import ./index { Entry, Index, Pattern }
 import ./library { Library }
-import ./query { Query }
+import ./query { Query, Typed }
+import ./words { Span }
+
+// `word` is to take the place of what was typed at `span`.
+pub data Correction { span: Span, word: Text }
+
+// Whether `suggested` is `typed` with some of its unknown words changed to words of the manuals,
+// and nothing else changed.
+pub spec fn is_corrected(library: Library, typed: Str, query: Query, suggested: Str) -> Bool {
+  any corrections: List<Correction> {
+    not corrections.is_empty()
+      and (every correction in corrections { is_sound(library, query, correction) })
+      and suggested.bytes == with_all(typed.bytes, corrections)
+  }
+}
+
+spec fn is_sound(library: Library, query: Query, correction: Correction) -> Bool {
+  library.uses_word(correction.word) and any word in query.typed {
+    word.span == correction.span and not library.index.has_word(word.pattern)
+  }
+}
+
+spec fn with_all(typed: [u8], corrections: [Correction]) -> [u8] {
+  up_to_last(typed, corrections) + (typed.slice(end_of(corrections), typed.size) else [])
+}
+
+spec fn end_of(corrections: [Correction]) -> Int {
+  if corrections.last() is some(last) { last.span.end } else { 0 }
+}
+
+spec fn up_to_last(typed: [u8], corrections: [Correction]) -> [u8] {
+  last = corrections.last() else return []
+  earlier = corrections[..corrections.size - 1]
+  up_to_last(typed, earlier)
+    + (typed.slice(end_of(earlier), last.span.start) else [])
+    + last.word.bytes
+}
 
 // Returns `typed` with each unknown word replaced by the nearest known one, or none if there's
 // nothing to replace. `query` is what `typed` was parsed into.
 pub fn suggest(library: Library, typed: Str, query: Query) -> Text? {
+  claim if result is some(suggested) { is_corrected(library, typed, query, suggested) }
+
+  corrections = query.typed.filter_map(word => correct(library, word))
+  if corrections.is_empty() { none } else { apply(typed, corrections) }
+}
+
+fn apply(typed: Str, corrections: [Correction]) -> Text {
+  claim result.bytes == with_all(typed.bytes, corrections)
+
   var corrected = "", done = 0
-  for word in query.typed {
-    if library.index.count(word.pattern) > 0 { continue }
-    entry = nearest(library.index, word.pattern) else continue
-    corrected.add("{typed[done..word.span.start]}{spelling(library, entry)}")
-    done = word.span.end
+  for count, correction in corrections {
+    invariant corrected.bytes == up_to_last(typed.bytes, corrections[..count])
+      and done == end_of(corrections[..count])
+
+    corrected.add("{typed[done..correction.span.start]}{correction.word}")
+    done = correction.span.end
   }
 
-  if done == 0 { none } else { corrected + typed[done..] }
+  corrected + typed[done..]
+}
+
+fn correct(library: Library, word: Typed) -> Correction? {
+  claim if result is some(correction) {
+    correction.span == word.span
+      and library.uses_word(correction.word)
+      and not library.index.has_word(word.pattern)
+  }
+
+  if library.index.count(word.pattern) > 0 { return none }
+  Correction { span: word.span, word: spelling(library, try nearest(library.index, word.pattern)) }
 }
 
 // The index has no accents, so a word that may have them is taken from where it's first written.
 fn spelling(library: Library, entry: Entry) -> Text {
+  proved require library.index.vocabulary.has(entry) and not entry.word.is_empty()
+  claim library.uses_word(result)
+
   written = library.written_at(entry.positions[0])
   if written.bytes.is_ascii() { entry.word } else { written }
 }
@@ -30,12 +90,20 @@ fn allowed_typos(word: [Char]) -> Int {
 
 // Fewer typos win, then a whole word over the start of one, and then the commoner word.
 fn nearest(index: Index, pattern: Pattern) -> read Entry? {
+  // The index has an empty word for its gaps, which would be no correction.
+  claim if result is some(entry) { index.vocabulary.has(entry) and not entry.word.is_empty() }
+
   var ruler = Ruler.new(pattern.key)
   limit = allowed_typos(ruler.typed)
   if limit == 0 { return none }
 
   var best: Size? = none, best_rank = (limit + 1, false, 0)
   for number, entry in index.vocabulary {
+    invariant ruler.typed.size > limit
+    invariant if best is some(place) {
+      place < number and not index.vocabulary[place].word.is_empty()
+    }
+
     distance = ruler.measure(entry.word, limit)
     typos = if pattern.is_prefix { distance.to_start } else { distance.to_whole }
     rank = (typos, distance.to_whole > typos, -entry.positions.size)
@@ -60,6 +128,9 @@ fn Ruler.new(word: Str) -> Ruler {
 
 // A distance above `limit` isn't exact, since the work stops once the limit is out of reach.
 fn Ruler.measure(edit self, word: Str, limit: Int) -> Distance {
+  claim @typed == old @typed
+  claim if word.is_empty() and @typed.size > limit { min(result.to_whole, result.to_start) > limit }
+
   size = @typed.size
   if word.size < size - limit { return Distance { to_whole: limit + 1, to_start: limit + 1 } }
   for at, edit cell in @row { cell = at }

@@ -59,3 +59,98 @@ test "a correction is a word of the manuals" (known: List<List<Letter>>, letters
     expect vocabulary.has(corrected) and search.run(library, query.parse(corrected)).size == 1
   }
 }
+
+const syllables: List<Text> = [
+  "ab",
+  "Ba",
+  "c",
+  "é",
+  "E\u{301}",
+  "ß",
+  "ﬁ",
+  "Н",
+  "7",
+  "\u{ad}",
+  "½",
+  "滤",
+  "ที่",
+  "ที้",
+  " ",
+  " ",
+  "-",
+  "\"",
+  "*",
+  "\n\n",
+  "\n# ",
+]
+
+fn jumble(choices: [u8]) -> Text {
+  choices.map(choice => syllables[choice % syllables.size]).join("")
+}
+
+fn spellings(text: Str) -> List<Text> {
+  words.split(text).map(word => "{text[word.span.start..word.span.end]}")
+}
+
+// What's typed is a piece of the manuals with a slip in it, since most other words are too far off.
+test "a suggestion changes only unknown words, and only into the manuals' own" (
+  first: List<u8>,
+  copied: List<u8>,
+  slips: List<(u8, u8)>,
+) {
+  library = library_of([jumble(first), jumble(copied)])
+  var choices = copy copied.first_items(12)
+  if choices.is_empty() { return }
+  for (at, choice) in slips.first_items(2) { choices[at % choices.size] = choice }
+  typed = jumble(choices).replace("\n", "")
+  suggested = suggest(library, typed, query.parse(typed)) else return
+
+  used = library.pages.flat_map(page => spellings(page.text))
+  (before, after) = (spellings(typed), spellings(suggested))
+  expect before.size == after.size and before != after
+  for place, word in after {
+    if word == before[place] { continue }
+    expect used.any(written => word == written or word == written.lower_ascii())
+    expect not used.any(written => words.key_of(written) == words.key_of(before[place]))
+  }
+}
+
+test "the correction is the nearest word, and there's one if any is near enough" (
+  known: List<List<Letter>>,
+  letters: List<Letter>,
+) {
+  vocabulary = known.first_items(6).map(word => spelled(word)).filter(word => not word.is_empty())
+  library = library_of([vocabulary.join(" ")])
+  word = spelled(letters)
+  typed = "\"{word}\""
+  allowed = match word.size {
+    0..=2 => 0
+    3..=5 => 1
+    else => 2
+  }
+
+  nearest = vocabulary.min_by(
+    other => (plain_distance(word, other), -vocabulary.count(each => each == other))
+  )
+  expected = if nearest is some(other) and 1 <= plain_distance(word, other) <= allowed {
+    "\"{other}\""
+  } else {
+    none
+  }
+
+  expect suggest(library, typed, query.parse(typed)) == expected
+}
+
+test "one typo is allowed from three characters up, and two from six" {
+  library = library_of(["oil pumps filter насос"])
+  for (typed, expected) in [
+    ("oi ", ""),
+    ("oix ", "oil "),
+    ("pxmxs ", ""),
+    ("fxltxr ", "filter "),
+    ("fxxtxr ", ""),
+    ("нxсxс ", ""),
+  ] {
+    expect (suggest(library, typed, query.parse(typed)) else "") == expected
+  }
+}

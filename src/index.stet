@@ -99,8 +99,14 @@ pub fn Index.find(self, phrase: Phrase) -> List<Size> {
   starts
 }
 
+pub spec fn Index.has_word(self, pattern: Pattern) -> Bool {
+  any position in 0..@size() { pattern.accepts(@word_at(position).bytes) }
+}
+
 // Returns how many words in the manuals fit `pattern`.
 pub fn Index.count(self, pattern: Pattern) -> Int {
+  claim (result > 0) == @has_word(pattern)
+
   @numbers_of(pattern).sum(number => @vocabulary[number].positions.size)
 }
 
@@ -150,6 +156,9 @@ fn Index.numbers_of(self, pattern: Pattern) -> List<Size> {
   }
 
   claim result.all_distinct(number => number)
+  claim every number in result {
+    @vocabulary.get(number) is some(entry) and pattern.fits(entry.word)
+  }
 
   if not pattern.is_prefix {
     return if @numbers.get(pattern.key) is some(number) { [number] } else { [] }

@@ -205,9 +205,39 @@ pub fn Library.span_of(self, position: Size, count: Size) -> Span {
   Span { start: @spans[position].start, end: @spans[position + count - 1].end }
 }
 
+// Whether a page has this whole word, as it's written here or with capitals.
+pub spec fn Library.uses_word(self, word: Str) -> Bool {
+  any page in @pages {
+    any span: Span {
+      slots.is_word(page.text, span)
+        and page.text.slice(span.start, span.end) is some(written)
+        and (word == written or word == written.lower_ascii())
+    }
+  }
+}
+
 // Returns the word at `position` as its page spells it.
 pub fn Library.written_at(self, position: Size) -> Str {
-  section = @sections[@sections.partition_point(each => each.end <= position)]
+  claim if position < @index.size() and not @index.word_at(position).is_empty() {
+    words.key_of(result) == @index.word_at(position)
+      and @uses_word(result)
+      and @uses_word(result.lower_ascii())
+  }
+
+  number = @sections.partition_point(each => each.end <= position)
+  section = @sections[number]
+  prove if not @index.word_at(position).is_empty() {
+    slots.is_word(@text_of(section), @spans[position])
+      and words.spells(
+        @text_of(section),
+        @spans[position].start,
+        @spans[position].end,
+        @index.word_at(position).bytes,
+      )
+  } by {
+    word_is_written(self, number, position)
+  }
+
   @pages[section.page].text_at(@spans[position])
 }
 

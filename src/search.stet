@@ -29,12 +29,14 @@ pub data Found {
 
 // A query that only excludes has no answers, since there would be no match to show.
 spec fn answers(library: Library, section: IndexedSection, query: Query) -> Bool {
+  opaque
   not query.wanted.is_empty()
     and (every phrase in query.wanted { library.has_match(section, phrase) })
     and (every phrase in query.excluded { not library.has_match(section, phrase) })
 }
 
 spec fn heading_has_all(library: Library, section: Size, query: Query) -> Bool {
+  opaque
   library.sections.get(section) is some(indexed)
     and every phrase in query.wanted { library.heading_has_match(indexed, phrase) }
 }
@@ -48,6 +50,7 @@ pub spec fn is_match_in(library: Library, section: Int, phrases: [Phrase], span:
 
 // Whether a result is opened at a real match, and its excerpt is built around one that's marked.
 pub spec fn Found.points_at_matches(self, library: Library, phrases: [Phrase]) -> Bool {
+  opaque
   is_match_in(library, @section, phrases, @opening)
     and is_match_in(library, @section, phrases, @quoted)
     and is_covered(@matches, @quoted)
@@ -62,6 +65,7 @@ pub fn run(library: Library, query: Query) -> List<Found> {
     result.any(found => found.section == number) == answers(library, section, query)
   }
 
+  claim result.all_distinct(found => found.section)
   claim every found in result { found.points_at_matches(library, query.wanted) }
 
   // A heading with the whole query is never below one that lacks some of it.
@@ -82,22 +86,41 @@ pub fn run(library: Library, query: Query) -> List<Found> {
     }
   }
 
+  var results = unranked(library, query)
+  results.sort_by(found => (not found.is_all_in_heading, -found.score, found.section))
+  results
+}
+
+// Returns the sections that answer the query, in the order of the files.
+fn unranked(library: Library, query: Query) -> List<Found> {
+  claim every number, section in library.sections {
+    result.any(found => found.section == number) == answers(library, section, query)
+  }
+
+  claim result.all_distinct(found => found.section)
+  claim every found in result { found.is_right(library, query) }
+
   wanted = query.wanted.map(phrase => look_up(library, phrase))
   excluded = query.excluded.map(phrase => look_up(library, phrase))
-  prove phrases_of(wanted) == query.wanted
+  prove phrases_of(wanted) == query.wanted and phrases_of(excluded) == query.excluded
   var results = List<Found>()
   for number in 0..library.sections.size {
-    invariant every found in results {
-      found.section < number
-        and found.is_all_in_heading == heading_has_all(library, found.section, query)
-        and found.points_at_matches(library, query.wanted)
+    invariant every found in results { found.section < number and found.is_right(library, query) }
+    invariant results.all_distinct(found => found.section)
+    invariant every earlier in 0..number {
+      results.any(found => found.section == earlier)
+        == answers(library, library.sections[earlier], query)
     }
 
     if is_listed(number, wanted, excluded) { results.push(assess(library, number, wanted)) }
   }
 
-  results.sort_by(found => (not found.is_all_in_heading, -found.score, found.section))
   results
+}
+
+spec fn Found.is_right(self, library: Library, query: Query) -> Bool {
+  @is_all_in_heading == heading_has_all(library, @section, query)
+    and @points_at_matches(library, query.wanted)
 }
 
 // Returns where the wanted phrases are in one page, in order, whichever sections they're in.

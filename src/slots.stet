@@ -16,7 +16,17 @@ pub spec fn is_match(text: Str, phrase: Phrase, span: Span) -> Bool {
 }
 
 pub spec fn has_match(text: Str, within: Span, phrase: Phrase) -> Bool {
+  opaque
   any span: Span { within.covers(span) and is_match(text, phrase, span) }
+}
+
+// Whether `span` is one whole word of one of the blocks of `text`.
+pub spec fn is_word(text: Str, span: Span) -> Bool {
+  any block: Span {
+    is_block(text, block) and any word in words_at(text, block.start, block.end) {
+      span.start == block.start + word.span.start and span.end == block.start + word.span.end
+    }
+  }
 }
 
 spec fn is_block(text: Str, block: Span) -> Bool {

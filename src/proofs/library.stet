@@ -110,3 +110,25 @@ pub proof fn spans_are_in_order(library: Library, number: Int, earlier: Int, lat
   slots.slots_are_placed(text, heading.start, heading.end)
   slots.slots_are_placed(text, heading.end, span.end)
 }
+
+// Whatever isn't a gap is a word that the page spells at that position's span.
+proof fn word_is_written(library: Library, number: Int, position: Int) {
+  require 0 <= number < library.sections.size
+  require library.sections[number].first <= position < library.sections[number].end
+  require not library.index.word_at(position).is_empty()
+
+  indexed = library.sections[number]
+  (text, span) = (library.text_of(indexed), library.spans[position])
+  claim slots.is_word(text, span)
+  claim words.spells(text, span.start, span.end, library.index.word_at(position).bytes)
+
+  Section { heading, span: whole } = indexed.section
+  is_in_step(library, number)
+  if position < indexed.body {
+    slots.slots_are_placed(text, heading.start, heading.end)
+    slots.slot_is_word(text, heading.start, heading.end, position - indexed.first, span)
+  } else {
+    slots.slots_are_placed(text, heading.end, whole.end)
+    slots.slot_is_word(text, heading.end, whole.end, position - indexed.body, span)
+  }
+}

@@ -129,3 +129,20 @@ pub proof fn match_is_in_one_block(text: Str, phrase: Phrase, span: Span) {
   require is_match(text, phrase, span)
   claim span.start < span.end < text.size and every at in span.start..span.end { text[at] != '\n' }
 }
+
+pub proof fn slot_is_word(text: Str, start: Int, end: Int, at: Int, span: Span) {
+  decreases end - start + 1
+  require is_whole_blocks(text, start, end)
+  require is_span_at(slots_in(text, start, end), at, 1, span)
+  require not slots_in(text, start, end)[at].key.is_empty()
+  claim is_word(text, span)
+
+  block_end = start + text.bytes[start..end].find_or_end('\n')
+  own = block_slots(text, start, block_end)
+  if at < own.size {
+    prove is_block(text, Span { start, end: block_end })
+    prove span.start == start + words_at(text, start, block_end)[at].span.start
+  } else {
+    slot_is_word(text, block_end + 1, end, at - own.size, span)
+  }
+}
