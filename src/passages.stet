@@ -1,8 +1,10 @@
 // Chooses the passage of a section that best matches the query.
+part proofs/passages
+
 import ./words { Span }
 
 // A passage's matches start within this many words, which is about what an excerpt has room for.
-const max_words = 18
+pub const max_words = 18
 
 // `term` says which of the wanted phrases matched, and `span` is where it is in the page.
 pub data Match { term: Size, position: Size, weight: Size, span: Span }
@@ -25,27 +27,95 @@ type Merit { answered: Int = 0, own: Int = 0, tightness: Int = 0, matches: Int =
 
 Merit is Ordered
 
+pub spec fn has_term(matches: [Match], term: Int) -> Bool {
+  any found in matches { found.term == term }
+}
+
+// The matches of the passage that starts at `position`.
+pub spec fn passage_at(matches: [Match], position: Int) -> [Match] {
+  matches.filter(found => position <= found.position < position + max_words)
+}
+
+// How much of the query `passage` adds to the heading, with rare terms counting for more.
+pub spec fn answered(passage: [Match], terms: [Term]) -> Int {
+  range_list(0, terms.size).sum(term => answered_of(passage, terms, term))
+}
+
+pub spec fn answered_of(passage: [Match], terms: [Term], term: Int) -> Int {
+  if terms.get(term) is some(known) and not known.is_in_heading and has_term(passage, term) {
+    known.rarity
+  } else {
+    0
+  }
+}
+
 // Returns the matches of the best passage, and the earliest if several tie. `matches` are those of
-// the section's body, in order.
+// the section's body.
 pub fn best(matches: [Match], terms: [Term]) -> [Match] {
-  claim result.is_empty() == matches.is_empty() and every found in result { matches.has(found) }
+  proved require are_in_order(matches) and every found in matches { found.weight > 0 }
+  claim result.is_empty() == matches.is_empty()
+  claim every found in result { passage_at(matches, result[0].position).has(found) }
+
+  // No passage has more of the query.
+  claim every position: Int {
+    answered(passage_at(matches, position), terms) <= answered(result, terms)
+  }
 
   var start = 0, end = 0, best_merit = Merit {}, weights = List.filled(terms.size, 0)
   for from, first in matches {
+    invariant weights.size == terms.size and every weight in weights { weight == 0 }
+    invariant 0 <= start <= end <= matches.size and (from == 0) == (start == end)
+    invariant every place in start..end {
+      matches[place].position < matches[start].position + max_words
+    }
+
+    invariant best_merit.answered == answered(matches[start..end], terms)
+    invariant every position: Int {
+      if from == matches.size or (from > 0 and position <= matches[from - 1].position) {
+        answered(passage_at(matches, position), terms) <= best_merit.answered
+      }
+    }
+
     var to = from + 1
-    while to < matches.size and matches[to].position < first.position + max_words { to += 1 }
+    while to < matches.size and matches[to].position < first.position + max_words {
+      invariant every place in from..to { matches[place].position < first.position + max_words }
+
+      to += 1
+    }
+
     merit = merit_of(matches[from..to], terms, edit weights)
+    prove every position: Int {
+      if (from == 0 or position > matches[from - 1].position)
+          and (position <= first.position or from == matches.size - 1) {
+        answered(passage_at(matches, position), terms) <= merit.answered
+      }
+    } by {
+      more_answers_more(passage_at(matches, position), matches[from..to], terms)
+    }
+
     if from == 0 or merit > best_merit { (start, end, best_merit) = (from, to, merit) }
   }
 
   matches[start..end]
 }
 
-// `weights` is scratch space for each term's best weight so far. It starts and ends as zeros.
+// `weights` is scratch space for each term's best weight so far.
 fn merit_of(passage: [Match], terms: [Term], edit weights: [Int]) -> Merit {
+  proved require weights.size == terms.size and every weight in weights { weight == 0 }
+  proved require every found in passage { found.weight > 0 }
+  claim result.answered == answered(passage, terms)
+  claim every weight in weights { weight == 0 }
+
   var merit = Merit { matches: passage.size }
-  for found in passage {
+  for done, found in passage {
+    invariant merit.answered == answered(passage[..done], terms)
+    invariant every term, weight in weights {
+      weight >= 0 and (weight > 0) == has_term(passage[..done], term)
+    }
+
     term = terms[found.term]
+    proof one_more_match(passage[..done], found, terms)
+    prove passage[..done + 1] == passage[..done] + [found]
     had = weights[found.term]
     if found.weight <= had { continue }
     if had == 0 and not term.is_in_heading { merit.answered += term.rarity }
@@ -54,6 +124,11 @@ fn merit_of(passage: [Match], terms: [Term], edit weights: [Int]) -> Merit {
     weights[found.term] = found.weight
   }
 
-  for found in passage { weights[found.term] = 0 }
+  for done, found in passage {
+    invariant every term, weight in weights { weight == 0 or has_term(passage[done..], term) }
+
+    weights[found.term] = 0
+  }
+
   merit
 }

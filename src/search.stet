@@ -260,6 +260,7 @@ fn Lookup.weight_at(self, index: Index, start: Size) -> Size {
 spec fn is_between(library: Library, wanted: [Lookup], found: Match, first: Int, end: Int) -> Bool {
   wanted.get(found.term) is some(lookup)
     and first <= found.position < end
+    and found.weight > 0
     and library.index.has_phrase_at(lookup.phrase, found.position)
     and library.is_span_of(found.position, lookup.phrase.size, found.span)
 }
