@@ -1,4 +1,7 @@
 // Looks the query's phrases up in the index, and lists their matches.
+part proofs/lookups
+
+import ./counts { weight_between }
 import ./index { Index, Phrase }
 import ./library { Library, index_agrees_with_text }
 import ./passages { Match }
@@ -15,19 +18,25 @@ pub data Lookup {
 
 pub spec fn phrases_of(wanted: [Lookup]) -> [Phrase] { wanted.map(lookup => lookup.phrase) }
 
-// Whether each lookup has every start of its phrase, once and in order, and nothing else.
+// Whether the lookup has every start of its phrase, and says which sections and headings have it.
+pub spec fn Lookup.is_from(self, library: Library) -> Bool {
+  library.index.are_all_starts(@phrase, @starts)
+    and @rarity == counts.rarity_of(library, @phrase)
+    and @rarity > 0
+    and @is_in.size == library.sections.size
+    and @is_in_heading.size == library.sections.size
+    and every number, section in library.sections {
+      @is_in[number] == library.has_match(section, @phrase)
+        and @is_in_heading[number] == library.heading_has_match(section, @phrase)
+    }
+}
+
 pub spec fn are_from(library: Library, wanted: [Lookup]) -> Bool {
-  every lookup in wanted { library.index.are_all_starts(lookup.phrase, lookup.starts) }
+  every lookup in wanted { lookup.is_from(library) }
 }
 
 pub fn look_up(library: Library, phrase: Phrase) -> Lookup {
-  claim result.phrase == phrase and library.index.are_all_starts(phrase, result.starts)
-  claim result.is_in.size == library.sections.size
-  claim result.is_in_heading.size == library.sections.size
-  claim every number, section in library.sections {
-    result.is_in[number] == library.has_match(section, phrase)
-      and result.is_in_heading[number] == library.heading_has_match(section, phrase)
-  }
+  claim result.phrase == phrase and result.is_from(library)
 
   prove every number, section in library.sections {
     library.has_match(section, phrase)
@@ -41,6 +50,7 @@ pub fn look_up(library: Library, phrase: Phrase) -> Lookup {
   starts = library.index.find(phrase)
   is_in = library.sections.map(section => has_start_in(starts, section.first, section.end))
   is_in_heading = library.sections.map(section => has_start_in(starts, section.first, section.body))
+  prove is_in == library.sections.map(section => library.has_match(section, phrase))
   rarity = ranking.rarity(is_in.count(has => has), is_in.size)
   Lookup { phrase, starts, is_in, is_in_heading, rarity }
 }
@@ -54,6 +64,10 @@ fn has_start_in(starts: [Size], first: Size, end: Size) -> Bool {
 
 fn Lookup.starts_between(self, first: Size, end: Size) -> [Size] {
   proved require @starts.is_sorted()
+  claim if @starts.all_distinct(start => start) {
+    result.is_sorted() and result.all_distinct(start => start)
+  }
+
   claim every start in result { @starts.has(start) and first <= start < end }
   claim every start in @starts {
     if first <= start < end { result.has(start) }
@@ -64,6 +78,8 @@ fn Lookup.starts_between(self, first: Size, end: Size) -> [Size] {
 }
 
 fn Lookup.weight_at(self, index: Index, start: Size) -> Size {
+  claim if index.has_phrase_at(@phrase, start) { result == counts.weight_at(index, @phrase, start) }
+
   last = @phrase.size - 1
   is_whole = index.word_at(start + last) == @phrase[last].key
   if is_whole { ranking.whole_weight } else { ranking.partial_weight }
@@ -104,6 +120,9 @@ pub spec fn are_all_between(
         }
       }
     })
+    and (every term, lookup in wanted {
+      exact_weight_of(matches, term) == weight_between(library.index, lookup.phrase, first, end)
+    })
     and passages.are_in_order(matches)
 }
 
@@ -122,12 +141,31 @@ pub fn matches_between(library: Library, wanted: [Lookup], first: Size, end: Siz
       }
     }
 
+    invariant every other in 0..wanted.size {
+      exact_weight_of(matches, other)
+        == if other < term {
+          weight_between(library.index, wanted[other].phrase, first, end)
+        } else {
+          0
+        }
+    }
+
     starts = lookup.starts_between(first, end)
+    proof starts_weigh_the_same(library.index, lookup.phrase, starts, first, end)
     spec before = matches
     for done, position in starts {
       invariant every found in matches { is_between(library, wanted, found, first, end) }
       invariant before.is_prefix_of(matches)
       invariant every start in starts[..done] { has_match_at(matches, term, start) }
+      invariant every other in 0..wanted.size {
+        exact_weight_of(matches, other)
+          == exact_weight_of(before, other)
+            + if other == term {
+              weight_of_starts(library.index, lookup.phrase, starts[..done])
+            } else {
+              0
+            }
+      }
 
       weight = lookup.weight_at(library.index, position)
       span = library.span_of(position, lookup.phrase.size)
@@ -137,4 +175,8 @@ pub fn matches_between(library: Library, wanted: [Lookup], first: Size, end: Siz
 
   matches.sort_by_int(found => found.position)
   matches
+}
+
+pub spec fn exact_weight_of(matches: [Match], term: Int) -> Int {
+  matches.sum(found => if found.term == term { Int(found.weight) } else { 0 })
 }

@@ -52,6 +52,7 @@ pub spec fn answered_of(passage: [Match], terms: [Term], term: Int) -> Int {
 // Returns the matches of the best passage, and the earliest if several tie. `matches` are those of
 // the section's body.
 pub fn best(matches: [Match], terms: [Term]) -> [Match] {
+  from matches
   proved require are_in_order(matches) and every found in matches { found.weight > 0 }
   claim result.is_empty() == matches.is_empty()
   claim every found in result { passage_at(matches, result[0].position).has(found) }

@@ -37,7 +37,7 @@ pub fn rarity(holding: Size, total: Size) -> Size {
 }
 
 pub fn score(tallies: [Tally], shape: Shape) -> Int {
-  claim result == tallies.sum(tally => exact_worth(tally, shape))
+  claim result == exact_score(tallies, shape)
 
   var total = 0
   for tally in tallies { total += worth(tally, shape) }
@@ -63,6 +63,10 @@ fn body_worth(weight: Size, shape: Shape) -> Int {
   body_ceiling * matches_percent / (matches_percent + base_damping + shape.length_percent)
 }
 
+pub spec fn exact_score(tallies: [Tally], shape: Shape) -> Int {
+  tallies.sum(tally => exact_worth(tally, shape))
+}
+
 // `worth` with no limit on its numbers, since a proof can't add up calls that might overflow.
 spec fn exact_worth(tally: Tally, shape: Shape) -> Int {
   tally.rarity * exact_matches(tally, shape) + near_bonus * nearness(tally)
@@ -81,7 +85,7 @@ spec fn exact_body(weight: Size, shape: Shape) -> Int {
   body_ceiling * percent / (percent + base_damping + shape.length_percent)
 }
 
-spec fn nearness(tally: Tally) -> Int {
+pub spec fn nearness(tally: Tally) -> Int {
   if tally.is_near { tally.rarity } else { 0 }
 }
 

@@ -1,6 +1,7 @@
 // Finds the sections that answer a query, and puts the best first.
 part proofs/search
 
+import ./counts
 import ./index { Phrase }
 import ./library { IndexedSection, Library, found_is_written, spans_are_in_order, written_is_found }
 import ./lookups {
@@ -8,7 +9,7 @@ import ./lookups {
 }
 import ./passages { Match }
 import ./query { Query }
-import ./ranking { Shape, Tally }
+import ./scoring
 import ./slots
 import ./words { Span }
 
@@ -67,6 +68,9 @@ pub fn run(library: Library, query: Query) -> List<Found> {
 
   claim result.all_distinct(found => found.section)
   claim every found in result { found.points_at_matches(library, query.wanted) }
+  claim every found in result {
+    counts.is_score_of(library, found.section, query.wanted, found.score)
+  }
 
   // A heading with the whole query is never below one that lacks some of it.
   claim every place, found in result {
@@ -121,6 +125,7 @@ fn unranked(library: Library, query: Query) -> List<Found> {
 spec fn Found.is_right(self, library: Library, query: Query) -> Bool {
   @is_all_in_heading == heading_has_all(library, @section, query)
     and @points_at_matches(library, query.wanted)
+    and counts.is_score_of(library, @section, query.wanted, @score)
 }
 
 // Returns where the wanted phrases are in one page, in order, whichever sections they're in.
@@ -226,68 +231,26 @@ fn merged(matches: [Match]) -> List<Span> {
   spans
 }
 
-// Counts a word once, however many of the matches it's in. They have to be in order.
-fn words_covered(matches: [Match], wanted: [Lookup]) -> Size {
-  var count = 0, covered_to = 0
-  for found in matches {
-    end = found.position + wanted[found.term].phrase.size
-    if end <= covered_to { continue }
-    count += end - max(found.position, covered_to)
-    covered_to = end
-  }
-
-  count
-}
-
-fn weight_of(matches: [Match], term: Size) -> Size {
-  matches.sum(found => if found.term == term { Int(found.weight) } else { 0 })
-}
-
 fn assess(library: Library, number: Size, wanted: [Lookup]) -> Found {
   proved require are_from(library, wanted)
   claim result.section == number and result.points_at_matches(library, phrases_of(wanted))
   claim result.is_all_in_heading == wanted.all(lookup => lookup.is_in_heading[number])
+  claim counts.is_score_of(library, number, phrases_of(wanted), result.score)
 
   section = library.sections[number]
   heading = matches_between(library, wanted, section.first, section.body)
   body = matches_between(library, wanted, section.body, section.end)
-  terms = List.filled_by(wanted.size, term => passages.Term {
-    rarity: wanted[term].rarity,
-    is_in_heading: wanted[term].is_in_heading[number],
-  })
-
-  is_all_in_heading = terms.all(term => term.is_in_heading)
-  passage = passages.best(body, terms)
-  tallies = List.filled_by(wanted.size, term => Tally {
-    rarity: terms[term].rarity,
-    heading: weight_of(heading, term),
-    body: weight_of(body, term),
-    is_near: terms[term].is_in_heading or weight_of(passage, term) > 0,
-  })
-
+  reading = scoring.weigh(library, number, wanted, heading, body)
+  is_all_in_heading = wanted.all(lookup => lookup.is_in_heading[number])
   proof are_real(library, number, wanted, heading + body)
 
   // A listed section has every term, so what its heading lacks is in its body.
   Found {
     section: number,
     is_all_in_heading,
-    score: ranking.score(tallies, shape_of(library, section, wanted, heading)),
+    score: reading.score,
     matches: merged(heading + body),
-    opening: if is_all_in_heading { heading[0].span } else { passage[0].span },
-    quoted: if passage.is_empty() { heading[0].span } else { passage[0].span },
-  }
-}
-
-// `heading` has the matches in the section's heading, in order.
-fn shape_of(
-  library: Library,
-  section: IndexedSection,
-  wanted: [Lookup],
-  heading: [Match],
-) -> Shape {
-  Shape {
-    query_words: wanted.sum(lookup => lookup.phrase.size),
-    unmatched_words: section.heading_words() - words_covered(heading, wanted),
-    length_percent: 100 * section.length() * library.sections.size / library.index.size(),
+    opening: if is_all_in_heading { heading[0].span } else { reading.passage[0].span },
+    quoted: if reading.passage.is_empty() { heading[0].span } else { reading.passage[0].span },
   }
 }
