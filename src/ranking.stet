@@ -90,12 +90,12 @@ pub spec fn nearness(tally: Tally) -> Int {
 }
 
 // No match has left the heading, and the body only has fewer if the heading has more.
-spec fn Tally.is_no_worse_than(self, other: Tally) -> Bool {
+pub spec fn Tally.is_no_worse_than(self, other: Tally) -> Bool {
   @rarity == other.rarity
     and (@heading > other.heading or (@heading == other.heading and @body >= other.body))
 }
 
-spec fn Shape.is_no_longer_than(self, other: Shape) -> Bool {
+pub spec fn Shape.is_no_longer_than(self, other: Shape) -> Bool {
   @query_words == other.query_words
     and @unmatched_words <= other.unmatched_words
     and @length_percent <= other.length_percent
@@ -114,13 +114,14 @@ pub proof fn heading_outranks_body(
   require higher.size == lower.size, term < higher.size, a.is_no_longer_than(b)
   require every at, tally in higher { tally.is_no_worse_than(lower[at]) }
   require higher[term].heading > lower[term].heading, higher[term].rarity > 0
-  require higher.without(term).sum(nearness) >= lower.without(term).sum(nearness)
+  require higher.sum(nearness) + higher[term].rarity >= lower.sum(nearness)
 
-  claim score(higher, a) > score(lower, b)
+  claim exact_score(higher, a) > exact_score(lower, b)
 
   term_keeps_its_worth(higher[term], lower[term], a, b)
   terms_keep_their_worth(higher.without(term), lower.without(term), a, b)
-  prove exact_worth(higher[term], a) > exact_worth(lower[term], b)
+  prove higher[term].rarity * exact_matches(higher[term], a)
+    > lower[term].rarity * exact_matches(lower[term], b) + near_bonus * higher[term].rarity
 }
 
 // Repeating a word in the body can't bury the section that's named after it, whatever their sizes.
@@ -128,5 +129,5 @@ pub proof fn repeats_never_bury_a_heading(named: Tally, repeating: Tally, a: Sha
   require named.rarity == repeating.rarity, named.rarity > 0
   require named.heading > 0, repeating.heading == 0
 
-  claim score([named], a) > score([repeating], b)
+  claim exact_score([named], a) > exact_score([repeating], b)
 }

@@ -7,6 +7,7 @@ import ./library { IndexedSection, Library, found_is_written, spans_are_in_order
 import ./lookups {
   Lookup, are_all_between, are_from, has_match_at, is_between, look_up, matches_between, phrases_of,
 }
+import ./moves
 import ./passages { Match }
 import ./query { Query }
 import ./scoring
@@ -81,6 +82,13 @@ pub fn run(library: Library, query: Query) -> List<Found> {
     }
   }
 
+  // Moving a match into the heading puts a section above one that's otherwise the same.
+  claim every place, found in result {
+    every other in result[..place + 1] {
+      not moves.has_moved_match(library, query.wanted, found.section, other.section)
+    }
+  }
+
   // Otherwise the higher score comes first, and then the earlier section.
   claim every place in 1..result.size {
     (above, below) = (result[place - 1], result[place])
@@ -91,6 +99,18 @@ pub fn run(library: Library, query: Query) -> List<Found> {
   }
 
   var results = unranked(library, query)
+  prove every higher in results {
+    every lower in results {
+      if moves.has_moved_match(library, query.wanted, higher.section, lower.section) {
+        higher.score > lower.score and (higher.is_all_in_heading or not lower.is_all_in_heading)
+      }
+    }
+  } by {
+    moves.move_raises_score(
+      library, query.wanted, higher.section, lower.section, higher.score, lower.score,
+    )
+  }
+
   results.sort_by(found => (not found.is_all_in_heading, -found.score, found.section))
   results
 }
