@@ -33,6 +33,10 @@ pub fn App.new(take library: Library, problem_count: Size = 0) -> App {
 pub fn App.is_browsing(self) -> Bool { @query.typed.is_empty() }
 
 pub fn App.search_for(edit self, take typed: Text) {
+  claim @typed == old typed
+    and @query == query.parse(@typed)
+    and @results == search.run(@library, @query)
+
   @query = query.parse(typed)
   @results = search.run(@library, @query)
   @suggestion = corrections.suggest(@library, typed, @query)

@@ -65,3 +65,20 @@ test "blocks and sections cover the text, whatever the source" (choices: List<u8
   expect are_in_order(page.links.map(link => link.span))
   expect are_in_order(page.marks.map(mark => mark.span))
 }
+
+// These aren't in any fragment's link target, which is rightly hidden.
+fn marker_words(text: Str) -> List<Text> {
+  words.split(text.replace("valve", " valve "))
+    .map(word => "{word.key}")
+    .filter(key => key is "valve" | "滤" | "芯")
+}
+
+test "no word is lost, repeated or moved, whatever markup is around it" (choices: List<u8>) {
+  // What follows an opening fence on its line names the code's language, and isn't shown.
+  source = any_page(choices).replace("```", "```\n")
+  expect marker_words(parse("a.md", source).text) == marker_words(source)
+}
+
+test "a top that only looks like front matter is kept" {
+  expect outline("---\nWarning: hot oil\nWear gloves") == [": |Warning: hot oil Wear gloves"]
+}

@@ -41,3 +41,37 @@ test "each word knows where it was typed" (text: Text) {
     expect words.split(text[typed.span.start..typed.span.end])[0].key == typed.pattern.key
   }
 }
+
+type Sample = oil | filter | cafe
+type Form = bare | straight_quotes | curly_quotes
+type Entry { first: Sample, more: List<Sample>, form: Form, is_excluded: Bool }
+
+fn Entry.words(self) -> List<Text> { ([@first] + @more.first_items(3)).map(word => "{word.name}") }
+
+fn Entry.typed(self) -> Text {
+  minus = if @is_excluded { "-" } else { "" }
+  typed = match @form {
+    :bare => "{minus}{@words().join("/")}"
+    :straight_quotes => "{minus}\"{@words().join(" ")}\""
+    :curly_quotes => "{minus}“ {@words().join(", -")}”"
+  }
+
+  typed.replace("cafe", "CAFÉ")
+}
+
+fn Entry.meaning(self) -> Text {
+  keys = @words().join(" ")
+  is_prefix = @form is :bare and not @is_excluded and not keys.ends_with("oil")
+  "{if @is_excluded { "-" } else { "" }}[{keys}{if is_prefix { "*" } else { "" }}]"
+}
+
+test "any run of terms means what each does, and a quote is one exact phrase" (
+  entries: List<Entry>,
+) {
+  var expected = List<Text>()
+  for entry in entries.sorted_by(entry => entry.is_excluded) {
+    expected.push_unique(entry.meaning())
+  }
+
+  expect meaning(entries.map(entry => "{entry.typed()} ").join("")) == expected.join(" ")
+}
