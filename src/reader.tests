@@ -39,6 +39,15 @@ test "after scrolling away, a hop starts from the screen" {
   expect reader.focused_text() == if direction is :forward { "row 22" } else { "row 25" }
 }
 
+test "a hop from beyond the last match, or before the first, goes around" {
+  var reader = reader_with([10, 12])
+  reader.hop(:found, :backward)
+  expect reader.focused_text() == "row 12"
+  reader.scroll(20)
+  reader.hop(:found, :forward)
+  expect reader.focused_text() == "row 10"
+}
+
 test "scrolling stops at the ends, and there may be nothing to hop to" {
   var reader = reader_with([])
   reader.scroll(99)

@@ -344,3 +344,44 @@ test "an excerpt's match is on the screen, whatever fills the text around it" {
   _ = screen.press("pump")
   expect screen.in_style(styles.found) == ["pump"] and screen.excerpt_rows().size <= 4
 }
+
+test "an opened match is drawn whole, whatever is before it" {
+  filler = each(
+    "x ",
+    "x",
+    "滤",
+    "\x08",
+    "\u{200b}",
+    "\u{202e}",
+    "e\u{301}",
+    "☀\u{fe0f}",
+    "🇩🇪",
+    "\u{a0}",
+    "\t",
+    "\u{2028}",
+  )
+  opening = each("", "# ", "    ", "> - ", "a|b\n-|-\nc|", "a|b|c\n-|-|-\n")
+  var screen = Screen.new(["{opening}x{filler.repeat(300)} pump | end"], each((14, 4), (40, 10)))
+  _ = screen.press("pump\r")
+  expect screen.in_style(styles.focused_match).join("") == "pump"
+}
+
+test "n and p visit each match of the page once, and go around" (
+  choices: List<u8>,
+  is_backward: Bool,
+) {
+  var screen =
+    Screen.new(["{any_page(choices.first_items(40))}\nvalve", "# Other\nvalves"], (30, 6))
+  _ = screen.press("\"valve\"\r")
+  text = copy screen.app.library.pages[0].text
+  expected = words.split(text).filter(word => word.key == "valve").map(word => word.span)
+  first = screen.app.reader?.focus?.span
+  var visited = List<words.Span>()
+  for _ in expected {
+    _ = screen.press(if is_backward { "p" } else { "n" })
+    visited.push(screen.app.reader?.focus?.span else panic("a match has the focus"))
+    expect screen.in_style(styles.focused_match) == ["valve"]
+  }
+
+  expect visited.last() == first and visited.sorted_by(span => span.start) == expected
+}
