@@ -39,4 +39,12 @@ test "a symbolic link is reported and isn't followed" {
   expect loaded.problems == [`skipped "help/b.md": it's a symbolic link, which isn't followed`]
 }
 
+test "nor is a link to a folder, however deep it is" {
+  Fs.write_file("private/secret.md", "# Secret")
+  Fs.write_file("help/pump/a.md", "# Pump")
+  file_details.make_symlink("../../private", "help/pump/more")
+  loaded = load("help")
+  expect paths(loaded) == ["pump/a.md"] and loaded.problems.size == 1
+}
+
 test "a missing folder is a failure" { expect load("help") fails io.Error { reason: :missing, .. } }
