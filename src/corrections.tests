@@ -20,6 +20,11 @@ test "a word that's half typed is compared with the starts of words" {
 
 test "the commoner word wins a tie" { expect suggestion("valxe") == "valve" }
 
+test "a whole word wins over the start of a commoner one" {
+  library = library_of(["sealant sealant seal"])
+  expect suggest(library, "sexl", query.parse("sexl")) == "seal"
+}
+
 test "a correction keeps the manuals' accents" { expect suggestion("caffe") == "Café" }
 
 test "there's none for a known word, a far one, a short one or a number" {

@@ -14,8 +14,11 @@ test "a long word is a prefix, and a short one is while it's being typed" {
   expect meaning("oil filter cap ") == "[oil] [filter*] [cap]"
 }
 
+test "a word's length is in characters" { expect meaning("газ кран ") == "[газ] [кран*]" }
+
 test "quoted words are exact" {
   expect meaning(`"main valve" “Filter”`) == "[main valve] [filter]"
+  expect meaning(`„main valve“ oil `) == "[main valve] [oil]"
   expect meaning(`oil"main valve"cap `) == "[oil] [main valve] [cap]"
 }
 

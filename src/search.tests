@@ -138,6 +138,17 @@ test "the tighter passage wins, then the one with more matches, and then the ear
   expect opening("oil one {filler} oil two", "oil") == "oil one"
 }
 
+test "a passage is 18 words long" {
+  expect opening("seal one {filler} oil {"x ".repeat(16)}seal", "oil seal") == "oil x"
+  expect opening("seal one {filler} oil {"x ".repeat(17)}seal", "oil seal") == "seal one"
+}
+
+test "a match inside a longer one doesn't cut it short" {
+  library = library_of(["Shut the main inlet valve."])
+  spans = matches_in_page(library, query.parse(`"main inlet valve" inlet`), 0)
+  expect spans.map(span => library.pages[0].text_at(span)) == ["main inlet valve"]
+}
+
 test "a result opens at a whole word rather than a longer one" {
   expect opening("pinion one {filler} pin two", "pin") == "pin two"
 }

@@ -138,6 +138,14 @@ test "a page from the list opens at its top, and scrolls" {
   expect not screen.press(" ").contains("Check the gauge")
 }
 
+test "each key that scrolls up undoes one that scrolls down, and N goes back a match" {
+  var screen = Screen.new([long_page])
+  top = screen.press("\r")
+  (forward, back) = each((down, "\x1b[A"), ("j", "k"), (" ", "b"), ("\x1b[6~", "\x1b[5~"))
+  expect screen.press(forward) != top and screen.press(back) == top
+  expect screen.press("/stuck gauge\rN").contains("match 1 of 3")
+}
+
 test "Esc goes back to the results as they were" {
   var screen = Screen.new([pump, boiler])
   listed = screen.press("filter{down}")

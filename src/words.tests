@@ -18,6 +18,11 @@ test "a word's span is where it was written" {
   expect split("¿Qué tal?").map(word => (word.span.start, word.span.end)) == [(2, 6), (7, 10)]
 }
 
+test "an accent stays with the character before it" {
+  expect split("滤\u{301}a \u{301}b").map(word => (word.span.start, word.span.end))
+    == [(0, 5), (5, 6), (9, 10)]
+}
+
 test "words are in order, and each reads back as itself" (text: Text) {
   var done = 0
   for word in split(text) {
