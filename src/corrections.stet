@@ -99,11 +99,6 @@ fn nearest(index: Index, pattern: Pattern) -> read Entry? {
 
   var best: Size? = none, best_rank = (limit + 1, false, 0)
   for number, entry in index.vocabulary {
-    invariant ruler.typed.size > limit
-    invariant if best is some(place) {
-      place < number and not index.vocabulary[place].word.is_empty()
-    }
-
     distance = ruler.measure(entry.word, limit)
     typos = if pattern.is_prefix { distance.to_start } else { distance.to_whole }
     rank = (typos, distance.to_whole > typos, -entry.positions.size)

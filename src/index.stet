@@ -139,7 +139,6 @@ fn Index.positions_of(self, pattern: Pattern) -> List<Size> {
       if numbers[..done].has(held) { positions.has(position) }
     }
 
-    invariant positions.all_distinct(position => position)
     invariant every position in positions {
       @sequence.get(position) is some(held) and numbers[..done].has(held)
     }
@@ -166,8 +165,6 @@ fn Index.numbers_of(self, pattern: Pattern) -> List<Size> {
 
   var numbers = List<Size>()
   for number, entry in @vocabulary {
-    invariant numbers.all_distinct(each => each) and every each in numbers { each < number }
-
     if pattern.fits(entry.word) { numbers.push(number) }
   }
 

@@ -116,6 +116,7 @@ spec fn is_kept(index: Index, spans: [Span], old_index: Index, old_spans: [Span]
     }
 }
 
+// Indexes the blocks at `span`, one after another.
 fn add_words(edit index: Index, edit spans: List<Span>, page: Page, span: Span) {
   proved require spans.size == index.size()
   claim is_kept(index, spans, old index, old spans)
@@ -260,7 +261,6 @@ pub proof fn found_is_written(
 
   text = library.text_of(indexed)
   Section { heading, span: whole } = indexed.section
-  is_in_step(library, number)
   if position < indexed.body {
     found_in_part(
       library, text, indexed.first, indexed.body, heading.start, heading.end, phrase, position,
@@ -287,8 +287,6 @@ pub proof fn written_is_found(library: Library, number: Int, phrase: Phrase, spa
 
   text = library.text_of(indexed)
   Section { heading, span: whole } = indexed.section
-  is_in_step(library, number)
-  slots.match_is_in_one_block(text, phrase, span)
   if span.start < heading.end {
     written_in_part(
       library, text, indexed.first, indexed.body, heading.start, heading.end, phrase, span,
@@ -309,7 +307,6 @@ pub proof fn index_agrees_with_text(library: Library, number: Int, phrase: Phras
     == any start in indexed.first..indexed.body { library.index.has_phrase_at(phrase, start) }
 
   text = library.text_of(indexed)
-  is_in_step(library, number)
   prove every start in indexed.first..indexed.end {
     if library.index.has_phrase_at(phrase, start) {
       library.has_match(indexed, phrase)

@@ -126,6 +126,7 @@ pub spec fn are_all_between(
     and passages.are_in_order(matches)
 }
 
+// Returns the matches that start at the positions `first..end`, in order.
 pub fn matches_between(library: Library, wanted: [Lookup], first: Size, end: Size) -> List<Match> {
   proved require are_from(library, wanted)
   claim are_all_between(library, wanted, result, first, end)

@@ -64,8 +64,6 @@ pub fn best(matches: [Match], terms: [Term]) -> [Match] {
 
   var start = 0, end = 0, best_merit = Merit {}, weights = List.filled(terms.size, 0)
   for from, first in matches {
-    invariant weights.size == terms.size and every weight in weights { weight == 0 }
-    invariant 0 <= start <= end <= matches.size and (from == 0) == (start == end)
     invariant every place in start..end {
       matches[place].position < matches[start].position + max_words
     }
@@ -78,11 +76,7 @@ pub fn best(matches: [Match], terms: [Term]) -> [Match] {
     }
 
     var to = from + 1
-    while to < matches.size and matches[to].position < first.position + max_words {
-      invariant every place in from..to { matches[place].position < first.position + max_words }
-
-      to += 1
-    }
+    while to < matches.size and matches[to].position < first.position + max_words { to += 1 }
 
     merit = merit_of(matches[from..to], terms, edit weights)
     prove every position: Int {
@@ -116,7 +110,6 @@ fn merit_of(passage: [Match], terms: [Term], edit weights: [Int]) -> Merit {
 
     term = terms[found.term]
     proof one_more_match(passage[..done], found, terms)
-    prove passage[..done + 1] == passage[..done] + [found]
     had = weights[found.term]
     if found.weight <= had { continue }
     if had == 0 and not term.is_in_heading { merit.answered += term.rarity }

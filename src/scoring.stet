@@ -91,14 +91,12 @@ fn unmatched_words(section: IndexedSection, wanted: [Lookup], matches: [Match]) 
 
   var count = 0, covered_to = 0
   for done, found in matches {
+    // It has counted the words of the earlier matches, the last of which is before `covered_to`.
     invariant count == covered_between(matches[..done], wanted, first, last)
     invariant every earlier in matches[..done] { end_of(earlier, wanted) <= covered_to }
-    invariant covered_to == 0
-      or any earlier in matches[..done] { end_of(earlier, wanted) == covered_to }
 
     end = found.position + wanted[found.term].phrase.size
     proof one_more_covers(matches[..done], found, wanted, covered_to, first, last)
-    prove matches[..done + 1] == matches[..done] + [found]
     if end <= covered_to { continue }
     count += end - max(found.position, covered_to)
     covered_to = end

@@ -130,7 +130,6 @@ fn unranked(library: Library, query: Query) -> List<Found> {
   var results = List<Found>()
   for number in 0..library.sections.size {
     invariant every found in results { found.section < number and found.is_right(library, query) }
-    invariant results.all_distinct(found => found.section)
     invariant every earlier in 0..number {
       results.any(found => found.section == earlier)
         == answers(library, library.sections[earlier], query)
@@ -164,16 +163,6 @@ pub fn matches_in_page(library: Library, query: Query, page: Size) -> List<Span>
   prove phrases_of(wanted) == query.wanted
   var spans = List<Span>()
   for done, section in library.sections {
-    invariant every number, earlier in library.sections[..done] {
-      if earlier.page == page { covers_matches(library, number, query.wanted, spans) }
-    }
-
-    invariant every span in spans {
-      any number, earlier in library.sections {
-        earlier.page == page and starts_with_match(library, number, query.wanted, span)
-      }
-    }
-
     if section.page == page { spans.append(matches_in_section(library, done, wanted)) }
   }
 
@@ -231,12 +220,6 @@ fn merged(matches: [Match]) -> List<Span> {
 
   var spans = List<Span>()
   for done, found in matches {
-    invariant every earlier in matches[..done] { is_covered(spans, earlier.span) }
-    invariant every span in spans {
-      any earlier in matches[..done] { earlier.span.start == span.start }
-    }
-
-    invariant every place in 1..spans.size { spans[place - 1].end <= spans[place].start }
     invariant if spans.last() is some(last) {
       done > 0 and last.start <= matches[done - 1].span.start
     }

@@ -91,7 +91,6 @@ pub fn split(text: Str) -> List<Word> {
       spells(text, word.span.start, word.span.end, word.key.bytes) and word.span.end <= start
     }
 
-    invariant are_in_order(found)
     invariant if text.bytes.is_ascii() {
       (current is :separator or (current is :letter and start < at))
         and (every i in 0..start { is_in_word(found, i) == is_alphanumeric(text[i]) })

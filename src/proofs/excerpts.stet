@@ -15,15 +15,8 @@ pub proof fn replace_marks_breaks(text: [u8]) {
       not appears_at(text, "\n".bytes, earlier) and text[earlier] != '\n'
     }
 
-    block_is_unchanged(text[..at])
     replace_marks_breaks(text[at + 1..])
     prove text == text[..at] + ['\n'] + text[at + 1..]
-  } else {
-    prove every earlier in 0..text.size {
-      not appears_at(text, "\n".bytes, earlier) and text[earlier] != '\n'
-    }
-
-    block_is_unchanged(text)
   }
 }
 
@@ -38,8 +31,4 @@ pub proof fn shown_has(text: [u8], piece: Span, found: Span) {
     (text[piece.start..found.start], text[found.start..found.end], text[found.end..piece.end])
   block_is_unchanged(within)
   prove text[piece.start..piece.end] == before + within + after
-  prove with_breaks(text[piece.start..piece.end])
-    == with_breaks(before) + within + with_breaks(after)
-  lead = if piece.start == 0 or text[piece.start - 1] == '\n' { 0 } else { ellipsis.size }
-  prove appears_at(shown(text, piece), within, lead + with_breaks(before).size)
 }

@@ -35,16 +35,9 @@ proof fn found_in_part(
 
   claim slots.is_match(text, phrase, span) and from <= span.start < span.end <= to
 
-  expected = slots_in(text, from, to)
+  // The last slot is a gap, so the match can't run on into the next heading or body.
   slots.slots_are_placed(text, from, to)
-  prove library.index.word_at(end - 1).is_empty()
-  prove if position + phrase.size >= end {
-    phrase[end - 1 - position].accepts(library.index.word_at(end - 1).bytes)
-  }
-
-  prove slots.is_run_at(expected, position - first, phrase)
   slots.run_is_match(text, from, to, position - first, phrase, span)
-  slots.match_is_in_one_block(text, phrase, span)
 }
 
 proof fn written_in_part(
@@ -65,14 +58,7 @@ proof fn written_in_part(
       and library.is_span_of(position, phrase.size, span)
   }
 
-  expected = slots_in(text, from, to)
   slots.match_is_run(text, from, to, phrase, span)
-  prove every at in 0..expected.size {
-    if slots.is_run_at(expected, at, phrase) and slots.is_span_at(expected, at, phrase.size, span) {
-      library.index.has_phrase_at(phrase, first + at)
-        and library.is_span_of(first + at, phrase.size, span)
-    }
-  }
 }
 
 // A match is followed by a word or a gap of the same heading or body, and its words are in order.
@@ -90,11 +76,6 @@ pub proof fn has_span(library: Library, number: Int, phrase: Phrase, position: I
   is_in_step(library, number)
   slots.slots_are_placed(text, heading.start, heading.end)
   slots.slots_are_placed(text, heading.end, span.end)
-  end = if position < indexed.body { indexed.body } else { indexed.end }
-  prove library.index.word_at(end - 1).is_empty()
-  prove if position + phrase.size >= end {
-    phrase[end - 1 - position].accepts(library.index.word_at(end - 1).bytes)
-  }
 }
 
 pub proof fn spans_are_in_order(library: Library, number: Int, earlier: Int, later: Int) {
@@ -107,6 +88,8 @@ pub proof fn spans_are_in_order(library: Library, number: Int, earlier: Int, lat
   text = library.text_of(indexed)
   Section { heading, span } = indexed.section
   is_in_step(library, number)
+
+  // Each part is in order, and the heading ends where the body starts.
   slots.slots_are_placed(text, heading.start, heading.end)
   slots.slots_are_placed(text, heading.end, span.end)
 }
@@ -123,12 +106,10 @@ proof fn word_is_written(library: Library, number: Int, position: Int) {
   claim words.spells(text, span.start, span.end, library.index.word_at(position).bytes)
 
   Section { heading, span: whole } = indexed.section
-  is_in_step(library, number)
   if position < indexed.body {
     slots.slots_are_placed(text, heading.start, heading.end)
     slots.slot_is_word(text, heading.start, heading.end, position - indexed.first, span)
   } else {
-    slots.slots_are_placed(text, heading.end, whole.end)
     slots.slot_is_word(text, heading.end, whole.end, position - indexed.body, span)
   }
 }

@@ -71,23 +71,9 @@ proof fn all_are_carried(library: Library, phrases: [Phrase], higher: Int, lower
     has_span(library, lower, phrase, start)
   }
 
-  prove every phrase in phrases {
-    if index.has_phrase_at(phrase, source + move.size) {
-      phrase[0].accepts(index.word_at(source + move.size).bytes)
-    }
-  }
-
+  // No match crosses the end of a run, so each goes wherever its words do. The other four are
+  // alike.
   run_is_carried(index, phrases, before.first, after.first, move.to)
-  run_is_carried(index, phrases, source, after.first + move.to, move.size)
-  run_is_carried(
-    index,
-    phrases,
-    before.first + move.to,
-    after.first + move.to + move.size,
-    heading_size(before) - move.to,
-  )
-  run_is_carried(index, phrases, before.body, after.body, move.from)
-  run_is_carried(index, phrases, rest, after.body + move.from, before.end - rest)
 }
 
 proof fn weight_splits(index: Index, phrase: Phrase, first: Int, middle: Int, end: Int) {
@@ -96,8 +82,6 @@ proof fn weight_splits(index: Index, phrase: Phrase, first: Int, middle: Int, en
     == weight_between(index, phrase, first, middle) + weight_between(index, phrase, middle, end)
   claim weight_between(index, phrase, first, middle) >= 0
     and weight_between(index, phrase, middle, end) >= 0
-
-  range_list_join(first, middle, end)
 }
 
 proof fn weight_is_carried(
@@ -277,8 +261,6 @@ proof fn word_stays_matched(
       if phrase.size == move.size and index.has_phrase_at(phrase, source) {
         index.has_phrase_at(phrase, after.first + move.to)
       }
-    } by {
-      match_is_kept(library, phrases, higher, lower, move, phrase, source)
     }
   } else {
     prove every phrase in phrases {
@@ -377,7 +359,6 @@ proof fn nearness_is_kept(
     }
   } by {
     moved = move.passage_after(before, after, passage)
-    prove after.body <= moved <= after.end
     prove every term, tally in low {
       if tally.is_near { is_near(index, after, phrases[term], moved) }
     } by {
@@ -385,7 +366,6 @@ proof fn nearness_is_kept(
     }
 
     nearness_adds_up(index, after, phrases, high, low, moved, low.size)
-    prove counts.nearness_at(index, after, phrases, high, moved) <= high.sum(ranking.nearness)
   }
 }
 

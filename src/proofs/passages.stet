@@ -4,12 +4,6 @@ part of passages
 proof fn more_answers_more(less: [Match], more: [Match], terms: [Term]) {
   require every found in less { more.has(found) }
   claim answered(less, terms) <= answered(more, terms)
-
-  sum_le(
-    range_list(0, terms.size),
-    term => answered_of(less, terms, term),
-    term => answered_of(more, terms, term),
-  )
 }
 
 // Only a term's first match counts.
@@ -20,7 +14,6 @@ proof fn one_more_match(passage: [Match], found: Match, terms: [Term]) {
   claim answered(passage + [found], terms)
     == answered(passage, terms) + if is_new { terms[found.term].rarity } else { 0 }
 
-  prove (passage + [found])[passage.size] == found
   sum_differs_at(
     range_list(0, terms.size),
     found.term,

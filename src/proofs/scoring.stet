@@ -36,10 +36,6 @@ proof fn one_more_covers(
 
   if first < last {
     one_more_covers(matches, found, wanted, covered_to, first, last - 1)
-    prove (matches + [found])[matches.size] == found
-    prove is_covered(matches + [found], wanted, last - 1)
-      == (is_covered(matches, wanted, last - 1)
-        or found.position <= last - 1 < end_of(found, wanted))
   }
 }
 
@@ -63,7 +59,6 @@ proof fn unmatched_are_the_rest(library: Library, number: Int, wanted: [Lookup],
     == section.heading_words() - covered_between(heading, wanted, section.first, last)
 
   phrases = phrases_of(wanted)
-  prove every term, lookup in wanted { phrases[term] == lookup.phrase }
   prove every position in section.first..last {
     is_covered(heading, wanted, position)
       == counts.is_matched(library.index, phrases, section.first, position)
@@ -139,10 +134,6 @@ proof fn near_is_in_passage(
   section = library.sections[number]
   prove every start in section.body..section.end {
     if library.index.has_phrase_at(wanted[term].phrase, start) { has_match_at(body, term, start) }
-  }
-
-  prove passages.has_term(passages.passage_at(body, position), term) == any found in body {
-    found.term == term and position <= found.position < position + passages.max_words
   }
 }
 

@@ -10,7 +10,6 @@ proof fn are_real(library: Library, number: Int, wanted: [Lookup], matches: [Mat
 
   claim every found in matches { is_match_in(library, number, phrases_of(wanted), found.span) } by {
     found_is_written(library, number, wanted[found.term].phrase, found.position, found.span)
-    prove phrases_of(wanted)[found.term] == wanted[found.term].phrase
   }
 
   claim every place in 1..matches.size {
@@ -60,12 +59,4 @@ pub proof fn is_in_one_block(library: Library, section: Int, phrases: [Phrase], 
 
   text = library.text_of(library.sections[section])
   claim span.end < text.size and every at in span.start..span.end { text[at] != '\n' }
-
-  prove every phrase in phrases {
-    if slots.is_match(text, phrase, span) {
-      span.end < text.size and every at in span.start..span.end { text[at] != '\n' }
-    }
-  } by {
-    slots.match_is_in_one_block(text, phrase, span)
-  }
 }

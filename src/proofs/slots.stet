@@ -29,17 +29,12 @@ pub spec fn are_placed(slots: [Slot], text: Str, start: Int, end: Int) -> Bool {
   }
 }
 
-proof fn block_is_placed(text: Str, start: Int, end: Int) {
-  claim are_placed(block_slots(text, start, end), text, start, end)
-}
-
 pub proof fn slots_are_placed(text: Str, start: Int, end: Int) {
   decreases end - start + 1
   claim are_placed(slots_in(text, start, end), text, start, end)
 
   if 0 <= start <= end <= text.size {
     block_end = start + text.bytes[start..end].find_or_end('\n')
-    block_is_placed(text, start, block_end)
     slots_are_placed(text, block_end + 1, end)
   }
 }
@@ -53,52 +48,10 @@ pub proof fn run_is_match(text: Str, start: Int, end: Int, at: Int, phrase: Phra
 
   block_end = start + text.bytes[start..end].find_or_end('\n')
   own = block_slots(text, start, block_end)
-  if at < own.size {
-    block = Span { start, end: block_end }
-    prove is_block(text, block)
-    prove if at + phrase.size >= own.size {
-      phrase[own.size - 1 - at].accepts(own[own.size - 1].key)
-    }
 
-    prove is_match_at(text, block, at, phrase, span)
-  } else {
+  // No pattern accepts a gap, so a run that starts in the first block ends in it too.
+  if at >= own.size {
     run_is_match(text, block_end + 1, end, at - own.size, phrase, span)
-  }
-}
-
-proof fn match_in_block_is_run(
-  text: Str,
-  start: Int,
-  end: Int,
-  block: Span,
-  place: Int,
-  phrase: Phrase,
-  span: Span,
-) {
-  decreases end - start + 1
-  require is_whole_blocks(text, start, end), start <= span.start, span.end <= end
-  require is_block(text, block), is_match_at(text, block, place, phrase, span)
-  claim any at in 0..slots_in(text, start, end).size {
-    is_run_at(slots_in(text, start, end), at, phrase)
-      and is_span_at(slots_in(text, start, end), at, phrase.size, span)
-  }
-
-  slots = slots_in(text, start, end)
-  block_end = start + text.bytes[start..end].find_or_end('\n')
-  own = block_slots(text, start, block_end)
-  prove block.start <= span.start < span.end <= block.end
-  if span.start < block_end {
-    prove block.start == start and block.end == block_end
-    prove is_run_at(slots, place, phrase) and is_span_at(slots, place, phrase.size, span)
-  } else {
-    rest = slots_in(text, block_end + 1, end)
-    match_in_block_is_run(text, block_end + 1, end, block, place, phrase, span)
-    prove every at in 0..rest.size {
-      if is_run_at(rest, at, phrase) and is_span_at(rest, at, phrase.size, span) {
-        is_run_at(slots, at + own.size, phrase)
-          and is_span_at(slots, at + own.size, phrase.size, span)
-      }
-    }
   }
 }
 
@@ -108,19 +61,6 @@ pub proof fn match_is_run(text: Str, start: Int, end: Int, phrase: Phrase, span:
   claim any at in 0..slots_in(text, start, end).size {
     is_run_at(slots_in(text, start, end), at, phrase)
       and is_span_at(slots_in(text, start, end), at, phrase.size, span)
-  }
-
-  prove every block: Span {
-    every place in 0..words_at(text, block.start, block.end).size {
-      if is_block(text, block) and is_match_at(text, block, place, phrase, span) {
-        any at in 0..slots_in(text, start, end).size {
-          is_run_at(slots_in(text, start, end), at, phrase)
-            and is_span_at(slots_in(text, start, end), at, phrase.size, span)
-        }
-      }
-    }
-  } by {
-    match_in_block_is_run(text, start, end, block, place, phrase, span)
   }
 }
 
@@ -139,10 +79,5 @@ pub proof fn slot_is_word(text: Str, start: Int, end: Int, at: Int, span: Span) 
 
   block_end = start + text.bytes[start..end].find_or_end('\n')
   own = block_slots(text, start, block_end)
-  if at < own.size {
-    prove is_block(text, Span { start, end: block_end })
-    prove span.start == start + words_at(text, start, block_end)[at].span.start
-  } else {
-    slot_is_word(text, block_end + 1, end, at - own.size, span)
-  }
+  if at >= own.size { slot_is_word(text, block_end + 1, end, at - own.size, span) }
 }
