@@ -66,7 +66,7 @@ pub fn App.open_selected(edit self, window: Window) {
 }
 
 fn App.reader_for(self, page: Size, window: Window) -> Reader {
-  claim result.page == page
+  claim result.page == page and result.matches == search.matches_in_page(@library, @query, page)
   claim every number, section in @library.sections {
     if section.page == page {
       search.covers_matches(@library, number, @query.wanted, result.matches)

@@ -13,6 +13,7 @@ pub spec fn is_corrected(library: Library, typed: Str, query: Query, suggested: 
   any corrections: List<Correction> {
     not corrections.is_empty()
       and (every correction in corrections { is_sound(library, query, correction) })
+      and are_in_order(corrections)
       and suggested.bytes == with_all(typed.bytes, corrections)
   }
 }
@@ -20,6 +21,12 @@ pub spec fn is_corrected(library: Library, typed: Str, query: Query, suggested: 
 spec fn is_sound(library: Library, query: Query, correction: Correction) -> Bool {
   library.uses_word(correction.word) and any word in query.typed {
     word.span == correction.span and not library.index.has_word(word.pattern)
+  }
+}
+
+spec fn are_in_order(corrections: [Correction]) -> Bool {
+  every place in 1..corrections.size {
+    corrections[place - 1].span.end <= corrections[place].span.start
   }
 }
 
@@ -49,7 +56,7 @@ pub fn suggest(library: Library, typed: Str, query: Query) -> Text? {
 }
 
 fn apply(typed: Str, corrections: [Correction]) -> Text {
-  claim result.bytes == with_all(typed.bytes, corrections)
+  claim are_in_order(corrections) and result.bytes == with_all(typed.bytes, corrections)
 
   var corrected = "", done = 0
   for count, correction in corrections {

@@ -114,6 +114,7 @@ fn Reader.top_for(self, span: Span) -> Size {
 
 // Keeps the same text in view when the window changes.
 pub fn Reader.fit(edit self, page: Page, window: Window) {
+  claim @height == window.height and @layout.width == window.width
   claim if (old self).visible_focus() is some(focus) { @visible_focus() == focus }
 
   if window.width == @layout.width and window.height == @height { return }
