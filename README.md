@@ -44,23 +44,31 @@ Two things are sure, however many words you type and however common they are, fo
 Otherwise the order goes by a score, in which rare words, whole words, short headings, short sections and words that are near each other count for more. These are weighed together, so none of them is sure to win. Ties stay in the order of the files.
 
 ## How sure it is
+The proofs start from a page's text, once its Markdown has been read, and from the phrases that the query was read as. A block is a heading, a paragraph, a table's cell or a line of code. A match is some words of one block that are next to each other and fit a phrase in its order.
+
 Proved:
-- The index finds a phrase wherever its words are adjacent and in order, and nowhere else. Splitting pages and queries into words, and giving the index those words, are only tested.
-- If the query looks for anything, a section is listed exactly when the index has every wanted phrase in it and no excluded one.
-- The sections whose heading has every wanted phrase, according to the index, come before all the others. Each of the two groups is in order of score, and then of the sections' places in the index.
-- A section scores more than another if it has more of one wanted phrase in its heading and is no worse otherwise. That means that each phrase has more in its heading, or the same there and no less in its body; that it has no more unmatched words in its heading and is no longer; and that the other phrases, weighed by rarity, are no less near each other. That moving a match in a page gives such counts is only tested, so the second rule of the order is proved for the score and tested for whole pages.
-- An excerpt is one continuous piece of the section that it's cut from, and holds the whole match that it's cut around. That the match lies in that section is checked on every call. Choosing the match and drawing the excerpt are only tested.
-- After you open a result or hop, the row on which the match starts is among those scrolled into view. Working out that row and drawing it are only tested.
+- **The index.** A page's sections cover all of its text. The index has each section once, with exactly its words, where each is written, and a gap after each block that has any. In a block of plain ASCII, the words are exactly the runs of letters and digits, in lower case. In any other, they're in order and each is written where it's said to be, but where words end and how they lose their accents are only tested.
+- **What's listed.** If the query looks for anything, a section is listed, once, exactly when its text has a match of every wanted phrase and of no excluded one.
+- **Whole-query headings.** The sections whose heading matches every wanted phrase come before all the others. Each of the two groups is in order of score, and then of the files.
+- **A moved match.** Of two listed sections whose words differ only in that a match has moved from the body into the heading, the one with it in the heading comes first, provided that the move breaks up no other match. The match leaves the rest of its block together, or takes the block with it if it was all of it. That such a move in the Markdown gives such words is only tested.
+- **The score** is worked out from the section's own matches, each counted once, and from the passage that adds the most of the query to the heading. That it favors rare words, short headings and so on is only tested, and so is the choice among passages that add equally much.
+- **Excerpts.** An excerpt's rows read as one continuous piece of its section, with only " · " and "…" added, and have a whole match of the query as the page writes it. This relies on the terminal library's styling and wrapping keeping the text, which is checked on every call. That the rows fit, that they reach the screen and that the match is marked are only tested.
+- **Corrections.** A suggestion changes only typed words that fit no word of the manuals, and each into a whole word that a page has, as it's written there or in lower case. That one is offered, and that it's the nearest, are only tested.
+- **Opening and hopping.** A result opens its own page, with the focus on a real match in its section. Every match in an open page is in one of the stops for n and p, and each stop starts at a match. Overlapping matches make one stop. After you open a result or hop, the row on which that stop starts is among those scrolled into view, and a resize keeps it there. Working out that row, drawing it and the order of the hops are only tested.
 
-Enforced as it runs: it can read only the folder that you name, and can't write a file, connect or run a program.
+The proofs are about calls that return, so they don't rule out a panic.
 
-Only tested: reading Markdown, choosing the best passage, suggestions, links, loading and the screens.
+Enforced as it runs: it can read only the folder that you name, and can't write a file, connect or run a program. Code that would change a file doesn't build.
+
+Only tested: loading the folder, reading Markdown, reading the query's quotes and minus signs, links, and the keys and screens.
 
 ## The code
 | In src/ | |
 |-|-|
 | folder, markdown, nesting, inline, pages | Turn files into pages of plain text, with sections, styles and links |
 | words, index, library | Index their words by position |
-| query, search, ranking, passages, excerpts, corrections | Answer a query. proofs/ has the ranking's lemmas |
+| query, lookups, search, scoring, ranking, passages, excerpts, corrections | Answer a query |
 | layout, reader, links | Lay out an open page and move around in it |
 | app, view, search_view, page_view, styles, main | Hold the state, draw it and handle keys |
+| slots, counts, moves | Say what the claims mean by a match, a section's counts and a moved match. None of this runs |
+| proofs/ | The lemmas |
