@@ -78,3 +78,47 @@ test "no letter is lost or added, however the marks fall" (choices: List<u8>) {
   expect parse(source, Map()).text.count("a") == source.count("a")
   expect marked(source).count("é") == source.count("é")
 }
+
+table Term | written: Str {
+  digit    | "2"
+  number   | "30"
+  letter   | "a"
+  cyrillic | "ширина"
+  accented | "e\u{301}"
+  sum      | "(a+b)"
+  degrees  | "5°"
+  inches   | "4\""
+}
+
+table Emphasis | marks: Str {
+  plain        | ""
+  star         | "*"
+  two_stars    | "**"
+  three_stars  | "***"
+  underscore   | "_"
+}
+
+type Formula { first: Term, factors: List<Term>, is_squared: Bool, emphasis: Emphasis }
+
+fn Formula.shown(self) -> Text {
+  product = ([@first] + @factors.first_items(3)).map(term => term.written).join("*")
+  "size {product}{if @is_squared { "**2" } else { "" }}"
+}
+
+test "any formulas read as they're written, in emphasis or beside it" (formulas: List<Formula>) {
+  source = formulas.map(each => "{each.emphasis.marks}{each.shown()}{each.emphasis.marks}")
+  expect parse(source.join(", "), Map()).text == formulas.map(each => each.shown()).join(", ")
+}
+
+test "emphasis may end inside a word, or touch what isn't one" {
+  for (source, expected) in [
+    ("*un*likely **P**ump", "<un:E>likely <P:S>ump"),
+    ("**ls**(1) **Limit:**10 bar", "<ls:S>(1) <Limit::S>10 bar"),
+    ("(*10 bar*) \"*10 bar*\"", "(<10 bar:E>) \"<10 bar:E>\""),
+    ("(1)**Hot** ⚠\u{fe0f}**Hot**", "(1)<Hot:S> ⚠\u{fe0f}<Hot:S>"),
+    ("**메인 밸브**를", "<메인 밸브:S>를"),
+    ("请*不要，千万*打开**型号**200", "请<不要，千万:E>打开<型号:S>200"),
+  ] {
+    expect marked(source) == expected
+  }
+}
