@@ -103,14 +103,15 @@ fn Scanner.read_code(edit self) {
   @keep(start - @at)
 }
 
-// A mark inside a word can't open, because 2*3*4 and max_flow_rate have to be shown as written.
+// A mark inside a word or a formula isn't markup, because max_flow_rate and 2*3*4 have to be shown
+// as written.
 fn Scanner.read_emphasis(edit self) {
   is_star = @source[@at] == '*'
   end = if is_star { @source.skip(@at, "*") } else { @source.skip(@at, "_") }
   before = @source.get(@at - 1) else ' '
   after = @source.get(end) else ' '
-  can_open = after != ' ' and not is_in_word(before, is_star)
-  can_close = before != ' ' and (is_star or not is_in_word(after, is_star))
+  can_open = after != ' ' and if is_star { @can_stars_open(end) } else { not is_in_name(before) }
+  can_close = before != ' ' and if is_star { @can_stars_close(end) } else { not is_in_name(after) }
 
   edit openers = if is_star { @stars } else { @underscores }
   while can_close and @at < end and openers.last() is some(number) {
@@ -129,9 +130,40 @@ fn Scanner.read_emphasis(edit self) {
   @keep(end - @at)
 }
 
-// Scripts that have no spaces put stars right against the text around them.
-fn is_in_word(byte: u8, is_star: Bool) -> Bool {
-  byte.is_letter() or byte.is_digit() or (byte >= 128 and not is_star)
+fn is_in_name(byte: u8) -> Bool { byte.is_letter() or byte.is_digit() or byte >= 128 }
+
+// The stars run up to `end`. After a term, one is a times sign, and two before a digit are a power.
+fn Scanner.is_operator(self, end: Size) -> Bool {
+  ends_in_term(@source[..@at]) and (end - @at == 1 or @source.get(end) is some('0'..='9'))
+}
+
+fn Scanner.can_stars_open(self, end: Size) -> Bool {
+  not ends_in_word(@source[..@at]) and not @is_operator(end)
+}
+
+// Stars that have a term right after them close only in ways that a formula isn't written, as in
+// **P**ump and *un*likely. Scripts that have no spaces put them right against the next character.
+fn Scanner.can_stars_close(self, end: Size) -> Bool {
+  opener = @stars.last() else return false
+  (next, _) = @source.bytes.decode_char(end) else return true
+  role = words.role(next)
+  if role is :separator and next != '(' { return true }
+  if end - @at < @tokens[opener].text.size { return false }
+  if end - @at > 1 { return not @is_operator(end) }
+
+  role is :standalone or (@tokens[opener + 1..] is [only] and is_all_letters(only.text))
+}
+
+fn is_all_letters(text: Str) -> Bool { text.chars.all(char => unicode.is_letter(char)) }
+
+fn ends_in_word(text: Str) -> Bool {
+  var (rest, _) = unicode.split_suffix_where(text, char => words.role(char) is :accent)
+  rest.next_back() is some(last) and words.role(last) is :letter
+}
+
+// A term is a word or a number, and may have a unit's sign or a bracket after it.
+fn ends_in_term(text: Str) -> Bool {
+  ends_in_word(unicode.split_suffix_where(text, char => char is ')' | '°' | '%' | '"' | '\'').0)
 }
 
 fn Scanner.open_bracket(edit self) {

@@ -26,7 +26,7 @@ test "marks that aren't emphasis are shown as written" {
 }
 
 test "a times sign stays, whatever is around it" {
-  expect marked("**Use a 2*3 mm shim**") == "<Use a 2*3 mm shim:S>"
+  expect marked("**Use a 2*3 mm shim**") == "<Use a 2:S><*:S><3 mm shim:S>"
   source = each("Delete *.log and cut 20*30 mm", "(a+b)*4 or (c+d)*5", "длина*ширина*высота")
   expect marked(source) == source
 }

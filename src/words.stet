@@ -22,9 +22,9 @@ pub type Key = Text where not it.is_empty()
 
 // `standalone` is for scripts that put no spaces between words. Each character counts as a word, so
 // that any run of them can be found as a phrase.
-type Role = letter | standalone | accent | separator
+pub type Role = letter | standalone | accent | separator
 
-fn role(char: Char) -> Role {
+pub fn role(char: Char) -> Role {
   if char is 'a'..='z' | 'A'..='Z' | '0'..='9' { return :letter }
   if Int(char) < 128 { return :separator }
 
