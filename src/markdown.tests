@@ -79,6 +79,12 @@ test "no word is lost, repeated or moved, whatever markup is around it" (choices
   expect marker_words(parse("a.md", source).text) == marker_words(source)
 }
 
+test "front matter doesn't run on to a rule further down" {
+  expect outline("---\ntitle: Pump\n...\n# Pump\nBleed it.\n\n---\nEnd") == ["Pump: Bleed it.||End"]
+  expect outline("---\nWARNING: hot oil\n\n# Pump\nBleed it.\n\n---\nEnd")
+    == [": |WARNING: hot oil", "Pump: Bleed it.||End"]
+}
+
 test "a top that only looks like front matter is kept" {
   expect outline("---\nWarning: hot oil\nWear gloves") == [": |Warning: hot oil Wear gloves"]
 }
