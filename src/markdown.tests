@@ -88,3 +88,39 @@ test "front matter doesn't run on to a rule further down" {
 test "a top that only looks like front matter is kept" {
   expect outline("---\nWarning: hot oil\nWear gloves") == [": |Warning: hot oil Wear gloves"]
 }
+
+// Lines of YAML, as site generators' pages have them.
+table Setting | lines: Str {
+  plain       | "title: Pump care"
+  spaced      | "date created: 2020-01-01 10:30"
+  list        | "tags:\n- oil\n# or:\n- seals"
+  nested      | "menu:\n  main:\n    - oil"
+  folded      | "summary: >\n  How to look after it.\n\n  Read it all."
+  bracket     | "authors: [\n  Ann,\n]"
+  comment     | "# draft: true"
+  blank       | ""
+}
+
+fn top_with(settings: [Setting]) -> Text {
+  "---\nslug: a\n{settings.map(setting => "{setting.lines}\n").join("")}"
+}
+
+test "any settings are hidden, and nothing after them is" (
+  settings: List<Setting>,
+  has_dots: Bool,
+  choices: List<u8>,
+) {
+  body = "\n{any_page(choices)}"
+  expect outline("{top_with(settings)}{if has_dots { "..." } else { "---" }}\n{body}")
+    == outline(body)
+}
+
+test "a top with any line that isn't a setting is shown" (
+  before: List<Setting>,
+  after: List<Setting>,
+) {
+  line =
+    each("Shut the valve.", "Note: hot\n- valve", "1. valve", "> valve", "| valve |", "valve 1:2")
+  source = "{top_with(before)}{line}\n{after.map(setting => "{setting.lines}\n").join("")}---\n"
+  expect marker_words(parse("a.md", source).text) == ["valve"]
+}
