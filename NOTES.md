@@ -34,6 +34,7 @@ Reading:
 - A link that leads nowhere says so. One whose heading is missing says so and opens the page's top.
 - The markup is Markdown. What's understood is headings, paragraphs, lists, quotes, code, tables, rules, emphasis, links and six common entities. A picture shows its description, front matter and the language after a code fence are hidden, a forced line break is a space, and HTML is shown as written.
 - A star or an underscore inside a word doesn't start emphasis, and a times sign or a power doesn't start or end it, so 2\*3\*4 and (a+b)\*\*2 stay as they are. Emphasis may end inside a word, but with a single star only if it's all letters, as in \*un\*likely.
+- Front matter starts with `---` and a setting, and ends at `---` or `...`. If any line between doesn't look like YAML, all of it is shown.
 - A control character is shown as ?.
 - Steps that are all written with the same number are counted up from it.
 

@@ -51,13 +51,27 @@ fn with_plain_spaces(line: Str) -> Text {
   plain.trim_end()
 }
 
-// Returns how many lines at the top are settings for a site generator, between two `---` lines.
+// Returns how many lines at the top are settings for a site generator. A page may also start with a
+// rule, so each line has to look like YAML.
 fn front_matter_size(lines: [Text]) -> Size {
   if lines.size < 3 or lines[0] != "---" { return 0 }
-  (name, value) = lines[1].cut(':')
-  if value is none or name.has(' ') { return 0 }
-  if lines[1..].find_where(line => line == "---") is some(last) { last + 2 } else { 0 }
+  if not is_setting(lines[1]) or lines[1].cut(':').0.has(' ') { return 0 }
+
+  var can_list = false
+  for number, line in lines[1..] {
+    if line is "---" | "..." { return number + 2 }
+    if line.starts_with("- ") or line == "-" {
+      if not can_list { return 0 }
+    } else if line.get(0) is not (none | some(' ' | '#' | ']' | '}')) {
+      if not is_setting(line) { return 0 }
+      can_list = line.ends_with(":")
+    }
+  }
+
+  0
 }
+
+fn is_setting(line: Str) -> Bool { line.contains(": ") or line.ends_with(":") }
 
 fn Parser.read_line(edit self, text: Str) {
   var line = @nesting.strip(text)
