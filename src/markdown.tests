@@ -48,6 +48,15 @@ test "a definition isn't shown, and may follow its links" {
   expect page.links.map(link => link.target) == ["oil.md"]
 }
 
+test "a sentence that only starts like a definition or a link is shown" {
+  source = each(
+    `[E1]: Press "Reset" twice, then bleed the line`,
+    "[E2]: <b>Hot</b> surface",
+    `Set [mode](type "auto" and wait) now`,
+  )
+  expect parse("a.md", source).text == "{source}\n"
+}
+
 test "the title is the first heading, or else the path" {
   expect parse("a.md", "Intro\n## Pump\n# Valve").title() == "Pump"
   expect parse("a.md", "Intro").title() == "a.md"
