@@ -133,3 +133,22 @@ test "a top with any line that isn't a setting is shown" (
   source = "{top_with(before)}{line}\n{after.map(setting => "{setting.lines}\n").join("")}---\n"
   expect marker_words(parse("a.md", source).text) == ["valve"]
 }
+
+test "only a target and one title are ever hidden" (extra: List<u8>) {
+  target = each("a.md", "<a b.md>")
+  title = each("", ` "The pump"`, " 'The pump'", `  "A \"dry\" pump's care"`)
+  (lead, close) = each(("[oil]: ", ""), ("[oil](", ")"))
+  expect not parse("a.md", "{lead}{target}{title}{close}").text.contains(".md")
+
+  // A word before, between or after them makes the whole of it a sentence.
+  pieces = ["x", `"x"`, "'x'", "<x>"]
+  more = extra.first_items(3).map(choice => " {pieces[choice % pieces.size]}").join("")
+  written = each(
+    "{target}{title}{more} valve",
+    "{target} valve{more}{title}",
+    "{target}{title} valve \"x\"",
+    "{target} \"valve",
+    "<valve{more.replace(">", "")}",
+  )
+  expect marker_words(parse("a.md", "{lead}{written}{close}").text) == ["valve"]
+}
