@@ -211,9 +211,15 @@ fn written_target(text: Str) -> (Text, Size)? {
 // Returns a link's target without its angle brackets or its title, or none if it's just words.
 pub fn destination(written: Str) -> Text? {
   bare = written.trim()
-  if bare.strip_prefix("<") is some(inside) { return inside.cut('>').0 }
-  target = bare.cut_text(" \"").0.cut_text(" '").0.trim()
-  if target.has(' ') { none } else { target }
+  (target, rest) = if bare.starts_with("<") { bare[1..].cut('>') } else { bare.cut(' ') }
+  title = rest else return if bare.starts_with("<") { none } else { target }
+  if title.is_empty() or is_title(title.trim_start()) { target } else { none }
+}
+
+// Returns whether `text` is one quotation, with nothing after it.
+fn is_title(text: Str) -> Bool {
+  quote = text.first_chars(1)
+  quote is "\"" | "'" and text.ends_with(quote) and text.replace("\\{quote}", "").count(quote) == 2
 }
 
 // Reads the rest of `[label][name]`, `[label][]` or `[label]`, of which `after` follows the label.
