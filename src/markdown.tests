@@ -37,6 +37,12 @@ test "a fence is closed only by its own kind of mark" {
   expect outline("~~~~\n```\n~~~\n~~~~\n# After") == [": ```|~~~", "After: "]
 }
 
+test "a mark that's indented as code doesn't start a section or close a fence" {
+  expect outline("# Purge\nRun as root:\n    # purge --all\nThen bleed it.")
+    == ["Purge: Run as root: # purge --all Then bleed it."]
+  expect outline("```\n    ```\n# comment\n```\n# Pump") == [":     ```|# comment", "Pump: "]
+}
+
 test "front matter, a byte-order mark and CR LF leave no trace" {
   expect outline("\u{feff}---\r\nslug: x\r\n---\r\n# Pump\r\nOne\r\n") == ["Pump: One"]
   expect outline("---\nMind this: it's hot\n\n---\n") == [": |Mind this: it's hot|"]
