@@ -158,3 +158,15 @@ test "only a target and one title are ever hidden" (extra: List<u8>) {
   )
   expect marker_words(parse("a.md", "{lead}{written}{close}").text) == ["valve"]
 }
+
+test "lines that are indented as code leave a page's headings as they were" (choices: List<u8>) {
+  marks = ["# root", "===", "---", "```", "- # item", "> # quote", "oil"]
+  indented = choices.map(choice => "    {marks[choice % marks.size]}\n").join("")
+  (opening, closing) = each(("", ""), ("Run:\n", ""), ("```\n", "```\n"), ("~~~\n", "~~~\n"))
+  page = parse("a.md", "# Pump\n{opening}{indented}{closing}\n# Valve")
+  expect page.sections.map(section => page.text_at(section.heading)) == ["Pump", "Valve"]
+}
+
+test "a fence may be indented under a sentence" {
+  expect outline("Run:\n    ```\n    # purge\n    ```\n# Pump") == [": Run:|# purge", "Pump: "]
+}
