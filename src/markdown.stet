@@ -75,7 +75,10 @@ fn is_setting(line: Str) -> Bool { line.contains(": ") or line.ends_with(":") }
 
 fn Parser.read_line(edit self, text: Str) {
   var line = @nesting.strip(text)
-  if @fence is some(fence) and @nesting.continues(line) { return @read_code(line.content, fence) }
+  if @fence is some(fence) and @nesting.continues(line) and fence.can_hold(line.content) {
+    return @read_code(line.content, fence)
+  }
+
   @fence = none
 
   is_in_paragraph = not @paragraph.is_empty()
@@ -99,30 +102,40 @@ fn is_prose(content: Str) -> Bool {
     and not is_rule(content)
 }
 
+// A fence that's itself indented as code holds only the lines that are too.
+fn Fence.can_hold(self, line: Str) -> Bool {
+  @indent < code_indent or line.is_empty() or line.skip(0, " ") >= code_indent
+}
+
 fn Parser.read_code(edit self, line: Str, fence: Fence) {
   content = line.trim_start()
-  if content.starts_with(fence.marks) and is_run_of(content, fence.marks[0]) {
+  indent = line.size - content.size
+  can_close = indent < code_indent or indent <= fence.indent
+  if can_close and content.starts_with(fence.marks) and is_run_of(content, fence.marks[0]) {
     (@fence, @is_spaced) = (none, true)
   } else {
-    @add(:code, line[min(line.size - content.size, fence.indent)..])
+    @add(:code, line[min(indent, fence.indent)..])
   }
 }
 
 fn Parser.read_content(edit self, line: Str) {
   content = line.trim_start()
   indent = line.size - content.size
+  is_indented = indent >= code_indent
   was_in_table = replace(edit @is_in_table, false)
   if content.is_empty() {
     @leave_space()
-  } else if indent >= code_indent and @paragraph.is_empty() {
+  } else if is_indented and @paragraph.is_empty() {
     @add(:code, line[code_indent..])
   } else if opening_fence(content) is some(marks) {
     @leave_space()
     @fence = Fence { marks, indent }
-  } else if marked_heading(content) is some((level, title)) {
+  } else if not is_indented and marked_heading(content) is some((level, title)) {
     @end_paragraph()
     @add_heading(level, title)
-  } else if not @paragraph.is_empty() and underline_level(content) is some(level) {
+  } else if not is_indented
+      and not @paragraph.is_empty()
+      and underline_level(content) is some(level) {
     @add_heading(level, @take_paragraph())
   } else if is_table_divider(content) and @paragraph.pop() is some(header) {
     @leave_space()
