@@ -27,6 +27,10 @@ test "a phrase works before its quote is closed" {
   expect meaning(`"main valve `) == "[main valve]"
 }
 
+test "an inch mark doesn't start a phrase" {
+  expect meaning(`1/2" valve -gas`) == "[1 2] [valve*] -[gas]"
+}
+
 test "a minus excludes a whole word or a phrase" {
   expect meaning(`pump -"cold start" -diesel`) == "[pump*] -[cold start] -[diesel]"
 }
