@@ -82,3 +82,15 @@ test "any run of terms means what each does, and a quote is one exact phrase" (
 
   expect meaning(entries.map(entry => "{entry.typed()} ").join("")) == expected.join(" ")
 }
+
+test "a size in inches changes nothing about the terms after it" (entries: List<Entry>) {
+  size = each("2", "1/2", "0.75", "1½", "⅜", "-3/4")
+  mark = each("\"", "”")
+  rest = entries.map(entry => "{entry.typed()} ").join("")
+  expect meaning("{size}{mark} {rest}") == meaning("{size} {rest}")
+}
+
+test "a phrase may end with a number, or open after one with a mark that only opens" {
+  expect meaning("P200“滤芯”") == "[p200*] [滤 芯]"
+  expect meaning(`"step 2" oil -"P 200" `) == "[step 2] [oil] -[p 200]"
+}
