@@ -18,7 +18,7 @@ Searching:
 - An unquoted word of four or more characters also finds longer words that start with it, and so does any word while it's the last thing typed. Whole words count for more.
 - An exclusion is always exact, and applies to one section and not its page. A query that only excludes finds nothing.
 - Only a single leading minus excludes, so `--force` looks for "force". To look for -40, quote it.
-- A quote that isn't closed runs to the end of the query. Curly quotes work too.
+- A quote that isn't closed runs to the end of the query. Curly quotes work too. The mark in `1/2"` means inches, and doesn't open one.
 - A phrase may cross punctuation or a wrapped line, but not the end of a heading, a paragraph, a list item, a table's cell or a line of code.
 - In Chinese, Japanese, Thai, Lao, Khmer and Burmese, each character counts as a word.
 - A section runs to the next heading of any level. Text above the first heading is a section too.

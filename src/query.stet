@@ -1,4 +1,5 @@
 // Reads what the user has typed so far. Every text is a query, including one that's half written.
+import unicode
 import ./index { Pattern, Phrase }
 import ./words { Span, Word }
 
@@ -17,7 +18,8 @@ pub fn parse(text: Str) -> Query {
   var query = Query {}, term = Term { start: 0 }, at = 0
   for char in text.chars {
     next = at + char.utf8_size()
-    is_quote = char is '"' | '“' | '”' | '„'
+    is_inch_mark = char is '"' | '”' and not term.is_quoted and ends_in_number(text[..at])
+    is_quote = char is '"' | '“' | '”' | '„' and not is_inch_mark
     if is_quote and not term.is_quoted {
       query.add(text, term, at)
       term = Term { start: next, is_quoted: true, is_excluded: text[term.start..at] == "-" }
@@ -55,5 +57,11 @@ fn Query.add(edit self, text: Str, term: Term, end: Size) {
 
 // Someone who types --force is looking for that option.
 fn has_minus(written: Str) -> Bool { written.starts_with("-") and not written.starts_with("--") }
+
+// A fraction such as ½ counts too.
+fn ends_in_number(text: Str) -> Bool {
+  var rest = text
+  rest.next_back() is some(last) and unicode.category(last).label[0] == 'N'
+}
 
 fn is_long(word: Word) -> Bool { word.key.char_count() >= min_stem_chars }
