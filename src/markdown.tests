@@ -54,6 +54,11 @@ test "a definition isn't shown, and may follow its links" {
   expect page.links.map(link => link.target) == ["oil.md"]
 }
 
+test "a sample of code doesn't define a link" {
+  page = parse("a.md", "See [setup].\n```\n[setup]: sample.md\n```\n[setup]: setup.md")
+  expect page.links.map(link => link.target) == ["setup.md"]
+}
+
 test "a sentence that only starts like a definition or a link is shown" {
   source = each(
     `[E1]: Press "Reset" twice, then bleed the line`,
