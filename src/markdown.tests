@@ -175,3 +175,11 @@ test "lines that are indented as code leave a page's headings as they were" (cho
 test "a fence may be indented under a sentence" {
   expect outline("Run:\n    ```\n    # purge\n    ```\n# Pump") == [": Run:|# purge", "Pump: "]
 }
+
+test "a definition counts just where it's hidden, and the first one wins" (choices: List<u8>) {
+  page =
+    parse("a.md", "[seal]\n\n{any_page(choices)}\n{each("", "    ", "> ", "- ")}[seal]: first.md")
+  is_hidden = not page.text.contains("first.md")
+  expect page.links.any(link => link.target == "first.md") == is_hidden
+  expect parse("a.md", "[seal]\n\n[seal]: a.md\n[seal]: b.md").links[0].target == "a.md"
+}
