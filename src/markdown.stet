@@ -24,13 +24,19 @@ type Parser {
 
 pub fn parse(path: Str, source: Str) -> Page {
   lines = source.trim_prefix("\u{feff}").lines().map(line => with_plain_spaces(line))
+  body = lines[front_matter_size(lines)..]
 
-  // A link may come before its definition. If a label is defined twice, the first one counts.
-  references = Map.of_pairs(lines.filter_map(line => definition(line.trim_start())).reversed())
-  var parser = Parser { page: Page(path), references }
-  for line in lines[front_matter_size(lines)..] { parser.read_line(line) }
-  parser.end_paragraph()
+  // A link may come before its definition, so a page that has any is read again.
+  var parser = read_all(path, body, Map())
+  if not parser.references.is_empty() { parser = read_all(path, body, take parser.references) }
   take parser.page
+}
+
+fn read_all(path: Str, lines: [Text], take references: inline.References) -> Parser {
+  var parser = Parser { page: Page(path), references }
+  for line in lines { parser.read_line(line) }
+  parser.end_paragraph()
+  parser
 }
 
 // Expands tabs, and turns the other characters that could break a row into spaces.
@@ -146,7 +152,10 @@ fn Parser.read_content(edit self, line: Str) {
     @leave_space()
     @add(:rule, "")
     @is_spaced = true
-  } else if not @paragraph.is_empty() or definition(content) is none {
+  } else if @paragraph.is_empty() and definition(content) is some((label, target)) {
+    // If a label is defined twice, the first one counts.
+    if not @references.has(label) { @references[label] = target }
+  } else {
     @paragraph.push(content)
   }
 }
