@@ -47,6 +47,10 @@ test "steps that are all written as 1 are counted" {
   expect rows_of("1. a\n\n1. b\n1. c\n7. d", 9) == ["1. a", "", "2. b", "3. c", "7. d"]
 }
 
+test "counting a repeated step doesn't give the next one the same number" {
+  expect rows_of("1. a\n2. b\n2. c\n3. d", 9) == ["1. a", "2. b", "3. c", "4. d"]
+}
+
 test "a number or a dash in a sentence doesn't start a list" {
   expect rows_of("Torque to\n45. Then\n-5 is fine", 40) == ["Torque to 45. Then -5 is fine"]
   expect rows_of("* * *", 3) == ["───"]
