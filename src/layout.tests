@@ -96,3 +96,14 @@ test "each word is drawn on the row that it's said to be on" (choices: List<u8>,
     expect page.text_at(word.span).char_list().all(char => on_its_rows.join("").contains("{char}"))
   }
 }
+
+test "steps whose numbers never fall are shown rising, and as written if they rise" (
+  rises: List<u8>,
+) {
+  var written: List<Int> = [1]
+  for rise in rises { written.push(written[written.size - 1] + rise % 3) }
+  rows = rows_of(written.map(number => "{number}. a").join("\n"), 40)
+  shown = rows.filter_map(row => row.cut('.').0.to_int())
+  expect shown.size == written.size and shown.is_sorted() and Set.of(shown).size == shown.size
+  if Set.of(written).size == written.size { expect shown == written }
+}
