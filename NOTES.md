@@ -36,7 +36,7 @@ Reading:
 - A star or an underscore inside a word doesn't start emphasis, and a times sign or a power doesn't start or end it, so 2\*3\*4 and (a+b)\*\*2 stay as they are. Emphasis may end inside a word, but with a single star only if it's all letters, as in \*un\*likely.
 - Front matter starts with `---` and a setting, and ends at `---` or `...`. If any line between doesn't look like YAML, all of it is shown.
 - A control character is shown as ?.
-- Steps that are all written with the same number are counted up from it.
+- A step that repeats a number is counted up from it, and so are later ones until they're ahead of the count, so 1, 2, 2, 3 is shown as 1, 2, 3, 4.
 
 Loading:
 - The folder is read once, at the start. Names that begin with a dot are ignored.
