@@ -25,6 +25,11 @@ test "a web site's address finds its source" {
   expect followed(each("../index.html", "../index", "..", "/?from=care")) == "index.md: Home "
 }
 
+test "a link to a folder finds its index, though a page has the folder's name" {
+  pages = ["pump.md", "pump/index.md"].map(path => markdown.parse(path, ""))
+  expect resolve(pages, 0, "pump/").page == 1
+}
+
 test "an anchor names a heading" {
   expect followed("#oil--seals").starts_with("pump/care.md: Oil & seals")
   expect followed("care.md#Setup").starts_with("pump/care.md: Setup One")
