@@ -47,3 +47,11 @@ test "a link that leaves the manuals goes nowhere" {
   ) fails :outside
   expect followed("gone.md") fails :missing
 }
+
+test "every way to name a folder leads to its index, or else to the page of that name" {
+  index = each("pump/index.md", "pump/README.md", "other.md")
+  pages = ["pump.md", "pump/care.md", index].map(path => markdown.parse(path, ""))
+  folder = each(".", "./", "../pump/", "/pump/", "/pump/.", "parts/..", "./?from=care", "./#")
+  expect resolve(pages, 1, folder).page == if index == "other.md" { 0 } else { 2 }
+  expect resolve(pages, 1, each("/pump", "../pump.html", "../pump.md")).page == 0
+}
