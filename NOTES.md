@@ -30,7 +30,7 @@ Searching:
 
 Reading:
 - n and p visit the matches in the whole page, including a page that a link led to, and go around at the ends.
-- A link can lead only to a loaded page. Its path is relative to its page, or to the top folder if it starts with a slash, and x or x.html finds x.md. Anchors are named as on GitHub.
+- A link can lead only to a loaded page. Its path is relative to its page, or to the top folder if it starts with a slash, and x or x.html finds x.md. A folder such as x/ finds its index.md or README.md, or else x.md. Anchors are named as on GitHub.
 - A link that leads nowhere says so. One whose heading is missing says so and opens the page's top.
 - The markup is Markdown. What's understood is headings, paragraphs, lists, quotes, code, tables, rules, emphasis, links and six common entities. A picture shows its description, front matter and the language after a code fence are hidden, a forced line break is a space, and HTML is shown as written.
 - A star or an underscore inside a word doesn't start emphasis, and a times sign or a power doesn't start or end it, so 2\*3\*4 and (a+b)\*\*2 stay as they are. Emphasis may end inside a word, but with a single star only if it's all letters, as in \*un\*likely.

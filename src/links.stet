@@ -14,8 +14,9 @@ pub fn resolve(pages: [Page], from: Size, target: Str) -> Destination {
   page = if address.is_empty() {
     from
   } else {
-    find_page(pages, joined(pages[from].path, decoded(address.cut('?').0)))
-      else fail DeadEnd.missing
+    relative = decoded(address.cut('?').0)
+    is_folder = relative.split('/').last() is some("" | "." | "..")
+    find_page(pages, joined(pages[from].path, relative), is_folder) else fail DeadEnd.missing
   }
 
   name = decoded(anchor else "")
@@ -42,14 +43,11 @@ fn joined(from: Str, relative: Str) -> Text {
 }
 
 // Manuals that were written for a web site often link to a page's address there.
-fn find_page(pages: [Page], path: Str) -> Size? {
+fn find_page(pages: [Page], path: Str, is_folder: Bool) -> Size? {
   folder = if path.is_empty() { "" } else { "{path}/" }
-  for name in [
-    "{path}",
-    "{path.trim_suffix(".html")}.md",
-    "{folder}index.md",
-    "{folder}README.md",
-  ] {
+  files: List<Text> = ["{path}", "{path.trim_suffix(".html")}.md"]
+  indexes: List<Text> = ["{folder}index.md", "{folder}README.md"]
+  for name in if is_folder { indexes + files } else { files + indexes } {
     if pages.find_where(page => page.path == name) is some(page) { return page }
   }
 
