@@ -14,6 +14,10 @@ test "each character is a word where a script has no spaces" {
   expect keys("更换P200滤芯") == "更|换|p200|滤|芯"
 }
 
+test "half-width katakana is the same as full-width" {
+  expect keys("ｶﾞｽ") == keys("ガス") and keys("ﾓｰﾀｰA") == keys("モーターA")
+}
+
 test "a word's span is where it was written" {
   expect split("¿Qué tal?").map(word => (word.span.start, word.span.end)) == [(2, 6), (7, 10)]
 }
