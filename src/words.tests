@@ -71,3 +71,11 @@ test "any mix of scripts is split as the table says" (samples: List<Sample>) {
   expect keys(samples.map(sample => sample.written).join(""))
     == spaced.join("").words().list().join("|")
 }
+
+test "a character's width never changes the words around it" {
+  (before, after) = each(("ｶ", "ｽ"), ("ﾊ", "A"), ("ｳ", " "))
+  for code in 0xff01..=0xff9f {
+    text = "{before}{Char.of(u32(code)) else panic("it's a character")}{after}"
+    expect keys(text) == keys(unicode.nfkc(text))
+  }
+}
