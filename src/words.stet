@@ -30,6 +30,9 @@ pub fn role(char: Char) -> Role {
 
   // A soft hyphen only says where a word may be broken.
   if char == '\u{ad}' { return :accent }
+
+  // Unicode calls the half-width voicing marks letters, though the full-width ones are accents.
+  if char is '\u{ff9e}' | '\u{ff9f}' { return :accent }
   match unicode.category(char).label[0] {
     'L' | 'N' => if is_written_without_spaces(char) { :standalone } else { :letter }
     'M' => :accent
@@ -38,7 +41,7 @@ pub fn role(char: Char) -> Role {
 }
 
 fn is_written_without_spaces(char: Char) -> Bool {
-  char == 'ー'
+  char is 'ー' | 'ｰ'
     or unicode.script(char) is :han | :hiragana | :katakana | :thai | :lao | :khmer | :myanmar
 }
 
