@@ -4,6 +4,7 @@
 - Moving a match can break up another, as taking "main" out of "main valve" does for the query `main "main valve"`. That section has lost a match, so it's taken not to be "otherwise the same" in rule 3, and it does rank lower if the phrase is much rarer than the word.
 - Should a .txt file be plain text? It's read as Markdown, so `\\server` loses a backslash, `/var/*/log/*` loses its stars, and a line of tildes turns the rest of the file into code. Plain text would keep all of that, but have no sections.
 - Should text that's valid hidden markup be shown anyway? `[F1]: Help` is a link's definition, `~~~ Hot surface ~~~` opens a fence, and `WARNING: hot` between two `---` lines at the top is front matter. None of them is shown or can be found. Showing them would also show real definitions and settings.
+- Should stars between Chinese or Japanese characters stay? They're emphasis, since those scripts have no spaces, so `长*宽*高` is shown without its times signs.
 - Should a number keep its sign and its point? Punctuation is ignored, so `"-40"` also finds +40, and `3.5` finds "3, 5".
 - Should raised digits and fractions stand apart? They're part of their word, so `m2` finds m², but `102` finds 10², `"main valve"` misses "main valve¹", and `1/2` misses ½.
 - Should a list's numbers be searchable? They aren't, so `101` doesn't find the item "101. Overheat".
@@ -42,7 +43,7 @@ Reading:
 - A forced line break is a space, and keeps its backslash if it has one. A CR by itself is a space too.
 - A list item needs some text on its marker's line, or the marker is read as ordinary text.
 - A fence may be indented as code under a sentence, and then ends where that indent does.
-- A star or an underscore inside a word doesn't start emphasis, and a times sign or a power doesn't start or end it, so 2\*3\*4 and (a+b)\*\*2 stay as they are. Emphasis may end inside a word, but with a single star only if it's all letters, as in \*un\*likely.
+- A star or an underscore inside a word doesn't start emphasis, and a times sign or a power between two words, numbers or brackets doesn't start or end it, so 2\*3\*4 and (a+b)\*\*2 stay as they are. Emphasis may end inside a word, but with a single star only if it's all letters, as in \*un\*likely.
 - Front matter starts with `---` and a setting, and ends at `---` or `...`. If any line between doesn't look like YAML, all of it is shown.
 - A control character is shown as ?.
 - A step that repeats a number is counted up from it, and so are later ones until they're ahead of the count, so 1, 2, 2, 3 is shown as 1, 2, 3, 4.
