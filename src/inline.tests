@@ -27,6 +27,7 @@ test "marks that aren't emphasis are shown as written" {
 
 test "a times sign stays, whatever is around it" {
   expect marked("**Use a 2*3 mm shim**") == "<Use a 2:S><*:S><3 mm shim:S>"
+  expect marked("**2*-1**") == "<2:S><*:S><-1:S>"
   source = each("Delete *.log and cut 20*30 mm", "(a+b)*4 or (c+d)*5", "длина*ширина*высота")
   expect marked(source) == source
 }
@@ -82,6 +83,8 @@ test "no letter is lost or added, however the marks fall" (choices: List<u8>) {
 table Term | written: Str {
   digit    | "2"
   number   | "30"
+  negative | "-1"
+  fraction | ".5"
   letter   | "a"
   cyrillic | "ширина"
   accented | "e\u{301}"
