@@ -147,7 +147,8 @@ fn Scanner.can_stars_close(self, end: Size) -> Bool {
   opener = @stars.last() else return false
   (next, _) = @source.bytes.decode_char(end) else return true
   role = words.role(next)
-  if role is :separator and next != '(' { return true }
+  is_number = @source.bytes[end..] is ['-' | '+' | '.', '0'..='9', ..]
+  if role is :separator and next != '(' and not is_number { return true }
   if end - @at < @tokens[opener].text.size { return false }
   if end - @at > 1 { return not @is_operator(end) }
 
