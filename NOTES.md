@@ -1,14 +1,9 @@
 # Notes
 
 ## Open questions
-- Moving a match can break up another, as taking "main" out of "main valve" does for the query `main "main valve"`. That section has lost a match, so it's taken not to be "otherwise the same" in rule 3, and it does rank lower if the phrase is much rarer than the word.
 - Should a .txt file be plain text? It's read as Markdown, so `\\server` loses a backslash, `/var/*/log/*` loses its stars, and a line of tildes turns the rest of the file into code. Plain text would keep all of that, but have no sections.
-- Should text that's valid hidden markup be shown anyway? `[F1]: Help` is a link's definition, `~~~ Hot surface ~~~` opens a fence, and `WARNING: hot` between two `---` lines at the top is front matter. None of them is shown or can be found. Showing them would also show real definitions and settings.
-- Should stars between Chinese or Japanese characters stay? They're emphasis, since those scripts have no spaces, so `长*宽*高` is shown without its times signs.
-- Should a number keep its sign and its point? Punctuation is ignored, so `"-40"` also finds +40, and `3.5` finds "3, 5".
-- Should raised digits and fractions stand apart? They're part of their word, so `m2` finds m², but `102` finds 10², `"main valve"` misses "main valve¹", and `1/2` misses ½.
+- Should text that's valid hidden markup be shown anyway? `[F1]: Help` is a link's definition, and `~~~ Hot surface ~~~` opens a fence. Neither is shown or can be found.
 - Should a list's numbers be searchable? They aren't, so `101` doesn't find the item "101. Overheat".
-- Should a short Korean word find longer ones? The limit is four characters in every script, so 펌프 finds 펌프를 only while it's the last thing typed.
 
 ## Rules that must always hold
 1. A phrase that I quote matches only where its words are next to each other and in my order.
@@ -36,7 +31,7 @@ Searching:
 - A correction is offered for each word that no manual has: within one typo from three characters up, and two from six. Numbers aren't corrected.
 
 Reading:
-- n and p visit the matches in the whole page, including a page that a link led to, and go around at the ends. Matches that overlap are visited as one, at its start, and a result opens there too.
+- n and p visit the matches in the whole page, including a page that a link led to, and go around at the ends.
 - A link can lead only to a loaded page. Its path is relative to its page, or to the top folder if it starts with a slash, and x or x.html finds x.md. A folder such as x/ finds its index.md or README.md, or else x.md. Anchors are named as on GitHub.
 - A link that leads nowhere says so. One whose heading is missing says so and opens the page's top.
 - The markup is Markdown. What's understood is headings, paragraphs, lists, quotes, code, tables, rules, emphasis, links and six common entities. A picture shows its description, front matter, links' definitions and the rest of an opening fence's line are hidden, and HTML is shown as written.

@@ -39,9 +39,20 @@ Case, accents and punctuation are ignored. Try these on the sample:
 ## The order
 Two things are sure, however many words you type and however common they are, for whole words, starts of words and phrases alike:
 1. A section whose heading has everything that you asked for comes before every section whose heading lacks some of it.
-2. If two sections differ only in that a match has moved from the body into the heading, the one with it in the heading comes first. The heading's being longer by that match doesn't count against it. This leaves out a move that breaks up another match, as taking "main" out of "main valve" does if you asked for both.
+2. If two sections differ only in that a match has moved from the body into the heading, the one with it in the heading comes first. The heading's being longer by that match doesn't count against it. A move that breaks up another match, as taking "main" out of "main valve" does if you asked for both, doesn't leave the section otherwise the same, and it may then rank lower.
 
 Otherwise the order goes by a score, in which rare words, whole words, short headings, short sections and words that are near each other count for more. These are weighed together, so none of them is sure to win. Ties stay in the order of the files.
+
+## Limits
+In Markdown:
+- Front matter that looks like settings is hidden, even `WARNING: hot` between two `---` lines at the top.
+- Stars between Chinese or Japanese characters are emphasis, so `长*宽*高` loses them. `*main valve*s` may show its stars.
+
+In a search:
+- A number's sign and point are punctuation, so `"-40"` also finds +40, and `3.5` finds "3, 5".
+- Raised digits and fractions are part of their word. `m2` finds m², but `102` finds 10², `"main valve"` misses "main valve¹", and `1/2` misses ½.
+- A word of under four characters finds longer ones only while it's the last thing typed. That goes for Korean too, as with 펌프 and 펌프를.
+- Matches that overlap are visited as one, and open at their start.
 
 ## How sure it is
 The proofs start from a page's text, once its Markdown has been read, and from the phrases that the query was read as. A block is a heading, a paragraph, a table's cell or a line of code. A match is some words of one block that are next to each other and fit a phrase in its order.
