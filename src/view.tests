@@ -1,6 +1,6 @@
-// A Session runs the view with no terminal.
-import extra/tui { Frame }
-import ./helpers { any_page, library_of }
+import extra/tui
+import ./helpers { any_page }
+import ./screens { Screen }
 import ./words
 
 const down = "\x1b[B"
@@ -15,29 +15,6 @@ const pump = """
   """
 
 const boiler = "# Boiler\nThe valve on the main line has a filter."
-
-type Screen { app: App, session: ui.Session }
-
-fn Screen.new(sources: [Str], size: (Int, Int) = (50, 12)) -> Screen {
-  var screen = Screen { app: App.new(library_of(sources)), session: ui.Session.new(size, theme) }
-  _ = screen.frame()
-  screen
-}
-
-fn Screen.frame(edit self) -> Frame {
-  @session.render((edit provider) => with ui.View = edit provider { show(edit @app) })
-}
-
-// Returns the text on the screen after these keys.
-fn Screen.press(edit self, keys: Str) -> Text {
-  @session.send_keys(keys)
-  @frame().text()
-}
-
-// Returns the pieces of the screen that are drawn in this style.
-fn Screen.in_style(edit self, style: tui.Style) -> List<Text> {
-  @frame().runs().flatten().filter(run => run.style == style).map(run => run.text)
-}
 
 test "it starts with a list of the pages" {
   var screen = Screen.new([pump, boiler])

@@ -1,0 +1,53 @@
+// Runs the view with no terminal, for the tests that press keys and read the screen.
+import extra/term_ui as ui
+import extra/tui { Frame }
+import ./app { App }
+import ./helpers { library_of }
+import ./library { Library }
+import ./view
+
+pub data Screen { app: App, session: ui.Session }
+
+// The sources are Markdown.
+pub fn Screen.new(sources: [Str], size: (Int, Int) = (50, 12)) -> Screen {
+  Screen.of(library_of(sources), size)
+}
+
+pub fn Screen.of(take library: Library, size: (Int, Int)) -> Screen {
+  var screen = Screen { app: App.new(library), session: ui.Session.new(size, view.theme) }
+  _ = screen.frame()
+  screen
+}
+
+pub fn Screen.frame(edit self) -> Frame {
+  @session.render((edit provider) => with ui.View = edit provider { view.show(edit @app) })
+}
+
+// Returns the text on the screen after these keys.
+pub fn Screen.press(edit self, keys: Str) -> Text {
+  @session.send_keys(keys)
+  @frame().text()
+}
+
+// Returns the pieces of the screen that are drawn in this style.
+pub fn Screen.in_style(edit self, style: tui.Style) -> List<Text> {
+  @frame().runs().flatten().filter(run => run.style == style).map(run => run.text)
+}
+
+// Types `query` afresh, and returns the headings of the sections that it lists.
+pub fn Screen.listed(edit self, query: Str) -> List<Text> {
+  @app.close_page()
+  _ = @press("\x15{query}")
+  @app.results.map(found => {
+    indexed = @app.library.sections[found.section]
+    "{@app.library.pages[indexed.page].text_at(indexed.section.heading)}"
+  })
+}
+
+// Returns the rows of the open page that are in view, without the column to their left.
+pub fn Screen.page_rows(edit self) -> List<Text> {
+  rows = @frame().text().split('\n').map(row => "{row.trim_prefix(" ")}")
+  var shown = copy rows[2..rows.size - 1]
+  while shown.last() == "" { shown.pop() }
+  shown
+}
