@@ -1,8 +1,11 @@
 // These tests load a file as the program does, and read it back from the screen.
 import system { FakeDisk }
+import unicode
 import ./folder
+import ./helpers { any_page }
 import ./screens { Screen }
 import ./styles
+import ./words
 
 with Fs, Disk, FileInfo, FileControl = FakeDisk.new()
 
@@ -92,4 +95,115 @@ test "a match deep in a long paragraph opens on its own line" {
   var screen = screen_with(lines.join("\n"), (80, 24))
   expect screen.press("impeller\r").contains("\n check the impeller\n")
   expect screen.in_style(styles.focused_match) == ["impeller"]
+}
+
+// Lines that Markdown would change. None of them can underline another.
+const worded_lines: List<Text> = [
+  "oil",
+  "  oil    2 l",
+  `\\a\*b`,
+  "*a* __b__ `c`",
+  "# oil",
+  "- oil",
+  "1. oil",
+  "> oil",
+  "a | b",
+  "[a](a.md)",
+  "[a]: a.md",
+  "a: &amp;",
+  "~~~ a",
+  "滤芯",
+  "{" ".repeat(60)}page 2",
+]
+
+const wordless_lines: List<Text> = ["```", "***", "--", "=-=", "- - -", "-|-", "___", "..."]
+
+table Underline | written: Str | drawn: Str {
+  equals        | "==="        | "═"
+  dashes        | "  --------" | "─"
+  tildes        | "~~~~ "      | ""
+}
+
+// A `false_heading` is underlined, but has words right above it. A `rule` has none.
+type Part =
+  | worded(u8)
+  | wordless(u8)
+  | blank
+  | heading(u8, Underline)
+  | false_heading(Underline)
+  | rule(Underline)
+
+fn pick(lines: [Text], choice: u8) -> Str { lines[choice % lines.size] }
+
+test "any lines are shown as written, and just the underlined ones are headings" (
+  parts: List<Part>,
+  has_cr: Bool,
+) {
+  var written: List<Text> = ["top"], expected: List<Text> = ["top"], headings: List<Text> = [""]
+  for part in parts.first_items(25) {
+    lines: List<Text> = match part {
+      :worded(choice) => [pick(worded_lines, choice)]
+      :wordless(choice) => [pick(wordless_lines, choice)]
+      :blank => ["...", ""]
+      :false_heading(underline) => ["oil", "seal", underline.written]
+      :rule(underline) => ["...", underline.written]
+      :heading(choice, underline) => {
+        title = pick(worded_lines, choice)
+        written += ["...", title, underline.written]
+        headings.push(title.trim())
+        expected += ["...", "", title.trim()]
+        if underline is not :tildes {
+          expected.push(underline.drawn.repeat(unicode.display_width(title.trim())))
+        }
+
+        expected.push("")
+        continue
+      }
+    }
+
+    written += lines
+    expected += lines.map(line => "{line.trim_end()}")
+  }
+
+  var screen = screen_with((written + ["end"]).join(if has_cr { "\r\n" } else { "\n" }), (80, 140))
+  _ = screen.press("\r")
+  expect screen.page_rows() == expected + ["end"]
+
+  page = screen.app.library.pages[0]
+  expect page.sections.map(section => "{page.text_at(section.heading)}") == headings
+  expect page.links.is_empty() and page.marks.is_empty()
+}
+
+// Leaves out blank space, and the marks that may be a heading's underline.
+fn ink(text: Str) -> List<Char> {
+  text.char_list().filter(char => not char.is_space() and char is not '=' | '-' | '═' | '─')
+}
+
+test "at any width, every character is on the page in order, and every word is found" (
+  choices: List<u8>,
+  indent: u8,
+  columns: u8,
+) {
+  source = "{" ".repeat(indent % 70)}{any_page(choices.first_items(30))}"
+  var screen = screen_with(source, (4 + columns % 50, 170))
+  _ = screen.press("\r")
+  expect ink(screen.page_rows().join("")) == ink(source)
+  for key in Set.of(words.split(source).map(word => word.key)) {
+    screen.app.search_for("\"{key}\"")
+    expect not screen.app.results.is_empty()
+  }
+}
+
+test "each match of a paragraph opens, and is hopped to, on its own line" (
+  gaps: List<u8>,
+  columns: u8,
+  rows: u8,
+) {
+  stretches = ([u8(0)] + gaps.first_items(4)).map(gap => "  no fault here\n".repeat(gap % 60))
+  source = stretches.map(stretch => "{stretch}valve\n").join("")
+  var screen = screen_with(source, (8 + columns % 30, 4 + rows % 10))
+  for key in ["valve\r"] + stretches.map(_ => "p") {
+    _ = screen.press(key)
+    expect screen.in_style(styles.focused_match) == ["valve"] and screen.page_rows().has("valve")
+  }
 }
