@@ -1,7 +1,6 @@
 # Notes
 
 ## Open questions
-- Should a .txt file be plain text? It's read as Markdown, so `\\server` loses a backslash, `/var/*/log/*` loses its stars, and a line of tildes turns the rest of the file into code. Plain text would keep all of that, but have no sections.
 - Should text that's valid hidden markup be shown anyway? `[F1]: Help` is a link's definition, and `~~~ Hot surface ~~~` opens a fence. Neither is shown or can be found.
 - Should a list's numbers be searchable? They aren't, so `101` doesn't find the item "101. Overheat".
 
@@ -12,8 +11,9 @@
 4. A heading with all of my query comes before any heading with only part of it, or none.
 5. Every excerpt is one continuous piece of its section, and has a match in it.
 6. A correction is always a word that the manuals use.
-7. When I open a result or hop to a match, that match is on the screen.
+7. When I open a result or hop to a match, that match is on the screen, however long its paragraph.
 8. My manuals are never changed, and nothing outside their folder is read.
+9. Every character of a .txt file, apart from a heading's underline and blank space, is on its page in the order written, and every word of it can be found.
 
 ## Other rules
 Searching:
@@ -34,13 +34,15 @@ Reading:
 - n and p visit the matches in the whole page, including a page that a link led to, and go around at the ends.
 - A link can lead only to a loaded page. Its path is relative to its page, or to the top folder if it starts with a slash, and x or x.html finds x.md. A folder such as x/ finds its index.md or README.md, or else x.md. Anchors are named as on GitHub.
 - A link that leads nowhere says so. One whose heading is missing says so and opens the page's top.
-- The markup is Markdown. What's understood is headings, paragraphs, lists, quotes, code, tables, rules, emphasis, links and six common entities. A picture shows its description, front matter, links' definitions and the rest of an opening fence's line are hidden, and HTML is shown as written.
-- A forced line break is a space, and keeps its backslash if it has one. A CR by itself is a space too.
+- A .txt file keeps its blank lines, except at its top and its end, and a heading has at least one on each side. A line of nothing but spaces, of any kind, is blank.
+- In a .txt file, a heading and its underline may be indented, and the heading is drawn without its indent. The rest of a line that wraps isn't indented. An excerpt shows a line's end and the next line's indent as one space.
+- In Markdown, what's understood is headings, paragraphs, lists, quotes, code, tables, rules, emphasis, links and six common entities. A picture shows its description, front matter, links' definitions and the rest of an opening fence's line are hidden, and HTML is shown as written.
+- A forced line break is a space, and keeps its backslash if it has one.
 - A list item needs some text on its marker's line, or the marker is read as ordinary text.
 - A fence may be indented as code under a sentence, and then ends where that indent does.
 - A star or an underscore inside a word doesn't start emphasis, and a times sign or a power between two words, numbers or brackets doesn't start or end it, so 2\*3\*4 and (a+b)\*\*2 stay as they are. Emphasis may end inside a word, but with a single star only if it's all letters, as in \*un\*likely.
 - Front matter starts with `---` and a setting, and ends at `---` or `...`. If any line between doesn't look like YAML, all of it is shown.
-- A control character is shown as ?.
+- In any file, tab stops are four characters apart, a form feed or a CR by itself is a space, and another control character is shown as ?.
 - A step that repeats a number is counted up from it, and so are later ones until they're ahead of the count, so 1, 2, 2, 3 is shown as 1, 2, 3, 4.
 
 Loading:

@@ -5,7 +5,12 @@ Searches a folder of manuals as you type, with no connection. It ranks their sec
     stet build
     tmp/main sample
 
-It reads the .md, .markdown and .txt files in the folder and below it, as Markdown in UTF-8. Two million words take about a second and 120 MB to load, and a key then takes up to about a tenth of a second.
+It reads the .md, .markdown and .txt files in the folder and below it, in UTF-8. Two million words take about a second and 120 MB to load, and a key then takes up to about a tenth of a second.
+
+A file must be named .md or .markdown to be read as Markdown. A .txt file is plain text:
+- Each line is shown as it's written, on a row of its own, and wraps if it's too wide.
+- A heading is a line that has a word in it, has no such line right above it, and is underlined by three or more `=`, `-` or `~`, for levels one, two and three. There's no other markup.
+- A paragraph runs to a blank line or a heading, and a phrase may cross a line's end inside one.
 
 ## Searching
 Case, accents and punctuation are ignored. Try these on the sample:
@@ -55,7 +60,7 @@ In a search:
 - Matches that overlap are visited as one, and open at their start.
 
 ## How sure it is
-The proofs start from a page's text, once its Markdown has been read, and from the phrases that the query was read as. A block is a heading, a paragraph, a table's cell or a line of code. A match is some words of one block that are next to each other and fit a phrase in its order.
+The proofs start from a page's text, once its file has been read as Markdown or plain text, and from the phrases that the query was read as. A block is a heading, a paragraph, a table's cell or a line of code. A match is some words of one block that are next to each other and fit a phrase in its order.
 
 Proved:
 - **The index.** A page's sections cover all of its text. The index has each section once, with exactly its words, where each is written, and a gap after each block that has any. In a block of plain ASCII, the words are exactly the runs of letters and digits, in lower case. In any other, they're in order and each is written where it's said to be, but where words end and how they lose their accents are only tested.
@@ -71,12 +76,12 @@ The proofs are about calls that return, so they don't rule out a panic.
 
 Enforced as it runs: it can read only the folder that you name, and can't write a file, connect or run a program. Code that would change a file doesn't build.
 
-Only tested: loading the folder, reading Markdown, reading the query's quotes and minus signs, links, and the keys and screens.
+Only tested: loading the folder, reading Markdown and plain text, reading the query's quotes and minus signs, links, and the keys and screens.
 
 ## The code
 | In src/ | |
 |-|-|
-| folder, markdown, nesting, inline, pages | Turn files into pages of plain text, with sections, styles and links |
+| folder, plain_text, markdown, nesting, inline, pages | Turn files into pages of text, with sections, styles and links |
 | words, index, library | Index their words by position |
 | query, lookups, search, scoring, ranking, passages, excerpts, corrections | Answer a query |
 | layout, reader, links | Lay out an open page and move around in it |

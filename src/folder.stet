@@ -2,6 +2,7 @@
 import io
 import ./library { Library }
 import ./markdown
+import ./plain_text
 
 const extensions = [".md", ".markdown", ".txt"]
 
@@ -48,7 +49,9 @@ fn Loaded.read(edit self, root: io.Folder, name: Str) {
     @problems.push("\"{file}\" has bytes that aren't UTF-8, which are shown as \u{fffd}")
   }
 
-  @library.add(markdown.parse(name, bytes.utf8_lossy()))
+  source = bytes.utf8_lossy()
+  is_plain = name.lower_ascii().ends_with(".txt")
+  @library.add(if is_plain { plain_text.parse(name, source) } else { markdown.parse(name, source) })
 }
 
 fn is_manual_name(path: Str) -> Bool {

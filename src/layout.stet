@@ -29,7 +29,7 @@ pub fn Layout.new(page: Page, width: Width) -> Layout {
   var layout = Layout { width }
   var next = 0
   while page.blocks.get(next) is some(block) {
-    if block.is_spaced and not layout.rows.is_empty() { layout.rows.push([]) }
+    if not layout.rows.is_empty() { layout.rows.grow_by(block.blank_rows, []) }
     if block.kind is :cell(_) {
       cells = table_at(page.blocks[next..])
       layout.add_table(page, cells)
@@ -66,14 +66,21 @@ fn Layout.add_block(edit self, page: Page, block: Block) {
 
   left = @margin_width(margin)
   room = @width - left
-  @flow(page, block, first, left, room)
+  if block.kind is :verbatim {
+    for line in words.overlapping(page.lines, block.span, each => each.span) {
+      @flow(page, block.kind, line.span, @rows.size, left, room, line.indent)
+    }
+  } else {
+    @flow(page, block.kind, block.span, first, left, room)
+  }
+
   match block.kind {
     :heading(level) if level <= 2 => {
       length = min(tui.display_width(page.text_at(block.span)), room)
       @decorate(@rows.size, left, (if level == 1 { "═" } else { "─" }).repeat(length))
     }
     :rule => @decorate(first, left, "─".repeat(room))
-    :heading(_) | :prose | :code | :cell(_) => {}
+    :heading(_) | :prose | :verbatim | :code | :cell(_) => {}
   }
 
   @add_margin(margin, first, left)
@@ -81,7 +88,7 @@ fn Layout.add_block(edit self, page: Page, block: Block) {
 
 // Returns the cells of the table that `blocks` starts with.
 fn table_at(blocks: [Block]) -> [Block] {
-  others = blocks[1..].find_where(block => block.is_spaced or block.kind is not :cell(_))
+  others = blocks[1..].find_where(block => block.blank_rows > 0 or block.kind is not :cell(_))
   if others is some(count) { blocks[..count + 1] } else { blocks }
 }
 
@@ -111,7 +118,7 @@ fn Layout.add_table(edit self, page: Page, cells: [Block]) {
       (row, column) = (@rows.size, left)
     }
 
-    @flow(page, block, row, column, widths[cell.column])
+    @flow(page, block.kind, block.span, row, column, widths[cell.column])
     column += widths[cell.column] + column_gap
   }
 
@@ -161,15 +168,27 @@ fn Layout.add_margin(edit self, margin: Margin, first_row: Size, columns: Size) 
   }
 }
 
-// Wraps a block's text into a box whose top left is at `first_row` and `column`.
-fn Layout.flow(edit self, page: Page, block: Block, first_row: Size, column: Size, width: Width) {
-  wrapped = tui.wrap([tui.Run { text: page.text_at(block.span) }], width)
-  var offset = block.span.start
+// Wraps the text at `whole`, with `indent` spaces before it, into a box whose top left is at
+// `first_row` and `column`.
+fn Layout.flow(
+  edit self,
+  page: Page,
+  kind: BlockKind,
+  whole: Span,
+  first_row: Size,
+  column: Size,
+  width: Width,
+  indent: Size = 0,
+) {
+  wrapped = tui.wrap([tui.Run { text: "{" ".repeat(indent)}{page.text_at(whole)}" }], width)
+  var offset = whole.start, indent_left = indent
   for number, runs in wrapped {
-    span = Span { start: offset, end: offset + runs.sum(run => run.text.size) }
+    size = runs.sum(run => run.text.size)
+    spaces = min(indent_left, size)
+    span = Span { start: offset, end: offset + size - spaces }
     @places.push(Place { offset, row: first_row + number })
-    @put(first_row + number, Piece { column, content: :words(block.kind, span) })
-    offset = span.end
+    @put(first_row + number, Piece { column: column + spaces, content: :words(kind, span) })
+    (offset, indent_left) = (span.end, indent_left - spaces)
   }
 
   @rows.grow_to(first_row + 1, [])

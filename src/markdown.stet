@@ -3,8 +3,8 @@
 import ./inline
 import ./nesting { Nesting, is_rule }
 import ./pages { Cell, Page, RichText }
+import ./plain_text
 
-const tab_width = 4
 const code_indent = 4
 
 // The line that opened a block of code: its run of backticks or tildes, and its indent.
@@ -23,7 +23,7 @@ type Parser {
 }
 
 pub fn parse(path: Str, source: Str) -> Page {
-  lines = source.trim_prefix("\u{feff}").lines().map(line => with_plain_spaces(line))
+  lines = plain_text.lines_of(source)
   body = lines[front_matter_size(lines)..]
 
   // A link may come before its definition, so a page that has any is read again.
@@ -37,24 +37,6 @@ fn read_all(path: Str, lines: [Text], take references: inline.References) -> Par
   for line in lines { parser.read_line(line) }
   parser.end_paragraph()
   parser
-}
-
-// Expands tabs, and turns the other characters that could break a row into spaces.
-fn with_plain_spaces(line: Str) -> Text {
-  var plain = "", column = 0
-  for char in line.chars {
-    if char == '\t' {
-      spaces = tab_width - column % tab_width
-      plain.add(" ".repeat(spaces))
-      column += spaces
-    } else {
-      is_break = char is '\n'..='\r' | '\u{85}' | '\u{2028}' | '\u{2029}'
-      plain.push_char(if is_break { ' ' } else { char })
-      column += 1
-    }
-  }
-
-  plain.trim_end()
 }
 
 // Returns how many lines at the top are settings for a site generator. A page may also start with a
@@ -162,7 +144,7 @@ fn Parser.read_content(edit self, line: Str) {
 
 fn Parser.add(edit self, kind: pages.BlockKind, content: Str) {
   rich = if kind is :code { RichText { text: content } } else { inline.parse(content, @references) }
-  @page.add_block(kind, rich, @nesting.next_margin(), @is_spaced)
+  @page.add_block(kind, rich, @nesting.next_margin(), blank_rows: Int(@is_spaced))
   @is_spaced = false
 }
 

@@ -133,7 +133,7 @@ fn block_style(kind: BlockKind) -> Style {
     :heading(level) => if level <= 3 { styles.accent } else { styles.strong }
     :code => styles.code
     :cell(cell) => if cell.is_header { styles.strong } else { styles.plain }
-    :prose | :rule => styles.plain
+    :prose | :verbatim | :rule => styles.plain
   }
 }
 

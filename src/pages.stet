@@ -4,14 +4,17 @@ import ./words { Span }
 // A table is a run of cells, row by row, and begins with its header.
 pub data Cell { column: Size, is_header: Bool }
 
-pub type BlockKind = heading(level: Int) | prose | code | rule | cell(Cell)
+// A `verbatim` block is a text file's paragraph, which keeps the lines that it was written on.
+pub type BlockKind = heading(level: Int) | prose | verbatim | code | rule | cell(Cell)
 
 // The bullets, numbers and quote bars to the left of a block's first row, and of its other rows.
 pub data Margin { first: Text = "", rest: Text = "" }
 
-// A heading, a paragraph, a table's cell or one line of code. `is_spaced` asks for a blank row
-// above it.
-pub data Block { kind: BlockKind, span: Span, margin: Margin, is_spaced: Bool }
+// A heading, a paragraph, a table's cell or one line of code. `blank_rows` go above it.
+pub data Block { kind: BlockKind, span: Span, margin: Margin, blank_rows: Size }
+
+// One line of a verbatim block. The spaces of its indent aren't in the text.
+pub data Line { span: Span, indent: Size }
 
 pub data Look { is_strong: Bool = false, is_emphasized: Bool = false, is_code: Bool = false }
 pub data Marked { span: Span, look: Look }
@@ -20,7 +23,12 @@ pub data Marked { span: Span, look: Look }
 pub data Link { span: Span, target: Text }
 
 // One block's content. Its spans count from the start of `text`, and are in order and apart.
-pub data RichText { text: Text, marks: List<Marked> = [], links: List<Link> = [] }
+pub data RichText {
+  text: Text,
+  marks: List<Marked> = [],
+  links: List<Link> = [],
+  lines: List<Line> = [],
+}
 
 // A heading and all that follows it, up to the next heading of any level. The text above a page's
 // first heading is a section whose `heading` is empty.
@@ -36,6 +44,7 @@ pub type Page {
   pub readonly sections: List<Section> = [],
   pub readonly marks: List<Marked> = [],
   pub readonly links: List<Link> = [],
+  pub readonly lines: List<Line> = [],
 }
   // No text is outside a block, or outside a section where no search would find it.
   claim are_lines_of(@text, @blocks.map(block => block.span))
@@ -84,7 +93,7 @@ pub fn Page.add_block(
   kind: BlockKind,
   content: RichText,
   take margin: Margin,
-  is_spaced: Bool,
+  blank_rows: Size,
 ) {
   claim @text.bytes == old @text.bytes + content.text.bytes + ['\n']
 
@@ -96,13 +105,17 @@ pub fn Page.add_block(
 
   span = Span { start: @text.size, end: @text.size + content.text.size }
   @text.add("{content.text}\n")
-  @blocks.push(Block { kind, span, margin, is_spaced })
+  @blocks.push(Block { kind, span, margin, blank_rows })
   for mark in content.marks {
     @marks.push(Marked { ..mark, span: mark.span.moved(span.start) })
   }
 
   for link in content.links {
     @links.push(Link { ..link, span: link.span.moved(span.start) })
+  }
+
+  for line in content.lines {
+    @lines.push(Line { ..line, span: line.span.moved(span.start) })
   }
 
   if kind is :heading(_) {

@@ -97,6 +97,26 @@ test "a match deep in a long paragraph opens on its own line" {
   expect screen.in_style(styles.focused_match) == ["impeller"]
 }
 
+test "a line that's too wide wraps, and the next still has its own row" {
+  expect rows_of("  Shut the main valve\n  now", (14, 10)) == ["  Shut the", "main valve", "  now"]
+}
+
+test "an excerpt shows a line's end as one space, however the lines are indented" {
+  var screen = screen_with("    Shut the main  \n    valve first.")
+  expect screen.press("valve").contains("▌ Shut the main valve first.\n")
+}
+
+test "tabs, control characters and a byte-order mark are treated as in Markdown" {
+  expect rows_of("\u{feff}F1\t2 A\r\n\tF2\x1b\rx\n\x0c\nend") == ["F1  2 A", "    F2? x", "", "end"]
+}
+
+test "blank lines are kept, and a heading has at least one on each side" {
+  expect rows_of("\n~~~\nPump\n~~~\nSeal\n~~~\n\n\na\n\n\n\nb\n\n")
+    == ["~~~", "", "Pump", "", "Seal", "", "", "a", "", "", "", "b"]
+  var screen = screen_with("main\n\u{3000}\nvalve")
+  expect screen.listed(`"main valve"`).is_empty()
+}
+
 // Lines that Markdown would change. None of them can underline another.
 const worded_lines: List<Text> = [
   "oil",
