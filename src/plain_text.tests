@@ -227,3 +227,10 @@ test "each match of a paragraph opens, and is hopped to, on its own line" (
     expect screen.in_style(styles.focused_match) == ["valve"] and screen.page_rows().has("valve")
   }
 }
+
+test "a phrase that's spread over nearly a screenful of lines opens whole" {
+  filler = "no fault\n".repeat(50)
+  var screen = screen_with("{filler}main\n{"|\n".repeat(17)}valve\n{filler}", (80, 24))
+  _ = screen.press("\"main valve\"\r")
+  expect screen.page_rows().has("main") and screen.page_rows().has("valve")
+}
