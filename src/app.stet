@@ -53,6 +53,7 @@ pub fn App.open_selected(edit self, window: Window) {
       and open.page == @library.sections[found.section].page
       and open.visible_focus() is some(focus)
       and focus.span.covers(found.opening)
+      and open.shows_span(focus.span)
   }
 
   if @is_browsing() {

@@ -34,6 +34,13 @@ pub fn Reader.new(number: Size, page: Page, take matches: List<Span>, window: Wi
 
 pub fn Reader.shows(self, offset: Size) -> Bool { @top <= @layout.row_of(offset) < @top + @height }
 
+// Whether `span` starts in view, and ends there too unless it's taller than the window.
+pub spec fn Reader.shows_span(self, span: Span) -> Bool {
+  last = max(span.end - 1, span.start)
+  @shows(span.start)
+    and (@shows(last) or not 0 <= @layout.row_of(last) - @layout.row_of(span.start) < @height)
+}
+
 // Scrolls by this many rows, and stops at either end of the page.
 pub fn Reader.scroll(edit self, rows: Int) { @top = (@top + rows).clamp(0, max(@last_top(), @top)) }
 
@@ -48,7 +55,7 @@ fn Reader.last_top(self) -> Size { max(@layout.rows.size - @height, 0) }
 pub fn Reader.open_at(edit self, section: Span, opening: Span) {
   proved require any span in @matches { span.covers(opening) }
   claim @page == old @page
-  claim @focus is some(focus) and focus.span.covers(opening) and @shows(focus.span.start)
+  claim @focus is some(focus) and focus.span.covers(opening) and @shows_span(focus.span)
 
   number = @matches.find_where(span => covers(span, opening))
     else panic("a result's match is one of its page's")
@@ -77,7 +84,7 @@ pub fn Reader.visible_focus(self) -> Focus? {
 // focus isn't visible, it starts from what's on the screen.
 pub fn Reader.hop(edit self, stop: Stop, direction: Direction) {
   claim if not @stops(stop).is_empty() {
-    @focus is some(focus) and @stops(stop).has(focus.span) and @shows(focus.span.start)
+    @focus is some(focus) and @stops(stop).has(focus.span) and @shows_span(focus.span)
   }
 
   stops = @stops(stop)
@@ -97,7 +104,7 @@ pub fn Reader.hop(edit self, stop: Stop, direction: Direction) {
 }
 
 fn Reader.focus_on(edit self, focus: Focus) {
-  claim @focus == focus and @shows(focus.span.start)
+  claim @focus == focus and @shows_span(focus.span)
 
   @focus = focus
   is_whole = @shows(focus.span.start) and @shows(max(focus.span.end - 1, focus.span.start))
