@@ -70,7 +70,7 @@ Proved:
 - **The score** is worked out from the section's own matches, each counted once, and from the passage that adds the most of the query to the heading. That it favors rare words, short headings and so on is only tested, and so is the choice among passages that add equally much.
 - **Excerpts.** An excerpt's rows read as one continuous piece of its section, with only " · " and "…" added, and have a whole match of the query as the page writes it. This relies on the terminal library's styling and wrapping keeping the text, which is checked on every call. That the rows fit, that they reach the screen and that the match is marked are only tested.
 - **Corrections.** A suggestion changes only typed words that fit no word of the manuals, and each into a whole word that a page has, as it's written there or in lower case. That one is offered, and that it's the nearest, are only tested.
-- **Opening and hopping.** A result opens its own page, with the focus on a real match in its section. Every match in an open page is in one of the stops for n and p, and each stop starts at a match. Overlapping matches make one stop. After you open a result or hop, the row on which that stop starts is among those scrolled into view, and a resize keeps it there. Working out that row, drawing it and the order of the hops are only tested.
+- **Opening and hopping.** A result opens its own page, with the focus on a real match in its section. Every match in an open page is in one of the stops for n and p, and each stop starts at a match. Overlapping matches make one stop. After you open a result or hop, the row on which that stop starts is among those scrolled into view, and so is the row on which it ends, unless it's taller than the window. A resize keeps its start in view. Working out those rows, drawing them and the order of the hops are only tested.
 
 The proofs are about calls that return, so they don't rule out a panic.
 

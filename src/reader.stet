@@ -107,16 +107,21 @@ fn Reader.focus_on(edit self, focus: Focus) {
   claim @focus == focus and @shows_span(focus.span)
 
   @focus = focus
-  is_whole = @shows(focus.span.start) and @shows(max(focus.span.end - 1, focus.span.start))
+  is_whole = @shows(focus.span.start) and @shows(last_byte(focus.span))
   if not is_whole { @top = @top_for(focus.span) }
 }
 
-// Returns the `top` that puts `span` a quarter of the way down, with some of what leads up to it.
+fn last_byte(span: Span) -> Size { max(span.end - 1, span.start) }
+
+// Returns the `top` that puts `span` a quarter of the way down, with some of what leads up to it,
+// or higher if that's what it takes to show all of it.
 fn Reader.top_for(self, span: Span) -> Size {
   claim result <= @layout.row_of(span.start) < result + @height
 
   row = @layout.row_of(span.start)
-  min(max(row - @height / 4, 0), max(@last_top(), row - @height + 1))
+  last_row = @layout.row_of(last_byte(span))
+  bottom = if row < last_row < row + @height { last_row } else { row }
+  max(min(row - @height / 4, @last_top()), max(bottom - @height + 1, 0))
 }
 
 // Keeps the same text in view when the window changes.
