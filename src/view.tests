@@ -370,3 +370,31 @@ test "n and p visit each match of the page once, and go around" (
 
   expect visited.last() == first and visited.sorted_by(span => span.start) == expected
 }
+
+test "a key's label and a warning between tildes can be seen and found" {
+  paragraphs = [
+    "# Keys",
+    "Press [F1], or see [care].",
+    "[F1]: Help",
+    "[care]: care.md",
+    "~~~ Hot surface ~~~",
+    "# Cooling",
+    "Let it cool.",
+  ]
+
+  var screen = Screen.new([paragraphs.join("\n\n")], (80, 24))
+  _ = screen.press("\r")
+  expect screen.page_rows().filter(row => not row.is_empty()) == [
+    "Keys",
+    "════",
+    "Press [F1], or see care.",
+    "[F1]: Help",
+    "~~~ Hot surface ~~~",
+    "Cooling",
+    "═══════",
+    "Let it cool.",
+  ]
+  expect screen.in_style(styles.link) == ["care"]
+  expect screen.listed(each("help", `"hot surface"`)) == ["Keys"]
+  expect screen.listed("cool") == ["Cooling"]
+}
