@@ -183,3 +183,30 @@ test "a definition counts just where it's hidden, and the first one wins" (choic
   expect page.links.any(link => link.target == "first.md") == is_hidden
   expect parse("a.md", "[seal]\n\n[seal]: a.md\n[seal]: b.md").links[0].target == "a.md"
 }
+
+// Returns one to four of `pieces`, run together.
+fn jumble(pieces: [Text], first: u8, more: [u8]) -> Text {
+  ([first] + more.first_items(3)).map(choice => pieces[choice % pieces.size]).join("")
+}
+
+test "a line defines a link just if its target looks like an address" (first: u8, more: List<u8>) {
+  word = jumble(["Help", "10", "é", "-", ":", "%", "?"], first, more)
+  sign = each("", ".", "/", "#")
+  target = each("{sign}{word}", "{word}{sign}", "<{word} {sign}{word}>")
+  line = "[a.b/#]: {target}{each("", ` "a.md/#"`)}"
+  page = parse("a.md", "[a.b/#]\n\n{each("", "> ", "- ")}{line}")
+  expect page.text == if sign.is_empty() { "[a.b/#]\n{line}\n" } else { "a.b/#\n" }
+  expect page.links.size == Int(not sign.is_empty())
+}
+
+test "a line between tildes is prose, wherever it is" (first: u8, more: List<u8>) {
+  title = jumble(["Hot", " surface", "~ 90", "滤芯", "!"], first, more)
+  line = "{each("~~~", "~~~~~ ")}{title}{each("~", " ~~~", " ~~ oil")}"
+  expect outline("# A\n{each("", "> ", "1. ")}{line}\n# B") == ["A: {line}", "B: "]
+  expect outline("# A\n{each("", "- ")}Mind\n{line}\nit\n# B") == ["A: Mind {line} it", "B: "]
+}
+
+test "tildes still open a fence if no more follow the words" {
+  opening = each("~~~", "~~~ sh", "~~~sh title=a", "~~~ ~/.profile")
+  expect outline("{opening}\n# a\n~~~ b ~~~\n~~~\n# B") == [": # a|~~~ b ~~~", "B: "]
+}
