@@ -1,7 +1,6 @@
 # Notes
 
 ## Open questions
-- Should text that's valid hidden markup be shown anyway? `[F1]: Help` is a link's definition, and `~~~ Hot surface ~~~` opens a fence. Neither is shown or can be found.
 - Should a list's numbers be searchable? They aren't, so `101` doesn't find the item "101. Overheat".
 
 ## Rules that must always hold
@@ -39,6 +38,7 @@ Reading:
 - In Markdown, what's understood is headings, paragraphs, lists, quotes, code, tables, rules, emphasis, links and six common entities. A picture shows its description, front matter, links' definitions and the rest of an opening fence's line are hidden, and HTML is shown as written.
 - A forced line break is a space, and keeps its backslash if it has one.
 - A list item needs some text on its marker's line, or the marker is read as ordinary text.
+- Runs of tildes with only spaces between them, as in `~~~ ~~~`, open no fence. A tilde before the first word, as in `~~~ ~/.profile`, doesn't stop one.
 - A fence may be indented as code under a sentence, and then ends where that indent does.
 - A star or an underscore inside a word doesn't start emphasis, and a times sign or a power between two words, numbers or brackets doesn't start or end it, so 2\*3\*4 and (a+b)\*\*2 stay as they are. Emphasis may end inside a word, but with a single star only if it's all letters, as in \*un\*likely.
 - Front matter starts with `---` and a setting, and ends at `---` or `...`. If any line between doesn't look like YAML, all of it is shown.

@@ -50,6 +50,8 @@ Otherwise the order goes by a score, in which rare words, whole words, short hea
 
 ## Limits
 In Markdown:
+- A line is a link's definition only if its target has a `.`, `/` or `#` in it. So `[F1]: Help` is shown, but `[F1]: Help.` and `[Mode]: on/off` are hidden. `[care]: care` is text and makes no link, and nor does a definition on the line right under any text.
+- A line that starts with tildes opens no fence if more tildes follow its words. So `~~~ Hot surface ~~~` is shown, and so is `~~~ sh file=~/a`. But `~~~ Hot surface` is hidden, and turns what follows into code.
 - Front matter that looks like settings is hidden, even `WARNING: hot` between two `---` lines at the top.
 - Stars between Chinese or Japanese characters are emphasis, so `长*宽*高` loses them. `*main valve*s` may show its stars.
 

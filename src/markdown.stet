@@ -6,6 +6,8 @@ import ./pages { Cell, Page, RichText }
 import ./plain_text
 
 const code_indent = 4
+const address_marks = ascii_set("./#")
+const banner_edge = ascii_set("~ ")
 
 // The line that opened a block of code: its run of backticks or tildes, and its indent.
 type Fence { marks: Text, indent: Size }
@@ -173,9 +175,15 @@ fn Parser.leave_space(edit self) {
 fn is_run_of(content: Str, mark: u8) -> Bool { content.bytes.all(byte => byte == mark) }
 
 fn opening_fence(content: Str) -> Str? {
-  if content.starts_with("~~~") { return content[..content.skip(0, "~")] }
+  tildes = content.skip(0, "~")
+  if tildes >= 3 and not is_banner(content[tildes..]) { return content[..tildes] }
   ticks = content.skip(0, "`")
   if ticks >= 3 and not content[ticks..].has('`') { content[..ticks] } else { none }
+}
+
+// Returns whether more tildes follow the words after a line's first tildes, as in `~~~ Hot ~~~`.
+fn is_banner(rest: Str) -> Bool {
+  rest.ends_with("~") or rest.trim_start_chars(banner_edge).has('~')
 }
 
 // Reads a line such as `## Title`, which may end with more # marks.
@@ -187,11 +195,15 @@ fn marked_heading(content: Str) -> (Int, Str)? {
   (level, if unclosed.ends_with(" ") { unclosed.trim_end() } else { title })
 }
 
-// Reads a line such as `[label]: target`. A footnote, or a sentence after the colon, is prose.
+// Reads a line such as `[label]: target`. A footnote is prose, and so is a line with a sentence or
+// a plain word after the colon, such as `[F1]: Help`.
 fn definition(content: Str) -> (Text, Text)? {
   (label, rest) = (try content.strip_prefix("[")).cut_text("]:")
   target = try inline.destination(try rest)
-  if label.starts_with("^") or label.has(']') or target.is_empty() { return none }
+  if label.starts_with("^") or label.has(']') or target.find_in(address_marks) is none {
+    return none
+  }
+
   (inline.label_key(label), target)
 }
 

@@ -206,6 +206,10 @@ test "a line between tildes is prose, wherever it is" (first: u8, more: List<u8>
   expect outline("# A\n{each("", "- ")}Mind\n{line}\nit\n# B") == ["A: Mind {line} it", "B: "]
 }
 
+test "runs of tildes with no words between them are prose too" {
+  expect outline("~~~ ~~~ ~~~\n# B") == [": ~~~ ~~~ ~~~", "B: "]
+}
+
 test "tildes still open a fence if no more follow the words" {
   opening = each("~~~", "~~~ sh", "~~~sh title=a", "~~~ ~/.profile")
   expect outline("{opening}\n# a\n~~~ b ~~~\n~~~\n# B") == [": # a|~~~ b ~~~", "B: "]
