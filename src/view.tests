@@ -398,3 +398,26 @@ test "a key's label and a warning between tildes can be seen and found" {
   expect screen.listed(each("help", `"hot surface"`)) == ["Keys"]
   expect screen.listed("cool") == ["Cooling"]
 }
+
+const fault_codes = """
+  # Codes
+  007. No signal
+  101. Overheat
+  102. Low flow
+  102. Low pressure
+  # Steps
+  1. Shut
+  1. Drain
+  """
+
+test "a list's fault codes are shown as written, and can be found" {
+  var screen = Screen.new([fault_codes], (80, 24))
+  _ = screen.press("\r")
+  expect screen.page_rows().filter(row => row.contains(". ")) == [
+    "007. No signal", "101. Overheat", "102. Low flow", "102. Low pressure", "1. Shut", "2. Drain",
+  ]
+  expect screen.listed(`"101 overheat"`) == ["Codes"]
+  _ = screen.press("\r")
+  expect screen.in_style(styles.focused_match) == ["101. Overheat"]
+  expect screen.listed(each("103", `"1 shut"`)).is_empty()
+}
