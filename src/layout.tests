@@ -51,6 +51,14 @@ test "counting a repeated step doesn't give the next one the same number" {
   expect rows_of("1. a\n2. b\n2. c\n3. d", 9) == ["1. a", "2. b", "3. c", "4. d"]
 }
 
+test "an item hangs from its code, as it does from any marker" {
+  expect rows_of("101. Too hot to touch\n\n     Wait.", 14)
+    == ["101. Too hot", "     to touch", "", "     Wait."]
+  expect rows_of("101. - 102. oil", 30) == ["101. • 102. oil"]
+  expect rows_of("101. ## Hot", 30) == ["101. Hot", "     ───"]
+  expect rows_of("101. a | b\n     -|-\n     c | d", 30) == ["101. a  b", "     ─  ─", "     c  d"]
+}
+
 test "a number or a dash in a sentence doesn't start a list" {
   expect rows_of("Torque to\n45. Then\n-5 is fine", 40) == ["Torque to 45. Then -5 is fine"]
   expect rows_of("* * *", 3) == ["───"]
@@ -100,10 +108,24 @@ test "each word is drawn on the row that it's said to be on" (choices: List<u8>,
 test "steps whose numbers never fall are shown rising, and as written if they rise" (
   rises: List<u8>,
 ) {
-  var written: List<Int> = [1]
+  var written: List<Int> = [each(1, 90)]
   for rise in rises { written.push(written[written.size - 1] + rise % 3) }
   rows = rows_of(written.map(number => "{number}. a").join("\n"), 40)
   shown = rows.filter_map(row => row.cut('.').0.to_int())
-  expect shown.size == written.size and shown.is_sorted() and Set.of(shown).size == shown.size
+  expect shown.size == written.size
+
+  // From 100 on they're codes.
+  steps = written.count(number => number < 100)
+  expect shown[..steps].is_sorted() and Set.of(shown[..steps]).size == steps
+  expect shown[steps..] == written[steps..]
   if Set.of(written).size == written.size { expect shown == written }
+}
+
+test "a code is shown as written, whatever numbers come before it" (choices: List<u8>) {
+  numbers = ["1", "2", "99", "001", "002", "099", "100", "0100"]
+  written = choices.map(choice => "{numbers[choice % numbers.size]}. a")
+  rows = rows_of(written.join("\n"), 40)
+  for at, item in written {
+    if item.size >= "001. a".size { expect rows[at] == item }
+  }
 }

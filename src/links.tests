@@ -37,6 +37,10 @@ test "an anchor names a heading" {
   expect followed("#%C3%A9tape-1") == "pump/care.md: Étape 1 "
 }
 
+test "a list's code isn't part of the name of its item's heading" {
+  expect resolve([markdown.parse("a.md", "101. ## Overheat")], 0, "#overheat").is_exact
+}
+
 test "an anchor that isn't there leads to the page's top" {
   expect resolve(site, 1, "/index.md#gone") == Destination { page: 0, offset: 0, is_exact: false }
 }

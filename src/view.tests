@@ -421,3 +421,40 @@ test "a list's fault codes are shown as written, and can be found" {
   expect screen.in_style(styles.focused_match) == ["101. Overheat"]
   expect screen.listed(each("103", `"1 shut"`)).is_empty()
 }
+
+// What a list item may start with. Each `>` at a line's start stands for the item's indent.
+table Opening | lines: Str {
+  prose       | "*Hot* [oil](a.md) that wraps"
+  heading     | "## Hot"
+  underlined  | "Hot\n>==="
+  indented    | "    Hot"
+  fenced      | "```\n>Hot\n>```"
+  cells       | "Hot | oil\n>-|-\n>a | b"
+  bullet      | "- Hot"
+  step        | "1. Hot"
+  quoted      | "> Hot"
+  defined     | "[a]: a.md\n>Hot"
+}
+
+test "a code is its item's first word and opens in view, whatever the item holds" (
+  opening: Opening,
+  number: u16,
+  columns: u8,
+) {
+  code = number.zero_pad(3)
+  (outer, indent) = each(("", ""), ("- ", "  "), ("> > 12. ", "> >     "))
+  marker = "{code}{each(".", ")")} "
+  item = opening.lines.replace("\n>", "\n{indent}{" ".repeat(marker.size)}")
+  var screen = Screen.new(["{"Intro\n\n".repeat(20)}{outer}{marker}{item}"], (5 + columns % 60, 20))
+  expect screen.listed("\"{code} hot\"").size == 1
+  _ = screen.press("\r")
+  expect squeezed(screen.in_style(styles.focused_match).join("")) == squeezed("{marker}Hot")
+  expect squeezed(screen.page_rows().join("")).count(marker.trim()) == 1
+}
+
+test "a code is shown and found, though its item has no words" {
+  item = each("[a]: a.md", "```\n     ```", "---", "![](a.png)")
+  var screen = Screen.new(["101. {item}{each("", "\n102. Hot", "\n# End")}"], each((9, 9), (40, 9)))
+  _ = screen.press("101\r")
+  expect screen.in_style(styles.focused_match) == ["101"]
+}
