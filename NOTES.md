@@ -1,7 +1,6 @@
 # Notes
 
 ## Open questions
-- Should a list's numbers be searchable? They aren't, so `101` doesn't find the item "101. Overheat".
 
 ## Rules that must always hold
 1. A phrase that I quote matches only where its words are next to each other and in my order.
@@ -43,7 +42,8 @@ Reading:
 - A star or an underscore inside a word doesn't start emphasis, and a times sign or a power between two words, numbers or brackets doesn't start or end it, so 2\*3\*4 and (a+b)\*\*2 stay as they are. Emphasis may end inside a word, but with a single star only if it's all letters, as in \*un\*likely.
 - Front matter starts with `---` and a setting, and ends at `---` or `...`. If any line between doesn't look like YAML, all of it is shown.
 - In any file, tab stops are four characters apart, a form feed or a CR by itself is a space, and another control character is shown as ?.
-- A step that repeats a number is counted up from it, and so are later ones until they're ahead of the count, so 1, 2, 2, 3 is shown as 1, 2, 3, 4.
+- A step that repeats a number is counted up from it, and so are later ones until they're ahead of the count, so 1, 2, 2, 3 is shown as 1, 2, 3, 4. A step's number isn't searched, even if it's counted up to 100.
+- A code is the first word of whatever its item starts with, even a heading, a table or another list, but it isn't part of a heading's anchor. On a screen that's too narrow for its margin, it goes on a row above the item.
 
 Loading:
 - The folder is read once, at the start. Names that begin with a dot are ignored.

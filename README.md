@@ -7,7 +7,9 @@ Searches a folder of manuals as you type, with no connection. It ranks their sec
 
 It reads the .md, .markdown and .txt files in the folder and below it, in UTF-8. Two million words take about a second and 120 MB to load, and a key then takes up to about a tenth of a second.
 
-A file must be named .md or .markdown to be read as Markdown. A .txt file is plain text:
+A file must be named .md or .markdown to be read as Markdown. There, a list's number that's written with three digits or more is a code: it's shown as written, never counted up, and searched as its item's first word.
+
+A .txt file is plain text:
 - Each line is shown as it's written, on a row of its own, and wraps if it's too wide.
 - A heading is a line that has a word in it, has no such line right above it, and is underlined by three or more `=`, `-` or `~`, for levels one, two and three. There's no other markup.
 - A paragraph runs to a blank line or a heading, and a phrase may cross a line's end inside one.

@@ -11,7 +11,7 @@ pub fn library_of(sources: [Str]) -> Library {
 const fragments: List<Text> = [
   "\n", "\n\n", " ", "    ", "\t", "\r", "\n# ", "\n---\n", "\n===\n", "\n```\n", "é", "滤芯",
   "pump ", "valve ", "oil", "47", "|", "\na|oil\n-|-\n|", "\n- ", "\n1. ", "\n> ", "> ", "[", "![",
-  "](0.md)", "](1.md#pump)", "[oil](#oil)", "<a://b>", "*", "**", "`", "_",
+  "](0.md)", "](1.md#pump)", "[oil](#oil)", "<a://b>", "*", "**", "`", "_", "\n101. ", "102. ",
 ]
 
 // Returns a jumble of markup and words.

@@ -11,8 +11,9 @@ const column_gap = 2
 // A table is stacked, one cell under another, rather than squeezed into columns narrower than this.
 const min_column_width = 6
 
-// A `decoration` is drawn but isn't part of the page's text, and so can't be searched for.
-pub type Content = words(BlockKind, Span) | decoration(Text)
+// A `decoration` is drawn but isn't part of the page's text, and so can't be searched for. A
+// `marker` is a list's code, which is.
+pub type Content = words(BlockKind, Span) | marker(Span) | decoration(Text)
 pub data Piece { column: Size, content: Content }
 
 // The row that shows the text from `offset` on.
@@ -55,8 +56,6 @@ pub fn Layout.offset_of(self, row: Size) -> Size? {
 }
 
 fn Layout.add_block(edit self, page: Page, block: Block) {
-  first = @rows.size
-
   // A long line of code wraps, since a match past the edge couldn't be seen.
   margin = if block.kind is :code {
     Margin { first: "{block.margin.first}▏ ", rest: "{block.margin.rest}↪ " }
@@ -66,17 +65,18 @@ fn Layout.add_block(edit self, page: Page, block: Block) {
 
   left = @margin_width(margin)
   room = @width - left
+  first = @add_codes(page, block, left)
   if block.kind is :verbatim {
     for line in words.overlapping(page.lines, block.span, each => each.span) {
       @flow(page, block.kind, line.span, @rows.size, left, room, line.indent)
     }
   } else {
-    @flow(page, block.kind, block.span, first, left, room)
+    @flow(page, block.kind, block.content(), first, left, room)
   }
 
   match block.kind {
     :heading(level) if level <= 2 => {
-      length = min(tui.display_width(page.text_at(block.span)), room)
+      length = min(tui.display_width(page.text_at(block.content())), room)
       @decorate(@rows.size, left, (if level == 1 { "═" } else { "─" }).repeat(length))
     }
     :rule => @decorate(first, left, "─".repeat(room))
@@ -84,6 +84,27 @@ fn Layout.add_block(edit self, page: Page, block: Block) {
   }
 
   @add_margin(margin, first, left)
+}
+
+// Draws a block's codes in a margin of this many columns, and returns the row on which its content
+// starts. Codes that don't fit go on the rows above, since a match mustn't be cut off.
+fn Layout.add_codes(edit self, page: Page, block: Block, columns: Size) -> Size {
+  row = @rows.size
+  if block.margin.codes.any(code => code.column + code.marker.size > columns) {
+    codes = Span { start: block.span.start, end: block.content().start }
+    @flow(page, :prose, codes, row, 0, @width)
+    return @rows.size
+  }
+
+  var offset = block.span.start
+  for code in block.margin.codes {
+    span = Span { start: offset, end: offset + code.marker.size }
+    @places.push(Place { offset, row })
+    @put(row, Piece { column: code.column, content: :marker(span) })
+    offset = span.end
+  }
+
+  row
 }
 
 // Returns the cells of the table that `blocks` starts with.
@@ -98,16 +119,16 @@ fn cell_of(block: Block) -> Cell {
 }
 
 fn Layout.add_table(edit self, page: Page, cells: [Block]) {
-  first = @rows.size
   margin = cells[0].margin
   left = @margin_width(margin)
   widths = column_widths(page, cells, @width - left) else return @stack_cells(page, cells)
 
+  first = @add_codes(page, cells[0], left)
   var row = first, column = left
   for number, block in cells {
     cell = cell_of(block)
-    if cell.column == 0 {
-      if number > 0 and cell_of(cells[number - 1]).is_header {
+    if number > 0 and cell.column == 0 {
+      if cell_of(cells[number - 1]).is_header {
         @decorate(
           @rows.size,
           left,
@@ -118,7 +139,7 @@ fn Layout.add_table(edit self, page: Page, cells: [Block]) {
       (row, column) = (@rows.size, left)
     }
 
-    @flow(page, block.kind, block.span, row, column, widths[cell.column])
+    @flow(page, block.kind, block.content(), row, column, widths[cell.column])
     column += widths[cell.column] + column_gap
   }
 
@@ -138,7 +159,7 @@ fn column_widths(page: Page, cells: [Block], room: Size) -> List<Size>? {
   for block in cells {
     column = cell_of(block).column
     wanted.grow_to(column + 1, 1)
-    wanted[column] = max(wanted[column], tui.display_width(page.text_at(block.span)))
+    wanted[column] = max(wanted[column], tui.display_width(page.text_at(block.content())))
   }
 
   gaps = column_gap * (wanted.size - 1)
@@ -156,15 +177,12 @@ fn Layout.margin_width(self, margin: Margin) -> Size {
   min(margin.first.char_count(), (@width - 1) / 2)
 }
 
-// Draws a margin beside every row from `first_row` on.
+// Draws a margin beside every row from `first_row` on. It's drawn first, or it would cover a code.
 fn Layout.add_margin(edit self, margin: Margin, first_row: Size, columns: Size) {
   if columns == 0 { return }
   for row in first_row..@rows.size {
-    @decorate(
-      row,
-      0,
-      (if row == first_row { margin.first } else { margin.rest }).first_chars(columns),
-    )
+    marks = (if row == first_row { margin.first } else { margin.rest }).first_chars(columns)
+    @rows[row].insert(0, Piece { column: 0, content: :decoration(marks) })
   }
 }
 

@@ -6,7 +6,7 @@ fn drawn(page: Page, layout: Layout) -> List<Text> {
   for row, pieces in layout.rows {
     for piece in pieces {
       text = match piece.content {
-        :words(_, span) => page.text_at(span).trim_end()
+        :words(_, span) | :marker(span) => page.text_at(span).trim_end()
         :decoration(marks) => marks[..]
       }
 

@@ -57,12 +57,11 @@ fn find_page(pages: [Page], path: Str, is_folder: Bool) -> Size? {
 // Headings are named as GitHub names them, so a second "Setup" is setup-1.
 fn find_heading(page: Page, anchor: Str) -> Size? {
   var uses = Map<Text, Int>()
-  for section in page.sections {
-    name = slug(page.text_at(section.heading))
+  for block in page.blocks {
+    if block.kind is not :heading(_) { continue }
+    name = slug(page.text_at(block.content()))
     edit earlier = uses.get_or_insert(name, 0)
-    if anchor == (if earlier == 0 { name } else { "{name}-{earlier}" }) {
-      return section.span.start
-    }
+    if anchor == (if earlier == 0 { name } else { "{name}-{earlier}" }) { return block.span.start }
 
     earlier += 1
   }

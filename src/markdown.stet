@@ -37,7 +37,7 @@ pub fn parse(path: Str, source: Str) -> Page {
 fn read_all(path: Str, lines: [Text], take references: inline.References) -> Parser {
   var parser = Parser { page: Page(path), references }
   for line in lines { parser.read_line(line) }
-  parser.end_paragraph()
+  parser.end_containers(kept: 0)
   parser
 }
 
@@ -77,7 +77,7 @@ fn Parser.read_line(edit self, text: Str) {
   // The later lines of a paragraph may leave out their indent or their quote mark.
   is_carried_on = is_in_paragraph and not line.opens_container() and is_prose(line.content.trim())
   if not @nesting.continues(line) and not is_carried_on {
-    @end_paragraph()
+    @end_containers(line.kept)
     @nesting.enter(line)
     @is_in_table = false
   }
@@ -165,6 +165,12 @@ fn Parser.take_paragraph(edit self) -> Text { @paragraph.take().join(" ") }
 
 fn Parser.end_paragraph(edit self) {
   if not @paragraph.is_empty() { @add(:prose, @take_paragraph()) }
+}
+
+// An item's code is shown even if all of the item was hidden, as a link's definition is.
+fn Parser.end_containers(edit self, kept: Size) {
+  @end_paragraph()
+  if @nesting.has_undrawn_code(kept) { @add(:prose, "") }
 }
 
 fn Parser.leave_space(edit self) {

@@ -1,21 +1,30 @@
 // Tracks the list items and quotes that a line of Markdown is inside.
-import ./pages { Margin }
+import ./pages { Code, Margin }
 
 // No screen has room for more, so deeper marks are left in the text.
 const max_depth = 32
+
+// A number that's written with this many digits is a code, such as a fault's, and isn't counted.
+const min_code_digits = 3
 
 // A numbered item. Authors often write 1 for every step, and leave the counting to the viewer.
 type Step { written: Int, shown: Int }
 
 // `indent` is how far an item's content is from its marker's line. `marker` is drawn only once.
-type Item { indent: Size, marker: Text, step: Step? = none, is_drawn: Bool = false }
+type Item {
+  indent: Size,
+  marker: Text,
+  step: Step? = none,
+  is_code: Bool = false,
+  is_drawn: Bool = false,
+}
 
 type Container = quote | item(Item)
 
 pub type Nesting { open: List<Container> = [] }
 
 // A line carries on the first `kept` open containers, and then begins those in `opened`.
-pub type Line { pub content: Str, kept: Size, opened: List<Container> }
+pub type Line { pub content: Str, pub readonly kept: Size, opened: List<Container> }
 
 pub fn Nesting.new() -> Nesting { Nesting {} }
 
@@ -50,7 +59,8 @@ pub fn Nesting.read_marks(self, edit line: Line, is_in_paragraph: Bool) {
     if item.step is some(step) and line.opened.is_empty() {
       // A sentence may wrap just before a number that ends it.
       if is_in_paragraph and line.kept == @open.size and step.written != 1 { return }
-      if @open.get(line.kept) is some(:item(Item { step: some(previous), .. }))
+      if not item.is_code
+          and @open.get(line.kept) is some(:item(Item { step: some(previous), .. }))
           and previous.written <= step.written <= previous.shown {
         item.step = Step { ..step, shown: previous.shown + 1 }
         item.marker = "{previous.shown + 1}. "
@@ -73,13 +83,22 @@ pub fn Nesting.enter(edit self, line: Line) {
   @open.extend(line.opened)
 }
 
+// Returns whether a container after the first `kept` has a code that no block has drawn yet.
+pub fn Nesting.has_undrawn_code(self, kept: Size) -> Bool {
+  @open[kept..].any(container => container is :item(Item { is_code: true, is_drawn: false, .. }))
+}
+
 // Returns what to draw to the left of the next block.
 pub fn Nesting.next_margin(edit self) -> Margin {
   var margin = Margin {}
   for edit container in @open {
     if edit container is :item(item) {
       blank = " ".repeat(item.marker.char_count())
-      margin.first.add(if item.is_drawn { blank } else { item.marker })
+      if item.is_code and not item.is_drawn {
+        margin.codes.push(Code { column: margin.first.char_count(), marker: item.marker })
+      }
+
+      margin.first.add(if item.is_drawn or item.is_code { blank } else { item.marker })
       margin.rest.add(blank)
       item.is_drawn = true
     } else {
@@ -109,7 +128,8 @@ fn list_item(content: Str) -> Item? {
   digits = try (mark.strip_suffix(".") else mark.strip_suffix(")"))
   if digits.size > 9 { return none }  // CommonMark's limit
   number = Int(try digits.parse_digits(10))
-  Item { indent, marker: "{mark} ", step: Step { written: number, shown: number } }
+  step = Step { written: number, shown: number }
+  Item { indent, marker: "{mark} ", step, is_code: digits.size >= min_code_digits }
 }
 
 // Returns whether `text` is a line such as `---` or `* * *`.

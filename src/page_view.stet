@@ -99,6 +99,15 @@ fn draw_rows(edit frame: Frame, page: Page, open: Reader) {
           runs = tui.styled_runs(page.text_at(span), ranges(page, open, kind, span), span.start)
           frame.put_row(margin + piece.column, row, runs)
         }
+        :marker(span) => {
+          // `put_row` would drop the space after it, and leave a gap in a match that runs on.
+          runs = tui.styled_runs(page.text_at(span), ranges(page, open, :prose, span), span.start)
+          var column = margin + piece.column
+          for run in runs {
+            frame.put(column, row, run.text, run.style)
+            column += run.text.size
+          }
+        }
       }
     }
   }

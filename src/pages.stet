@@ -8,10 +8,22 @@ pub data Cell { column: Size, is_header: Bool }
 pub type BlockKind = heading(level: Int) | prose | verbatim | code | rule | cell(Cell)
 
 // The bullets, numbers and quote bars to the left of a block's first row, and of its other rows.
-pub data Margin { first: Text = "", rest: Text = "" }
+// `first` is blank where the `codes` go.
+pub data Margin { first: Text = "", rest: Text = "", codes: List<Code> = [] }
+
+// A list's marker such as "101. ". It's drawn in the margin, but it's also the start of its block's
+// text, so that it can be found.
+pub data Code { column: Size, marker: Text }
+
+fn Margin.code_text(self) -> Text { @codes.map(code => code.marker).join("") }
 
 // A heading, a paragraph, a table's cell or one line of code. `blank_rows` go above it.
 pub data Block { kind: BlockKind, span: Span, margin: Margin, blank_rows: Size }
+
+// Returns where a block's text is, apart from the codes in its margin.
+pub fn Block.content(self) -> Span {
+  Span { start: @span.start + @margin.code_text().size, end: @span.end }
+}
 
 // One line of a verbatim block. The spaces of its indent aren't in the text.
 pub data Line { span: Span, indent: Size }
@@ -95,7 +107,8 @@ pub fn Page.add_block(
   take margin: Margin,
   blank_rows: Size,
 ) {
-  claim @text.bytes == old @text.bytes + content.text.bytes + ['\n']
+  claim @text.bytes
+    == old @text.bytes + (old margin).code_text().bytes + content.text.bytes + ['\n']
 
   // A heading starts a section, and nothing else does but the page's top.
   claim @sections.size == old @sections.size + Int(kind is :heading(_) or old @text.is_empty())
@@ -103,20 +116,17 @@ pub fn Page.add_block(
     @sections.last()?.heading == Span { start: old @text.size, end: @text.size - 1 }
   }
 
-  span = Span { start: @text.size, end: @text.size + content.text.size }
-  @text.add("{content.text}\n")
+  codes = margin.code_text()
+  offset = @text.size + codes.size
+  span = Span { start: @text.size, end: offset + content.text.size }
+  @text.add("{codes}{content.text}\n")
   @blocks.push(Block { kind, span, margin, blank_rows })
   for mark in content.marks {
-    @marks.push(Marked { ..mark, span: mark.span.moved(span.start) })
+    @marks.push(Marked { ..mark, span: mark.span.moved(offset) })
   }
 
-  for link in content.links {
-    @links.push(Link { ..link, span: link.span.moved(span.start) })
-  }
-
-  for line in content.lines {
-    @lines.push(Line { ..line, span: line.span.moved(span.start) })
-  }
+  for link in content.links { @links.push(Link { ..link, span: link.span.moved(offset) }) }
+  for line in content.lines { @lines.push(Line { ..line, span: line.span.moved(offset) }) }
 
   if kind is :heading(_) {
     @sections.push(Section { heading: span, span })
