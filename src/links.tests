@@ -21,6 +21,17 @@ test "a path is relative to the page, or to the top if it starts with a slash" {
   expect followed(each("spare%20parts.md", "spare parts.md")) == "pump/spare parts.md: Parts "
 }
 
+test "a backslash in a target stands for the punctuation after it" {
+  source = `[one](my\_page.md) [two](b\(1\).md) [three][t]` + "\n\n" + `[t]: my\_page.md`
+  pages = [
+    markdown.parse("a.md", source),
+    markdown.parse("my_page.md", ""),
+    markdown.parse("b(1).md", ""),
+  ]
+  expect pages[0].links.map(link => pages[resolve(pages, 0, link.target).page].path)
+    == ["my_page.md", "b(1).md", "my_page.md"]
+}
+
 test "a web site's address finds its source" {
   expect followed(each("../index.html", "../index", "..", "/?from=care")) == "index.md: Home "
 }
