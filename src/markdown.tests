@@ -214,3 +214,20 @@ test "tildes still open a fence if no more follow the words" {
   opening = each("~~~", "~~~ sh", "~~~sh title=a", "~~~ ~/.profile")
   expect outline("{opening}\n# a\n~~~ b ~~~\n~~~\n# B") == [": # a|~~~ b ~~~", "B: "]
 }
+
+test "any target reads back as it was, once its punctuation is escaped" (choices: List<u8>) {
+  chars = "ab1é!\"#$%&'()*+,-./:;<=>?@[\\]^_`\{|}~".char_list()
+  name = choices.first_items(8).map(choice => chars[choice % chars.size])
+  escaped = name.map(char => if words.role(char) is :letter { "{char}" } else { "\\{char}" })
+  target = "{escaped.join("")}\\.md"
+  written = each("{target}", "<{target}>", "{target} \"A \\) title\"")
+  page = parse("a.md", each("[go]({written}) on", "[go] on\n\n[go]: {written}"))
+  expect page.text == "go on\n"
+  expect page.links.map(link => link.target) == ["{name.map(char => "{char}").join("")}.md"]
+}
+
+test "a backslash in a target stays if no punctuation follows it" {
+  expect parse("a.md", each(`[go](a\b\é.md)`, "[go]\n\n[go]: a\\b\\é.md")).links[0].target
+    == `a\b\é.md`
+  expect parse("a.md", "[go]\n\n[go]: a.md\\").links[0].target == "a.md\\"
+}
