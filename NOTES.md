@@ -31,6 +31,7 @@ Searching:
 Reading:
 - n and p visit the matches in the whole page, including a page that a link led to, and go around at the ends.
 - A link can lead only to a loaded page. Its path is relative to its page, or to the top folder if it starts with a slash, and x or x.html finds x.md. A folder such as x/ finds its index.md or README.md, or else x.md. Anchors are named as on GitHub.
+- In a link's or a definition's target, a backslash before ASCII punctuation stands for that punctuation, and any other is kept.
 - A link that leads nowhere says so. One whose heading is missing says so and opens the page's top.
 - A .txt file keeps its blank lines, except at its top and its end, and a heading has at least one on each side. A line of nothing but spaces, of any kind, is blank.
 - In a .txt file, a heading and its underline may be indented, and the heading is drawn without its indent. The rest of a line that wraps isn't indented. An excerpt shows a line's end and the next line's indent as one space.

@@ -4,6 +4,7 @@ import ./pages { Link, Look, Marked, RichText }
 import ./words { Span }
 
 const markup = ascii_set("\\`*_&[]<")
+const target_brackets = ascii_set("()]")
 const address_end = ascii_set("<> ")
 const punctuation = ascii_set("!\"#$%&'()*+,-./:;<=>?@[\\]^_`\{|}~")
 
@@ -70,8 +71,34 @@ fn Scanner.keep(edit self, size: Size) {
 }
 
 fn Scanner.read_escape(edit self) {
-  if @source.get(@at + 1) is some(next) and punctuation.has(next) { @at += 1 }
+  if is_escape(@source, @at) { @at += 1 }
   @keep(1)
+}
+
+// Returns whether there's a backslash at `at` that stands for the punctuation after it.
+fn is_escape(text: Str, at: Size) -> Bool {
+  text[at] == '\\' and text.get(at + 1) is some(next) and punctuation.has(next)
+}
+
+fn find_unescaped(text: Str, start: Size, marks: AsciiSet) -> Size? {
+  var at = start
+  while at < text.size {
+    if marks.has(text[at]) { return at }
+    at += if is_escape(text, at) { 2 } else { 1 }
+  }
+
+  none
+}
+
+fn unescaped(text: Str) -> Text {
+  var plain = "", rest = text
+  while rest.find('\\') is some(at) {
+    kept = if is_escape(rest, at) { at + 1 } else { at }
+    plain.add("{rest[..at]}{rest[kept..kept + 1]}")
+    rest = rest[kept + 1..]
+  }
+
+  plain + rest
 }
 
 fn Scanner.read_entity(edit self) {
@@ -199,22 +226,28 @@ fn Scanner.add_link(edit self, first: Size, take target: Text) {
 // Reads `(target "title")` from the start of `text`, and returns the target and the bytes used.
 fn written_target(text: Str) -> (Text, Size)? {
   if not text.starts_with("(") { return none }
-  var depth = 0
-  for at, byte in text.bytes {
-    if byte == ']' { return none }
-    depth += Int(byte == '(') - Int(byte == ')')
-    if depth == 0 { return (try destination(text[1..at]), at + 1) }
+  var depth = 1, at = 0
+  while depth > 0 {
+    at = try find_unescaped(text, at + 1, target_brackets)
+    if text[at] == ']' { return none }
+    depth += if text[at] == '(' { 1 } else { -1 }
   }
 
-  none
+  (try destination(text[1..at]), at + 1)
 }
 
-// Returns a link's target without its angle brackets or its title, or none if it's just words.
+// Returns a link's target without its angle brackets, escapes or title, or none if it's just words.
 pub fn destination(written: Str) -> Text? {
   bare = written.trim()
-  (target, rest) = if bare.starts_with("<") { bare[1..].cut('>') } else { bare.cut(' ') }
-  title = rest else return if bare.starts_with("<") { none } else { target }
-  if title.is_empty() or is_title(title.trim_start()) { target } else { none }
+  (target, title) = if bare.starts_with("<") {
+    end = try find_unescaped(bare, 1, ">")
+    (bare[1..end], bare[end + 1..])
+  } else {
+    end = bare.find_or_end(' ')
+    (bare[..end], bare[end..])
+  }
+
+  if title.is_empty() or is_title(title.trim_start()) { unescaped(target) } else { none }
 }
 
 // Returns whether `text` is one quotation, with nothing after it.
