@@ -1,6 +1,7 @@
 # Notes
 
 ## Open questions
+None.
 
 ## Rules that must always hold
 1. A phrase that I quote matches only where its words are next to each other and in my order.

@@ -33,9 +33,11 @@ type TokenLink { first: Size, end: Size, target: Text }
 // The targets that a page defines with lines such as `[label]: target`, by `label_key`.
 pub type References = Map<Text, Text>
 
-// `stars`, `underscores` and `brackets` are what may still be closed.
+// `stars`, `underscores` and `brackets` are what may still be closed. `last_ticks` is where the
+// last run of backticks of each length starts.
 type Scanner {
   source: Str,
+  last_ticks: Map<Size, Size>,
   at: Size = 0,
   tokens: List<Token> = [],
   stars: List<Size> = [],
@@ -45,7 +47,7 @@ type Scanner {
 }
 
 pub fn parse(source: Str, references: References) -> RichText {
-  var scanner = Scanner { source }
+  var scanner = Scanner { source, last_ticks: last_tick_runs(source) }
   while scanner.at < source.size {
     match source[scanner.at] {
       '\\' => scanner.read_escape()
@@ -113,21 +115,37 @@ fn Scanner.read_entity(edit self) {
   @keep(1)
 }
 
-// Code ends at the next run of exactly as many backticks as began it.
-fn Scanner.read_code(edit self) {
-  start = @source.skip(@at, "`")
-  var from = start
-  while @source[from..].find('`') is some(distance) {
-    end = from + distance
-    from = @source.skip(end, "`")
-    if from - end == start - @at {
-      @tokens.push(Token { text: @source[start..end].trim(), is_code: true })
-      @at = from
-      return
-    }
+// Returns the first run of backticks from `from` on.
+fn next_ticks(source: Str, from: Size) -> Span? {
+  start = from + try source[from..].find('`')
+  Span { start, end: source.skip(start, "`") }
+}
+
+fn last_tick_runs(source: Str) -> Map<Size, Size> {
+  var starts = Map<Size, Size>(), from = 0
+  while next_ticks(source, from) is some(run) {
+    starts[run.end - run.start] = run.start
+    from = run.end
   }
 
-  @keep(start - @at)
+  starts
+}
+
+// Code ends at the next run of exactly as many backticks as began it. It looks for that only if
+// there is one, or each run that has none would read the rest of the block again.
+fn Scanner.read_code(edit self) {
+  start = @source.skip(@at, "`")
+  ticks = start - @at
+  is_closed = @last_ticks.get(ticks) is some(last) and last > start
+  if not is_closed { return @keep(ticks) }
+
+  var closing = Span { start, end: start }
+  while closing.end - closing.start != ticks {
+    closing = next_ticks(@source, closing.end) else panic("a run of this length is still to come")
+  }
+
+  @tokens.push(Token { text: @source[start..closing.start].trim(), is_code: true })
+  @at = closing.end
 }
 
 // A mark inside a word or a formula isn't markup, because max_flow_rate and 2*3*4 have to be shown

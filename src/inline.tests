@@ -35,6 +35,7 @@ test "a times sign stays, whatever is around it" {
 test "nothing inside code is markup" {
   expect marked("`*a* \\` and `` b`c ``") == "<*a* \\:C> and <b`c:C>"
   expect marked("``a`") == "``a`"
+  expect marked("\\``a` ``b ```c``` `d") == "`<a:C> ``b <c:C> `d"
 }
 
 test "escapes and entities stand for their characters" {
