@@ -32,6 +32,9 @@ fn write_manuals() {
   }
 
   io.save("help/one-line.md", "{sentence(edit rng, 200_000)} torque wrench", durable: false)
+  io.save("help/log.txt", "{"  no fault\n".repeat(200_000)}check the impeller", durable: false)
+  io.save("help/rules.txt", "x\n---\n\n===\n".repeat(50_000), durable: false)
+  io.save("help/codes.md", "101. x\n".repeat(50_000), durable: false)
   for number, mark in [
     "[", "[a](", "*a ", "a* ", "> ", "- ", "<a", "` `` ", "a|b\n-|-\n", "#\n", "z",
   ] {
@@ -44,7 +47,7 @@ fn main() {
   write_manuals()
 
   var driver = Driver.start()
-  driver.check("", "1,012 pages")
+  driver.check("", "1,015 pages")
   driver.check("k", "20,001 sections")
   driver.check("\x15\"ka to\" -mi ", "Search: \"ka to\" -mi")
   driver.check("\x15marks", "11 sections")
@@ -53,7 +56,9 @@ fn main() {
     driver.check("/\x1b[B", "11 sections")
   }
 
-  driver.check("\x15torqeu wrench", "Did you mean torque wrench?")
+  driver.check("\x15impeller\r", "\n check the impeller")
+  driver.check("/\x15101\r", "match 1 of 50000")
+  driver.check("/\x15torqeu wrench", "Did you mean torque wrench?")
   driver.check("\t", "1 section")
   driver.check("\r", "match 1 of 2")
   driver.check("/", "Enter open")
