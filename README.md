@@ -80,7 +80,7 @@ The proofs are about calls that return, so they don't rule out a panic.
 
 Enforced as it runs: it can read only the folder that you name, and can't write a file, connect or run a program. Code that would change a file doesn't build.
 
-Only tested: loading the folder, reading Markdown and plain text, reading the query's quotes and minus signs, links, and the keys and screens.
+Only tested: loading the folder, reading Markdown and plain text, reading the query's quotes and minus signs, links, and the keys and screens. That includes a .txt file's keeping every character and word, and a code's being its item's first word.
 
 ## The code
 | In src/ | |
