@@ -205,7 +205,9 @@ test "at any width, every character is on the page in order, and every word is f
   columns: u8,
 ) {
   source = "{" ".repeat(indent % 70)}{any_page(choices.first_items(30))}"
-  var screen = screen_with(source, (4 + columns % 50, 170))
+
+  // With a row for every byte, the whole page is in view.
+  var screen = screen_with(source, (4 + columns % 50, source.size + 4))
   _ = screen.press("\r")
   expect ink(screen.page_rows().join("")) == ink(source)
   for key in Set.of(words.split(source).map(word => word.key)) {
