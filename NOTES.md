@@ -5,32 +5,36 @@ None.
 
 ## Rules that must always hold
 1. A phrase that I quote matches only where its words are next to each other and in my order.
-2. A section is listed if it has everything that I asked for and nothing that I excluded, and never otherwise.
-3. Moving a match from a section's body into its heading puts it above a section that's otherwise the same.
+2. A section is listed exactly when it and its trail together have everything that I asked for and nothing that I excluded, and it has a match of its own.
+3. Moving a match from a section's body into its heading puts it above a section that's otherwise the same, trail included.
 4. A heading with all of my query comes before any heading with only part of it, or none.
 5. Every excerpt is one continuous piece of its section, and has a match in it.
 6. A correction is always a word that the manuals use.
 7. When I open a result or hop to a match, that match is on the screen, however long its paragraph.
 8. My manuals are never changed, and nothing outside their folder is read.
 9. Every character of a .txt file, apart from a heading's underline and blank space, is on its page in the order written, and every word of it can be found.
+10. A section whose heading has some of my query, and whose trail has the rest, comes after every heading with all of it, and before every other section.
 
 ## Other rules
 Searching:
 - An unquoted word of four or more characters also finds longer words that start with it, and so does any word while it's the last thing typed. Whole words count for more.
-- An exclusion is always exact, and applies to one section and not its page. A query that only excludes finds nothing.
+- An exclusion is always exact, and applies to one section and its trail, not to its page. A query that only excludes finds nothing.
 - Only a single leading minus excludes, so `--force` looks for "force". To look for -40, quote it.
 - A quote that isn't closed runs to the end of the query. Curly quotes work too. The mark in `1/2"` means inches, and doesn't open one.
 - A phrase may cross punctuation or a wrapped line, but not the end of a heading, a paragraph, a list item, a table's cell or a line of code.
 - In Chinese, Japanese, Thai, Lao, Khmer and Burmese, each character counts as a word.
 - A section runs to the next heading of any level. Text above the first heading is a section too.
-- After rules 3 and 4, rare words, short headings, short sections and words that are near each other rank higher. Ties stay in the order of the files.
+- After rules 3, 4 and 10, rare words, short headings, short sections and words that are near each other rank higher. A trail adds nothing to that score, but a tie goes to the section whose trail has more of the terms, and then stays in the order of the files.
 - Only the words that don't match make a heading long.
-- A result opens at its heading if that has the whole query, and otherwise at the 18 words of its body that have the most of it.
+- A result opens at its heading if that has some of the query and its trail has any that's left, and otherwise at the 18 words of its body that have the most of it. A term counts there even if the trail has it too.
 - An excerpt comes from the body unless only the heading matches. It shows " · " where two blocks meet, and "…" where it cuts one.
 - A correction is offered for each word that no manual has: within one typo from three characters up, and two from six. Numbers aren't corrected.
 
 Reading:
 - n and p visit the matches in the whole page, including a page that a link led to, and go around at the ends.
+- A heading with no text, such as a picture with no description, counts in a trail, but a result's row leaves it out. The outline shows it as "(untitled)".
+- If the window's top row is blank, the outline starts on the section of the first row that isn't.
+- In the outline, Home and End choose too, q quits, and the page's other keys do nothing. An indent gives way if it would push its heading off a narrow screen.
 - A link can lead only to a loaded page. Its path is relative to its page, or to the top folder if it starts with a slash, and x or x.html finds x.md. A folder such as x/ finds its index.md or README.md, or else x.md. Anchors are named as on GitHub.
 - In a link's or a definition's target, a backslash before ASCII punctuation stands for that punctuation, and any other is kept.
 - A link that leads nowhere says so. One whose heading is missing says so and opens the page's top.
