@@ -7,7 +7,7 @@ import ./reader { Reader, Window }
 import ./search { Found }
 
 // While nothing has been typed, the list has the pages in place of results. `selected` is a place
-// in whichever list that is. `reader` is the open page, which hides the list, and `trail` has the
+// in whichever list that is. `reader` is the open page, which hides the list, and `history` has the
 // pages whose links led to it. `notice` says what went wrong at the last key.
 pub type App {
   pub readonly library: Library,
@@ -18,7 +18,7 @@ pub type App {
   pub readonly suggestion: Text? = none,
   pub selected: Size = 0,
   pub reader: Reader? = none,
-  pub readonly trail: List<Reader> = [],
+  pub readonly history: List<Reader> = [],
   pub notice: Text? = none,
 }
   claim every found in @results { found.points_at_matches(@library, @query.wanted) }
@@ -98,13 +98,13 @@ pub fn App.follow_link(edit self, window: Window) {
   if not destination.is_exact { @notice = "No such heading: {target}" }
   var opened = @reader_for(destination.page, window)
   opened.jump_to(destination.offset)
-  if replace(edit @reader, opened) is some(left) { @trail.push(left) }
+  if replace(edit @reader, opened) is some(left) { @history.push(left) }
 }
 
 // Goes back along the last link, or to the search if there was none.
-pub fn App.go_back(edit self) { @reader = @trail.pop() }
+pub fn App.go_back(edit self) { @reader = @history.pop() }
 
-pub fn App.close_page(edit self) { (@reader, @trail) = (none, []) }
+pub fn App.close_page(edit self) { (@reader, @history) = (none, []) }
 
 pub fn App.fit(edit self, window: Window) {
   if edit @reader is some(open) { open.fit(@library.pages[open.page], window) }
