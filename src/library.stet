@@ -4,11 +4,20 @@ part proofs/library
 import ./index { Index, Phrase }
 import ./pages { Page, Section }
 import ./slots { Slot, block_slots, slots_in }
+import ./trails
 import ./words { Span }
 
 // A section of `Library.pages[page]`. Its words have the positions `first..end`, of which
-// `first..body` are its heading's.
-pub data IndexedSection { page: Size, section: Section, first: Size, body: Size, end: Size }
+// `first..body` are its heading's. `parent` is the nearest section of its trail, as a place in
+// `Library.sections`.
+pub data IndexedSection {
+  page: Size,
+  section: Section,
+  parent: Size?,
+  first: Size,
+  body: Size,
+  end: Size,
+}
 
 // A heading that has any words is followed by a gap, which this leaves out.
 pub fn IndexedSection.heading_words(self) -> Size { max(@body - @first - 1, 0) }
@@ -33,6 +42,8 @@ pub type Library {
   }
   claim every number in 1..@sections.size { comes_before(@sections[number - 1], @sections[number]) }
 
+  claim trails.are_linked(@sections)
+
   // Each position is in exactly one section.
   claim are_end_to_end(@sections, @index.size())
 
@@ -56,7 +67,7 @@ spec fn are_end_to_end(sections: [IndexedSection], size: Int) -> Bool {
 }
 
 spec fn is_indexed(index: Index, spans: [Span], text: Str, indexed: IndexedSection) -> Bool {
-  Section { heading, span } = indexed.section
+  Section { heading, span, .. } = indexed.section
   has_slots(index, spans, indexed.first, indexed.body, slots_in(text, heading.start, heading.end))
     and has_slots(index, spans, indexed.body, indexed.end, slots_in(text, heading.end, span.end))
 }
@@ -99,7 +110,15 @@ pub fn Library.add(edit self, take page: Page) {
       end: section.span.end,
     })
 
-    @sections.push(IndexedSection { page: @pages.size, section, first, body, end: @index.size() })
+    parent = trails.parent_of_next(@sections, @pages.size, section.level)
+    @sections.push(IndexedSection {
+      page: @pages.size,
+      section,
+      parent,
+      first,
+      body,
+      end: @index.size(),
+    })
   }
 
   @pages.push(page)
@@ -260,7 +279,7 @@ pub proof fn found_is_written(
   claim indexed.section.heading.covers(span) == (position < indexed.body)
 
   text = library.text_of(indexed)
-  Section { heading, span: whole } = indexed.section
+  Section { heading, span: whole, .. } = indexed.section
   if position < indexed.body {
     found_in_part(
       library, text, indexed.first, indexed.body, heading.start, heading.end, phrase, position,
@@ -286,7 +305,7 @@ pub proof fn written_is_found(library: Library, number: Int, phrase: Phrase, spa
   }
 
   text = library.text_of(indexed)
-  Section { heading, span: whole } = indexed.section
+  Section { heading, span: whole, .. } = indexed.section
   if span.start < heading.end {
     written_in_part(
       library, text, indexed.first, indexed.body, heading.start, heading.end, phrase, span,

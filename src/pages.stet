@@ -43,8 +43,8 @@ pub data RichText {
 }
 
 // A heading and all that follows it, up to the next heading of any level. The text above a page's
-// first heading is a section whose `heading` is empty.
-pub data Section { heading: Span, span: Span }
+// first heading is a section whose `heading` is empty, and which has no `level`.
+pub data Section { heading: Span, span: Span, level: Int? }
 
 // `text` is what a reader sees, with no markup, and with a line break after each block and nowhere
 // else. Every Span in a page is a part of it, so one offset names a place for both the search and
@@ -112,8 +112,10 @@ pub fn Page.add_block(
 
   // A heading starts a section, and nothing else does but the page's top.
   claim @sections.size == old @sections.size + Int(kind is :heading(_) or old @text.is_empty())
-  claim if kind is :heading(_) {
-    @sections.last()?.heading == Span { start: old @text.size, end: @text.size - 1 }
+  claim if kind is :heading(level) {
+    @sections.last() is some(last)
+      and last.heading == Span { start: old @text.size, end: @text.size - 1 }
+      and last.level == level
   }
 
   codes = margin.code_text()
@@ -128,11 +130,11 @@ pub fn Page.add_block(
   for link in content.links { @links.push(Link { ..link, span: link.span.moved(offset) }) }
   for line in content.lines { @lines.push(Line { ..line, span: line.span.moved(offset) }) }
 
-  if kind is :heading(_) {
-    @sections.push(Section { heading: span, span })
+  if kind is :heading(level) {
+    @sections.push(Section { heading: span, span, level })
   } else if edit @sections.last() is some(section) {
     section.span = Span { start: section.span.start, end: span.end }
   } else {
-    @sections.push(Section { heading: Span { start: 0, end: 0 }, span })
+    @sections.push(Section { heading: Span { start: 0, end: 0 }, span, level: none })
   }
 }

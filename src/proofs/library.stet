@@ -72,7 +72,7 @@ pub proof fn has_span(library: Library, number: Int, phrase: Phrase, position: I
   claim library.spans[position].start <= library.spans[position + phrase.size - 1].end
 
   text = library.text_of(indexed)
-  Section { heading, span } = indexed.section
+  Section { heading, span, .. } = indexed.section
   is_in_step(library, number)
   slots.slots_are_placed(text, heading.start, heading.end)
   slots.slots_are_placed(text, heading.end, span.end)
@@ -86,7 +86,7 @@ pub proof fn spans_are_in_order(library: Library, number: Int, earlier: Int, lat
 
   indexed = library.sections[number]
   text = library.text_of(indexed)
-  Section { heading, span } = indexed.section
+  Section { heading, span, .. } = indexed.section
   is_in_step(library, number)
 
   // Each part is in order, and the heading ends where the body starts.
@@ -105,7 +105,7 @@ proof fn word_is_written(library: Library, number: Int, position: Int) {
   claim slots.is_word(text, span)
   claim words.spells(text, span.start, span.end, library.index.word_at(position).bytes)
 
-  Section { heading, span: whole } = indexed.section
+  Section { heading, span: whole, .. } = indexed.section
   if position < indexed.body {
     slots.slots_are_placed(text, heading.start, heading.end)
     slots.slot_is_word(text, heading.start, heading.end, position - indexed.first, span)
