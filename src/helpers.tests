@@ -1,11 +1,49 @@
 import ./library { Library }
 import ./markdown
+import ./trails
 
 // The pages are named 0.md, 1.md and so on.
 pub fn library_of(sources: [Str]) -> Library {
   var library = Library.new()
   for number, source in sources { library.add(markdown.parse("{number}.md", source)) }
   library
+}
+
+pub fn library_with(path: Str, source: Str) -> Library {
+  var library = Library.new()
+  library.add(markdown.parse(path, source))
+  library
+}
+
+// A manual that names each machine once, and has two sections called Seal.
+pub const plant = """
+  # Plant
+  ## Pump
+  Runs all day.
+  ### Seal
+  Check for drips.
+  ### Motor
+  #### Bearings
+  Grease monthly.
+  ## Boiler
+  Heats the water.
+  #### Seal
+  Check for drips.
+  ### Flue
+  Inspect the seal.
+  ## Spares
+  ### Boiler seal kit
+  Order early.
+  """
+
+// Returns a section's trail and then its own heading, as in Plant/Pump/Seal.
+pub fn path_of(library: Library, number: Size) -> Text {
+  (trails.of(library.sections, number) + [number])
+    .map(place => {
+      indexed = library.sections[place]
+      "{library.pages[indexed.page].text_at(indexed.section.heading)}"
+    })
+    .join("/")
 }
 
 const fragments: List<Text> = [

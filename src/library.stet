@@ -218,6 +218,14 @@ pub spec fn Library.heading_has_match(self, indexed: IndexedSection, phrase: Phr
   slots.has_match(@text_of(indexed), indexed.section.heading, phrase)
 }
 
+// Whether one of the headings that a section is under has a match.
+pub spec fn Library.trail_has_match(self, number: Int, phrase: Phrase) -> Bool {
+  opaque
+  any above, indexed in @sections {
+    trails.is_under(@sections, number, above) and @heading_has_match(indexed, phrase)
+  }
+}
+
 // Returns the part of a page that holds `count` words, starting with the one at `position`.
 pub fn Library.span_of(self, position: Size, count: Size) -> Span {
   claim if count > 0 { @is_span_of(position, count, result) }

@@ -6,28 +6,34 @@ import ./index { Index, Phrase }
 import ./library { Library, index_agrees_with_text }
 import ./passages { Match }
 import ./ranking
+import ./trails
 
-// The positions at which a phrase starts, and whether it's in each section and in its heading.
+// The positions at which a phrase starts, and whether it's in each section, its heading and its
+// trail.
 pub data Lookup {
   phrase: Phrase,
   starts: List<Size>,
   is_in: List<Bool>,
   is_in_heading: List<Bool>,
+  is_in_trail: List<Bool>,
   rarity: Size,
 }
 
 pub spec fn phrases_of(wanted: [Lookup]) -> [Phrase] { wanted.map(lookup => lookup.phrase) }
 
-// Whether the lookup has every start of its phrase, and says which sections and headings have it.
+// Whether the lookup has every start of its phrase, and says which sections, headings and trails
+// have it.
 pub spec fn Lookup.is_from(self, library: Library) -> Bool {
   library.index.are_all_starts(@phrase, @starts)
     and @rarity == counts.rarity_of(library, @phrase)
     and @rarity > 0
     and @is_in.size == library.sections.size
     and @is_in_heading.size == library.sections.size
+    and @is_in_trail.size == library.sections.size
     and every number, section in library.sections {
       @is_in[number] == library.has_match(section, @phrase)
         and @is_in_heading[number] == library.heading_has_match(section, @phrase)
+        and @is_in_trail[number] == library.trail_has_match(number, @phrase)
     }
 }
 
@@ -50,9 +56,10 @@ pub fn look_up(library: Library, phrase: Phrase) -> Lookup {
   starts = library.index.find(phrase)
   is_in = library.sections.map(section => has_start_in(starts, section.first, section.end))
   is_in_heading = library.sections.map(section => has_start_in(starts, section.first, section.body))
+  is_in_trail = trails.inherited(library.sections, is_in_heading)
   prove is_in == library.sections.map(section => library.has_match(section, phrase))
   rarity = ranking.rarity(is_in.count(has => has), is_in.size)
-  Lookup { phrase, starts, is_in, is_in_heading, rarity }
+  Lookup { phrase, starts, is_in, is_in_heading, is_in_trail, rarity }
 }
 
 fn has_start_in(starts: [Size], first: Size, end: Size) -> Bool {

@@ -3,7 +3,7 @@ part proofs/search
 
 import ./counts
 import ./index { Phrase }
-import ./library { IndexedSection, Library, found_is_written, spans_are_in_order, written_is_found }
+import ./library { Library, found_is_written, spans_are_in_order, written_is_found }
 import ./lookups {
   Lookup, are_all_between, are_from, has_match_at, is_between, look_up, matches_between, phrases_of,
 }
@@ -29,12 +29,17 @@ pub data Found {
   quoted: Span,
 }
 
-// A query that only excludes has no answers, since there would be no match to show.
-spec fn answers(library: Library, section: IndexedSection, query: Query) -> Bool {
+// A section needs a match of its own to show, so a query that only excludes has no answers.
+spec fn answers(library: Library, number: Int, query: Query) -> Bool {
   opaque
-  not query.wanted.is_empty()
-    and (every phrase in query.wanted { library.has_match(section, phrase) })
-    and (every phrase in query.excluded { not library.has_match(section, phrase) })
+  library.sections.get(number) is some(section)
+    and (any phrase in query.wanted { library.has_match(section, phrase) })
+    and (every phrase in query.wanted {
+      library.has_match(section, phrase) or library.trail_has_match(number, phrase)
+    })
+    and (every phrase in query.excluded {
+      not library.has_match(section, phrase) and not library.trail_has_match(number, phrase)
+    })
 }
 
 spec fn heading_has_all(library: Library, section: Size, query: Query) -> Bool {
@@ -63,8 +68,8 @@ pub spec fn is_covered(spans: [Span], span: Span) -> Bool {
 }
 
 pub fn run(library: Library, query: Query) -> List<Found> {
-  claim every number, section in library.sections {
-    result.any(found => found.section == number) == answers(library, section, query)
+  claim every number in 0..library.sections.size {
+    result.any(found => found.section == number) == answers(library, number, query)
   }
 
   claim result.all_distinct(found => found.section)
@@ -117,8 +122,8 @@ pub fn run(library: Library, query: Query) -> List<Found> {
 
 // Returns the sections that answer the query, in the order of the files.
 fn unranked(library: Library, query: Query) -> List<Found> {
-  claim every number, section in library.sections {
-    result.any(found => found.section == number) == answers(library, section, query)
+  claim every number in 0..library.sections.size {
+    result.any(found => found.section == number) == answers(library, number, query)
   }
 
   claim result.all_distinct(found => found.section)
@@ -131,8 +136,7 @@ fn unranked(library: Library, query: Query) -> List<Found> {
   for number in 0..library.sections.size {
     invariant every found in results { found.section < number and found.is_right(library, query) }
     invariant every earlier in 0..number {
-      results.any(found => found.section == earlier)
-        == answers(library, library.sections[earlier], query)
+      results.any(found => found.section == earlier) == answers(library, earlier, query)
     }
 
     if is_listed(number, wanted, excluded) { results.push(assess(library, number, wanted)) }
@@ -200,9 +204,9 @@ fn matches_in_section(library: Library, number: Size, wanted: [Lookup]) -> List<
 }
 
 fn is_listed(section: Size, wanted: [Lookup], excluded: [Lookup]) -> Bool {
-  not wanted.is_empty()
-    and wanted.all(lookup => lookup.is_in[section])
-    and not excluded.any(lookup => lookup.is_in[section])
+  wanted.any(lookup => lookup.is_in[section])
+    and wanted.all(lookup => lookup.is_in[section] or lookup.is_in_trail[section])
+    and not excluded.any(lookup => lookup.is_in[section] or lookup.is_in_trail[section])
 }
 
 // Joins matches that overlap, as when two terms fit the same word, so that each is visited once.
@@ -247,13 +251,14 @@ fn assess(library: Library, number: Size, wanted: [Lookup]) -> Found {
   is_all_in_heading = wanted.all(lookup => lookup.is_in_heading[number])
   proof are_real(library, number, wanted, heading + body)
 
-  // A listed section has every term, so what its heading lacks is in its body.
+  // A listed section has a match of its own, so if its body has none, its heading does.
+  quoted = if reading.passage.is_empty() { heading[0].span } else { reading.passage[0].span }
   Found {
     section: number,
     is_all_in_heading,
     score: reading.score,
     matches: merged(heading + body),
-    opening: if is_all_in_heading { heading[0].span } else { reading.passage[0].span },
-    quoted: if reading.passage.is_empty() { heading[0].span } else { reading.passage[0].span },
+    opening: if is_all_in_heading { heading[0].span } else { quoted },
+    quoted,
   }
 }

@@ -1,4 +1,4 @@
-import ./helpers { library_of }
+import ./helpers { library_of, path_of, plant }
 
 // Returns the headings of the sections that are found.
 fn headings(sources: [Str], typed: Str) -> Text {
@@ -182,7 +182,7 @@ test "it lists what a plain text search does" (samples: List<Sample>, first: Ter
     })
     .join("")
 
-  typed = terms.map(term => "{if term.is_excluded { "-" } else { "" }}\"{term.words()}\"").join(" ")
+  typed = terms.map(term => term.typed()).join("")
   results = run(library_of([source]), query.parse(typed))
   for number, sample in samples {
     is_expected = terms.all(term => sample.has(term) != term.is_excluded)
@@ -293,4 +293,66 @@ test "headings with the whole query come before all the others" (
   })
 
   expect lacking.is_sorted() and not lacking[0]
+}
+
+// Returns the sections that are found, each with its trail.
+fn paths(sources: [Str], typed: Str) -> List<Text> {
+  library = library_of(sources)
+  run(library, query.parse(typed)).map(found => path_of(library, found.section))
+}
+
+test "a section is found by the headings that it's under, if it has a match of its own" {
+  expect paths([plant], "pump") == ["Plant/Pump"]
+  expect paths([plant], each("pump grease", "plant motor bearings", "grease pu"))
+    == ["Plant/Pump/Motor/Bearings"]
+}
+
+test "a sibling's heading and the bodies above don't count, and a phrase stays in one heading" {
+  expect paths([plant], each("motor drips", "day grease", `"pump seal"`, `"plant pump" seal`)) == []
+}
+
+test "an exclusion rules out the sections under a heading, but not those under a body" {
+  others: List<Text> = ["Plant/Boiler/Seal", "Plant/Spares/Boiler seal kit", "Plant/Boiler/Flue"]
+  expect paths([plant], "seal -pump") == others
+  expect paths([plant], "seal -water") == ["Plant/Pump/Seal"] + others
+  expect paths([plant], "seal -plant") == []
+}
+
+type Few = List<Word> where it.size <= 3
+type Nested { level: u8, heading: Few, body: Few }
+
+fn Nested.marks(self) -> Size { 1 + @level % 4 }
+
+// The ? keeps a heading that has no words.
+fn source_of(page: [Nested]) -> Text {
+  page
+    .map(each => "{"#".repeat(each.marks())} ? {spaced(each.heading)}\n{spaced(each.body)}\n")
+    .join("")
+}
+
+fn Term.typed(self) -> Text { "{if @is_excluded { "-" } else { "" }}\"{@words()}\" " }
+
+fn Term.is_in(self, words: [Word]) -> Bool { spaced(words).contains(@words()) }
+
+fn Term.is_in_trail(self, page: [Nested], place: Size) -> Bool {
+  above =
+    page[..place].find_last_where(each => each.marks() < page[place].marks()) else return false
+  @is_in(page[above].heading) or @is_in_trail(page, above)
+}
+
+test "it lists what a plain search of each section and its trail does" (
+  page: List<Nested>,
+  first: Term,
+  others: List<Term>,
+) {
+  var terms: List<Term> = [Term { ..first, is_excluded: false }]
+  terms.extend(others.first_items(each(1, 2)))
+  results =
+    run(library_of([source_of(page)]), query.parse(terms.map(term => term.typed()).join("")))
+  for place, section in page {
+    own = terms.filter(term => term.is_in(section.heading) or term.is_in(section.body))
+    is_expected = not own.is_empty()
+      and terms.all(term => (own.has(term) or term.is_in_trail(page, place)) != term.is_excluded)
+    expect results.count(found => found.section == place) == Int(is_expected)
+  }
 }

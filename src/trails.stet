@@ -47,3 +47,22 @@ pub fn of(sections: [IndexedSection], number: Size) -> List<Size> {
   trail.push(parent)
   trail
 }
+
+// Given which sections' headings have something, returns which sections' trails do. Each takes its
+// answer from its parent, so a heading costs the same however many sections are under it.
+pub fn inherited(sections: [IndexedSection], is_in_heading: [Bool]) -> List<Bool> {
+  proved require are_linked(sections) and is_in_heading.size == sections.size
+  claim result.size == sections.size
+  claim every number, is_in in result {
+    is_in == any above in 0..number { is_under(sections, number, above) and is_in_heading[above] }
+  }
+
+  var is_in_trail = List<Bool>()
+  for indexed in sections {
+    is_in_trail.push(
+      indexed.parent is some(parent) and (is_in_heading[parent] or is_in_trail[parent])
+    )
+  }
+
+  is_in_trail
+}

@@ -1,15 +1,8 @@
-import ./helpers { library_of }
+import ./helpers { library_of, path_of }
 
-// Returns each section's trail and then its own heading, as a path.
 fn paths(sources: [Str]) -> List<Text> {
   library = library_of(sources)
-  headings = library.sections.map(indexed => {
-    "{library.pages[indexed.page].text_at(indexed.section.heading)}"
-  })
-
-  List.filled_by(headings.size, number => {
-    of(library.sections, number).map(above => "{headings[above]}/").join("") + headings[number]
-  })
+  List.filled_by(library.sections.size, number => path_of(library, number))
 }
 
 test "a trail has the headings that a section is under, and levels may be skipped" {
