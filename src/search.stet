@@ -14,16 +14,21 @@ import ./scoring
 import ./slots
 import ./words { Span }
 
+// What it takes to find every wanted phrase in a listed section. Results come in this order,
+// whatever their scores.
+pub type Group = heading | heading_and_trail | body
+
 // - `section`: a place in `Library.sections`.
-// - `is_all_in_heading`: whether its heading has every wanted phrase, which outranks any score.
-// - `matches`: where they are in the page, in order.
+// - `trail_terms`: how many of the wanted phrases its trail has, which settles a tie in the score.
+// - `matches`: where its own are in the page, in order.
 // - `opening`: the match to open the page at.
 // - `quoted`: the match to build the excerpt around. A result shows its heading anyway, so this is
 //   in the body if any is.
 pub data Found {
   section: Size,
-  is_all_in_heading: Bool,
+  group: Group,
   score: Int,
+  trail_terms: Size,
   matches: List<Span>,
   opening: Span,
   quoted: Span,
@@ -46,6 +51,33 @@ spec fn heading_has_all(library: Library, section: Size, query: Query) -> Bool {
   opaque
   library.sections.get(section) is some(indexed)
     and every phrase in query.wanted { library.heading_has_match(indexed, phrase) }
+}
+
+// Whether the heading has some of the query, and the trail has whatever it lacks.
+spec fn headings_have_all(library: Library, section: Size, query: Query) -> Bool {
+  opaque
+  library.sections.get(section) is some(indexed)
+    and (any phrase in query.wanted { library.heading_has_match(indexed, phrase) })
+    and every phrase in query.wanted {
+      library.heading_has_match(indexed, phrase) or library.trail_has_match(section, phrase)
+    }
+}
+
+spec fn group_of(library: Library, section: Size, query: Query) -> Group {
+  if heading_has_all(library, section, query) { return :heading }
+  if headings_have_all(library, section, query) { :heading_and_trail } else { :body }
+}
+
+// Whether the trail of `higher` has each of the phrases that the trail of `lower` has.
+spec fn trail_covers(library: Library, phrases: [Phrase], higher: Size, lower: Size) -> Bool {
+  opaque
+  every phrase in phrases {
+    if library.trail_has_match(lower, phrase) { library.trail_has_match(higher, phrase) }
+  }
+}
+
+spec fn terms_in_trail(library: Library, section: Size, phrases: [Phrase]) -> Int {
+  phrases.count(phrase => library.trail_has_match(section, phrase))
 }
 
 // Whether `span` is inside this section, and matches one of the phrases.
@@ -87,27 +119,43 @@ pub fn run(library: Library, query: Query) -> List<Found> {
     }
   }
 
-  // Moving a match into the heading puts a section above one that's otherwise the same.
+  // A heading whose trail has the rest of the query is never below a section that needs its body.
   claim every place, found in result {
-    every other in result[..place + 1] {
-      not moves.has_moved_match(library, query.wanted, found.section, other.section)
+    every above in result[..place] {
+      if headings_have_all(library, found.section, query) {
+        headings_have_all(library, above.section, query)
+      }
     }
   }
 
-  // Otherwise the higher score comes first, and then the earlier section.
+  // Moving a match into the heading puts a section above one that's otherwise the same, trail
+  // included.
+  claim every place, found in result {
+    every other in result[..place + 1] {
+      not (moves.has_moved_match(library, query.wanted, found.section, other.section)
+        and trail_covers(library, query.wanted, found.section, other.section))
+    }
+  }
+
+  // Otherwise the higher score comes first, then the trail with more of the query, and then the
+  // earlier section.
   claim every place in 1..result.size {
     (above, below) = (result[place - 1], result[place])
-    if heading_has_all(library, above.section, query)
-        == heading_has_all(library, below.section, query) {
-      above.score > below.score or (above.score == below.score and above.section <= below.section)
+    lead = terms_in_trail(library, above.section, query.wanted)
+      - terms_in_trail(library, below.section, query.wanted)
+    if group_of(library, above.section, query) == group_of(library, below.section, query) {
+      above.score > below.score
+        or (above.score == below.score
+          and (lead > 0 or (lead == 0 and above.section <= below.section)))
     }
   }
 
   var results = unranked(library, query)
   prove every higher in results {
     every lower in results {
-      if moves.has_moved_match(library, query.wanted, higher.section, lower.section) {
-        higher.score > lower.score and (higher.is_all_in_heading or not lower.is_all_in_heading)
+      if moves.has_moved_match(library, query.wanted, higher.section, lower.section)
+          and trail_covers(library, query.wanted, higher.section, lower.section) {
+        higher.score > lower.score and Int(higher.group) <= Int(lower.group)
       }
     }
   } by {
@@ -116,7 +164,7 @@ pub fn run(library: Library, query: Query) -> List<Found> {
     )
   }
 
-  results.sort_by(found => (not found.is_all_in_heading, -found.score, found.section))
+  results.sort_by(found => (Int(found.group), -found.score, -found.trail_terms, found.section))
   results
 }
 
@@ -146,7 +194,8 @@ fn unranked(library: Library, query: Query) -> List<Found> {
 }
 
 spec fn Found.is_right(self, library: Library, query: Query) -> Bool {
-  @is_all_in_heading == heading_has_all(library, @section, query)
+  @group == group_of(library, @section, query)
+    and @trail_terms == terms_in_trail(library, @section, query.wanted)
     and @points_at_matches(library, query.wanted)
     and counts.is_score_of(library, @section, query.wanted, @score)
 }
@@ -209,6 +258,13 @@ fn is_listed(section: Size, wanted: [Lookup], excluded: [Lookup]) -> Bool {
     and not excluded.any(lookup => lookup.is_in[section] or lookup.is_in_trail[section])
 }
 
+fn group_for(section: Size, wanted: [Lookup]) -> Group {
+  if wanted.all(lookup => lookup.is_in_heading[section]) { return :heading }
+  is_answered = wanted.any(lookup => lookup.is_in_heading[section])
+    and wanted.all(lookup => lookup.is_in_heading[section] or lookup.is_in_trail[section])
+  if is_answered { :heading_and_trail } else { :body }
+}
+
 // Joins matches that overlap, as when two terms fit the same word, so that each is visited once.
 fn merged(matches: [Match]) -> List<Span> {
   proved require every place in 1..matches.size {
@@ -241,24 +297,26 @@ fn merged(matches: [Match]) -> List<Span> {
 fn assess(library: Library, number: Size, wanted: [Lookup]) -> Found {
   proved require are_from(library, wanted)
   claim result.section == number and result.points_at_matches(library, phrases_of(wanted))
-  claim result.is_all_in_heading == wanted.all(lookup => lookup.is_in_heading[number])
+  claim result.group == group_for(number, wanted)
+  claim result.trail_terms == wanted.count(lookup => lookup.is_in_trail[number])
   claim counts.is_score_of(library, number, phrases_of(wanted), result.score)
 
   section = library.sections[number]
   heading = matches_between(library, wanted, section.first, section.body)
   body = matches_between(library, wanted, section.body, section.end)
   reading = scoring.weigh(library, number, wanted, heading, body)
-  is_all_in_heading = wanted.all(lookup => lookup.is_in_heading[number])
+  group = group_for(number, wanted)
   proof are_real(library, number, wanted, heading + body)
 
   // A listed section has a match of its own, so if its body has none, its heading does.
   quoted = if reading.passage.is_empty() { heading[0].span } else { reading.passage[0].span }
   Found {
     section: number,
-    is_all_in_heading,
+    group,
     score: reading.score,
+    trail_terms: wanted.count(lookup => lookup.is_in_trail[number]),
     matches: merged(heading + body),
-    opening: if is_all_in_heading { heading[0].span } else { quoted },
+    opening: if group is :body { quoted } else { heading[0].span },
     quoted,
   }
 }

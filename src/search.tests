@@ -356,3 +356,99 @@ test "it lists what a plain search of each section and its trail does" (
     expect results.count(found => found.section == place) == Int(is_expected)
   }
 }
+
+test "a heading with the whole query is first, then one whose trail has the rest, then the others" {
+  expect paths([plant], "boiler seal")
+    == ["Plant/Spares/Boiler seal kit", "Plant/Boiler/Seal", "Plant/Boiler/Flue"]
+}
+
+const care = """
+  # Boiler
+  ## Care
+  Seal check weekly.
+  ## Care seal
+  Check weekly.
+  # Spares
+  ## Seal
+  Boiler seal, boiler seal.
+  """
+
+test "a heading whose trail has the rest outranks a higher score" {
+  found = paths([care], "boiler seal")
+  expect found.size == 3 and found[0] == "Boiler/Care seal"
+}
+
+test "under the same trail, a match counts for more in the heading than in the body" {
+  expect headings([care], "boiler seal weekly") == "Care seal, Care"
+}
+
+test "of two sections that are alike, the one whose trail has more of the query is first" {
+  venting = "## Venting\nVent the boiler loop.\n"
+  expect paths(["# Pump\n{venting}# Boiler\n{venting}"], "boiler loop")
+    == ["Boiler/Venting", "Pump/Venting"]
+}
+
+test "a result opens at its own heading if its trail has the rest, and otherwise in its body" {
+  source = "# Boiler\n## Seal kit\nboiler seal one {filler} torque two"
+  expect opening(source, "boiler seal") == "Seal kit"
+  expect opening(source, "boiler kit torque") == "torque two"
+}
+
+// Returns the number of a listed section's group, as README.md gives them.
+fn plain_group(page: [Nested], place: Size, terms: [Term]) -> Int {
+  rest = terms.filter(term => not term.is_in(page[place].heading))
+  if rest.is_empty() { return 1 }
+  if rest.size < terms.size and rest.all(term => term.is_in_trail(page, place)) { 2 } else { 3 }
+}
+
+test "the three groups are in order, and just the first two open at their headings" (
+  page: List<Nested>,
+  asked: Few,
+) {
+  terms = asked.map(first => Term { first, second: none, is_excluded: false })
+  library = library_of([source_of(page)])
+  results = run(library, query.parse(spaced(asked)))
+  groups = results.map(found => plain_group(page, found.section, terms))
+  expect groups.is_sorted()
+  for place, found in results {
+    section = library.sections[found.section].section
+    expect section.span.start <= found.opening.start and found.opening.end <= section.span.end
+    expect (found.opening.end <= section.heading.end) == (groups[place] < 3)
+  }
+}
+
+test "whatever a section says, one more term in its trail raises it" (
+  section: Drawn,
+  trail: Pieces,
+  padding: Pieces,
+  extra: Mention,
+  others: List<Ask>,
+) {
+  asks = [extra.ask] + others
+  poorer = written(trail.filter(piece => not written([piece], "").contains(extra.ask.whole)), "")
+  body = "{written(section.body, "\n\n")}{asks.map(ask => ask.whole).join(" ")}"
+  twin = "### ? {written(section.heading, "")}\n{body}"
+  library = library_of([
+    "# ? {poorer}\n## ? {poorer}\n{twin}",
+    "# {written(padding, "")}{extra.text()}\n## ? {poorer}\n{twin}",
+  ])
+
+  order = run(library, query.parse(typed_for(asks))).map(found => found.section)
+  expect order.filter(number => number is 2 | 5) == [5, 2]
+}
+
+test "moving a match into the heading raises a section, whatever its trail has" (
+  moved: Mention,
+  in_trail: List<Ask>,
+  in_body: List<Ask>,
+  common: List<Ask>,
+  section: Drawn,
+) {
+  top = "# ? {in_trail.map(ask => ask.whole).join(" ")}\n## ? {written(section.heading, "")}"
+  body = "{written(section.body, "\n\n")}{in_body.map(ask => ask.whole).join(" ")}"
+  (lower, higher) = ("{top}\n{moved.text()} {body}", "{top}{moved.text()}\n{body}")
+  library = library_of([lower, higher, page_repeating(common)])
+  typed = typed_for([moved.ask] + in_trail + in_body)
+  order = run(library, query.parse(typed)).map(found => found.section)
+  expect order.filter(number => number is 1 | 3) == [3, 1]
+}
