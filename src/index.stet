@@ -114,7 +114,7 @@ fn Pattern.fits(self, word: Str) -> Bool {
   if @is_prefix { word.starts_with(@key) } else { word == @key }
 }
 
-fn Index.is_at(self, phrase: [Pattern], start: Size) -> Bool {
+pub fn Index.is_at(self, phrase: [Pattern], start: Size) -> Bool {
   claim result == @has_phrase_at(phrase, start)
 
   if start > @size() - phrase.size { return false }

@@ -222,6 +222,23 @@ pub fn matches_in_page(library: Library, query: Query, page: Size) -> List<Span>
   spans
 }
 
+// Returns the matches that start in the first `size` bytes of a section's heading, which may
+// overlap. It looks no further, since this is asked for each row on the screen.
+pub fn matches_in_heading(library: Library, query: Query, number: Size, size: Size) -> List<Span> {
+  indexed = library.sections[number]
+  var spans = List<Span>()
+  for position in indexed.first..indexed.body {
+    if library.span_of(position, 1).start - indexed.section.heading.start >= size { break }
+    for phrase in query.wanted {
+      if library.index.is_at(phrase, position) {
+        spans.push(library.span_of(position, phrase.size))
+      }
+    }
+  }
+
+  spans
+}
+
 // Whether each match in the section is inside one of `spans`.
 pub spec fn covers_matches(
   library: Library,

@@ -7,10 +7,16 @@ import ./pages { Page }
 import ./reader { Window }
 import ./search { Found }
 import ./styles
+import ./trails
 import ./words { Span }
 
 // The columns beside a result, for the selection's bar and the scrollbar.
 const margins = 4
+
+// A result's first row may run right up to the scrollbar's column, which a list always keeps free.
+const title_margins = 3
+
+const trail_separator = " › "
 
 // An excerpt is meant to take two rows, and wrapping wastes a little of each.
 const rows_per_excerpt = 2
@@ -84,10 +90,8 @@ fn result_list(edit app: App, columns: Size) {
   width = (columns - margins).clamp(1, max_excerpt_width)
   app.selected = ui.list("results", app.results.size, app.selected, takes_focus: false, place => {
     found = app.results[place]
-    indexed = app.library.sections[found.section]
-    page = app.library.pages[indexed.page]
     is_selected = place == app.selected
-    list_row(is_selected, title_runs(page, indexed.section.heading, found, is_selected))
+    list_row(is_selected, title_runs(app, found, is_selected, max(columns - title_margins, 0)))
     var rows = excerpt_rows(app, place, width)
     for edit row in rows {
       tui.trim_row_end(edit row)
@@ -107,17 +111,57 @@ fn title_style(is_selected: Bool) -> tui.Style {
   if is_selected { styles.accent } else { styles.strong }
 }
 
-// The heading, and then the page that it's in.
-fn title_runs(page: Page, heading: Span, found: Found, is_selected: Bool) -> List<Run> {
+// The heading, then its trail or else its page's title, and then the file.
+fn title_runs(app: App, found: Found, is_selected: Bool, columns: Size) -> List<Run> {
+  indexed = app.library.sections[found.section]
+  page = app.library.pages[indexed.page]
   style = title_style(is_selected)
-  text = page.text_at(heading)
-  var runs = with_matches(text, heading, style, found)
+  text = page.text_at(indexed.section.heading)
+  var runs = with_matches(text, indexed.section.heading, style, found)
   if text.is_empty() { runs.push(Run { text: page.title(), style }) }
-  is_title_shown = text.is_empty() or text == page.title()
-  source = if is_title_shown { "  {page.path}" } else { "  {page.title()} · {page.path}" }
-  runs.push(Run { text: source, style: styles.muted })
-  runs
+
+  trail = trails.of(app.library.sections, found.section)
+    .filter_map(above => trail_heading(app, above, columns))
+  if trail.is_empty() {
+    is_title_shown = text.is_empty() or text == page.title()
+    runs.push(
+      muted(if is_title_shown { "  {page.path}" } else { "  {page.title()} · {page.path}" })
+    )
+    return runs
+  }
+
+  with_trail(runs + [muted("  ")], trail, muted(" · {page.path}"), columns)
 }
+
+// Returns a heading with its matches marked, or none if it has no text. It may be huge, so what
+// couldn't be seen in a row of `columns` is cut off first.
+fn trail_heading(app: App, number: Size, columns: Size) -> List<Run>? {
+  indexed = app.library.sections[number]
+  heading = indexed.section.heading
+  if heading.start == heading.end { return none }
+  text = tui.truncate(app.library.pages[indexed.page].text_at(heading), columns)
+  with_marks(
+    text,
+    heading,
+    styles.muted,
+    search.matches_in_heading(app.library, app.query, number, text.size),
+  )
+}
+
+// Puts the trail between `before` and `after`. The fewest outermost headings that make the row fit
+// give way to an ellipsis, but never the nearest.
+fn with_trail(before: [Run], trail: [List<Run>], after: Run, columns: Size) -> List<Run> {
+  var dropped = 0
+  loop {
+    var kept = copy trail[dropped..]
+    if dropped > 0 { kept.insert(0, [muted(excerpts.ellipsis)]) }
+    row = before + kept.join([muted(trail_separator)]) + [after]
+    dropped += 1
+    if dropped == trail.size or tui.row_width(row) <= columns { return row }
+  }
+}
+
+fn muted(text: Str) -> Run { Run { text, style: styles.muted } }
 
 spec fn text_of(runs: [Run]) -> [u8] { runs.flat_map(run => run.text.bytes) }
 
@@ -187,10 +231,11 @@ fn joined(runs: [Run]) -> Text {
 
 // `text` is what the page has at `span`.
 fn with_matches(text: Str, span: Span, style: tui.Style, found: Found) -> List<Run> {
-  var ranges: List<StyledRange> = [styles.over(span, style)]
-  for matched in words.overlapping(found.matches, span, each => each) {
-    ranges.push(styles.over(matched, styles.found))
-  }
+  with_marks(text, span, style, words.overlapping(found.matches, span, each => each))
+}
 
+fn with_marks(text: Str, span: Span, style: tui.Style, matches: [Span]) -> List<Run> {
+  var ranges: List<StyledRange> = [styles.over(span, style)]
+  for matched in matches { ranges.push(styles.over(matched, styles.found)) }
   tui.styled_runs(text, ranges, span.start)
 }
