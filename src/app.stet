@@ -2,13 +2,15 @@
 import ./corrections
 import ./library { Library }
 import ./links
+import ./outline { Outline }
 import ./query { Query }
 import ./reader { Reader, Window }
 import ./search { Found }
 
 // While nothing has been typed, the list has the pages in place of results. `selected` is a place
 // in whichever list that is. `reader` is the open page, which hides the list, and `history` has the
-// pages whose links led to it. `notice` says what went wrong at the last key.
+// pages whose links led to it. `outline` is that page's, and hides it. `notice` says what went
+// wrong at the last key.
 pub type App {
   pub readonly library: Library,
   pub readonly problem_count: Size,
@@ -19,6 +21,7 @@ pub type App {
   pub selected: Size = 0,
   pub reader: Reader? = none,
   pub readonly history: List<Reader> = [],
+  pub outline: Outline? = none,
   pub notice: Text? = none,
 }
   claim every found in @results { found.points_at_matches(@library, @query.wanted) }
@@ -96,8 +99,26 @@ pub fn App.follow_link(edit self, window: Window) {
   }
 
   if not destination.is_exact { @notice = "No such heading: {target}" }
-  var opened = @reader_for(destination.page, window)
-  opened.jump_to(destination.offset)
+  @visit(destination.page, destination.offset, window)
+}
+
+pub fn App.open_outline(edit self) {
+  open = @reader else return
+  @outline = outline.of(@library, open)
+  if @outline is none { @notice = "This page has no headings." }
+}
+
+// Closes the outline, and goes to its chosen heading as a link would.
+pub fn App.go_to_chosen(edit self, window: Window) {
+  closed = @outline.take() else return
+  indexed = @library.sections[closed.headings[closed.chosen]]
+  @visit(indexed.page, indexed.section.heading.start, window)
+}
+
+// Opens a page with `offset` on its top row, and keeps the one that was open for `go_back`.
+fn App.visit(edit self, page: Size, offset: Size, window: Window) {
+  var opened = @reader_for(page, window)
+  opened.jump_to(offset)
   if replace(edit @reader, opened) is some(left) { @history.push(left) }
 }
 

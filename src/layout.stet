@@ -55,6 +55,14 @@ pub fn Layout.offset_of(self, row: Size) -> Size? {
   @places.first_where(place => place.row >= row)?.offset
 }
 
+// Returns an offset in the text that `row` belongs with. That's the text below a blank row, and the
+// text above one that's only decoration, such as a heading's underline.
+pub fn Layout.owner_of(self, row: Size) -> Size {
+  is_blank = @rows.get(row) is some(pieces) and pieces.is_empty()
+  if is_blank and @offset_of(row) is some(below) { return below }
+  @places.last_where(place => place.row <= row)?.offset else 0
+}
+
 fn Layout.add_block(edit self, page: Page, block: Block) {
   // A long line of code wraps, since a match past the edge couldn't be seen.
   margin = if block.kind is :code {
@@ -209,6 +217,8 @@ fn Layout.flow(
     (offset, indent_left) = (span.end, indent_left - spaces)
   }
 
+  // The outline can lead to a heading that has no text.
+  if wrapped.is_empty() and kind is :heading(_) { @places.push(Place { offset, row: first_row }) }
   @rows.grow_to(first_row + 1, [])
 }
 

@@ -44,7 +44,7 @@ fn bottom_line(app: App) {
     ui.label(" Enter follows {target}", style: styles.muted)
   } else {
     ui.label(
-      " n/p match  Tab link  ↑↓ Space scroll  ← back  Esc search  q quit",
+      " n/p match  Tab link  o outline  ↑↓ Space scroll  ← back  Esc search  q quit",
       style: styles.muted,
     )
   }
@@ -59,6 +59,7 @@ fn handle_keys(edit app: App, window: Window) {
   if is_any_pressed([:enter, :right]) { app.follow_link(window) }
   if is_any_pressed([:backspace, :left]) { app.go_back() }
   if is_any_pressed([:escape, :char('/')]) { app.close_page() }
+  if ui.is_pressed(:char('o')) { app.open_outline() }
   if ui.is_pressed(:char('q')) { ui.quit() }
 
   edit open = app.reader else return

@@ -80,6 +80,11 @@ pub fn Reader.visible_focus(self) -> Focus? {
   if @focus is some(focus) and @shows(focus.span.start) { focus } else { none }
 }
 
+// Returns where the user is in the page: at the focus if it's in view, or else at the window's top.
+pub fn Reader.reading_offset(self) -> Size {
+  if @visible_focus() is some(focus) { focus.span.start } else { @layout.owner_of(@top) }
+}
+
 // Moves the focus to the next or previous stop of this kind, and goes around at the ends. If the
 // focus isn't visible, it starts from what's on the screen.
 pub fn Reader.hop(edit self, stop: Stop, direction: Direction) {

@@ -102,12 +102,12 @@ fn result_list(edit app: App, columns: Size) {
   })
 }
 
-fn list_row(is_selected: Bool, take runs: List<Run>) {
+pub fn list_row(is_selected: Bool, take runs: List<Run>) {
   runs.insert(0, Run { text: if is_selected { "▌ " } else { "  " }, style: styles.accent })
   ui.styled_text(runs, wraps: false)
 }
 
-fn title_style(is_selected: Bool) -> tui.Style {
+pub fn title_style(is_selected: Bool) -> tui.Style {
   if is_selected { styles.accent } else { styles.strong }
 }
 

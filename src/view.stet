@@ -1,6 +1,7 @@
 // Chooses the screen to show.
 import extra/term_ui as ui
 import ./app { App }
+import ./outline_view
 import ./page_view
 import ./search_view
 import ./styles
@@ -12,6 +13,10 @@ pub const theme = ui.Theme { selection: styles.plain, inactive_selection: styles
 pub fn show(edit app: App) {
   ui.with_size((columns, rows) => {
     window = page_view.window_for(columns, rows)
+
+    // The page isn't fitted while its outline hides it, so that it stays as it was.
+    if app.outline is not none { return outline_view.show(edit app, columns, rows, window) }
+
     app.fit(window)
     if app.reader is none {
       search_view.show(edit app, window)
