@@ -97,9 +97,15 @@ pub fn Library.add(edit self, take page: Page) {
   for done, section in page.sections {
     invariant @sections.size == old @sections.size + done
       and @sections[..old @sections.size] == old @sections
+    invariant trails.are_linked(@sections)
     invariant every place in 0..done {
       added = @sections[old @sections.size + place]
       added.page == @pages.size and added.section == page.sections[place]
+    }
+
+    invariant every place, indexed in @sections {
+      text = if place < old @sections.size { @pages[indexed.page].text } else { page.text }
+      is_indexed(@index, @spans, text, indexed)
     }
 
     first = @index.size()
@@ -111,14 +117,9 @@ pub fn Library.add(edit self, take page: Page) {
     })
 
     parent = trails.parent_of_next(@sections, @pages.size, section.level)
-    @sections.push(IndexedSection {
-      page: @pages.size,
-      section,
-      parent,
-      first,
-      body,
-      end: @index.size(),
-    })
+    next = IndexedSection { page: @pages.size, section, parent, first, body, end: @index.size() }
+    proof trails.stay_linked(@sections, next)
+    @sections.push(next)
   }
 
   @pages.push(page)

@@ -47,25 +47,25 @@ spec fn answers(library: Library, number: Int, query: Query) -> Bool {
     })
 }
 
-spec fn heading_has_all(library: Library, section: Size, query: Query) -> Bool {
+spec fn heading_has_all(library: Library, section: Size, phrases: [Phrase]) -> Bool {
   opaque
   library.sections.get(section) is some(indexed)
-    and every phrase in query.wanted { library.heading_has_match(indexed, phrase) }
+    and every phrase in phrases { library.heading_has_match(indexed, phrase) }
 }
 
 // Whether the heading has some of the query, and the trail has whatever it lacks.
-spec fn headings_have_all(library: Library, section: Size, query: Query) -> Bool {
+spec fn headings_have_all(library: Library, section: Size, phrases: [Phrase]) -> Bool {
   opaque
   library.sections.get(section) is some(indexed)
-    and (any phrase in query.wanted { library.heading_has_match(indexed, phrase) })
-    and every phrase in query.wanted {
+    and (any phrase in phrases { library.heading_has_match(indexed, phrase) })
+    and every phrase in phrases {
       library.heading_has_match(indexed, phrase) or library.trail_has_match(section, phrase)
     }
 }
 
-spec fn group_of(library: Library, section: Size, query: Query) -> Group {
-  if heading_has_all(library, section, query) { return :heading }
-  if headings_have_all(library, section, query) { :heading_and_trail } else { :body }
+spec fn group_of(library: Library, section: Size, phrases: [Phrase]) -> Group {
+  if heading_has_all(library, section, phrases) { return :heading }
+  if headings_have_all(library, section, phrases) { :heading_and_trail } else { :body }
 }
 
 // Whether the trail of `higher` has each of the phrases that the trail of `lower` has.
@@ -113,8 +113,8 @@ pub fn run(library: Library, query: Query) -> List<Found> {
   // A heading with the whole query is never below one that lacks some of it.
   claim every place, found in result {
     every above in result[..place] {
-      if heading_has_all(library, found.section, query) {
-        heading_has_all(library, above.section, query)
+      if heading_has_all(library, found.section, query.wanted) {
+        heading_has_all(library, above.section, query.wanted)
       }
     }
   }
@@ -122,8 +122,8 @@ pub fn run(library: Library, query: Query) -> List<Found> {
   // A heading whose trail has the rest of the query is never below a section that needs its body.
   claim every place, found in result {
     every above in result[..place] {
-      if headings_have_all(library, found.section, query) {
-        headings_have_all(library, above.section, query)
+      if headings_have_all(library, found.section, query.wanted) {
+        headings_have_all(library, above.section, query.wanted)
       }
     }
   }
@@ -143,7 +143,8 @@ pub fn run(library: Library, query: Query) -> List<Found> {
     (above, below) = (result[place - 1], result[place])
     lead = terms_in_trail(library, above.section, query.wanted)
       - terms_in_trail(library, below.section, query.wanted)
-    if group_of(library, above.section, query) == group_of(library, below.section, query) {
+    if group_of(library, above.section, query.wanted)
+        == group_of(library, below.section, query.wanted) {
       above.score > below.score
         or (above.score == below.score
           and (lead > 0 or (lead == 0 and above.section <= below.section)))
@@ -162,6 +163,7 @@ pub fn run(library: Library, query: Query) -> List<Found> {
     moves.move_raises_score(
       library, query.wanted, higher.section, lower.section, higher.score, lower.score,
     )
+    group_is_no_later(library, query.wanted, higher.section, lower.section)
   }
 
   results.sort_by(found => (Int(found.group), -found.score, -found.trail_terms, found.section))
@@ -175,29 +177,34 @@ fn unranked(library: Library, query: Query) -> List<Found> {
   }
 
   claim result.all_distinct(found => found.section)
-  claim every found in result { found.is_right(library, query) }
+  claim every found in result { found.is_right(library, query.wanted) }
 
   wanted = query.wanted.map(phrase => look_up(library, phrase))
   excluded = query.excluded.map(phrase => look_up(library, phrase))
   prove phrases_of(wanted) == query.wanted and phrases_of(excluded) == query.excluded
   var results = List<Found>()
   for number in 0..library.sections.size {
-    invariant every found in results { found.section < number and found.is_right(library, query) }
+    invariant every found in results {
+      found.section < number and found.is_right(library, query.wanted)
+    }
+
     invariant every earlier in 0..number {
       results.any(found => found.section == earlier) == answers(library, earlier, query)
     }
 
+    proof lookups_give_the_answer(library, number, query, wanted, excluded)
     if is_listed(number, wanted, excluded) { results.push(assess(library, number, wanted)) }
   }
 
   results
 }
 
-spec fn Found.is_right(self, library: Library, query: Query) -> Bool {
-  @group == group_of(library, @section, query)
-    and @trail_terms == terms_in_trail(library, @section, query.wanted)
-    and @points_at_matches(library, query.wanted)
-    and counts.is_score_of(library, @section, query.wanted, @score)
+spec fn Found.is_right(self, library: Library, phrases: [Phrase]) -> Bool {
+  opaque
+  @group == group_of(library, @section, phrases)
+    and @trail_terms == terms_in_trail(library, @section, phrases)
+    and @points_at_matches(library, phrases)
+    and counts.is_score_of(library, @section, phrases, @score)
 }
 
 // Returns where the wanted phrases are in one page, in order, whichever sections they're in.
@@ -313,16 +320,16 @@ fn merged(matches: [Match]) -> List<Span> {
 
 fn assess(library: Library, number: Size, wanted: [Lookup]) -> Found {
   proved require are_from(library, wanted)
-  claim result.section == number and result.points_at_matches(library, phrases_of(wanted))
-  claim result.group == group_for(number, wanted)
-  claim result.trail_terms == wanted.count(lookup => lookup.is_in_trail[number])
-  claim counts.is_score_of(library, number, phrases_of(wanted), result.score)
+  claim result.section == number and result.is_right(library, phrases_of(wanted))
 
   section = library.sections[number]
   heading = matches_between(library, wanted, section.first, section.body)
   body = matches_between(library, wanted, section.body, section.end)
   reading = scoring.weigh(library, number, wanted, heading, body)
   group = group_for(number, wanted)
+  prove every term, lookup in wanted { phrases_of(wanted)[term] == lookup.phrase }
+  prove group == group_of(library, number, phrases_of(wanted))
+  proof trail_terms_are_counted(library, number, wanted)
   proof are_real(library, number, wanted, heading + body)
 
   // A listed section has a match of its own, so if its body has none, its heading does.

@@ -1,4 +1,6 @@
 // Works out a section's trail, which is the headings that it's under.
+part proofs/trails
+
 import ./library { IndexedSection }
 
 // Whether `above` is in the trail of `number`: every section after it, as far as that one, is in
@@ -29,9 +31,21 @@ pub spec fn are_linked(sections: [IndexedSection]) -> Bool {
 
 // Returns the parent for a section that comes right after `sections`.
 pub fn parent_of_next(sections: [IndexedSection], page: Size, level: Int?) -> Size? {
+  proved require are_linked(sections)
+  claim is_parent_of_next(sections, page, level, result)
+
   // It can only be the last section or one of that one's trail, so this skips their siblings.
   var above = try Size.of(sections.size - 1)
-  while not can_hold(sections[above], page, level) { above = try sections[above].parent }
+  while not can_hold(sections[above], page, level) {
+    invariant every nearer in above + 1..sections.size {
+      not would_be_under(sections, page, level, nearer)
+    }
+
+    invariant every later in above + 1..sections.size { is_under(sections, later, above) }
+
+    above = try sections[above].parent
+  }
+
   above
 }
 

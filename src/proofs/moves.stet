@@ -84,6 +84,11 @@ proof fn weight_splits(index: Index, phrase: Phrase, first: Int, middle: Int, en
     and weight_between(index, phrase, middle, end) >= 0
 }
 
+proof fn gap_weighs_nothing(index: Index, phrase: Phrase, first: Int, end: Int) {
+  require every start in first..end { not index.has_phrase_at(phrase, start) }
+  claim weight_between(index, phrase, first, end) == 0
+}
+
 proof fn weight_is_carried(
   index: Index,
   phrases: [Phrase],
@@ -131,7 +136,7 @@ proof fn weights_move(
 
   weight_splits(index, phrase, before.first, cut, before.body)
   weight_splits(index, phrase, cut, heading_end, before.body)
-  prove weight_between(index, phrase, heading_end, before.body) == 0
+  gap_weighs_nothing(index, phrase, heading_end, before.body)
   weight_splits(index, phrase, after.first, arrival, after.body)
   weight_splits(index, phrase, arrival, arrival + move.size, after.body)
   weight_splits(index, phrase, arrival + move.size, arrival + move.size + tail, after.body)
@@ -142,7 +147,7 @@ proof fn weights_move(
   weight_splits(index, phrase, before.body, source, before.end)
   weight_splits(index, phrase, source, source + move.size, before.end)
   weight_splits(index, phrase, source + move.size, rest, before.end)
-  prove weight_between(index, phrase, source + move.size, rest) == 0
+  gap_weighs_nothing(index, phrase, source + move.size, rest)
   weight_splits(index, phrase, after.body, after.body + move.from, after.end)
   weight_is_carried(index, phrases, phrase, before.body, after.body, move.from, move.from)
   weight_is_carried(

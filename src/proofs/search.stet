@@ -1,4 +1,4 @@
-// The lemmas behind the claims on a result's matches.
+// The lemmas behind the claims on what's listed, its order and its matches.
 part of search
 
 // What the index has in a section are matches in its text, and in the same order.
@@ -59,4 +59,46 @@ pub proof fn is_in_one_block(library: Library, section: Int, phrases: [Phrase], 
 
   text = library.text_of(library.sections[section])
   claim span.end < text.size and every at in span.start..span.end { text[at] != '\n' }
+}
+
+proof fn trail_terms_are_counted(library: Library, number: Size, wanted: [Lookup]) {
+  require number < library.sections.size, are_from(library, wanted)
+  claim wanted.count(lookup => lookup.is_in_trail[number])
+    == terms_in_trail(library, number, phrases_of(wanted))
+
+  if wanted.size > 0 {
+    trail_terms_are_counted(library, number, wanted[..wanted.size - 1])
+  }
+}
+
+proof fn lookups_give_the_answer(
+  library: Library,
+  number: Size,
+  query: Query,
+  wanted: [Lookup],
+  excluded: [Lookup],
+) {
+  require number < library.sections.size, are_from(library, wanted), are_from(library, excluded)
+  require phrases_of(wanted) == query.wanted, phrases_of(excluded) == query.excluded
+  claim if is_listed(number, wanted, excluded) returns listed {
+    listed == answers(library, number, query)
+  }
+
+  prove every term, lookup in wanted { query.wanted[term] == lookup.phrase }
+  prove every term, lookup in excluded { query.excluded[term] == lookup.phrase }
+  prove every term, phrase in query.wanted { wanted[term].phrase == phrase }
+  prove every term, phrase in query.excluded { excluded[term].phrase == phrase }
+}
+
+// A heading and a trail that have all that another's do can't be in a later group.
+proof fn group_is_no_later(library: Library, phrases: [Phrase], higher: Size, lower: Size) {
+  require higher < library.sections.size, lower < library.sections.size
+  require trail_covers(library, phrases, higher, lower)
+  require every phrase in phrases {
+    if library.heading_has_match(library.sections[lower], phrase) {
+      library.heading_has_match(library.sections[higher], phrase)
+    }
+  }
+
+  claim Int(group_of(library, higher, phrases)) <= Int(group_of(library, lower, phrases))
 }
