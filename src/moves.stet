@@ -1,5 +1,6 @@
 // What it means for two sections to differ only in that a match has moved into the heading, and the
-// proof that it then scores more. Only claims use this.
+// proof that it then scores more. Sections that are alike are the case where nothing has moved.
+// Only claims use this.
 part proofs/moves
 
 import ./counts { is_near, is_matched, unmatched_between, weight_at, weight_between }
@@ -20,6 +21,17 @@ pub spec fn has_moved_match(library: Library, phrases: [Phrase], higher: Int, lo
     and any move: Move {
       move.turns(library.index, before, after) and move.is_of_match(library.index, phrases, before)
     }
+}
+
+// Whether two sections have the same words in their headings, and the same in their bodies.
+pub spec fn are_alike(library: Library, one: Int, other: Int) -> Bool {
+  opaque
+  library.sections.get(one) is some(a)
+    and library.sections.get(other) is some(b)
+    and heading_size(a) == heading_size(b)
+    and a.end - a.body == b.end - b.body
+    and are_same(library.index, b.first, a.first, heading_size(b))
+    and are_same(library.index, b.body, a.body, b.end - b.body)
 }
 
 // Whether it turns the words of `before` into those of `after`.
@@ -105,21 +117,30 @@ pub proof fn move_raises_score(
     }
   } by {
     heading_keeps_phrases(library, phrases, higher, lower, move)
-    prove every high: List<Tally> {
-      every low: List<Tally> {
-        every a: Shape {
-          every b: Shape {
-            if counts.are_tallies_of(library, after, phrases, high)
-                and counts.is_shape_of(library, after, phrases, a)
-                and counts.are_tallies_of(library, before, phrases, low)
-                and counts.is_shape_of(library, before, phrases, b) {
-              ranking.exact_score(high, a) > ranking.exact_score(low, b)
-            }
-          }
-        }
-      }
-    } by {
-      counts_improve(library, phrases, higher, lower, move, high, low, a, b)
-    }
+    score_improves(library, phrases, higher, lower, move, high_score, low_score)
   }
+}
+
+// A section scores no less than one that's alike, and its heading has all that the other's does.
+pub proof fn alike_scores_no_less(
+  library: Library,
+  phrases: [Phrase],
+  higher: Int,
+  lower: Int,
+  high_score: Int,
+  low_score: Int,
+) {
+  require are_alike(library, higher, lower)
+  require counts.is_score_of(library, higher, phrases, high_score)
+  require counts.is_score_of(library, lower, phrases, low_score)
+
+  (after, before) = (library.sections[higher], library.sections[lower])
+  claim high_score >= low_score
+  claim every phrase in phrases {
+    if library.heading_has_match(before, phrase) { library.heading_has_match(after, phrase) }
+  }
+
+  prove is_move(library, phrases, higher, lower, no_move)
+  heading_keeps_phrases(library, phrases, higher, lower, no_move)
+  score_improves(library, phrases, higher, lower, no_move, high_score, low_score)
 }

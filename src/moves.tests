@@ -46,3 +46,12 @@ test "a move that breaks up another match isn't covered" {
     library.sections[0],
   )
 }
+
+test "a section that's written twice is alike, whatever it's under" (
+  heading: Pieces,
+  body: Pieces,
+) {
+  twin = "## ? {written(heading)}\n{written(body)}\n"
+  library = library_of(["# Pump\n{twin}# Old boiler\n{twin}"])
+  claim are_alike(library, 1, 3) and not are_alike(library, 0, 2)
+}

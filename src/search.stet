@@ -76,6 +76,11 @@ spec fn trail_covers(library: Library, phrases: [Phrase], higher: Size, lower: S
   }
 }
 
+spec fn trail_has_more(library: Library, phrases: [Phrase], higher: Size, lower: Size) -> Bool {
+  trail_covers(library, phrases, higher, lower)
+    and not trail_covers(library, phrases, lower, higher)
+}
+
 spec fn terms_in_trail(library: Library, section: Size, phrases: [Phrase]) -> Int {
   phrases.count(phrase => library.trail_has_match(section, phrase))
 }
@@ -137,6 +142,15 @@ pub fn run(library: Library, query: Query) -> List<Found> {
     }
   }
 
+  // Of two sections that are alike, the one whose trail has all of the other's terms and more is
+  // first.
+  claim every place, found in result {
+    every other in result[..place + 1] {
+      not (moves.are_alike(library, found.section, other.section)
+        and trail_has_more(library, query.wanted, found.section, other.section))
+    }
+  }
+
   // Otherwise the higher score comes first, then the trail with more of the query, and then the
   // earlier section.
   claim every place in 1..result.size {
@@ -164,6 +178,23 @@ pub fn run(library: Library, query: Query) -> List<Found> {
       library, query.wanted, higher.section, lower.section, higher.score, lower.score,
     )
     group_is_no_later(library, query.wanted, higher.section, lower.section)
+  }
+
+  prove every higher in results {
+    every lower in results {
+      if moves.are_alike(library, higher.section, lower.section)
+          and trail_has_more(library, query.wanted, higher.section, lower.section) {
+        higher.score >= lower.score
+          and higher.trail_terms > lower.trail_terms
+          and Int(higher.group) <= Int(lower.group)
+      }
+    }
+  } by {
+    moves.alike_scores_no_less(
+      library, query.wanted, higher.section, lower.section, higher.score, lower.score,
+    )
+    group_is_no_later(library, query.wanted, higher.section, lower.section)
+    fuller_trail_counts_more(library, query.wanted, higher.section, lower.section)
   }
 
   results.sort_by(found => (Int(found.group), -found.score, -found.trail_terms, found.section))

@@ -3,11 +3,15 @@
 // matches.
 part of moves
 
+const no_move = Move { from: 0, size: 0, to: 0, takes_gap: false }
+
+spec fn Move.least_gain(self) -> Int { Int(@size > 0) }
+
 spec fn is_move(library: Library, phrases: [Phrase], higher: Int, lower: Int, move: Move) -> Bool {
   library.sections.get(higher) is some(after)
     and library.sections.get(lower) is some(before)
     and move.turns(library.index, before, after)
-    and move.is_of_match(library.index, phrases, before)
+    and (move == no_move or move.is_of_match(library.index, phrases, before))
 }
 
 // Whether each match that starts in the `count` words from `source` on is also at `target`.
@@ -123,7 +127,7 @@ proof fn weights_move(
   (index, after, before) = (library.index, library.sections[higher], library.sections[lower])
   (source, rest) = (before.body + move.from, before.body + move.from + move.removed())
   moved = weight_between(index, phrase, source, source + move.size)
-  claim moved >= weight_at(index, phrase, source) and moved >= 0
+  claim (move.size == 0 or moved >= weight_at(index, phrase, source)) and moved >= 0
   claim weight_between(index, phrase, after.first, after.body)
     >= weight_between(index, phrase, before.first, before.body) + moved
   claim weight_between(index, phrase, after.body, after.end)
@@ -132,7 +136,9 @@ proof fn weights_move(
   all_are_carried(library, phrases, higher, lower, move)
   (cut, heading_end) = (before.first + move.to, before.first + heading_size(before))
   (arrival, tail) = (after.first + move.to, heading_size(before) - move.to)
-  weight_splits(index, phrase, source, source + 1, source + move.size)
+  if move.size > 0 {
+    weight_splits(index, phrase, source, source + 1, source + move.size)
+  }
 
   weight_splits(index, phrase, before.first, cut, before.body)
   weight_splits(index, phrase, cut, heading_end, before.body)
@@ -416,7 +422,7 @@ proof fn counts_improve(
   require counts.is_shape_of(library, library.sections[higher], phrases, a)
   require counts.is_shape_of(library, library.sections[lower], phrases, b)
 
-  claim ranking.exact_score(high, a) > ranking.exact_score(low, b)
+  claim ranking.exact_score(high, a) >= ranking.exact_score(low, b) + move.least_gain()
 
   shape_is_no_longer(library, phrases, higher, lower, move, a, b)
   nearness_is_kept(library, phrases, higher, lower, move, high, low)
@@ -424,13 +430,48 @@ proof fn counts_improve(
     weights_move(library, phrases, higher, lower, move, phrases[term])
   }
 
+  ranking.terms_keep_their_worth(high, low, a, b)
   source = library.sections[lower].body + move.from
   prove every term, phrase in phrases {
-    if library.index.has_phrase_at(phrase, source) {
+    if move.size > 0 and library.index.has_phrase_at(phrase, source) {
       ranking.exact_score(high, a) > ranking.exact_score(low, b)
     }
   } by {
     weights_move(library, phrases, higher, lower, move, phrase)
     ranking.heading_outranks_body(high, low, a, b, term)
+  }
+}
+
+proof fn score_improves(
+  library: Library,
+  phrases: [Phrase],
+  higher: Int,
+  lower: Int,
+  move: Move,
+  high_score: Int,
+  low_score: Int,
+) {
+  require is_move(library, phrases, higher, lower, move)
+  require counts.is_score_of(library, higher, phrases, high_score)
+  require counts.is_score_of(library, lower, phrases, low_score)
+
+  claim high_score >= low_score + move.least_gain()
+
+  (after, before) = (library.sections[higher], library.sections[lower])
+  prove every high: List<Tally> {
+    every low: List<Tally> {
+      every a: Shape {
+        every b: Shape {
+          if counts.are_tallies_of(library, after, phrases, high)
+              and counts.is_shape_of(library, after, phrases, a)
+              and counts.are_tallies_of(library, before, phrases, low)
+              and counts.is_shape_of(library, before, phrases, b) {
+            ranking.exact_score(high, a) >= ranking.exact_score(low, b) + move.least_gain()
+          }
+        }
+      }
+    }
+  } by {
+    counts_improve(library, phrases, higher, lower, move, high, low, a, b)
   }
 }

@@ -33,7 +33,7 @@ proof fn share_grows(part: Int, rest: Int, less: Int, more: Int) {
 }
 
 // Nearness is taken out, since it can pass from one term to another.
-proof fn terms_keep_their_worth(higher: [Tally], lower: [Tally], a: Shape, b: Shape) {
+pub proof fn terms_keep_their_worth(higher: [Tally], lower: [Tally], a: Shape, b: Shape) {
   require higher.size == lower.size, a.is_no_longer_than(b)
   require every at, tally in higher { tally.is_no_worse_than(lower[at]) }
 

@@ -102,3 +102,14 @@ proof fn group_is_no_later(library: Library, phrases: [Phrase], higher: Size, lo
 
   claim Int(group_of(library, higher, phrases)) <= Int(group_of(library, lower, phrases))
 }
+
+proof fn fuller_trail_counts_more(library: Library, phrases: [Phrase], higher: Size, lower: Size) {
+  require trail_covers(library, phrases, higher, lower)
+
+  lead = terms_in_trail(library, higher, phrases) - terms_in_trail(library, lower, phrases)
+  claim lead >= 0 and (lead > 0 or trail_covers(library, phrases, lower, higher))
+
+  if phrases.size > 0 {
+    fuller_trail_counts_more(library, phrases[..phrases.size - 1], higher, lower)
+  }
+}
