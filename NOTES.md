@@ -24,7 +24,7 @@ Searching:
 - A phrase may cross punctuation or a wrapped line, but not the end of a heading, a paragraph, a list item, a table's cell or a line of code.
 - In Chinese, Japanese, Thai, Lao, Khmer and Burmese, each character counts as a word.
 - A section runs to the next heading of any level. Text above the first heading is a section too.
-- After rules 3, 4 and 10, rare words, short headings, short sections and words that are near each other rank higher. A trail adds nothing to that score, but a tie goes to the section whose trail has more of the terms, and then stays in the order of the files.
+- After rules 3, 4 and 10, rare words, short headings, short sections and words that are near each other rank higher. A trail adds nothing to that score, and only settles a tie.
 - Only the words that don't match make a heading long.
 - A result opens at its heading if that has some of the query and its trail has any that's left, and otherwise at the 18 words of its body that have the most of it. A term counts there even if the trail has it too.
 - An excerpt comes from the body unless only the heading matches. It shows " · " where two blocks meet, and "…" where it cuts one.

@@ -20,6 +20,8 @@ Case, accents and punctuation are ignored. Try these on the sample:
 | Type | To find the sections that have |
 |-|-|
 | `valve pressure` | both words, anywhere |
+| `boiler relief valve` | all three, counting the headings that they're under |
+| `valve -boiler` | the first word, and that neither have the second nor are under it |
 | `calib` | a word that starts like that |
 | `"main valve"` | exactly those words, next to each other and in that order |
 | `valve -gas -"main valve"` | the first word, but not the second or the phrase |
@@ -39,16 +41,41 @@ Case, accents and punctuation are ignored. Try these on the sample:
 | Tab, Shift-Tab | Next and previous link |
 | Enter or → | Follow the link |
 | ← or Backspace | Go back |
+| o | Show the outline |
 | ↑ ↓ or k j, PgUp PgDn or b Space, Home End or g G | Scroll |
 | Esc or / | Return to the search |
 | q | Quit |
 
-## The order
-Two things are sure, however many words you type and however common they are, for whole words, starts of words and phrases alike:
-1. A section whose heading has everything that you asked for comes before every section whose heading lacks some of it.
-2. If two sections differ only in that a match has moved from the body into the heading, the one with it in the heading comes first. The heading's being longer by that match doesn't count against it. A move that breaks up another match, as taking "main" out of "main valve" does if you asked for both, doesn't leave the section otherwise the same, and it may then rank lower.
+The outline has the page's headings in order, each indented under its trail. It starts on the section that has the focus, if that's in view, and otherwise on the one at the top of the window.
 
-Otherwise the order goes by a score, in which rare words, whole words, short headings, short sections and words that are near each other count for more. These are weighed together, so none of them is sure to win. Ties stay in the order of the files.
+| In the outline | |
+|-|-|
+| ↑ ↓ PgUp PgDn | Choose a heading |
+| Enter | Go to it as a link would, so ← comes back |
+| Esc or o | Return to the page as it was |
+
+## Trails
+A section's trail is the headings that it's under: the nearest earlier heading in its page with a smaller level number, then that one's, and so on. Text above the first heading has none, and a file's name is never part of one.
+
+A section is listed when each word or phrase that you ask for is in its own text or in a heading of its trail, and at least one is in its own text. An exclusion rules it out from either place. A phrase never runs from one heading into another, and the bodies of the sections above never count.
+
+A result's row shows its trail, with the matches marked, or its page's title if it has none:
+
+    Bearings  Plant › Pump › Motor · plant.md
+
+If that's too wide, the outermost headings give way to "…", but never the nearest. The excerpt and the place where it opens come only from the section's own matches.
+
+## The order
+Results come in three groups. The first two open at their headings, and the third at the body's best passage.
+1. The section's own heading has everything that you asked for.
+2. Its own heading has some of it, and its trail has the rest.
+3. All the others.
+
+Two more things are sure, however many words you type and however common they are, for whole words, starts of words and phrases alike:
+- Of two sections with the same heading and body, one whose trail has all the terms that the other's has, and more, comes first.
+- If two sections, trails included, differ only in that a match has moved from the body into the heading, the one with it in the heading comes first. The heading's being longer by that match doesn't count against it. A move that breaks up another match, as taking "main" out of "main valve" does if you asked for both, doesn't leave the section otherwise the same, and it may then rank lower.
+
+Otherwise a group's order goes by a score of each section's own text, in which rare words, whole words, short headings, short sections and words that are near each other count for more. These are weighed together, so none of them is sure to win. A tie goes to the trail with more of the terms, and then stays in the order of the files.
 
 ## Limits
 In Markdown:
@@ -68,27 +95,29 @@ The proofs start from a page's text, once its file has been read as Markdown or 
 
 Proved:
 - **The index.** A page's sections cover all of its text. The index has each section once, with exactly its words, where each is written, and a gap after each block that has any. In a block of plain ASCII, the words are exactly the runs of letters and digits, in lower case. In any other, they're in order and each is written where it's said to be, but where words end and how they lose their accents are only tested.
-- **What's listed.** If the query looks for anything, a section is listed, once, exactly when its text has a match of every wanted phrase and of no excluded one.
-- **Whole-query headings.** The sections whose heading matches every wanted phrase come before all the others. Each of the two groups is in order of score, and then of the files.
-- **A moved match.** Of two listed sections whose words differ only in that a match has moved from the body into the heading, the one with it in the heading comes first, provided that the move breaks up no other match. The match leaves the rest of its block together, or takes the block with it if it was all of it. That such a move in the Markdown gives such words is only tested.
+- **What's listed.** A section is listed, once, exactly when its text and its trail's headings together have a match of every wanted phrase and of no excluded one, and its own text has at least one.
+- **The three groups** are in order. Each is in order of score, then of how many wanted phrases the trail has, and then of the files.
+- **A fuller trail.** Of two listed sections with the same words in their headings and in their bodies, one whose trail matches all the wanted phrases that the other's does, and more, comes first.
+- **A moved match.** Of two listed sections whose words differ only in that a match has moved from the body into the heading, the one with it in the heading comes first, provided that its trail matches every wanted phrase that the other's does, and that the move breaks up no other match. The match leaves the rest of its block together, or takes the block with it if it was all of it. That such a move in the Markdown gives such words is only tested.
 - **The score** is worked out from the section's own matches, each counted once, and from the passage that adds the most of the query to the heading. That it favors rare words, short headings and so on is only tested, and so is the choice among passages that add equally much.
 - **Excerpts.** An excerpt's rows read as one continuous piece of its section, with only " · " and "…" added, and have a whole match of the query as the page writes it. This relies on the terminal library's styling and wrapping keeping the text, which is checked on every call. That the rows fit, that they reach the screen and that the match is marked are only tested.
 - **Corrections.** A suggestion changes only typed words that fit no word of the manuals, and each into a whole word that a page has, as it's written there or in lower case. That one is offered, and that it's the nearest, are only tested.
-- **Opening and hopping.** A result opens its own page, with the focus on a real match in its section. Every match in an open page is in one of the stops for n and p, and each stop starts at a match. Overlapping matches make one stop. After you open a result or hop, the row on which that stop starts is among those scrolled into view, and so is the row on which it ends, unless it's taller than the window. A resize keeps its start in view. Working out those rows, drawing them and the order of the hops are only tested.
+- **Opening and hopping.** A result opens its own page, with the focus on a real match in its section. Every match in an open page is in one of the stops for n and p, and each stop starts at a match. Overlapping matches make one stop. After you open a result or hop, the row on which that stop starts is among those scrolled into view, and so is the row on which it ends, unless it's taller than the window. A resize keeps its start in view. Whether a result opens in its heading or its body, working out those rows, drawing them and the order of the hops are only tested.
+- **The outline** has every heading of the open page, in order, and nothing else. Its indents, where it starts, where Enter goes and that the chosen heading is on the screen are only tested.
 
 The proofs are about calls that return, so they don't rule out a panic.
 
 Enforced as it runs: it can read only the folder that you name, and can't write a file, connect or run a program. Code that would change a file doesn't build.
 
-Only tested: loading the folder, reading Markdown and plain text, reading the query's quotes and minus signs, links, and the keys and screens. That includes a .txt file's keeping every character and word, and a code's being its item's first word.
+Only tested: loading the folder, reading Markdown and plain text, reading the query's quotes and minus signs, links, and the keys and screens. That includes the trail in a result's row, a .txt file's keeping every character and word, and a code's being its item's first word.
 
 ## The code
 | In src/ | |
 |-|-|
 | folder, plain_text, markdown, nesting, inline, pages | Turn files into pages of text, with sections, styles and links |
-| words, index, library | Index their words by position |
+| words, index, library, trails | Index their words by position, and link each section to its trail |
 | query, lookups, search, scoring, ranking, passages, excerpts, corrections | Answer a query |
-| layout, reader, links | Lay out an open page and move around in it |
-| app, view, search_view, page_view, styles, main | Hold the state, draw it and handle keys |
+| layout, reader, links, outline | Lay out an open page and move around in it |
+| app, view, search_view, page_view, outline_view, styles, main | Hold the state, draw it and handle keys |
 | slots, counts, moves | Say what the claims mean by a match, a section's counts and a moved match. None of this runs |
 | proofs/ | The lemmas |
