@@ -97,7 +97,6 @@ pub fn Library.add(edit self, take page: Page) {
   for done, section in page.sections {
     invariant @sections.size == old @sections.size + done
       and @sections[..old @sections.size] == old @sections
-    invariant trails.are_linked(@sections)
     invariant every place in 0..done {
       added = @sections[old @sections.size + place]
       added.page == @pages.size and added.section == page.sections[place]

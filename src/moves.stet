@@ -140,7 +140,6 @@ pub proof fn alike_scores_no_less(
     if library.heading_has_match(before, phrase) { library.heading_has_match(after, phrase) }
   }
 
-  prove is_move(library, phrases, higher, lower, no_move)
   heading_keeps_phrases(library, phrases, higher, lower, no_move)
   score_improves(library, phrases, higher, lower, no_move, high_score, low_score)
 }

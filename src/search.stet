@@ -193,7 +193,11 @@ pub fn run(library: Library, query: Query) -> List<Found> {
     moves.alike_scores_no_less(
       library, query.wanted, higher.section, lower.section, higher.score, lower.score,
     )
+
+    // Neither the score nor the group is against it.
     group_is_no_later(library, query.wanted, higher.section, lower.section)
+
+    // If they both tie, the trail decides.
     fuller_trail_counts_more(library, query.wanted, higher.section, lower.section)
   }
 
@@ -212,13 +216,13 @@ fn unranked(library: Library, query: Query) -> List<Found> {
 
   wanted = query.wanted.map(phrase => look_up(library, phrase))
   excluded = query.excluded.map(phrase => look_up(library, phrase))
-  prove phrases_of(wanted) == query.wanted and phrases_of(excluded) == query.excluded
   var results = List<Found>()
   for number in 0..library.sections.size {
     invariant every found in results {
       found.section < number and found.is_right(library, query.wanted)
     }
 
+    // The sections so far are listed just if they answer the query.
     invariant every earlier in 0..number {
       results.any(found => found.section == earlier) == answers(library, earlier, query)
     }

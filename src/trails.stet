@@ -41,8 +41,6 @@ pub fn parent_of_next(sections: [IndexedSection], page: Size, level: Int?) -> Si
       not would_be_under(sections, page, level, nearer)
     }
 
-    invariant every later in above + 1..sections.size { is_under(sections, later, above) }
-
     above = try sections[above].parent
   }
 

@@ -27,15 +27,4 @@ pub proof fn stay_linked(sections: [IndexedSection], next: IndexedSection) {
   require are_linked(sections),
     is_parent_of_next(sections, next.page, next.section.level, next.parent)
   claim are_linked(sections + [next])
-
-  prove every number in 0..sections.size {
-    every above in 0..number {
-      is_under(sections + [next], number, above) == is_under(sections, number, above)
-    }
-  }
-
-  prove every above in 0..sections.size {
-    is_under(sections + [next], sections.size, above)
-      == would_be_under(sections, next.page, next.section.level, above)
-  }
 }
