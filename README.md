@@ -91,7 +91,7 @@ In a search:
 - Matches that overlap are visited as one, and open at their start.
 
 ## How sure it is
-The proofs start from a page's text, once its file has been read as Markdown or plain text, and from the phrases that the query was read as. A block is a heading, a paragraph, a table's cell or a line of code. A match is some words of one block that are next to each other and fit a phrase in its order.
+The proofs start from a page's text, once its file has been read as Markdown or plain text, and from the phrases that the query was read as. A block is a heading, a paragraph, a table's cell or a line of code. A match is some words of one block that are next to each other and fit a phrase in its order. A heading is in a section's trail if every heading after it, as far as the section's own, is in the same page and has a larger level number. That this is the same trail as described above is only tested.
 
 Proved:
 - **The index.** A page's sections cover all of its text. The index has each section once, with exactly its words, where each is written, and a gap after each block that has any. In a block of plain ASCII, the words are exactly the runs of letters and digits, in lower case. In any other, they're in order and each is written where it's said to be, but where words end and how they lose their accents are only tested.
