@@ -1,7 +1,7 @@
 # Notes
 
 ## Open questions
-None.
+- Should a small word between quotes be skipped? The ticket on small words says "wherever they're typed", but then `"replace the filter"` would find "replace filter" and miss itself, against rule 1. So nothing between quotes is skipped, even if the quote is excluded, isn't closed or has only that word.
 
 ## Rules that must always hold
 1. A phrase that I quote matches only where its words are next to each other and in my order.
@@ -14,6 +14,8 @@ None.
 8. My manuals are never changed, and nothing outside their folder is read.
 9. Every character of a .txt file, apart from a heading's underline and blank space, is on its page in the order written, and every word of it can be found.
 10. A section whose heading has some of my query, and whose trail has the rest, comes after every heading with all of it, and before every other section.
+11. A section is never left out, or ranked lower, because it lacks a word that was skipped.
+12. Every word that was skipped is named under the search box, if there's room.
 
 ## Other rules
 Searching:
@@ -21,6 +23,9 @@ Searching:
 - An exclusion is always exact, and applies to one section and its trail, not to its page. A query that only excludes finds nothing.
 - Only a single leading minus excludes, so `--force` looks for "force". To look for -40, quote it.
 - A quote that isn't closed runs to the end of the query. Curly quotes work too. The mark in `1/2"` means inches, and doesn't open one.
+- A small word is skipped or kept at each place where it's typed. So `the boiler the` names "the" as skipped, and still wants a word that starts with it.
+- A small word may be in any case, but only in plain letters, so `thé` and `à` are looked for. Any kind of space sets one apart.
+- A small word that's kept, as the last thing typed or with spaces around it between quotes, still counts as small. So `what is the` skips nothing.
 - A phrase may cross punctuation or a wrapped line, but not the end of a heading, a paragraph, a list item, a table's cell or a line of code.
 - In Chinese, Japanese, Thai, Lao, Khmer and Burmese, each character counts as a word.
 - A section runs to the next heading of any level. Text above the first heading is a section too.
@@ -28,7 +33,7 @@ Searching:
 - Only the words that don't match make a heading long.
 - A result opens at its heading if that has some of the query and its trail has any that's left, and otherwise at the 18 words of its body that have the most of it. A term counts there even if the trail has it too.
 - An excerpt comes from the body unless only the heading matches. It shows " · " where two blocks meet, and "…" where it cuts one.
-- A correction is offered for each word that no manual has: within one typo from three characters up, and two from six. Numbers aren't corrected.
+- A correction is offered for each word that isn't skipped and that no manual has: within one typo from three characters up, and two from six. Numbers aren't corrected.
 
 Reading:
 - n and p visit the matches in the whole page, including a page that a link led to, and go around at the ends.
