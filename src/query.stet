@@ -12,47 +12,63 @@ pub data Typed { span: Span, pattern: Pattern }
 pub data Query { wanted: List<Phrase> = [], excluded: List<Phrase> = [], typed: List<Typed> = [] }
 
 // Text between spaces, or between quotes. One such as P-200 has several words, and is a phrase.
-type Term { start: Size, is_quoted: Bool = false, is_excluded: Bool = false }
+type Term {
+  start: Size,
+  is_quoted: Bool = false,
+  is_excluded: Bool = false,
+  typed: List<Typed> = [],
+}
 
 pub fn parse(text: Str) -> Query {
-  var query = Query {}, term = Term { start: 0 }, at = 0
+  var query = Query {}
+  for term in split_terms(text) { query.add(term) }
+  query
+}
+
+fn Query.add(edit self, term: Term) {
+  @typed.extend(term.typed)
+  phrase = Phrase.of(term.typed.map(word => word.pattern)) else return
+  if term.is_excluded { @excluded.push_unique(phrase) } else { @wanted.push_unique(phrase) }
+}
+
+fn split_terms(text: Str) -> List<Term> {
+  var terms = List<Term>(), term = Term { start: 0 }, at = 0
   for char in text.chars {
     next = at + char.utf8_size()
     is_inch_mark = char is '"' | '”' and not term.is_quoted and ends_in_number(text[..at])
     is_quote = char is '"' | '“' | '”' | '„' and not is_inch_mark
     if is_quote and not term.is_quoted {
-      query.add(text, term, at)
+      terms.push(term.read_to(text, at))
       term = Term { start: next, is_quoted: true, is_excluded: text[term.start..at] == "-" }
     } else if is_quote or (char.is_space() and not term.is_quoted) {
-      query.add(text, term, at)
+      terms.push(term.read_to(text, at))
       term = Term { start: next }
     }
 
     at = next
   }
 
-  query.add(text, term, text.size)
-  query
+  terms.push(term.read_to(text, text.size))
+  terms
 }
 
-fn Query.add(edit self, text: Str, term: Term, end: Size) {
-  written = text[term.start..end]
-  is_excluded = term.is_excluded or (not term.is_quoted and has_minus(written))
+// Returns the term with its words, now that it's known to stop at `end`.
+fn Term.read_to(self, text: Str, end: Size) -> Term {
+  written = text[@start..end]
+  is_excluded = @is_excluded or (not @is_quoted and has_minus(written))
   found = words.split(written)
-  var patterns = List<Pattern>()
+  var typed = List<Typed>()
   for number, word in found {
-    span = word.span.moved(term.start)
+    span = word.span.moved(@start)
     is_being_typed = span.end == text.size
-    is_stem = not term.is_quoted and number == found.size - 1 and is_long(word)
+    is_stem = not @is_quoted and number == found.size - 1 and is_long(word)
 
     // An exclusion is exact, or its first letter would hide nearly every section.
     pattern = Pattern { key: word.key, is_prefix: not is_excluded and (is_being_typed or is_stem) }
-    patterns.push(pattern)
-    @typed.push(Typed { span, pattern })
+    typed.push(Typed { span, pattern })
   }
 
-  phrase = Phrase.of(patterns) else return
-  if is_excluded { @excluded.push_unique(phrase) } else { @wanted.push_unique(phrase) }
+  Term { ..self, is_excluded, typed }
 }
 
 // Someone who types --force is looking for that option.
