@@ -159,3 +159,14 @@ test "one typo is allowed from three characters up, and two from six" {
     expect (suggest(library, typed, query.parse(typed)) else "") == expected
   }
 }
+
+test "a skipped word draws no correction, and stays as it was typed" {
+  library = library_of(["The hot valve"])
+  for (typed, expected) in [
+    ("how valve", ""),
+    ("HOW,  is valev", "HOW,  is valve"),
+    ("how ", "hot "),
+  ] {
+    expect (suggest(library, typed, query.parse(typed)) else "") == expected
+  }
+}

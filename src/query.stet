@@ -1,6 +1,7 @@
 // Reads what the user has typed so far. Every text is a query, including one that's half written.
 import unicode
 import ./index { Pattern, Phrase }
+import ./small_words
 import ./words { Span, Word }
 
 // A word this long also finds the words that start with it, so that "filter" finds "filters".
@@ -9,7 +10,13 @@ const min_stem_chars = 4
 // One word of the query, and where it was typed.
 pub data Typed { span: Span, pattern: Pattern }
 
-pub data Query { wanted: List<Phrase> = [], excluded: List<Phrase> = [], typed: List<Typed> = [] }
+// `skipped` names the small words that were left out of the other lists, each once, as first typed.
+pub data Query {
+  wanted: List<Phrase> = [],
+  excluded: List<Phrase> = [],
+  typed: List<Typed> = [],
+  skipped: List<Text> = [],
+}
 
 // Text between spaces, or between quotes. One such as P-200 has several words, and is a phrase.
 type Term {
@@ -20,9 +27,37 @@ type Term {
 }
 
 pub fn parse(text: Str) -> Query {
+  terms = split_terms(text)
+  has_subject = terms.any(term => term.wants_more_than_small_words(text))
   var query = Query {}
-  for term in split_terms(text) { query.add(term) }
+  for term in terms {
+    if has_subject and term.word_to_skip(text) is some(word) {
+      query.skip(word)
+    } else {
+      query.add(term)
+    }
+  }
+
   query
+}
+
+fn Term.wants_more_than_small_words(self, text: Str) -> Bool {
+  not @is_excluded and @typed.any(word => not small_words.is_at(text, word.span))
+}
+
+// A quote keeps its small words, or it would match where its words aren't next to each other. The
+// last thing typed is kept too, since it may be the start of a longer word.
+fn Term.word_to_skip(self, text: Str) -> Str? {
+  [word] = @typed else return none
+  if @is_quoted or word.span.end == text.size or not small_words.is_at(text, word.span) {
+    return none
+  }
+
+  text[word.span.start..word.span.end]
+}
+
+fn Query.skip(edit self, word: Str) {
+  if not @skipped.any(earlier => earlier.equals_no_case_ascii(word)) { @skipped.push(word) }
 }
 
 fn Query.add(edit self, term: Term) {
