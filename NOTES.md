@@ -2,6 +2,7 @@
 
 ## Open questions
 - Should a small word between quotes be skipped? The ticket on small words says "wherever they're typed", but then `"replace the filter"` would find "replace filter" and miss itself, against rule 1. So nothing between quotes is skipped, even if the quote is excluded, isn't closed or has only that word.
+- The line in that ticket's case 3 takes 101 columns, and its screen has 100. It's cut like any line that's too wide, and ends in "I, th…". Should it be shorter, or wrap?
 
 ## Rules that must always hold
 1. A phrase that I quote matches only where its words are next to each other and in my order.

@@ -48,13 +48,18 @@ pub fn show(edit app: App, window: Window) {
 }
 
 fn status_runs(app: App) -> List<Run> {
-  corrected = app.suggestion else return [Run { text: summary(app), style: styles.muted }]
+  status = summary(app) + skipped_note(app.query.skipped)
+  corrected = app.suggestion else return [Run { text: status, style: styles.muted }]
   [
     Run { text: "Did you mean ", style: styles.notice },
     Run { text: corrected.trim(), style: styles.strong },
     Run { text: "? Press Tab.", style: styles.notice },
-    Run { text: "  {summary(app)}", style: styles.muted },
+    Run { text: "  {status}", style: styles.muted },
   ]
+}
+
+fn skipped_note(skipped: [Text]) -> Text {
+  if skipped.is_empty() { "" } else { "  (skipped: {skipped.join(", ")})" }
 }
 
 fn summary(app: App) -> Text {
