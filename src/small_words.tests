@@ -101,3 +101,68 @@ test "a line that's too wide is cut" {
   var screen = parts_screen(26)
   expect screen.answer("where is the dial").1 == "1 section  (skipped: wher…"
 }
+
+// What a generated question has between its spaces. `small` is the word that may be skipped, and
+// `is_subject` says whether it wants something that isn't a small word.
+table Piece       | typed: Str         | small: Str | is_subject: Bool {
+  the             | "the"              | "the"      | false
+  loud_the        | "THE,"             | "THE"      | false
+  how             | "How?"             | "How"      | false
+  i               | "i"                | "i"        | false
+  a               | "a."               | "a"        | false
+  of              | "of"               | "of"       | false
+  capital_a       | "A"                | ""         | true
+  pump            | "pump"             | ""         | true
+  seal            | "seal?"            | ""         | true
+  misspelled      | "fitler"           | ""         | true
+  joined          | "the?!"            | ""         | true
+  phrase          | `"open the valve"` | ""         | true
+  excluded        | "-the"             | ""         | false
+  excluded_phrase | `-"is too hot"`    | ""         | false
+  mark            | "?"                | ""         | false
+  space           | ""                 | ""         | false
+}
+
+type Question = List<Piece> where it.size <= 7
+
+// Returns the question with spaces in place of what the ticket skips, and the words to name.
+fn plainly_skipped(question: [Piece]) -> (Text, List<Text>) {
+  var kept = List<Text>(), named = List<Text>()
+  for place, piece in question {
+    if piece.small.is_empty()
+        or (place == question.size - 1 and piece.typed == piece.small)
+        or not question.any(other => other.is_subject) {
+      kept.push(piece.typed)
+      continue
+    }
+
+    kept.push(" ".repeat(piece.typed.size))
+    if named.all(word => word.lower_ascii() != piece.small.lower_ascii()) {
+      named.push(piece.small)
+    }
+  }
+
+  (kept.join(" "), named)
+}
+
+test "a question is answered as if spaces had been typed for its skipped words" (
+  question: Question,
+) {
+  (spaced, named) = plainly_skipped(question)
+  var asked = sample_screen(), plain = sample_screen()
+  asked.app.search_for(question.map(piece => piece.typed).join(" "))
+  plain.app.search_for(spaced)
+  expect asked.app.query.skipped == named and plain.app.query.skipped.is_empty()
+  expect asked.app.query.typed == plain.app.query.typed
+  expect asked.frame().runs()[2..] == plain.frame().runs()[2..]
+  if asked.app.suggestion is none {
+    note = if named.is_empty() { "" } else { "  (skipped: {named.join(", ")})" }
+    expect asked.press("").lines()[1] == "{plain.press("").lines()[1]}{note}"
+  }
+
+  if asked.app.results.is_empty() { return }
+  for key in ["\r", "n", "p"] {
+    _ = (asked.press(key), plain.press(key))
+    expect asked.frame().runs() == plain.frame().runs()
+  }
+}
