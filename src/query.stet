@@ -27,10 +27,48 @@ type Term {
 }
 
 pub fn parse(text: Str) -> Query {
+  spec written = split_terms(text)
+  spec has_a_subject = written.any(term => term.wants_more_than_small_words(text))
+
+  // A skipped word is no part of what's asked for, so no section can suffer for lacking it.
+  claim every phrase in result.wanted {
+    any term in written {
+      not term.is_excluded
+        and term.patterns() == phrase
+        and not (has_a_subject and term.word_to_skip(text) is not none)
+    }
+  }
+
+  // Nothing else goes missing, and what's skipped is named.
+  claim every term in written {
+    if has_a_subject and term.word_to_skip(text) is some(word) {
+      result.names(word)
+    } else {
+      result.has(term)
+    }
+  }
+
+  // A quote is never skipped, and skipping never leaves nothing to look for.
+  claim every term in written {
+    if term.is_quoted { result.has(term) }
+  }
+
+  claim result.skipped.is_empty() or not result.wanted.is_empty()
+
   terms = split_terms(text)
   has_subject = terms.any(term => term.wants_more_than_small_words(text))
   var query = Query {}
-  for term in terms {
+  for done, term in terms {
+    invariant every earlier in terms[..done] {
+      if has_subject and earlier.word_to_skip(text) is some(word) {
+        query.names(word)
+      } else {
+        query.has(earlier)
+      }
+    }
+
+    invariant has_subject or query.skipped.is_empty()
+
     if has_subject and term.word_to_skip(text) is some(word) {
       query.skip(word)
     } else {
@@ -39,6 +77,17 @@ pub fn parse(text: Str) -> Query {
   }
 
   query
+}
+
+spec fn Term.patterns(self) -> [Pattern] { @typed.map(word => word.pattern) }
+
+spec fn Query.has(self, term: Term) -> Bool {
+  phrases = if term.is_excluded { @excluded } else { @wanted }
+  term.typed.is_empty() or any phrase in phrases { phrase == term.patterns() }
+}
+
+spec fn Query.names(self, word: Str) -> Bool {
+  any name in @skipped { name.equals_no_case_ascii(word) }
 }
 
 fn Term.wants_more_than_small_words(self, text: Str) -> Bool {
@@ -57,10 +106,16 @@ fn Term.word_to_skip(self, text: Str) -> Str? {
 }
 
 fn Query.skip(edit self, word: Str) {
+  claim @names(word) and every name in old @skipped { @skipped.has(name) }
+
   if not @skipped.any(earlier => earlier.equals_no_case_ascii(word)) { @skipped.push(word) }
 }
 
 fn Query.add(edit self, term: Term) {
+  claim @has(term)
+  claim every phrase in old @wanted { @wanted.has(phrase) }
+  claim every phrase in old @excluded { @excluded.has(phrase) }
+
   @typed.extend(term.typed)
   phrase = Phrase.of(term.typed.map(word => word.pattern)) else return
   if term.is_excluded { @excluded.push_unique(phrase) } else { @wanted.push_unique(phrase) }

@@ -48,6 +48,12 @@ pub fn show(edit app: App, window: Window) {
 }
 
 fn status_runs(app: App) -> List<Run> {
+  // The line ends with the skipped words, whatever else it says.
+  claim if not app.query.skipped.is_empty() {
+    result.last() is some(last)
+      and last.text.ends_with("  (skipped: {app.query.skipped.join(", ")})")
+  }
+
   status = summary(app) + skipped_note(app.query.skipped)
   corrected = app.suggestion else return [Run { text: status, style: styles.muted }]
   [
