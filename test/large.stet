@@ -56,6 +56,11 @@ fn main() {
     driver.check("/\x1b[B", "11 sections")
   }
 
+  question = "how do I ".repeat(20_000)
+  driver.check(
+    "\x15\x1b[200~{question}check the impeller?\x1b[201~",
+    "1 section  (skipped: how, do, I, the)",
+  )
   driver.check("\x15impeller\r", "\n check the impeller")
   driver.check("/\x15101\r", "match 1 of 50000")
   driver.check("/\x15torqeu wrench", "Did you mean torque wrench?")
