@@ -26,6 +26,7 @@ Case, accents and punctuation are ignored. Try these on the sample:
 | `"main valve"` | exactly those words, next to each other and in that order |
 | `valve -gas -"main valve"` | the first word, but not the second or the phrase |
 | `E-02` | that code, since words joined by punctuation are a phrase |
+| `how do I replace the filter` | "replace" and "filter", since small words are skipped |
 | `presure` | nothing, but it suggests "pressure" |
 
 | In the list | |
@@ -53,6 +54,22 @@ The outline has the page's headings in order, each indented under its trail. It 
 | ↑ ↓ PgUp PgDn | Choose a heading |
 | Enter | Go to it as a link would, so ← comes back |
 | Esc or o | Return to the page as it was |
+
+## Small words
+You can type a question. These words are skipped, in any case:
+
+    a an are do does for how I is my of the to what when where why
+
+A word is small only if it has a space or an end of the query on each side, apart from one `?`, `,` or `.` right after it. So `A-12`, `I/O` and `-the` are read like any others. A capital `A` is never small, since it names things such as pump A.
+
+You get the answer that you would with spaces in a skipped word's place. It draws no correction, and stays in a suggestion as you typed it. The line under the search box names each one:
+
+    1 section  (skipped: how, do, I, the)
+
+A small word is kept:
+- While it's the last thing typed, with nothing after it, since it may be the start of "thermostat".
+- If the query wants nothing but small words.
+- Between quotes, so `"replace the filter"` needs all three words, and `"the"` looks for that one.
 
 ## Trails
 A section's trail is the headings that it's under: the nearest earlier heading in its page with a smaller level number, then that one's, and so on. Text above the first heading has none, and a file's name is never part of one.
@@ -91,10 +108,11 @@ In a search:
 - Matches that overlap are visited as one, and open at their start.
 
 ## How sure it is
-The proofs start from a page's text, once its file has been read as Markdown or plain text, and from the phrases that the query was read as. A block is a heading, a paragraph, a table's cell or a line of code. A match is some words of one block that are next to each other and fit a phrase in its order. A heading is in a section's trail if every heading after it, as far as the section's own, is in the same page and has a larger level number. That this is the same trail as described above is only tested.
+The proofs start from a page's text, once its file has been read as Markdown or plain text, and from the terms that the query was split into, each a word or a phrase. A block is a heading, a paragraph, a table's cell or a line of code. A match is some words of one block that are next to each other and fit a phrase in its order. A heading is in a section's trail if every heading after it, as far as the section's own, is in the same page and has a larger level number. That this is the same trail as described above is only tested.
 
 Proved:
 - **The index.** A page's sections cover all of its text. The index has each section once, with exactly its words, where each is written, and a gap after each block that has any. In a block of plain ASCII, the words are exactly the runs of letters and digits, in lower case. In any other, they're in order and each is written where it's said to be, but where words end and how they lose their accents are only tested.
+- **Skipped words.** Every wanted phrase comes from a term that wasn't skipped, so a skipped word has no part in what's listed or in its order. Every other term is wanted or excluded as it was read. A quote is never skipped, and skipping always leaves something to look for. Each skipped word is in the list that ends the line under the search box. Which words are small, the two other cases in which one is kept, that list's order and spelling, and that the line reaches the screen are only tested.
 - **What's listed.** A section is listed, once, exactly when its text and its trail's headings together have a match of every wanted phrase and of no excluded one, and its own text has at least one.
 - **The three groups** are in order. Each is in order of score, then of how many wanted phrases the trail has, and then of the files.
 - **A fuller trail.** Of two listed sections with the same words in their headings and in their bodies, one whose trail matches all the wanted phrases that the other's does, and more, comes first.
@@ -116,7 +134,7 @@ Only tested: loading the folder, reading Markdown and plain text, reading the qu
 |-|-|
 | folder, plain_text, markdown, nesting, inline, pages | Turn files into pages of text, with sections, styles and links |
 | words, index, library, trails | Index their words by position, and link each section to its trail |
-| query, lookups, search, scoring, ranking, passages, excerpts, corrections | Answer a query |
+| query, small_words, lookups, search, scoring, ranking, passages, excerpts, corrections | Answer a query |
 | layout, reader, links, outline | Lay out an open page and move around in it |
 | app, view, search_view, page_view, outline_view, styles, main | Hold the state, draw it and handle keys |
 | slots, counts, moves | Say what the claims mean by a match, a section's counts and a moved match. None of this runs |
