@@ -112,7 +112,7 @@ The proofs start from a page's text, once its file has been read as Markdown or 
 
 Proved:
 - **The index.** A page's sections cover all of its text. The index has each section once, with exactly its words, where each is written, and a gap after each block that has any. In a block of plain ASCII, the words are exactly the runs of letters and digits, in lower case. In any other, they're in order and each is written where it's said to be, but where words end and how they lose their accents are only tested.
-- **Skipped words.** Every wanted phrase comes from a term that wasn't skipped, so a skipped word has no part in what's listed or in its order. Every other term is wanted or excluded as it was read. A quote is never skipped, and skipping always leaves something to look for. Each skipped word is in the list that ends the line under the search box. Which words are small, the two other cases in which one is kept, that list's order and spelling, and that the line reaches the screen are only tested.
+- **Skipped words.** Every wanted phrase comes from a term that wasn't skipped, so a skipped word has no part in what's listed or in its order. A term that isn't skipped is never lost. A quote is never skipped, and skipping always leaves something to look for. Each skipped word is in the list that ends the line under the search box. Which words are small, the two other cases in which one is kept, that list's order and spelling, and that the line reaches the screen are only tested.
 - **What's listed.** A section is listed, once, exactly when its text and its trail's headings together have a match of every wanted phrase and of no excluded one, and its own text has at least one.
 - **The three groups** are in order. Each is in order of score, then of how many wanted phrases the trail has, and then of the files.
 - **A fuller trail.** Of two listed sections with the same words in their headings and in their bodies, one whose trail matches all the wanted phrases that the other's does, and more, comes first.
