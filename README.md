@@ -108,26 +108,31 @@ In a search:
 - Matches that overlap are visited as one, and open at their start.
 
 ## How sure it is
-The proofs start from a page's text, once its file has been read as Markdown or plain text, and from the terms that the query was split into, each a word or a phrase. A block is a heading, a paragraph, a table's cell or a line of code. A match is some words of one block that are next to each other and fit a phrase in its order. A heading is in a section's trail if every heading after it, as far as the section's own, is in the same page and has a larger level number. That this is the same trail as described above is only tested.
+The proofs start once a file has been read into a page and the query has been split into terms, each a word or a phrase. They stop before anything is drawn, and they don't rule out a panic.
+
+Below, a block is a heading, a paragraph, a table's cell or a line of code. A term matches where its words are next to each other, in its order, in one block.
 
 Proved:
-- **The index.** A page's sections cover all of its text. The index has each section once, with exactly its words, where each is written, and a gap after each block that has any. In a block of plain ASCII, the words are exactly the runs of letters and digits, in lower case. In any other, they're in order and each is written where it's said to be, but where words end and how they lose their accents are only tested.
-- **Skipped words.** Every wanted phrase comes from a term that wasn't skipped, so a skipped word has no part in what's listed or in its order. A term that isn't skipped is never lost. A quote is never skipped, and skipping always leaves something to look for. Each skipped word is in the list that ends the line under the search box. Which words are small, the two other cases in which one is kept, that list's order and spelling, and that the line reaches the screen are only tested.
-- **What's listed.** A section is listed, once, exactly when its text and its trail's headings together have a match of every wanted phrase and of no excluded one, and its own text has at least one.
-- **The three groups** are in order. Each is in order of score, then of how many wanted phrases the trail has, and then of the files.
-- **A fuller trail.** Of two listed sections with the same words in their headings and in their bodies, one whose trail matches all the wanted phrases that the other's does, and more, comes first.
-- **A moved match.** Of two listed sections whose words differ only in that a match has moved from the body into the heading, the one with it in the heading comes first, provided that its trail matches every wanted phrase that the other's does, and that the move breaks up no other match. The match leaves the rest of its block together, or takes the block with it if it was all of it. That such a move in the Markdown gives such words is only tested.
-- **The score** is worked out from the section's own matches, each counted once, and from the passage that adds the most of the query to the heading. That it favors rare words, short headings and so on is only tested, and so is the choice among passages that add equally much.
-- **Excerpts.** An excerpt's rows read as one continuous piece of its section, with only " · " and "…" added, and have a whole match of the query as the page writes it. This relies on the terminal library's styling and wrapping keeping the text, which is checked on every call. That the rows fit, that they reach the screen and that the match is marked are only tested.
-- **Corrections.** A suggestion changes only typed words that fit no word of the manuals, and each into a whole word that a page has, as it's written there or in lower case. That one is offered, and that it's the nearest, are only tested.
-- **Opening and hopping.** A result opens its own page, with the focus on a real match in its section. Every match in an open page is in one of the stops for n and p, and each stop starts at a match. Overlapping matches make one stop. After you open a result or hop, the row on which that stop starts is among those scrolled into view, and so is the row on which it ends, unless it's taller than the window. A resize keeps its start in view. Whether a result opens in its heading or its body, working out those rows, drawing them and the order of the hops are only tested.
-- **The outline** has every heading of the open page, in order, and nothing else. Its indents, where it starts, where Enter goes and that the chosen heading is on the screen are only tested.
-
-The proofs are about calls that return, so they don't rule out a panic.
+- **The index.** All of a page's text is in its sections. The index has each section once, with exactly its words and where each is written. In a block of plain ASCII, the words are the runs of letters and digits, in lower case. In other text, where words end and how they lose their case and accents are only tested.
+- **Skipped words.** A skipped word isn't added to what a section has to have, and every other term is kept. A quote is never skipped, and skipping always leaves something to look for. Each skipped word is in the list that ends the line under the search box. The other rules under "Small words" are only tested, including which words are skipped, and that a skipped word excludes nothing and draws no correction.
+- **What's listed.** A section is listed, once, exactly when it and its trail together match every term that you want and none that you exclude, and it has a match of its own.
+- **The three groups** are in order. Each is in order of score, then of how many of your terms the trail has, and then of the files.
+- **A fuller trail.** Of two listed sections with the same words in their headings and in their bodies, one whose trail has all the terms that the other's has, and more, comes first.
+- **A moved match.** If two listed sections' words differ only in that a match has moved from the body into the heading, the one with it in the heading comes first. Its trail must have every term that the other's has, and the move mustn't break up another match or split a block.
+- **The score** comes from the section's own matches, each counted once, and from the passage that adds the most of the query to the heading. That it favors rare words, short headings and so on is only tested.
+- **Excerpts.** An excerpt is one continuous piece of its section, with only " · " and "…" added, and has a whole match of at least one term. This relies on the terminal library keeping the text as it styles and wraps it, which is checked on every call. That the excerpt fits and that its match is marked are only tested.
+- **Corrections.** A suggestion changes only words that match nothing in the manuals, and each into a whole word that a page has, as it's written there or in lower case. That one is offered, and that it's the nearest, are only tested.
+- **Opening.** A result opens its own page, with the focus on a match in its section. Which match it opens at or takes its excerpt from is only tested, so it isn't proved to be the best passage.
+- **Hopping.** Every match in an open page is in one of the stops for n and p, and each stop starts at a match. Overlapping matches make one stop. Opening or hopping scrolls the whole stop into view, or its start if it's taller than the window. If its start is in view, a resize keeps it so. Working out which rows a stop is on, and that n and p visit every stop in order, are only tested.
+- **The outline** has every heading of the open page, in order, and nothing else. Its indents, where it starts and where Enter goes are only tested.
 
 Enforced as it runs: it can read only the folder that you name, and can't write a file, connect or run a program. Code that would change a file doesn't build.
 
-Only tested: loading the folder, reading Markdown and plain text, reading the query's quotes and minus signs, links, and the keys and screens. That includes the trail in a result's row, a .txt file's keeping every character and word, and a code's being its item's first word.
+Only tested, though the rules above depend on them:
+- Loading the folder, and reading Markdown and plain text. That decides what's a heading and what text is kept, including every character of a .txt file and a list's codes.
+- Reading the query: its quotes, its minus signs, and which words also find longer ones.
+- That the proofs' trail is the one under "Trails". They count a heading if every later one in its page, up to and including the section's own, has a larger level number.
+- Links, keys and what reaches the screen.
 
 ## The code
 | In src/ | |
