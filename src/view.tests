@@ -458,3 +458,41 @@ test "a code is shown and found, though its item has no words" {
   _ = screen.press("101\r")
   expect screen.in_style(styles.focused_match) == ["101"]
 }
+
+// Returns a screen of 100 by 40 on which a page has been opened from the list.
+fn opened_page(source: Str) -> Screen {
+  var screen = Screen.new([source], (100, 40))
+  _ = screen.press("\r")
+  screen
+}
+
+test "a formula keeps its times signs and its powers" {
+  formulas: List<Text> = [
+    "Power = [flow]*[head]*[density]",
+    "Power is V[1]*I*3.",
+    "Length is a[i]**2 + b[i]**2.",
+    "Flow = (p1-p2)**(1/2) + (p3-p4)**(1/2)",
+    "(1+r)**n / ((1+r)**n - 1)",
+    "(a)**-1 + (b)**-1",
+    "(a)**.5 + (b)**.5",
+    `{a}*b*c`,
+    "f()*x*y",
+  ]
+
+  var screen = opened_page(formulas.join("\n\n"))
+  expect screen.page_rows().filter(row => not row.is_empty()) == formulas
+}
+
+test "a formula keeps them inside emphasis, which may still touch a word or a bracket" {
+  (source, shown, bold) = each(
+    ("**Keep below 10**-3 mbar**", "Keep below 10**-3 mbar", "Keep below 10**-3 mbar"),
+    ("*Use a*[b] here*", "Use a*[b] here", ""),
+    ("**P**ump", "Pump", "P"),
+    ("**Torque:**12 Nm", "Torque:12 Nm", "Torque:"),
+    ("(**hot**)", "(hot)", "hot"),
+    ("**Note**[1]", "Note[1]", "Note"),
+  )
+
+  var screen = opened_page(source)
+  expect screen.page_rows() == [shown] and screen.in_style(styles.strong).join("") == bold
+}
