@@ -151,6 +151,9 @@ fn Scanner.read_code(edit self) {
 // A mark inside a word or a formula isn't markup, because max_flow_rate and 2*3*4 have to be shown
 // as written.
 fn Scanner.read_emphasis(edit self) {
+  // Stars right after a closing bracket never start emphasis.
+  claim if old @source.get(old @at - 1) is some(')' | ']' | '}') { @stars.size <= old @stars.size }
+
   is_star = @source[@at] == '*'
   end = if is_star { @source.skip(@at, "*") } else { @source.skip(@at, "_") }
   before = @source.get(@at - 1) else ' '

@@ -86,12 +86,27 @@ table Term | written: Str {
   number   | "30"
   negative | "-1"
   fraction | ".5"
+  both     | "-.5"
   letter   | "a"
   cyrillic | "ширина"
   accented | "e\u{301}"
   sum      | "(a+b)"
+  square   | "[flow]"
+  curly    | `{a}`
+  indexed  | "V[1]"
+  call     | "f()"
   degrees  | "5°"
   inches   | "4\""
+}
+
+table Power | written: Str {
+  absent    | ""
+  squared   | "**2"
+  negative  | "**-3"
+  minus     | "**−3"
+  positive  | "**+3"
+  fraction  | "**.5"
+  both      | "**-.5"
 }
 
 table Emphasis | marks: Str {
@@ -102,16 +117,42 @@ table Emphasis | marks: Str {
   underscore   | "_"
 }
 
-type Formula { first: Term, factors: List<Term>, is_squared: Bool, emphasis: Emphasis }
+type Formula { first: Term, factors: List<Term>, power: Power, emphasis: Emphasis }
 
 fn Formula.shown(self) -> Text {
   product = ([@first] + @factors.first_items(3)).map(term => term.written).join("*")
-  "size {product}{if @is_squared { "**2" } else { "" }}"
+  "size {product}{@power.written}"
 }
 
 test "any formulas read as they're written, in emphasis or beside it" (formulas: List<Formula>) {
   source = formulas.map(each => "{each.emphasis.marks}{each.shown()}{each.emphasis.marks}")
   expect parse(source.join(", "), Map()).text == formulas.map(each => each.shown()).join(", ")
+}
+
+const operand_ends: List<Text> = ["a", "é", "2", ")", "]", "}", " )", "中]", "+}"]
+const after_stars: List<Text> = ["", " ", "n", "3", "-", ".", "(", "[", `{`, "中", ", "]
+
+test "stars that each follow a word, a number or a bracket emphasize nothing" (
+  runs: List<(u8, u8, u8)>,
+) {
+  var source = ""
+  for (before, count, after) in runs {
+    source.add(operand_ends[before % operand_ends.size])
+    source.add("*".repeat(1 + count % 3))
+    source.add(after_stars[after % after_stars.size])
+  }
+
+  expect marked(source) == source
+}
+
+test "square and curly brackets do to stars just what round ones do" (choices: List<u8>) {
+  pieces = ["*", "**", "(", ")", "a", "2", "-", " ", "°", "中"]
+
+  // `](` would make a link.
+  round = choices.map(choice => pieces[choice % pieces.size]).join("").replace(")(", ") (")
+  (opening, closing) = each(("[", "]"), (`{`, "}"))
+  expect parse(round.replace("(", opening).replace(")", closing), Map()).text
+    == parse(round, Map()).text.replace("(", opening).replace(")", closing)
 }
 
 test "emphasis may end inside a word, or touch what isn't one" {
