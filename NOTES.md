@@ -17,6 +17,7 @@
 10. A section whose heading has some of my query, and whose trail has the rest, comes after every heading with all of it, and before every other section.
 11. A section is never left out, or ranked lower, because it lacks a word that was skipped.
 12. Every word that was skipped is named under the search box, if there's room.
+13. Stars right after `)`, `]` or `}` never start emphasis.
 
 ## Other rules
 Searching:
@@ -51,7 +52,8 @@ Reading:
 - A list item needs some text on its marker's line, or the marker is read as ordinary text.
 - Runs of tildes with only spaces between them, as in `~~~ ~~~`, open no fence. A tilde before the first word, as in `~~~ ~/.profile`, doesn't stop one.
 - A fence may be indented as code under a sentence, and then ends where that indent does.
-- A star or an underscore inside a word doesn't start emphasis, and a times sign or a power between two words, numbers or brackets doesn't start or end it, so 2\*3\*4 and (a+b)\*\*2 stay as they are. Emphasis may end inside a word, but with a single star only if it's all letters, as in \*un\*likely.
+- Stars right after a word or a number never start emphasis, and nor does an underscore inside a word. Square and curly brackets count as round ones do.
+- After a word, a number or a closing bracket, two stars don't end emphasis before a number, even one with a sign (`+`, `-` or `−`), a leading point or both. Nor does one star before a word, a number or an opening bracket, unless the emphasis is all letters, as in \*un\*likely.
 - Front matter starts with `---` and a setting, and ends at `---` or `...`. If any line between doesn't look like YAML, all of it is shown.
 - In any file, tab stops are four characters apart, a form feed or a CR by itself is a space, and another control character is shown as ?.
 - A step that repeats a number is counted up from it, and so are later ones until they're ahead of the count, so 1, 2, 2, 3 is shown as 1, 2, 3, 4. A step's number isn't searched, even if it's counted up to 100.

@@ -100,6 +100,7 @@ In Markdown:
 - A line that starts with tildes opens no fence if more tildes follow its words. So `~~~ Hot surface ~~~` is shown, and so is `~~~ sh file=~/a`. But `~~~ Hot surface` is hidden, and turns what follows into code.
 - Front matter that looks like settings is hidden, even `WARNING: hot` between two `---` lines at the top.
 - Stars between Chinese or Japanese characters are emphasis, so `长*宽*高` loses them. `*main valve*s` may show its stars.
+- Inside bold or italics, a power that isn't a number, such as `x**n`, may be taken for the end of the emphasis and lose its stars.
 
 In a search:
 - A number's sign and point are punctuation, so `"-40"` also finds +40, and `3.5` finds "3, 5".

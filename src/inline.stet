@@ -180,13 +180,18 @@ fn Scanner.read_emphasis(edit self) {
 
 fn is_in_name(byte: u8) -> Bool { byte.is_letter() or byte.is_digit() or byte >= 128 }
 
-// The stars run up to `end`. After a term, one is a times sign, and two before a digit are a power.
+// The stars run up to `end`. After a term, one is a times sign, and two before a number are a
+// power. A longer run is part of a formula only before a digit.
 fn Scanner.is_operator(self, end: Size) -> Bool {
-  ends_in_term(@source[..@at]) and (end - @at == 1 or @source.get(end) is some('0'..='9'))
+  ends_in_term(@source[..@at]) and match end - @at {
+    1 => true
+    2 => starts_with_number(@source[end..])
+    else => @source.get(end) is some('0'..='9')
+  }
 }
 
 fn Scanner.can_stars_open(self, end: Size) -> Bool {
-  not ends_in_word(@source[..@at]) and not @is_operator(end)
+  not ends_in_operand(@source[..@at]) and not @is_operator(end)
 }
 
 // Stars that have a term right after them close only in ways that a formula isn't written, as in
@@ -195,8 +200,11 @@ fn Scanner.can_stars_close(self, end: Size) -> Bool {
   opener = @stars.last() else return false
   (next, _) = @source.bytes.decode_char(end) else return true
   role = words.role(next)
-  is_number = @source.bytes[end..] is ['-' | '+' | '.', '0'..='9', ..]
-  if role is :separator and next != '(' and not is_number { return true }
+  is_bracket = next is '(' | '[' | '{'
+  if role is :separator and not is_bracket and not starts_with_number(@source[end..]) {
+    return true
+  }
+
   if end - @at < @tokens[opener].text.size { return false }
   if end - @at > 1 { return not @is_operator(end) }
 
@@ -210,9 +218,20 @@ fn ends_in_word(text: Str) -> Bool {
   rest.next_back() is some(last) and words.role(last) is :letter
 }
 
-// A term is a word or a number, and may have a unit's sign or a bracket after it.
+// An operand is a word, a number or anything in brackets.
+fn ends_in_operand(text: Str) -> Bool {
+  text.bytes.last() is some(')' | ']' | '}') or ends_in_word(text)
+}
+
+// A term is an operand, and may have a unit's sign after it.
 fn ends_in_term(text: Str) -> Bool {
-  ends_in_word(unicode.split_suffix_where(text, char => char is ')' | '°' | '%' | '"' | '\'').0)
+  ends_in_operand(unicode.split_suffix_where(text, char => char is '°' | '%' | '"' | '\'').0)
+}
+
+// A number may have a sign, a leading point or both.
+fn starts_with_number(text: Str) -> Bool {
+  unsigned = text.strip_prefix("-") else text.strip_prefix("+") else text.trim_prefix("−")
+  unsigned.trim_prefix(".").get(0) is some('0'..='9')
 }
 
 fn Scanner.open_bracket(edit self) {

@@ -160,7 +160,7 @@ test "emphasis may end inside a word, or touch what isn't one" {
     ("*un*likely **P**ump", "<un:E>likely <P:S>ump"),
     ("**ls**(1) **Limit:**10 bar", "<ls:S>(1) <Limit::S>10 bar"),
     ("(*10 bar*) \"*10 bar*\"", "(<10 bar:E>) \"<10 bar:E>\""),
-    ("(1)**Hot** ⚠\u{fe0f}**Hot**", "(1)<Hot:S> ⚠\u{fe0f}<Hot:S>"),
+    ("(1)**Hot** ⚠\u{fe0f}**Hot**", "(1)**Hot** ⚠\u{fe0f}<Hot:S>"),
     ("**메인 밸브**를", "<메인 밸브:S>를"),
     ("请*不要，千万*打开**型号**200", "请<不要，千万:E>打开<型号:S>200"),
   ] {
