@@ -496,3 +496,21 @@ test "a formula keeps them inside emphasis, which may still touch a word or a br
   var screen = opened_page(source)
   expect screen.page_rows() == [shown] and screen.in_style(styles.strong).join("") == bold
 }
+
+const rings = """
+  # Pump
+  ## Seal
+  Fit a new "O"-ring.
+  ## Switch
+  Turn it to O.
+  ## Clamp
+  Turn the ring to O.
+  """
+
+test "a hyphen right after a closing quote joins, and one after a space excludes" {
+  var screen = Screen.new([rings], (100, 40))
+  expect screen.listed(each(`"O"-ring`, "“O”-ring", `"O"-"ring"`, `Fit a new "O"-ring.`))
+    == ["Seal"]
+  expect screen.listed(`"O" -ring`) == ["Switch"]
+  expect screen.listed(`turn -"O"-ring`).sorted() == ["Clamp", "Switch"]
+}
