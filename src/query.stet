@@ -55,6 +55,9 @@ pub fn parse(text: Str) -> Query {
 
   claim result.skipped.is_empty() or not result.wanted.is_empty()
 
+  // Nothing is excluded unless there's a minus at the start or after a space.
+  claim result.excluded.is_empty() or has_leading_minus(text)
+
   terms = split_terms(text)
   has_subject = terms.any(term => term.wants_more_than_small_words(text))
   var query = Query {}
@@ -77,6 +80,15 @@ pub fn parse(text: Str) -> Query {
   }
 
   query
+}
+
+spec fn has_leading_minus(text: Str) -> Bool {
+  any at in 0..text.size { text[at] == '-' and (at == 0 or ends_in_space(text[..at])) }
+}
+
+fn ends_in_space(text: Str) -> Bool {
+  var rest = text
+  rest.next_back() is some(last) and last.is_space()
 }
 
 spec fn Term.patterns(self) -> [Pattern] { @typed.map(word => word.pattern) }

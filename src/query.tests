@@ -83,6 +83,53 @@ test "any run of terms means what each does, and a quote is one exact phrase" (
   expect meaning(entries.map(entry => "{entry.typed()} ").join("")) == expected.join(" ")
 }
 
+const query_pieces: List<Text> = [
+  "-",
+  "-",
+  "\"",
+  "\"",
+  "“",
+  "”",
+  "oil",
+  "2",
+  "é",
+  ".",
+  " ",
+  "\u{3000}",
+]
+
+test "no minus excludes but one at the start or after a space" (choices: List<u8>) {
+  var rest = choices.map(choice => query_pieces[choice % query_pieces.size]).join("")
+  for space in [" ", "\u{3000}"] { rest = rest.replace("{space}-", "{space}.-") }
+  expect parse(".{rest}").excluded.is_empty()
+  expect parse("-cap .{rest}").excluded.map(phrase => written(phrase)) == ["cap"]
+}
+
+test "words that are joined by hyphens are one phrase, whichever of them are in quotes" (
+  first: Sample,
+  more: List<(Sample, Form)>,
+  entries: List<Entry>,
+) {
+  minus = each("", "-")
+  var quoted = "{minus}\"{first.name}\"", bare = "{minus}{first.name}", is_exact = true
+  for (word, form) in more.first_items(4) {
+    // A quote that follows a bare word starts a term of its own.
+    if not is_exact and form is not :bare { break }
+    quoted.add(match form {
+      :bare => "-{word.name}"
+      :straight_quotes => "-\"{word.name}\""
+      :curly_quotes => "-“{word.name}”"
+    })
+
+    bare.add("-{word.name}")
+    is_exact = form is not :bare
+  }
+
+  same = if is_exact { "{minus}\"{bare}\"" } else { bare }
+  rest = entries.map(entry => " {entry.typed()}").join("")
+  expect meaning("{quoted}{rest}") == meaning("{same}{rest}")
+}
+
 test "a size in inches changes nothing about the terms after it" (entries: List<Entry>) {
   size = each("2", "1/2", "0.75", "1½", "⅜", "-3/4")
   mark = each("\"", "”")
