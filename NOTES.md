@@ -18,12 +18,14 @@
 11. A section is never left out, or ranked lower, because it lacks a word that was skipped.
 12. Every word that was skipped is named under the search box, if there's room.
 13. Stars right after `)`, `]` or `}` never start emphasis.
+14. Nothing is excluded unless I typed a minus at the query's start or after a space.
 
 ## Other rules
 Searching:
 - An unquoted word of four or more characters also finds longer words that start with it, and so does any word while it's the last thing typed. Whole words count for more.
 - An exclusion is always exact, and applies to one section and its trail, not to its page. A query that only excludes finds nothing.
 - Only a single leading minus excludes, so `--force` looks for "force". To look for -40, quote it.
+- A minus right after a closing quote joins the quote and the word or quote that follows into one phrase, as a run of them does. A last word that isn't in quotes finds longer ones as usual, so `"O"-ring` finds "O-rings".
 - A quote that isn't closed runs to the end of the query. Curly quotes work too. The mark in `1/2"` means inches, and doesn't open one.
 - A small word is skipped or kept at each place where it's typed. So `the boiler the` names "the" as skipped, and still wants a word that starts with it.
 - A small word may be in any case, but only in plain letters, so `thé` and `à` are looked for. Any kind of space sets one apart.

@@ -26,6 +26,7 @@ Case, accents and punctuation are ignored. Try these on the sample:
 | `"main valve"` | exactly those words, next to each other and in that order |
 | `valve -gas -"main valve"` | the first word, but not the second or the phrase |
 | `E-02` | that code, since words joined by punctuation are a phrase |
+| `"main"-valve` | what `main-valve` finds, since a minus excludes only at the start or after a space |
 | `how do I replace the filter` | "replace" and "filter", since small words are skipped |
 | `presure` | nothing, but it suggests "pressure" |
 
@@ -116,6 +117,7 @@ Below, a block is a heading, a paragraph, a table's cell or a line of code. A te
 Proved:
 - **The index.** All of a page's text is in its sections. The index has each section once, with exactly its words and where each is written. In a block of plain ASCII, the words are the runs of letters and digits, in lower case. In other text, where words end and how they lose their case and accents are only tested.
 - **Skipped words.** A skipped word isn't added to what a section has to have, and every other term is kept. A quote is never skipped, and skipping always leaves something to look for. Each skipped word is in the list that ends the line under the search box. The other rules under "Small words" are only tested, including which words are skipped, and that a skipped word excludes nothing and draws no correction.
+- **Exclusions.** A query that has no minus at its start or after a space excludes nothing. If it has one, which words it excludes is only tested.
 - **What's listed.** A section is listed, once, exactly when it and its trail together match every term that you want and none that you exclude, and it has a match of its own.
 - **The three groups** are in order. Each is in order of score, then of how many of your terms the trail has, and then of the files.
 - **A fuller trail.** Of two listed sections with the same words in their headings and in their bodies, one whose trail has all the terms that the other's has, and more, comes first.
@@ -131,7 +133,7 @@ Enforced as it runs: it can read only the folder that you name, and can't write 
 
 Only tested, though the rules above depend on them:
 - Loading the folder, and reading Markdown and plain text. That decides what's a heading and what text is kept, including every character of a .txt file and a list's codes.
-- Reading the query: its quotes, its minus signs, and which words also find longer ones.
+- Reading the query: its quotes, which words a minus excludes or joins, and which words also find longer ones.
 - That the proofs' trail is the one under "Trails". They count a heading if every later one in its page, up to and including the section's own, has a larger level number.
 - Links, keys and what reaches the screen.
 

@@ -18,13 +18,9 @@ pub data Query {
   skipped: List<Text> = [],
 }
 
-// Text between spaces, or between quotes. One such as P-200 has several words, and is a phrase.
-type Term {
-  start: Size,
-  is_quoted: Bool = false,
-  is_excluded: Bool = false,
-  typed: List<Typed> = [],
-}
+// Text between spaces, or between quotes. One such as P-200 or "O"-ring has several words, and is a
+// phrase. It `is_quoted` if any part of it is.
+type Term { is_quoted: Bool = false, is_excluded: Bool = false, typed: List<Typed> = [] }
 
 pub fn parse(text: Str) -> Query {
   spec written = split_terms(text)
@@ -133,44 +129,62 @@ fn Query.add(edit self, term: Term) {
   if term.is_excluded { @excluded.push_unique(phrase) } else { @wanted.push_unique(phrase) }
 }
 
+// The text is read in parts, each of which runs to a quote mark or a space that isn't in quotes.
 fn split_terms(text: Str) -> List<Term> {
-  var terms = List<Term>(), term = Term { start: 0 }, at = 0
+  claim every term in result {
+    if term.is_excluded { has_leading_minus(text) }
+  }
+
+  var terms = List<Term>(), term = Term { is_excluded: has_minus(text) }
+  var start = 0, at = 0, is_in_quotes = false
   for char in text.chars {
+    invariant at + _rest.size == text.size and _rest.bytes == text.bytes[at..]
+    invariant has_leading_minus(text)
+      or (not term.is_excluded and every earlier in terms { not earlier.is_excluded })
+
     next = at + char.utf8_size()
-    is_inch_mark = char is '"' | '”' and not term.is_quoted and ends_in_number(text[..at])
+    is_inch_mark = char is '"' | '”' and not is_in_quotes and ends_in_number(text[..at])
     is_quote = char is '"' | '“' | '”' | '„' and not is_inch_mark
-    if is_quote and not term.is_quoted {
-      terms.push(term.read_to(text, at))
-      term = Term { start: next, is_quoted: true, is_excluded: text[term.start..at] == "-" }
-    } else if is_quote or (char.is_space() and not term.is_quoted) {
-      terms.push(term.read_to(text, at))
-      term = Term { start: next }
+    if is_quote {
+      term.read(text, Span { start, end: at }, is_in_quotes)
+
+      // A quote is one term with a minus that touches it, as in -"main valve" and "O"-ring.
+      is_joined = if is_in_quotes { text.get(next) == '-' } else { is_dashes(text[start..at]) }
+      if not is_joined { terms.push(replace(edit term, Term {})) }
+      (start, is_in_quotes) = (next, not is_in_quotes)
+    } else if char.is_space() and not is_in_quotes {
+      term.read(text, Span { start, end: at }, is_in_quotes)
+      terms.push(replace(edit term, Term { is_excluded: has_minus(text[next..]) }))
+      start = next
     }
 
     at = next
   }
 
-  terms.push(term.read_to(text, text.size))
+  term.read(text, Span { start, end: text.size }, is_in_quotes)
+  terms.push(term)
   terms
 }
 
-// Returns the term with its words, now that it's known to stop at `end`.
-fn Term.read_to(self, text: Str, end: Size) -> Term {
-  written = text[@start..end]
-  is_excluded = @is_excluded or (not @is_quoted and has_minus(written))
-  found = words.split(written)
-  var typed = List<Typed>()
+// Adds the words that were typed at `part`.
+fn Term.read(edit self, text: Str, part: Span, is_in_quotes: Bool) {
+  claim @is_excluded == old @is_excluded
+
+  if is_in_quotes { @is_quoted = true }
+  found = words.split(text[part.start..part.end])
   for number, word in found {
-    span = word.span.moved(@start)
+    span = word.span.moved(part.start)
     is_being_typed = span.end == text.size
-    is_stem = not @is_quoted and number == found.size - 1 and is_long(word)
+    is_stem = not is_in_quotes and number == found.size - 1 and is_long(word)
 
     // An exclusion is exact, or its first letter would hide nearly every section.
-    pattern = Pattern { key: word.key, is_prefix: not is_excluded and (is_being_typed or is_stem) }
-    typed.push(Typed { span, pattern })
+    pattern = Pattern { key: word.key, is_prefix: not @is_excluded and (is_being_typed or is_stem) }
+    @typed.push(Typed { span, pattern })
   }
+}
 
-  Term { ..self, is_excluded, typed }
+fn is_dashes(written: Str) -> Bool {
+  not written.is_empty() and written.bytes.all(byte => byte == '-')
 }
 
 // Someone who types --force is looking for that option.

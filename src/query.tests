@@ -39,6 +39,13 @@ test "other dashes don't exclude" {
   expect meaning(`P-200 --force "-40" - oil`) == "[p 200] [force*] [40] [oil*]"
 }
 
+test "a minus after a quote joins what follows as far as a space, small words and all" {
+  expect meaning(`"main valve"-`) == "[main valve]" and meaning(`"O"- ring`) == "[o] [ring*]"
+  expect meaning(`oil " the "- `) == "[oil] [the]" and meaning(`"O"-the oil `) == "[o the] [oil]"
+  expect meaning(each(`"O"--ring `, `"O"-(ring) `)) == "[o ring*]"
+  expect meaning(`"O"--"ring" --"force"`) == "[o ring] [force]"
+}
+
 test "marks alone and repeats add nothing" {
   expect meaning(`- "" ?! -"`) == "" and meaning("oil oil ") == "[oil]"
 }
