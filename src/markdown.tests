@@ -28,6 +28,10 @@ test "a heading may be underlined" {
   expect kinds(source) == [:heading(1), :prose, :heading(2), :prose, :rule]
 }
 
+test "an underline needs two marks" {
+  expect outline("Motor\n--") == ["Motor: "] and outline("Motor\n-") == [": Motor -"]
+}
+
 test "a # in code or before a word doesn't start a section" {
   expect outline("# Shell\n```sh\n# comment\n\n\trun\n```\n#4 bolts\n\n    # more")
     == ["Shell: # comment||    run|#4 bolts|# more"]

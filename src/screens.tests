@@ -51,3 +51,11 @@ pub fn Screen.page_rows(edit self) -> List<Text> {
   while shown.last() == "" { shown.pop() }
   shown
 }
+
+// Returns the headings in the open page's outline, and closes it again.
+pub fn Screen.outline_rows(edit self) -> List<Text> {
+  _ = @press("o")
+  rows = @page_rows().map(row => "{row.trim_prefix("▌").trim()}")
+  _ = @press("o")
+  rows
+}

@@ -514,3 +514,13 @@ test "a hyphen right after a closing quote joins, and one after a space excludes
   expect screen.listed(`"O" -ring`) == ["Switch"]
   expect screen.listed(`turn -"O"-ring`).sorted() == ["Clamp", "Switch"]
 }
+
+test "an empty bullet doesn't make the item above it a heading" {
+  mark = each("-", "--", "===")
+  items = "- Shut the valve\n- Drain the bowl\n{mark}\n- Fit the gasket"
+  var screen = opened_page("# Pump\n## Service\n{items}\n### Torque\nUse 12 Nm.")
+  expect screen.outline_rows() == ["Pump", "Service", "Torque"]
+  expect screen.page_rows().has("• Drain the bowl {mark}")
+  expect screen.listed("valve gasket") == ["Service"]
+  expect screen.listed(each("service torque", "torque -bowl")) == ["Torque"]
+}
