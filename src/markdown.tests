@@ -235,3 +235,31 @@ test "a backslash in a target stays if no punctuation follows it" {
     == `a\b\é.md`
   expect parse("a.md", "[go]\n\n[go]: a.md\\").links[0].target == "a.md\\"
 }
+
+// What a list item or a quote puts before its first line, and before its other lines.
+table Container | first: Str | rest: Str {
+  quote         | "> "       | "> "
+  bullet        | "- "       | "  "
+  step          | "1. "      | "   "
+}
+
+type Containers = List<Container> where it.size <= 3
+
+fn first_marks(containers: [Container]) -> Text { containers.map(each => each.first).join("") }
+
+fn later_marks(containers: [Container]) -> Text { containers.map(each => each.rest).join("") }
+
+test "a line underlines text just if it has two marks and is in the same item or quote" (
+  containers: Containers,
+) {
+  kept = each(0..=containers.size)
+  marks = each("-", "=").repeat(each(1..5))
+  source = "{first_marks(containers)}Motor\n{later_marks(containers[..kept])}{marks}"
+  if kept == containers.size and marks.size >= 2 {
+    expect outline(source) == ["Motor: "]
+  } else if marks.starts_with("---") {
+    expect kinds(source) == [:prose, :rule]
+  } else {
+    expect outline(source) == [": Motor {marks}"]
+  }
+}
