@@ -52,6 +52,7 @@ Reading:
 - In Markdown, what's understood is headings, paragraphs, lists, quotes, code, tables, rules, emphasis, links and six common entities. A picture shows its description, front matter, links' definitions and the rest of an opening fence's line are hidden, and HTML is shown as written.
 - A forced line break is a space, and keeps its backslash if it has one.
 - A list item needs some text on its marker's line, or the marker is read as ordinary text.
+- In Markdown, an underline needs at least two marks, and has to be inside the same list item or quote as its text. Otherwise it's ordinary text, or a rule if it has three dashes or more.
 - Runs of tildes with only spaces between them, as in `~~~ ~~~`, open no fence. A tilde before the first word, as in `~~~ ~/.profile`, doesn't stop one.
 - A fence may be indented as code under a sentence, and then ends where that indent does.
 - Stars right after a word or a number never start emphasis, and nor does an underscore inside a word. Square and curly brackets count as round ones do.

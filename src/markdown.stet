@@ -6,6 +6,7 @@ import ./pages { Cell, Page, RichText }
 import ./plain_text
 
 const code_indent = 4
+const min_underline = 2
 const address_marks = ascii_set("./#")
 const banner_edge = ascii_set("~ ")
 
@@ -76,13 +77,14 @@ fn Parser.read_line(edit self, text: Str) {
 
   // The later lines of a paragraph may leave out their indent or their quote mark.
   is_carried_on = is_in_paragraph and not line.opens_container() and is_prose(line.content.trim())
-  if not @nesting.continues(line) and not is_carried_on {
+  is_inside = @nesting.continues(line)
+  if not is_inside and not is_carried_on {
     @end_containers(line.kept)
     @nesting.enter(line)
     @is_in_table = false
   }
 
-  @read_content(line.content)
+  @read_content(line.content, is_inside)
 }
 
 fn is_prose(content: Str) -> Bool {
@@ -108,7 +110,8 @@ fn Parser.read_code(edit self, line: Str, fence: Fence) {
   }
 }
 
-fn Parser.read_content(edit self, line: Str) {
+// A line `is_inside` if it has the marks and indents of the items and quotes that were open.
+fn Parser.read_content(edit self, line: Str, is_inside: Bool) {
   content = line.trim_start()
   indent = line.size - content.size
   is_indented = indent >= code_indent
@@ -124,6 +127,7 @@ fn Parser.read_content(edit self, line: Str) {
     @end_paragraph()
     @add_heading(level, title)
   } else if not is_indented
+      and is_inside
       and not @paragraph.is_empty()
       and underline_level(content) is some(level) {
     @add_heading(level, @take_paragraph())
@@ -235,5 +239,6 @@ fn cells(row: Str) -> List<Text> {
 }
 
 fn underline_level(content: Str) -> Int? {
+  if content.size < min_underline { return none }
   if is_run_of(content, '=') { 1 } else if is_run_of(content, '-') { 2 } else { none }
 }
