@@ -524,3 +524,27 @@ test "an empty bullet doesn't make the item above it a heading" {
   expect screen.listed("valve gasket") == ["Service"]
   expect screen.listed(each("service torque", "torque -bowl")) == ["Torque"]
 }
+
+fn reset_page(opening: Str, closing: Str) -> Screen {
+  html = "{opening}\n# ctl stop\n# ctl clear\n{closing}"
+  opened_page(
+    "# Pump\n## Reset\n\n{html}\n\nWait for the green lamp.\n## Bearings\nGrease monthly."
+  )
+}
+
+test "a # line inside <pre> or a comment is shown as written, and isn't a heading" {
+  (opening, closing) = each(("<pre>", "</pre>"), ("<!--", "-->"), (`<PRE class="x">`, "</PRE>"))
+  var screen = reset_page(opening, closing)
+  expect screen.outline_rows() == ["Pump", "Reset", "Bearings"]
+  expect screen.page_rows().filter(row => row.starts_with("▏"))
+    == ["▏ {opening}", "▏ # ctl stop", "▏ # ctl clear", "▏ {closing}"]
+  expect screen.listed(each("reset lamp", `"ctl stop"`)) == ["Reset"]
+  expect screen.listed(`"stop ctl"`).is_empty()
+  expect screen.listed("pump bearings") == ["Bearings"]
+}
+
+test "another tag, or a <pre> that never closes, doesn't keep a # line from being a heading" {
+  (opening, closing) = each(("<pressure>", "</pre>"), ("<pre>", ""))
+  var screen = reset_page(opening, closing)
+  expect screen.outline_rows() == ["Pump", "Reset", "ctl stop", "ctl clear", "Bearings"]
+}
