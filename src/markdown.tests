@@ -263,3 +263,71 @@ test "a line underlines text just if it has two marks and is in the same item or
     expect outline(source) == [": Motor {marks}"]
   }
 }
+
+table Html   | opening: Str         | closing: Str {
+  comment    | "<!--"               | "-->"
+  worded     | "<!--Old </pre> *a*" | "*b*--> # c"
+  pre        | "<pre>"              | "</pre>"
+  attributes | `<PRE class="x">-->` | "  # a</code></Pre >b"
+  wrapped    | "<pre"               | "</pre>"
+}
+
+// Returns each block's kind and text.
+fn blocks_of(source: Str) -> List<(pages.BlockKind, Text)> {
+  page = parse("a.md", source)
+  page.blocks.map(block => (block.kind, "{page.text_at(block.span)}"))
+}
+
+fn as_code(lines: [Text]) -> List<(pages.BlockKind, Text)> {
+  lines.map(line => (pages.BlockKind.code, line))
+}
+
+test "closed HTML is code as written, whatever it holds, and what's around it is unchanged" (
+  html: Html,
+  containers: Containers,
+  inside: List<u8>,
+  after: List<u8>,
+) {
+  before = each("", "Mind it\n", "a|b\n-|-\n", "* Mind it\n", "<pre>\n</pre>\n")
+  later = plain_text.lines_of("# stop\n{any_page(inside)}\n{html.closing}")
+  marked = later.map(line => "{later_marks(containers)}{line}\n").join("")
+  rest = "# Next\n{any_page(after)}"
+  expect blocks_of("{before}{first_marks(containers)}{html.opening}\n{marked}{rest}")
+    == blocks_of(before) + as_code(["{html.opening}"] + later) + blocks_of(rest)
+}
+
+test "HTML runs to its closing line, even if its lines leave the item or quote that it's in" (
+  html: Html,
+  containers: Containers,
+  inside: List<u8>,
+) {
+  later = plain_text.lines_of("# stop\n{any_page(inside)}\n{html.closing}")
+  source = "{first_marks(containers)}{html.opening}\n{later.join("\n")}\n# Next"
+  expect blocks_of(source) == as_code(["{html.opening}"] + later) + [(:heading(1), "Next")]
+}
+
+test "other HTML is read as any text is" (inside: List<u8>) {
+  (opening, closing) = each(
+    ("<!--", "</pre>"),
+    ("<pre>", "--> </pressure> </pre"),
+    ("<!-- a -->", "-->"),
+    ("<pre>a</PRE>", "</pre>"),
+    ("<pressure>", "</pre>"),
+    ("See <pre>", "</pre>"),
+    ("    <!--", "-->"),
+    ("```\n<pre>\n```", "</pre>"),
+  )
+
+  source = "{opening}\n# stop\n{any_page(inside).replace("<", "")}\n{closing}"
+  expect blocks_of(source.replace("<", "‹"))
+    == blocks_of(source).map(((kind, text)) => (kind, text.replace("<", "‹")))
+}
+
+test "HTML may be indented, and under a sentence even as far as code" {
+  expect outline("  <!--\n# a\n-->") == [":   <!--|# a|-->"]
+  expect outline("<div>\n    <pre>\n# a\n    </pre>") == [": <div>|    <pre>|# a|    </pre>"]
+}
+
+test "a line inside HTML defines no link" {
+  expect parse("a.md", "[a]\n\n<!--\n\n[a]: a.md\n-->").links.is_empty()
+}
