@@ -19,6 +19,7 @@
 12. Every word that was skipped is named under the search box, if there's room.
 13. Stars right after `)`, `]` or `}` never start emphasis.
 14. Nothing is excluded unless I typed a minus at the query's start or after a space.
+15. No line inside a closed `<pre>` or comment that starts a line is a heading.
 
 ## Other rules
 Searching:
@@ -50,6 +51,7 @@ Reading:
 - A .txt file keeps its blank lines, except at its top and its end, and a heading has at least one on each side. A line of nothing but spaces, of any kind, is blank.
 - In a .txt file, a heading and its underline may be indented, and the heading is drawn without its indent. The rest of a line that wraps isn't indented. An excerpt shows a line's end and the next line's indent as one space.
 - In Markdown, what's understood is headings, paragraphs, lists, quotes, code, tables, rules, emphasis, links and six common entities. A picture shows its description, front matter, links' definitions and the rest of an opening fence's line are hidden, and HTML is shown as written.
+- A `<pre>` or a comment starts a line if only an indent and the marks of items and quotes come before it, unless that line is code already. It runs to the first line that closes it, even past the end of its item or quote, and then its later lines keep their indents and marks.
 - A forced line break is a space, and keeps its backslash if it has one.
 - A list item needs some text on its marker's line, or the marker is read as ordinary text.
 - In Markdown, an underline needs at least two marks, and has to be inside the same list item or quote as its text. Otherwise it's ordinary text, or a rule if it has three dashes or more.

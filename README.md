@@ -7,7 +7,7 @@ Searches a folder of manuals as you type, with no connection. It ranks their sec
 
 It reads the .md, .markdown and .txt files in the folder and below it, in UTF-8. Two million words take about a second and 120 MB to load, and a key then takes up to about a tenth of a second.
 
-A file must be named .md or .markdown to be read as Markdown. There, a list's number that's written with three digits or more is a code: it's shown as written, never counted up, and searched as its item's first word.
+A file must be named .md or .markdown to be read as Markdown. There, a list's number that's written with three digits or more is a code: it's shown as written, never counted up, and searched as its item's first word. From a line that starts with `<!--` or a `<pre>` tag, in any case and with any attributes, through the later line that closes it, every line is shown as written and searched as code is.
 
 A .txt file is plain text:
 - Each line is shown as it's written, on a row of its own, and wraps if it's too wide.
@@ -99,6 +99,7 @@ Otherwise a group's order goes by a score of each section's own text, in which r
 In Markdown:
 - A line is a link's definition only if its target has a `.`, `/` or `#` in it. So `[F1]: Help` is shown, but `[F1]: Help.` and `[Mode]: on/off` are hidden. `[care]: care` is text and makes no link, and nor does a definition on the line right under any text.
 - A line that starts with tildes opens no fence if more tildes follow its words. So `~~~ Hot surface ~~~` is shown, and so is `~~~ sh file=~/a`. But `~~~ Hot surface` is hidden, and turns what follows into code.
+- A `<pre>` or a comment that closes on its first line, never closes or doesn't start a line is read as Markdown, like all other HTML. So a `#` line inside it is a heading.
 - Front matter that looks like settings is hidden, even `WARNING: hot` between two `---` lines at the top.
 - Stars between Chinese or Japanese characters are emphasis, so `长*宽*高` loses them. `*main valve*s` may show its stars.
 - Inside bold or italics, a power that isn't a number, such as `x**n`, may be taken for the end of the emphasis and lose its stars.
@@ -140,7 +141,7 @@ Only tested, though the rules above depend on them:
 ## The code
 | In src/ | |
 |-|-|
-| folder, plain_text, markdown, nesting, inline, pages | Turn files into pages of text, with sections, styles and links |
+| folder, plain_text, markdown, nesting, html, inline, pages | Turn files into pages of text, with sections, styles and links |
 | words, index, library, trails | Index their words by position, and link each section to its trail |
 | query, small_words, lookups, search, scoring, ranking, passages, excerpts, corrections | Answer a query |
 | layout, reader, links, outline | Lay out an open page and move around in it |

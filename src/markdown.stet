@@ -1,5 +1,6 @@
 // Reads Markdown's blocks, a line at a time. Anything that it doesn't know is kept as prose, so no
 // file is refused and its words can always be found.
+import ./html
 import ./inline
 import ./nesting { Nesting, is_rule }
 import ./pages { Cell, Page, RichText }
@@ -20,6 +21,7 @@ type Parser {
   paragraph: List<Text> = [],
   is_in_table: Bool = false,
   fence: Fence? = none,
+  html: html.Finder = html.Finder.new(),
   nesting: Nesting = Nesting.new(),
   // Whether the next block gets a blank row above it.
   is_spaced: Bool = false,
@@ -36,8 +38,11 @@ pub fn parse(path: Str, source: Str) -> Page {
 }
 
 fn read_all(path: Str, lines: [Text], take references: inline.References) -> Parser {
-  var parser = Parser { page: Page(path), references }
-  for line in lines { parser.read_line(line) }
+  var parser = Parser { page: Page(path), references }, at = 0
+  while at < lines.size {
+    at += 1 + parser.read_line(lines[at], later: lines[at + 1..])
+  }
+
   parser.end_containers(kept: 0)
   parser
 }
@@ -64,10 +69,12 @@ fn front_matter_size(lines: [Text]) -> Size {
 
 fn is_setting(line: Str) -> Bool { line.contains(": ") or line.ends_with(":") }
 
-fn Parser.read_line(edit self, text: Str) {
+// Returns how many of the `later` lines were read along with this one, as HTML that it opens.
+fn Parser.read_line(edit self, text: Str, later: [Text]) -> Size {
   var line = @nesting.strip(text)
   if @fence is some(fence) and @nesting.continues(line) and fence.can_hold(line.content) {
-    return @read_code(line.content, fence)
+    @read_code(line.content, fence)
+    return 0
   }
 
   @fence = none
@@ -75,8 +82,12 @@ fn Parser.read_line(edit self, text: Str) {
   is_in_paragraph = not @paragraph.is_empty()
   @nesting.read_marks(edit line, is_in_paragraph)
 
+  is_under_text = is_in_paragraph and not line.opens_container()
+  is_code = not is_under_text and line.content.skip(0, " ") >= code_indent
+  html_size = if is_code { none } else { @html.lines_to_close(line.content, later) }
+
   // The later lines of a paragraph may leave out their indent or their quote mark.
-  is_carried_on = is_in_paragraph and not line.opens_container() and is_prose(line.content.trim())
+  is_carried_on = is_under_text and html_size is none and is_prose(line.content.trim())
   is_inside = @nesting.continues(line)
   if not is_inside and not is_carried_on {
     @end_containers(line.kept)
@@ -84,7 +95,13 @@ fn Parser.read_line(edit self, text: Str) {
     @is_in_table = false
   }
 
+  if html_size is some(size) {
+    @read_html(line.content, later[..size])
+    return size
+  }
+
   @read_content(line.content, is_inside)
+  0
 }
 
 fn is_prose(content: Str) -> Bool {
@@ -108,6 +125,19 @@ fn Parser.read_code(edit self, line: Str, fence: Fence) {
   } else {
     @add(:code, line[min(indent, fence.indent)..])
   }
+}
+
+// HTML runs to its closing line even if it leaves the item or the quote that it began in. Then
+// nothing is taken off its lines, since an indent or a > may be part of what they say.
+fn Parser.read_html(edit self, first: Str, later: [Text]) {
+  is_inside = later.all(text => @nesting.continues(@nesting.strip(text)))
+  @leave_space()
+  @add(:code, first)
+  for text in later {
+    @add(:code, if is_inside { @nesting.strip(text).content } else { text[..] })
+  }
+
+  (@is_in_table, @is_spaced) = (false, true)
 }
 
 // A line `is_inside` if it has the marks and indents of the items and quotes that were open.

@@ -28,4 +28,9 @@ fn main() {
   }
 
   check_load(["\\``"], 50_000)
+
+  // HTML that never closes, or that closes again and again.
+  for line in ["\n<!--", "\n<pre>", "\n> <!--\n- <PRE a>", "\n<!--\n-->"] {
+    check_load([line], 100_000)
+  }
 }
