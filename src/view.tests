@@ -548,3 +548,33 @@ test "another tag, or a <pre> that never closes, doesn't keep a # line from bein
   var screen = reset_page(opening, closing)
   expect screen.outline_rows() == ["Pump", "Reset", "ctl stop", "ctl clear", "Bearings"]
 }
+
+const relay = """
+  # Relay
+  This is a normally
+  open contact:
+  --| |--
+
+  Wire it so:
+  --|--
+
+  Bolt | Nm
+  --|:-:
+  M6 | 10
+  """
+
+test "a drawing of bars and dashes is shown, and doesn't split the sentence above it" {
+  var screen = opened_page(relay)
+  expect screen.page_rows()[3..] == [
+    "This is a normally open contact: --| |--",
+    "",
+    "Wire it so: --|--",
+    "",
+    "Bolt  Nm",
+    "────  ──",
+    "M6    10",
+  ]
+  expect screen.in_style(styles.strong) == ["Bolt", "Nm"]
+  expect screen.listed(`"normally open"`) == ["Relay"]
+  expect screen.listed(`"m6 10"`).is_empty()
+}
