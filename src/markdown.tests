@@ -331,3 +331,23 @@ test "HTML may be indented, and under a sentence even as far as code" {
 test "a line inside HTML defines no link" {
   expect parse("a.md", "[a]\n\n<!--\n\n[a]: a.md\n-->").links.is_empty()
 }
+
+const divider_cells: List<Text> = ["--", ":-:", " --- ", "--:", " ", ":", ""]
+
+test "a line starts a table just if each cell has a dash and there's a bar above, or it's text" (
+  first: u8,
+  more: List<u8>,
+  containers: Containers,
+) {
+  drawn = ([first] + more.first_items(3)).map(choice => divider_cells[choice % divider_cells.size])
+  divider = each("|{drawn.join("|")}|", "--|{drawn.join("|")}|--")
+  above = each("a | b", "a|", "contact:")
+  marks = later_marks(containers)
+  source = "{first_marks(containers)}An open\n{marks}{above}\n{marks}{divider}"
+  if above.has('|') and drawn.all(cell => cell.has('-')) {
+    expect kinds(source)[..2] == [:prose, :cell(Cell { column: 0, is_header: true })]
+    expect not parse("a.md", source).text.has('-')
+  } else {
+    expect blocks_of(source) == [(:prose, "An open {above} {divider}")]
+  }
+}
