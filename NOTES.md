@@ -55,6 +55,7 @@ Reading:
 - A forced line break is a space, and keeps its backslash if it has one.
 - A list item needs some text on its marker's line, or the marker is read as ordinary text.
 - In Markdown, an underline needs at least two marks, and has to be inside the same list item or quote as its text. Otherwise it's ordinary text, or a rule if it has three dashes or more.
+- A line of bars and dashes starts a table only if each of its cells has a dash and the line above has a bar. Otherwise it's ordinary text.
 - Runs of tildes with only spaces between them, as in `~~~ ~~~`, open no fence. A tilde before the first word, as in `~~~ ~/.profile`, doesn't stop one.
 - A fence may be indented as code under a sentence, and then ends where that indent does.
 - Stars right after a word or a number never start emphasis, and nor does an underscore inside a word. Square and curly brackets count as round ones do.

@@ -161,7 +161,10 @@ fn Parser.read_content(edit self, line: Str, is_inside: Bool) {
       and not @paragraph.is_empty()
       and underline_level(content) is some(level) {
     @add_heading(level, @take_paragraph())
-  } else if is_table_divider(content) and @paragraph.pop() is some(header) {
+  } else if is_table_divider(content)
+      and @paragraph.last() is some(above)
+      and above.has('|')
+      and @paragraph.pop() is some(header) {
     @leave_space()
     @add_cells(header, is_header: true)
   } else if was_in_table and content.has('|') {
@@ -249,7 +252,9 @@ fn definition(content: Str) -> (Text, Text)? {
 
 // Returns whether this is the line under a table's header, such as `|---|:-:|`.
 fn is_table_divider(content: Str) -> Bool {
-  content.has('|') and content.has('-') and content.bytes.all(byte => byte is '|' | '-' | ':' | ' ')
+  content.has('|')
+    and content.bytes.all(byte => byte is '|' | '-' | ':' | ' ')
+    and cells(content).all(cell => cell.has('-'))
 }
 
 // Splits a table's row at each bar that has no backslash before it.
