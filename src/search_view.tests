@@ -85,6 +85,13 @@ test "with no trail, or none that has any text, a row has its page's title" {
   expect screen.press("").lines()[3] == "▌ Seal  Pump · 0.…"
 }
 
+test "a row doesn't put a top section under its page's first heading" {
+  parts = "# Boiler\n## Flue\nSeal it.\n# Pump A\nSeal kit."
+  var screen = Screen.of(library_with("parts.md", parts), (100, 40))
+  expect screen.press("seal").lines().filter(row => row.ends_with(".md"))
+    == ["▌ Flue  Boiler · parts.md", "  Pump A  parts.md"]
+}
+
 test "two sections that are alike are told apart by their trails" {
   venting = "## Venting\nVent the boiler loop.\n"
   var screen = Screen.of(library_with("twins.md", "# Pump\n{venting}# Boiler\n{venting}"), (80, 24))
