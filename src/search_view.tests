@@ -92,6 +92,33 @@ test "a row doesn't put a top section under its page's first heading" {
     == ["▌ Flue  Boiler · parts.md", "  Pump A  parts.md"]
 }
 
+test "a row names the headings that its section is under, and no others" (
+  earlier: List<(u8, Bool)>,
+  level: u8,
+) {
+  // Each heading has a level from 1 to 4, and may have no text.
+  headings = earlier.first_items(6).map(((number, has_text)) => (1 + Int(number % 4), has_text))
+  var source = "", trail = List<Text>(), inner = 1 + Int(level % 4)
+  for place, (depth, has_text) in headings {
+    source.add("{"#".repeat(depth)} {if has_text { "H{place}" } else { "![](a.png)" }}\n")
+  }
+
+  source.add("{"#".repeat(inner)} Seal")
+  for place, (depth, has_text) in reverse headings {
+    if depth < inner and has_text { trail.insert(0, "H{place}") }
+    inner = min(inner, depth)
+  }
+
+  var screen = Screen.new([source], (100, 40))
+  expect screen.press("seal").lines()[3]
+    == if trail.is_empty() { "▌ Seal  0.md" } else { "▌ Seal  {trail.join(" › ")} · 0.md" }
+}
+
+test "a section with no heading of its own goes by its page's title" {
+  var screen = Screen.new(["Seal it.\n# Pump"])
+  expect screen.press("seal").lines()[3] == "▌ Pump  0.md"
+}
+
 test "two sections that are alike are told apart by their trails" {
   venting = "## Venting\nVent the boiler loop.\n"
   var screen = Screen.of(library_with("twins.md", "# Pump\n{venting}# Boiler\n{venting}"), (80, 24))
