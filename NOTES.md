@@ -43,6 +43,7 @@ Searching:
 Reading:
 - n and p visit the matches in the whole page, including a page that a link led to, and go around at the ends.
 - A heading with no text, such as a picture with no description, counts in a trail, but a result's row leaves it out. The outline shows it as "(untitled)".
+- In a result's row, the page's title stands in for a section's own heading if it has none, or one with no text.
 - If the window's top row is blank, the outline starts on the section of the first row that isn't.
 - In the outline, Home and End choose too, q quits, and the page's other keys do nothing. An indent gives way if it would push its heading off a narrow screen.
 - A link can lead only to a loaded page. Its path is relative to its page, or to the top folder if it starts with a slash, and x or x.html finds x.md. A folder such as x/ finds its index.md or README.md, or else x.md. Anchors are named as on GitHub.

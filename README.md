@@ -77,7 +77,7 @@ A section's trail is the headings that it's under: the nearest earlier heading i
 
 A section is listed when each word or phrase that you ask for is in its own text or in a heading of its trail, and at least one is in its own text. An exclusion rules it out from either place. A phrase never runs from one heading into another, and the bodies of the sections above never count.
 
-A result's row shows its trail, with the matches marked, or its page's title if it has none:
+A result's row shows its heading, its trail if it has one, with the matches marked, and its file:
 
     Bearings  Plant › Pump › Motor · plant.md
 

@@ -122,7 +122,7 @@ pub fn title_style(is_selected: Bool) -> tui.Style {
   if is_selected { styles.accent } else { styles.strong }
 }
 
-// The heading, then its trail or else its page's title, and then the file.
+// The heading or else its page's title, then any trail, and then the file.
 fn title_runs(app: App, found: Found, is_selected: Bool, columns: Size) -> List<Run> {
   indexed = app.library.sections[found.section]
   page = app.library.pages[indexed.page]
@@ -133,13 +133,7 @@ fn title_runs(app: App, found: Found, is_selected: Bool, columns: Size) -> List<
 
   trail = trails.of(app.library.sections, found.section)
     .filter_map(above => trail_heading(app, above, columns))
-  if trail.is_empty() {
-    is_title_shown = text.is_empty() or text == page.title()
-    runs.push(
-      muted(if is_title_shown { "  {page.path}" } else { "  {page.title()} · {page.path}" })
-    )
-    return runs
-  }
+  if trail.is_empty() { return runs + [muted("  {page.path}")] }
 
   with_trail(runs + [muted("  ")], trail, muted(" · {page.path}"), columns)
 }

@@ -78,11 +78,11 @@ test "a long heading in a trail is cut at the edge, and marked as far as that" {
     == ["Seal", "main valve", "main va", "Seal"]
 }
 
-test "with no trail, or none that has any text, a row has its page's title" {
+test "with no trail, or none that has any text, a row has only its file" {
   var screen = Screen.new(["# Pump\n{each("# Seal", "# ![](logo.png)\n## Seal")}"])
-  expect screen.press("seal").lines()[3] == "▌ Seal  Pump · 0.md"
-  screen.session.resize((19, 12))
-  expect screen.press("").lines()[3] == "▌ Seal  Pump · 0.…"
+  expect screen.press("seal").lines()[3] == "▌ Seal  0.md"
+  screen.session.resize((12, 12))
+  expect screen.press("").lines()[3] == "▌ Seal  0.…"
 }
 
 test "a row doesn't put a top section under its page's first heading" {
