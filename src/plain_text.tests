@@ -110,6 +110,19 @@ test "tabs, control characters and a byte-order mark are treated as in Markdown"
   expect rows_of("\u{feff}F1\t2 A\r\n\tF2\x1b\rx\n\x0c\nend") == ["F1  2 A", "    F2? x", "", "end"]
 }
 
+test "a file whose lines end in CR alone keeps its headings and its paragraphs" {
+  var screen = screen_with("# Pump\r## Seal\rShut the main\r\rvalve first.\r", (100, 40), "old.md")
+  _ = screen.press("\r")
+  expect screen.outline_rows() == ["Pump", "Seal"]
+  expect screen.listed("main valve") == ["Seal"] and screen.listed(`"main valve"`).is_empty()
+}
+
+test "a CR by itself ends a text file's line, unless the file has an LF" {
+  var screen = screen_with("Pump\r====\rShut it.\r", (100, 40))
+  expect screen.listed("shut") == ["Pump"]
+  expect rows_of("Pump\r====\rShut it.\n") == ["Pump ==== Shut it."]
+}
+
 test "blank lines are kept, and a heading has at least one on each side" {
   expect rows_of("\n~~~\nPump\n~~~\nSeal\n~~~\n\n\na\n\n\n\nb\n\n")
     == ["~~~", "", "Pump", "", "Seal", "", "", "a", "", "", "", "b"]
