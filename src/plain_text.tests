@@ -207,6 +207,20 @@ test "any lines are shown as written, and just the underlined ones are headings"
   expect page.links.is_empty() and page.marks.is_empty()
 }
 
+test "any manual is the same page, whether its lines end in LF, CR LF or CR" (choices: List<u8>) {
+  source = "{each("", "\u{feff}")}{any_page(choices).replace("\r", "")}"
+  extension = each("md", "txt")
+  for number, ending in ["\n", "\r\n", "\r"] {
+    Fs.write_file("help/{number}.{extension}", source.replace("\n", ending))
+  }
+
+  loaded = folder.load("help").library.pages
+  expect loaded.size == 3
+  for page in loaded {
+    expect (page.text, page.blocks) == (loaded[0].text, loaded[0].blocks)
+  }
+}
+
 // Leaves out blank space, and the marks that may be a heading's underline.
 fn ink(text: Str) -> List<Char> {
   text.char_list().filter(char => not char.is_space() and char is not '=' | '-' | '═' | '─')
