@@ -62,7 +62,8 @@ Reading:
 - Stars right after a word or a number never start emphasis, and nor does an underscore inside a word. Square and curly brackets count as round ones do.
 - After a word, a number or a closing bracket, two stars don't end emphasis before a number, even one with a sign (`+`, `-` or `−`), a leading point or both. Nor does one star before a word, a number or an opening bracket, unless the emphasis is all letters, as in \*un\*likely.
 - Front matter starts with `---` and a setting, and ends at `---` or `...`. If any line between doesn't look like YAML, all of it is shown.
-- In any file, tab stops are four characters apart, a form feed or a CR by itself is a space, and another control character is shown as ?.
+- In a file that has no LF, each CR ends a line. In any other, a CR by itself is a space.
+- In any file, tab stops are four characters apart, a form feed is a space, and another control character is shown as ?.
 - A step that repeats a number is counted up from it, and so are later ones until they're ahead of the count, so 1, 2, 2, 3 is shown as 1, 2, 3, 4. A step's number isn't searched, even if it's counted up to 100.
 - A code is the first word of whatever its item starts with, even a heading, a table or another list, but it isn't part of a heading's anchor. On a screen that's too narrow for its margin, it goes on a row above the item.
 

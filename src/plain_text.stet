@@ -28,8 +28,10 @@ pub fn parse(path: Str, source: Str) -> Page {
   page
 }
 
-// Splits a file into lines, each of which is safe to put on one row.
+// Splits a file into lines, each of which is safe to put on one row. In one that has no LF, each CR
+// ends a line.
 pub fn lines_of(source: Str) -> List<Text> {
+  if not source.has('\n') and source.has('\r') { return lines_of(source.replace("\r", "\n")) }
   source.trim_prefix("\u{feff}").lines().map(line => with_plain_spaces(line))
 }
 
