@@ -51,6 +51,11 @@ test "counting a repeated step doesn't give the next one the same number" {
   expect rows_of("1. a\n2. b\n2. c\n3. d", 9) == ["1. a", "2. b", "3. c", "4. d"]
 }
 
+test "a step isn't counted up from a code" {
+  expect rows_of("007. No signal\n7. Shut\n7. Drain", 100)
+    == ["007. No signal", "7. Shut", "8. Drain"]
+}
+
 test "an item hangs from its code, as it does from any marker" {
   expect rows_of("101. Too hot to touch\n\n     Wait.", 14)
     == ["101. Too hot", "     to touch", "", "     Wait."]
