@@ -134,3 +134,15 @@ test "a code is shown as written, whatever numbers come before it" (choices: Lis
     if item.size >= "001. a".size { expect rows[at] == item }
   }
 }
+
+test "the items after a code are numbered as they'd be in a list of their own" (
+  before: List<u8>,
+  after: List<u8>,
+) {
+  numbers = ["1", "2", "7", "99", "001", "007"]
+  earlier = before.first_items(4).map(choice => "{numbers[choice % numbers.size]}. a\n")
+  more = after.first_items(4).map(choice => "\n{numbers[choice % numbers.size]}. a")
+  later = "{each("1", "7", "99")}. a{more.join("")}"
+  rows = rows_of("{earlier.join("")}{each("001", "007", "099", "100")}. a\n{later}", 40)
+  expect rows[earlier.size + 1..] == rows_of(later, 40)
+}
