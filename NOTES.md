@@ -64,7 +64,7 @@ Reading:
 - Front matter starts with `---` and a setting, and ends at `---` or `...`. If any line between doesn't look like YAML, all of it is shown.
 - In a file that has no LF, each CR ends a line. In any other, a CR by itself is a space.
 - In any file, tab stops are four characters apart, a form feed is a space, and another control character is shown as ?.
-- A step that repeats a number is counted up from it, and so are later ones until they're ahead of the count, so 1, 2, 2, 3 is shown as 1, 2, 3, 4. A step's number isn't searched, even if it's counted up to 100.
+- A step that repeats a number is counted up from it, and so are later ones until they're ahead of the count, so 1, 2, 2, 3 is shown as 1, 2, 3, 4. A step is never counted up from a code, so the count starts again after one. A step's number isn't searched, even if it's counted up to 100.
 - A code is the first word of whatever its item starts with, even a heading, a table or another list, but it isn't part of a heading's anchor. On a screen that's too narrow for its margin, it goes on a row above the item.
 
 Loading:

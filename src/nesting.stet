@@ -60,7 +60,7 @@ pub fn Nesting.read_marks(self, edit line: Line, is_in_paragraph: Bool) {
       // A sentence may wrap just before a number that ends it.
       if is_in_paragraph and line.kept == @open.size and step.written != 1 { return }
       if not item.is_code
-          and @open.get(line.kept) is some(:item(Item { step: some(previous), .. }))
+          and @open.get(line.kept) is some(:item(Item { step: some(previous), is_code: false, .. }))
           and previous.written <= step.written <= previous.shown {
         item.step = Step { ..step, shown: previous.shown + 1 }
         item.marker = "{previous.shown + 1}. "
