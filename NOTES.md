@@ -1,9 +1,5 @@
 # Notes
 
-## Open questions
-- Should a small word between quotes be skipped? The ticket on small words says "wherever they're typed", but then `"replace the filter"` would find "replace filter" and miss itself, against rule 1. So nothing between quotes is skipped, even if the quote is excluded, isn't closed or has only that word.
-- The line in that ticket's case 3 takes 101 columns, and its screen has 100. It's cut like any line that's too wide, and ends in "I, th…". Should it be shorter, or wrap?
-
 ## Rules that must always hold
 1. A phrase that I quote matches only where its words are next to each other and in my order.
 2. A section is listed exactly when it and its trail together have everything that I asked for and nothing that I excluded, and it has a match of its own.
@@ -30,6 +26,8 @@ Searching:
 - A quote that isn't closed runs to the end of the query. Curly quotes work too. The mark in `1/2"` means inches, and doesn't open one.
 - A small word is skipped or kept at each place where it's typed. So `the boiler the` names "the" as skipped, and still wants a word that starts with it.
 - A small word may be in any case, but only in plain letters, so `thé` and `à` are looked for. Any kind of space sets one apart.
+- Nothing between quotes is skipped, even if the quote is excluded, isn't closed or has only that word.
+- The line under the search box is cut if it's too wide, even among the skipped words.
 - A small word that's kept, as the last thing typed or with spaces around it between quotes, still counts as small. So `what is the` skips nothing.
 - A phrase may cross punctuation or a wrapped line, but not the end of a heading, a paragraph, a list item, a table's cell or a line of code.
 - In Chinese, Japanese, Thai, Lao, Khmer and Burmese, each character counts as a word.

@@ -101,10 +101,12 @@ In Markdown:
 - A line that starts with tildes opens no fence if more tildes follow its words. So `~~~ Hot surface ~~~` is shown, and so is `~~~ sh file=~/a`. But `~~~ Hot surface` is hidden, and turns what follows into code.
 - A `<pre>` or a comment that closes on its first line, never closes or doesn't start a line is read as Markdown, like all other HTML. So a `#` line inside it is a heading.
 - Front matter that looks like settings is hidden, even `WARNING: hot` between two `---` lines at the top.
+- A leading `>`, `+` or `-` is taken as markup, so `- >= 5 bar` reads "• │ = 5 bar", and `- + terminal` and `- - terminal` both read "• • terminal". Write `\>`, `\+` or `\-` to keep one.
 - Stars between Chinese or Japanese characters are emphasis, so `长*宽*高` loses them. `*main valve*s` may show its stars.
 - Inside bold or italics, a power that isn't a number, such as `x**n`, may be taken for the end of the emphasis and lose its stars.
 
 In a search:
+- An inch mark closes an open quote, so `"1/2" valve"` isn't one phrase, and its last mark opens another quote.
 - A number's sign and point are punctuation, so `"-40"` also finds +40, and `3.5` finds "3, 5".
 - Raised digits and fractions are part of their word. `m2` finds m², but `102` finds 10², `"main valve"` misses "main valve¹", and `1/2` misses ½.
 - A word of under four characters finds longer ones only while it's the last thing typed. That goes for Korean too, as with 펌프 and 펌프를.
