@@ -30,5 +30,7 @@ pub proof fn shown_has(text: [u8], piece: Span, found: Span) {
   (before, within, after) =
     (text[piece.start..found.start], text[found.start..found.end], text[found.end..piece.end])
   block_is_unchanged(within)
+
+  // The piece has the match in its middle, where nothing is changed.
   prove text[piece.start..piece.end] == before + within + after
 }

@@ -87,7 +87,6 @@ pub proof fn spans_are_in_order(library: Library, number: Int, earlier: Int, lat
   indexed = library.sections[number]
   text = library.text_of(indexed)
   Section { heading, span, .. } = indexed.section
-  is_in_step(library, number)
 
   // Each part is in order, and the heading ends where the body starts.
   slots.slots_are_placed(text, heading.start, heading.end)

@@ -59,6 +59,8 @@ proof fn unmatched_are_the_rest(library: Library, number: Int, wanted: [Lookup],
     == section.heading_words() - covered_between(heading, wanted, section.first, last)
 
   phrases = phrases_of(wanted)
+
+  // The code and the claims agree on which of the heading's words are matched.
   prove every position in section.first..last {
     is_covered(heading, wanted, position)
       == counts.is_matched(library.index, phrases, section.first, position)
