@@ -113,11 +113,12 @@ In a search:
 - Matches that overlap are visited as one, and open at their start.
 
 ## How sure it is
-The proofs start once a file has been read into a page and the query has been split into terms, each a word or a phrase. They stop before anything is drawn, and they don't rule out a panic.
+Apart from those on stars and exclusions, the proofs start once a file has been read into a page and the query has been split into terms, each a word or a phrase. They stop before anything is drawn, and they don't rule out a panic.
 
 Below, a block is a heading, a paragraph, a table's cell or a line of code. A term matches where its words are next to each other, in its order, in one block.
 
 Proved:
+- **Stars** right after `)`, `]` or `}` are never noted as the start of emphasis. The other rules for stars, and how emphasis is then drawn, are only tested.
 - **The index.** All of a page's text is in its sections. The index has each section once, with exactly its words and where each is written. In a block of plain ASCII, the words are the runs of letters and digits, in lower case. In other text, where words end and how they lose their case and accents are only tested.
 - **Skipped words.** A skipped word isn't added to what a section has to have, and every other term is kept. A quote is never skipped, and skipping always leaves something to look for. Each skipped word is in the list that ends the line under the search box. The other rules under "Small words" are only tested, including which words are skipped, and that a skipped word excludes nothing and draws no correction.
 - **Exclusions.** A query that has no minus at its start or after a space excludes nothing. If it has one, which words it excludes is only tested.
@@ -135,7 +136,7 @@ Proved:
 Enforced as it runs: it can read only the folder that you name, and can't write a file, connect or run a program. Code that would change a file doesn't build.
 
 Only tested, though the rules above depend on them:
-- Loading the folder, and reading Markdown and plain text. That decides what's a heading and what text is kept, including every character of a .txt file and a list's codes.
+- Loading the folder, and reading Markdown and plain text. That decides what's a heading and what text is kept, including every character of a .txt file, a list's codes and the lines of a `<pre>` or a comment.
 - Reading the query: its quotes, which words a minus excludes or joins, and which words also find longer ones.
 - That the proofs' trail is the one under "Trails". They count a heading if every later one in its page, up to and including the section's own, has a larger level number.
 - Links, keys and what reaches the screen.

@@ -152,7 +152,9 @@ fn Scanner.read_code(edit self) {
 // as written.
 fn Scanner.read_emphasis(edit self) {
   // Stars right after a closing bracket never start emphasis.
-  claim if old @source.get(old @at - 1) is some(')' | ']' | '}') { @stars.size <= old @stars.size }
+  claim if old @source.get(old @at - 1) is some(')' | ']' | '}') {
+    every opener in @stars { (old @stars).has(opener) }
+  }
 
   is_star = @source[@at] == '*'
   end = if is_star { @source.skip(@at, "*") } else { @source.skip(@at, "_") }
