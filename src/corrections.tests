@@ -1,4 +1,4 @@
-import ./helpers { library_of }
+import ./helpers { jumble, library_of }
 import ./search
 
 const manual = "# Pressure\nCalibrate the valve. The valve has a value. Part 4471 is in the Café."
@@ -89,10 +89,6 @@ const syllables: List<Text> = [
   "\n# ",
 ]
 
-fn jumble(choices: [u8]) -> Text {
-  choices.map(choice => syllables[choice % syllables.size]).join("")
-}
-
 fn spellings(text: Str) -> List<Text> {
   words.split(text).map(word => "{text[word.span.start..word.span.end]}")
 }
@@ -103,11 +99,11 @@ test "a suggestion changes only unknown words, and only into the manuals' own" (
   copied: List<u8>,
   slips: List<(u8, u8)>,
 ) {
-  library = library_of([jumble(first), jumble(copied)])
+  library = library_of([jumble(syllables, first), jumble(syllables, copied)])
   var choices = copy copied.first_items(12)
   if choices.is_empty() { return }
   for (at, choice) in slips.first_items(2) { choices[at % choices.size] = choice }
-  typed = jumble(choices).replace("\n", "")
+  typed = jumble(syllables, choices).replace("\n", "")
   suggested = suggest(library, typed, query.parse(typed)) else return
 
   used = library.pages.flat_map(page => spellings(page.text))

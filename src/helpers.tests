@@ -46,6 +46,14 @@ pub fn path_of(library: Library, number: Size) -> Text {
     .join("/")
 }
 
+// Returns the item that a generated number stands for.
+pub fn pick<T>(items: [T], choice: u8) -> read T { items[choice % items.size] }
+
+// Returns a piece for each choice, run together.
+pub fn jumble(pieces: [Text], choices: [u8]) -> Text {
+  choices.map(choice => pick(pieces, choice)).join("")
+}
+
 const fragments: List<Text> = [
   "\n", "\n\n", " ", "    ", "\t", "\r", "\n# ", "\n---\n", "\n===\n", "\n```\n", "é", "滤芯",
   "pump ", "valve ", "oil", "47", "|", "\na|oil\n-|-\n|", "\n- ", "\n1. ", "\n> ", "> ", "[", "![",
@@ -53,6 +61,4 @@ const fragments: List<Text> = [
 ]
 
 // Returns a jumble of markup and words.
-pub fn any_page(choices: [u8]) -> Text {
-  choices.map(choice => fragments[choice % fragments.size]).join("")
-}
+pub fn any_page(choices: [u8]) -> Text { jumble(fragments, choices) }

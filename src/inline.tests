@@ -1,3 +1,5 @@
+import ./helpers { jumble, pick }
+
 // Returns the text, with each marked piece as <text:looks>.
 fn marked(source: Str) -> Text {
   rich = parse(source, Map())
@@ -73,10 +75,10 @@ test "a picture leaves its description, and links don't nest" {
   expect linked("[a [b](b.md)](a.md)") == ["[a b](a.md)", "b -> b.md"]
 }
 
-const alphabet = "*_` \\aé".char_list()
+const alphabet: List<Text> = ["*", "_", "`", " ", "\\", "a", "é"]
 
 test "no letter is lost or added, however the marks fall" (choices: List<u8>) {
-  source = choices.map(choice => "{alphabet[choice % alphabet.size]}").join("")
+  source = jumble(alphabet, choices)
   expect parse(source, Map()).text.count("a") == source.count("a")
   expect marked(source).count("é") == source.count("é")
 }
@@ -137,19 +139,19 @@ test "stars that each follow a word, a number or a bracket emphasize nothing" (
 ) {
   var source = ""
   for (before, count, after) in runs {
-    source.add(operand_ends[before % operand_ends.size])
+    source.add(pick(operand_ends, before))
     source.add("*".repeat(1 + count % 3))
-    source.add(after_stars[after % after_stars.size])
+    source.add(pick(after_stars, after))
   }
 
   expect marked(source) == source
 }
 
 test "square and curly brackets do to stars just what round ones do" (choices: List<u8>) {
-  pieces = ["*", "**", "(", ")", "a", "2", "-", " ", "°", "中"]
+  pieces: List<Text> = ["*", "**", "(", ")", "a", "2", "-", " ", "°", "中"]
 
   // `](` would make a link.
-  round = choices.map(choice => pieces[choice % pieces.size]).join("").replace(")(", ") (")
+  round = jumble(pieces, choices).replace(")(", ") (")
   (opening, closing) = each(("[", "]"), (`{`, "}"))
   expect parse(round.replace("(", opening).replace(")", closing), Map()).text
     == parse(round, Map()).text.replace("(", opening).replace(")", closing)

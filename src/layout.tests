@@ -1,4 +1,4 @@
-import ./helpers { any_page }
+import ./helpers { any_page, pick }
 import ./markdown
 
 fn drawn(page: Page, layout: Layout) -> List<Text> {
@@ -128,7 +128,7 @@ test "steps whose numbers never fall are shown rising, and as written if they ri
 
 test "a code is shown as written, whatever numbers come before it" (choices: List<u8>) {
   numbers = ["1", "2", "99", "001", "002", "099", "100", "0100"]
-  written = choices.map(choice => "{numbers[choice % numbers.size]}. a")
+  written = choices.map(choice => "{pick(numbers, choice)}. a")
   rows = rows_of(written.join("\n"), 40)
   for at, item in written {
     if item.size >= "001. a".size { expect rows[at] == item }
@@ -140,8 +140,8 @@ test "the items after a code are numbered as they'd be in a list of their own" (
   after: List<u8>,
 ) {
   numbers = ["1", "2", "7", "99", "001", "007"]
-  earlier = before.first_items(4).map(choice => "{numbers[choice % numbers.size]}. a\n")
-  more = after.first_items(4).map(choice => "\n{numbers[choice % numbers.size]}. a")
+  earlier = before.first_items(4).map(choice => "{pick(numbers, choice)}. a\n")
+  more = after.first_items(4).map(choice => "\n{pick(numbers, choice)}. a")
   later = "{each("1", "7", "99")}. a{more.join("")}"
   rows = rows_of("{earlier.join("")}{each("001", "007", "099", "100")}. a\n{later}", 40)
   expect rows[earlier.size + 1..] == rows_of(later, 40)

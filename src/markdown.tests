@@ -1,4 +1,4 @@
-import ./helpers { any_page }
+import ./helpers { any_page, jumble, pick }
 import ./words
 
 // Returns each section as "heading: the rest", with | between its blocks.
@@ -157,7 +157,7 @@ test "only a target and one title are ever hidden" (extra: List<u8>) {
 
   // A word before, between or after them makes the whole of it a sentence.
   pieces = ["x", `"x"`, "'x'", "<x>"]
-  more = extra.first_items(3).map(choice => " {pieces[choice % pieces.size]}").join("")
+  more = extra.first_items(3).map(choice => " {pick(pieces, choice)}").join("")
   written = each(
     "{target}{title}{more} valve",
     "{target} valve{more}{title}",
@@ -170,7 +170,7 @@ test "only a target and one title are ever hidden" (extra: List<u8>) {
 
 test "lines that are indented as code leave a page's headings as they were" (choices: List<u8>) {
   marks = ["# root", "===", "---", "```", "- # item", "> # quote", "oil"]
-  indented = choices.map(choice => "    {marks[choice % marks.size]}\n").join("")
+  indented = choices.map(choice => "    {pick(marks, choice)}\n").join("")
   (opening, closing) = each(("", ""), ("Run:\n", ""), ("```\n", "```\n"), ("~~~\n", "~~~\n"))
   page = parse("a.md", "# Pump\n{opening}{indented}{closing}\n# Valve")
   expect page.sections.map(section => page.text_at(section.heading)) == ["Pump", "Valve"]
@@ -188,13 +188,8 @@ test "a definition counts just where it's hidden, and the first one wins" (choic
   expect parse("a.md", "[seal]\n\n[seal]: a.md\n[seal]: b.md").links[0].target == "a.md"
 }
 
-// Returns one to four of `pieces`, run together.
-fn jumble(pieces: [Text], first: u8, more: [u8]) -> Text {
-  ([first] + more.first_items(3)).map(choice => pieces[choice % pieces.size]).join("")
-}
-
 test "a line defines a link just if its target looks like an address" (first: u8, more: List<u8>) {
-  word = jumble(["Help", "10", "é", "-", ":", "%", "?"], first, more)
+  word = jumble(["Help", "10", "é", "-", ":", "%", "?"], [first] + more.first_items(3))
   sign = each("", ".", "/", "#")
   target = each("{sign}{word}", "{word}{sign}", "<{word} {sign}{word}>")
   line = "[a.b/#]: {target}{each("", ` "a.md/#"`)}"
@@ -204,7 +199,7 @@ test "a line defines a link just if its target looks like an address" (first: u8
 }
 
 test "a line between tildes is prose, wherever it is" (first: u8, more: List<u8>) {
-  title = jumble(["Hot", " surface", "~ 90", "滤芯", "!"], first, more)
+  title = jumble(["Hot", " surface", "~ 90", "滤芯", "!"], [first] + more.first_items(3))
   line = "{each("~~~", "~~~~~ ")}{title}{each("~", " ~~~", " ~~ oil")}"
   expect outline("# A\n{each("", "> ", "1. ")}{line}\n# B") == ["A: {line}", "B: "]
   expect outline("# A\n{each("", "- ")}Mind\n{line}\nit\n# B") == ["A: Mind {line} it", "B: "]
@@ -221,7 +216,7 @@ test "tildes still open a fence if no more follow the words" {
 
 test "any target reads back as it was, once its punctuation is escaped" (choices: List<u8>) {
   chars = "ab1é!\"#$%&'()*+,-./:;<=>?@[\\]^_`\{|}~".char_list()
-  name = choices.first_items(8).map(choice => chars[choice % chars.size])
+  name = choices.first_items(8).map(choice => pick(chars, choice))
   escaped = name.map(char => if words.role(char) is :letter { "{char}" } else { "\\{char}" })
   target = "{escaped.join("")}\\.md"
   written = each("{target}", "<{target}>", "{target} \"A \\) title\"")
@@ -339,7 +334,7 @@ test "a line starts a table just if each cell has a dash and there's a bar above
   more: List<u8>,
   containers: Containers,
 ) {
-  drawn = ([first] + more.first_items(3)).map(choice => divider_cells[choice % divider_cells.size])
+  drawn = ([first] + more.first_items(3)).map(choice => pick(divider_cells, choice))
   divider = each("|{drawn.join("|")}|", "--|{drawn.join("|")}|--")
   above = each("a | b", "a|", "contact:")
   marks = later_marks(containers)

@@ -1,13 +1,6 @@
-import ./helpers { any_page, library_with, plant }
+import ./helpers { any_page, library_with, pick, plant }
 import ./plain_text
-import ./screens { Screen }
-
-const up = "\x1b[A"
-const down = "\x1b[B"
-const left = "\x1b[D"
-const page_up = "\x1b[5~"
-const page_down = "\x1b[6~"
-const escape = "\x1b"
+import ./screens { Screen, down, escape, left, page_down, page_up, up }
 
 // Returns the heading that's drawn as chosen after these keys.
 fn Screen.chosen_after(edit self, keys: Str) -> Text {
@@ -107,7 +100,7 @@ test "whatever is pressed or resized, the chosen heading is on the screen" (step
   _ = screen.press("41\ro")
   for step in steps.first_items(20) {
     match step {
-      :press(choice) => _ = screen.press(keys[choice % keys.size])
+      :press(choice) => _ = screen.press(pick(keys, choice))
       :resize(columns, rows) => screen.session.resize((6 + columns % 40, 1 + rows % 20))
     }
 

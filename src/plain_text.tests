@@ -2,7 +2,7 @@
 import system { FakeDisk }
 import unicode
 import ./folder
-import ./helpers { any_page }
+import ./helpers { any_page, pick }
 import ./screens { Screen }
 import ./styles
 import ./words
@@ -165,8 +165,6 @@ type Part =
   | heading(u8, Underline)
   | false_heading(Underline)
   | rule(Underline)
-
-fn pick(lines: [Text], choice: u8) -> Str { lines[choice % lines.size] }
 
 test "any lines are shown as written, and just the underlined ones are headings" (
   parts: List<Part>,

@@ -1,3 +1,5 @@
+import ./helpers { jumble }
+
 fn written(phrase: Phrase) -> Text {
   phrase.map(pattern => "{pattern.key}{if pattern.is_prefix { "*" } else { "" }}").join(" ")
 }
@@ -106,7 +108,7 @@ const query_pieces: List<Text> = [
 ]
 
 test "no minus excludes but one at the start or after a space" (choices: List<u8>) {
-  var rest = choices.map(choice => query_pieces[choice % query_pieces.size]).join("")
+  var rest = jumble(query_pieces, choices)
   for space in [" ", "\u{3000}"] { rest = rest.replace("{space}-", "{space}.-") }
   expect parse(".{rest}").excluded.is_empty()
   expect parse("-cap .{rest}").excluded.map(phrase => written(phrase)) == ["cap"]

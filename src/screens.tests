@@ -6,6 +6,17 @@ import ./helpers { library_of }
 import ./library { Library }
 import ./view
 
+// What a terminal sends for each key that has no character of its own.
+pub const up = "\x1b[A"
+pub const down = "\x1b[B"
+pub const left = "\x1b[D"
+pub const page_up = "\x1b[5~"
+pub const page_down = "\x1b[6~"
+pub const back_tab = "\x1b[Z"
+pub const backspace = "\x7f"
+pub const escape = "\x1b"
+pub const clear_line = "\x15"
+
 pub data Screen { app: App, session: ui.Session }
 
 // The sources are Markdown.
@@ -37,7 +48,7 @@ pub fn Screen.in_style(edit self, style: tui.Style) -> List<Text> {
 // Types `query` afresh, and returns the headings of the sections that it lists.
 pub fn Screen.listed(edit self, query: Str) -> List<Text> {
   @app.close_page()
-  _ = @press("\x15{query}")
+  _ = @press("{clear_line}{query}")
   @app.results.map(found => {
     indexed = @app.library.sections[found.section]
     "{@app.library.pages[indexed.page].text_at(indexed.section.heading)}"

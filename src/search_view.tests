@@ -1,9 +1,7 @@
 import ./helpers { library_with, plant }
 import ./library { Library }
 import ./plain_text
-import ./screens { Screen }
-
-const down = "\x1b[B"
+import ./screens { Screen, down }
 
 fn plant_screen(columns: Int = 80) -> Screen {
   Screen.of(library_with("plant.md", plant), (columns, 24))

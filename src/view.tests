@@ -1,10 +1,9 @@
 import extra/tui
-import ./helpers { any_page }
-import ./screens { Screen }
+import ./helpers { any_page, pick }
+import ./screens {
+  Screen, back_tab, backspace, clear_line, down, escape, left, page_down, page_up, up,
+}
 import ./words
-
-const down = "\x1b[B"
-const escape = "\x1b"
 
 const pump = """
   # Pump
@@ -118,7 +117,7 @@ test "a page from the list opens at its top, and scrolls" {
 test "each key that scrolls up undoes one that scrolls down, and N goes back a match" {
   var screen = Screen.new([long_page])
   top = screen.press("\r")
-  (forward, back) = each((down, "\x1b[A"), ("j", "k"), (" ", "b"), ("\x1b[6~", "\x1b[5~"))
+  (forward, back) = each((down, up), ("j", "k"), (" ", "b"), (page_down, page_up))
   expect screen.press(forward) != top and screen.press(back) == top
   expect screen.press("/stuck gauge\rN").contains("match 1 of 3")
 }
@@ -140,7 +139,7 @@ test "the match stays on the screen through a resize" {
 test "Enter does nothing without a result, and q quits from a page" {
   var screen = Screen.new([pump])
   expect screen.press("zzz\rq").starts_with("Search: zzzq") and not screen.session.has_quit()
-  _ = screen.press("\x15\rq")
+  _ = screen.press("{clear_line}\rq")
   expect screen.session.has_quit()
 }
 
@@ -149,9 +148,6 @@ test "emphasis is drawn as a style, and a phrase is found across it" {
   expect screen.press("\"main valve\"\r").contains(" Never run purge with the main valve shut.")
   expect screen.in_style(styles.strong) == ["Never"] and screen.in_style(styles.code) == ["purge"]
 }
-
-const back_tab = "\x1b[Z"
-const left = "\x1b[D"
 
 const contents = """
   # Contents
@@ -225,7 +221,7 @@ const commands: List<Text> = [
   down,
   left,
   escape,
-  "\x7f",
+  backspace,
 ]
 
 test "whatever is pressed, an opened result or a hop shows its match" (
@@ -237,12 +233,8 @@ test "whatever is pressed, an opened result or a hop shows its match" (
   for action in actions.first_items(30) {
     was_listing = screen.app.reader is none and not screen.app.results.is_empty()
     key = match action {
-      :type_word(choice) => if screen.app.reader is none {
-        typed_words[choice % typed_words.size]
-      } else {
-        "n"
-      }
-      :press(choice) => commands[choice % commands.size]
+      :type_word(choice) => if screen.app.reader is none { pick(typed_words, choice) } else { "n" }
+      :press(choice) => pick(commands, choice)
       :resize(columns, rows) => {
         screen.session.resize((columns % 60, rows % 20))
         ""
@@ -296,7 +288,7 @@ test "each excerpt on the screen is a piece of its section, with a match marked 
   search: u8,
   columns: u8,
 ) {
-  (typed, matched) = searches[search % searches.size]
+  (typed, matched) = pick(searches, search)
   source = "{any_page(before)} pump valve 滤芯 {any_page(after)}"
   var screen = Screen.new([source], (8 + columns % 120, 30))
   _ = screen.press(typed)
