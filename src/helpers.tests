@@ -38,12 +38,7 @@ pub const plant = """
 
 // Returns a section's trail and then its own heading, as in Plant/Pump/Seal.
 pub fn path_of(library: Library, number: Size) -> Text {
-  (trails.of(library.sections, number) + [number])
-    .map(place => {
-      indexed = library.sections[place]
-      "{library.pages[indexed.page].text_at(indexed.section.heading)}"
-    })
-    .join("/")
+  (trails.of(library.sections, number) + [number]).map(place => library.heading_of(place)).join("/")
 }
 
 // Returns the item that a generated number stands for.

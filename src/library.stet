@@ -226,6 +226,14 @@ pub spec fn Library.trail_has_match(self, number: Int, phrase: Phrase) -> Bool {
   }
 }
 
+// Returns the page that a section is in.
+pub fn Library.page_of(self, number: Size) -> read Page { @pages[@sections[number].page] }
+
+// Returns the text of a section's heading, which is empty if it has none.
+pub fn Library.heading_of(self, number: Size) -> Str {
+  @page_of(number).text_at(@sections[number].section.heading)
+}
+
 // Returns the part of a page that holds `count` words, starting with the one at `position`.
 pub fn Library.span_of(self, position: Size, count: Size) -> Span {
   claim if count > 0 { @is_span_of(position, count, result) }

@@ -30,7 +30,7 @@ fn draw(library: Library, edit shown: Outline, columns: Size, rows: Size) {
   // On a very short screen, the frame would leave no room for the chosen heading.
   has_frame = rows > frame_rows
   if has_frame {
-    page = library.pages[library.sections[shown.headings[0]].page]
+    page = library.page_of(shown.headings[0])
     title = Run { text: " Outline", style: styles.accent }
     ui.styled_text([title, Run { text: "  {page.path}", style: styles.muted }], wraps: false)
     ui.separator()
@@ -52,10 +52,9 @@ fn draw(library: Library, edit shown: Outline, columns: Size, rows: Size) {
 }
 
 fn heading_row(library: Library, number: Size, is_chosen: Bool, columns: Size) {
-  indexed = library.sections[number]
   depth = trails.of(library.sections, number).size
   indent = " ".repeat(min(indent_width * depth, max(columns - min_row_width, 0)))
-  text = library.pages[indexed.page].text_at(indexed.section.heading)
+  text = library.heading_of(number)
   heading = if text.is_empty() {
     Run { text: "(untitled)", style: styles.muted }
   } else {

@@ -49,10 +49,7 @@ pub fn Screen.in_style(edit self, style: tui.Style) -> List<Text> {
 pub fn Screen.listed(edit self, query: Str) -> List<Text> {
   @app.close_page()
   _ = @press("{clear_line}{query}")
-  @app.results.map(found => {
-    indexed = @app.library.sections[found.section]
-    "{@app.library.pages[indexed.page].text_at(indexed.section.heading)}"
-  })
+  @app.results.map(found => "{@app.library.heading_of(found.section)}")
 }
 
 // Returns the rows of the open page that are in view, without the column to their left.

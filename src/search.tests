@@ -3,12 +3,7 @@ import ./helpers { library_of, path_of, plant }
 // Returns the headings of the sections that are found.
 fn headings(sources: [Str], typed: Str) -> Text {
   library = library_of(sources)
-  run(library, query.parse(typed))
-    .map(found => {
-      indexed = library.sections[found.section]
-      "{library.pages[indexed.page].text_at(indexed.section.heading)}"
-    })
-    .join(", ")
+  run(library, query.parse(typed)).map(found => library.heading_of(found.section)).join(", ")
 }
 
 const engine = "# A\nmain fuel valve\n# B\nthe main valve\n# C\nvalve main diesel"
@@ -287,9 +282,7 @@ test "headings with the whole query come before all the others" (
   pages.push(page_of("{written(padding, "")}{everything}", "check"))
   library = library_of([pages.join("\n"), page_repeating(common)])
   lacking = run(library, query.parse(typed_for(asks))).map(found => {
-    indexed = library.sections[found.section]
-    heading = library.pages[indexed.page].text_at(indexed.section.heading)
-    not asks.all(ask => heading.contains(ask.whole))
+    not asks.all(ask => library.heading_of(found.section).contains(ask.whole))
   })
 
   expect lacking.is_sorted() and not lacking[0]

@@ -124,11 +124,10 @@ pub fn title_style(is_selected: Bool) -> tui.Style {
 
 // The heading or else its page's title, then any trail, and then the file.
 fn title_runs(app: App, found: Found, is_selected: Bool, columns: Size) -> List<Run> {
-  indexed = app.library.sections[found.section]
-  page = app.library.pages[indexed.page]
+  page = app.library.page_of(found.section)
   style = title_style(is_selected)
-  text = page.text_at(indexed.section.heading)
-  var runs = with_matches(text, indexed.section.heading, style, found)
+  text = app.library.heading_of(found.section)
+  var runs = with_matches(text, app.library.sections[found.section].section.heading, style, found)
   if text.is_empty() { runs.push(Run { text: page.title(), style }) }
 
   trail = trails.of(app.library.sections, found.section)
@@ -141,10 +140,9 @@ fn title_runs(app: App, found: Found, is_selected: Bool, columns: Size) -> List<
 // Returns a heading with its matches marked, or none if it has no text. It may be huge, so what
 // couldn't be seen in a row of `columns` is cut off first.
 fn trail_heading(app: App, number: Size, columns: Size) -> List<Run>? {
-  indexed = app.library.sections[number]
-  heading = indexed.section.heading
+  heading = app.library.sections[number].section.heading
   if heading.start == heading.end { return none }
-  text = tui.truncate(app.library.pages[indexed.page].text_at(heading), columns)
+  text = tui.truncate(app.library.heading_of(number), columns)
   with_marks(
     text,
     heading,
