@@ -1,18 +1,22 @@
+import system { FakeDisk }
+import ./folder
 import ./library { Library }
 import ./markdown
 import ./trails
 
-// The pages are named 0.md, 1.md and so on.
+// The sources are Markdown, and their pages are named 0.md, 1.md and so on.
 pub fn library_of(sources: [Str]) -> Library {
   var library = Library.new()
   for number, source in sources { library.add(markdown.parse("{number}.md", source)) }
   library
 }
 
-pub fn library_with(path: Str, source: Str) -> Library {
-  var library = Library.new()
-  library.add(markdown.parse(path, source))
-  library
+// Loads a folder that has just these files, each a path and its text, as the program does.
+pub fn loaded(files: [(Str, Str)]) -> Library {
+  with Fs, Disk, FileInfo, FileControl = FakeDisk.new() {
+    for (path, source) in files { Fs.write_file("help/{path}", source) }
+    folder.load("help").library
+  }
 }
 
 // A manual that names each machine once, and has two sections called Seal.

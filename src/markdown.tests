@@ -2,7 +2,7 @@ import ./helpers { any_page, jumble, pick }
 import ./words
 
 // Returns each section as "heading: the rest", with | between its blocks.
-fn outline(source: Str) -> List<Text> {
+fn sections_of(source: Str) -> List<Text> {
   page = parse("a.md", source)
   page.sections.map(section => {
     heading = page.text_at(section.heading)
@@ -17,39 +17,39 @@ fn kinds(source: Str) -> List<pages.BlockKind> {
 }
 
 test "a page is split at headings of every level" {
-  expect outline("Intro\n# Pump\nOne\ntwo\n\nThree\n### Filter ###\n## C#\nLast")
+  expect sections_of("Intro\n# Pump\nOne\ntwo\n\nThree\n### Filter ###\n## C#\nLast")
     == [": Intro", "Pump: One two|Three", "Filter: ", "C#: Last"]
-  expect outline("").is_empty()
+  expect sections_of("").is_empty()
 }
 
 test "a heading may be underlined" {
   source = "Pump\n====\nOne\n\nFilter\n---\nTwo\n\n---\n"
-  expect outline(source) == ["Pump: One", "Filter: Two|"]
+  expect sections_of(source) == ["Pump: One", "Filter: Two|"]
   expect kinds(source) == [:heading(1), :prose, :heading(2), :prose, :rule]
 }
 
 test "an underline needs two marks" {
-  expect outline("Motor\n--") == ["Motor: "] and outline("Motor\n-") == [": Motor -"]
+  expect sections_of("Motor\n--") == ["Motor: "] and sections_of("Motor\n-") == [": Motor -"]
 }
 
 test "a # in code or before a word doesn't start a section" {
-  expect outline("# Shell\n```sh\n# comment\n\n\trun\n```\n#4 bolts\n\n    # more")
+  expect sections_of("# Shell\n```sh\n# comment\n\n\trun\n```\n#4 bolts\n\n    # more")
     == ["Shell: # comment||    run|#4 bolts|# more"]
 }
 
 test "a fence is closed only by its own kind of mark" {
-  expect outline("~~~~\n```\n~~~\n~~~~\n# After") == [": ```|~~~", "After: "]
+  expect sections_of("~~~~\n```\n~~~\n~~~~\n# After") == [": ```|~~~", "After: "]
 }
 
 test "a mark that's indented as code doesn't start a section or close a fence" {
-  expect outline("# Purge\nRun as root:\n    # purge --all\nThen bleed it.")
+  expect sections_of("# Purge\nRun as root:\n    # purge --all\nThen bleed it.")
     == ["Purge: Run as root: # purge --all Then bleed it."]
-  expect outline("```\n    ```\n# comment\n```\n# Pump") == [":     ```|# comment", "Pump: "]
+  expect sections_of("```\n    ```\n# comment\n```\n# Pump") == [":     ```|# comment", "Pump: "]
 }
 
 test "front matter, a byte-order mark and CR LF leave no trace" {
-  expect outline("\u{feff}---\r\nslug: x\r\n---\r\n# Pump\r\nOne\r\n") == ["Pump: One"]
-  expect outline("---\nMind this: it's hot\n\n---\n") == [": |Mind this: it's hot|"]
+  expect sections_of("\u{feff}---\r\nslug: x\r\n---\r\n# Pump\r\nOne\r\n") == ["Pump: One"]
+  expect sections_of("---\nMind this: it's hot\n\n---\n") == [": |Mind this: it's hot|"]
 }
 
 test "a definition isn't shown, and may follow its links" {
@@ -104,13 +104,14 @@ test "no word is lost, repeated or moved, whatever markup is around it" (choices
 }
 
 test "front matter doesn't run on to a rule further down" {
-  expect outline("---\ntitle: Pump\n...\n# Pump\nBleed it.\n\n---\nEnd") == ["Pump: Bleed it.||End"]
-  expect outline("---\nWARNING: hot oil\n\n# Pump\nBleed it.\n\n---\nEnd")
+  expect sections_of("---\ntitle: Pump\n...\n# Pump\nBleed it.\n\n---\nEnd")
+    == ["Pump: Bleed it.||End"]
+  expect sections_of("---\nWARNING: hot oil\n\n# Pump\nBleed it.\n\n---\nEnd")
     == [": |WARNING: hot oil", "Pump: Bleed it.||End"]
 }
 
 test "a top that only looks like front matter is kept" {
-  expect outline("---\nWarning: hot oil\nWear gloves") == [": |Warning: hot oil Wear gloves"]
+  expect sections_of("---\nWarning: hot oil\nWear gloves") == [": |Warning: hot oil Wear gloves"]
 }
 
 // Lines of YAML, as site generators' pages have them.
@@ -135,8 +136,8 @@ test "any settings are hidden, and nothing after them is" (
   choices: List<u8>,
 ) {
   body = "\n{any_page(choices)}"
-  expect outline("{top_with(settings)}{if has_dots { "..." } else { "---" }}\n{body}")
-    == outline(body)
+  expect sections_of("{top_with(settings)}{if has_dots { "..." } else { "---" }}\n{body}")
+    == sections_of(body)
 }
 
 test "a top with any line that isn't a setting is shown" (
@@ -177,7 +178,7 @@ test "lines that are indented as code leave a page's headings as they were" (cho
 }
 
 test "a fence may be indented under a sentence" {
-  expect outline("Run:\n    ```\n    # purge\n    ```\n# Pump") == [": Run:|# purge", "Pump: "]
+  expect sections_of("Run:\n    ```\n    # purge\n    ```\n# Pump") == [": Run:|# purge", "Pump: "]
 }
 
 test "a definition counts just where it's hidden, and the first one wins" (choices: List<u8>) {
@@ -201,17 +202,17 @@ test "a line defines a link just if its target looks like an address" (first: u8
 test "a line between tildes is prose, wherever it is" (first: u8, more: List<u8>) {
   title = jumble(["Hot", " surface", "~ 90", "滤芯", "!"], [first] + more.first_items(3))
   line = "{each("~~~", "~~~~~ ")}{title}{each("~", " ~~~", " ~~ oil")}"
-  expect outline("# A\n{each("", "> ", "1. ")}{line}\n# B") == ["A: {line}", "B: "]
-  expect outline("# A\n{each("", "- ")}Mind\n{line}\nit\n# B") == ["A: Mind {line} it", "B: "]
+  expect sections_of("# A\n{each("", "> ", "1. ")}{line}\n# B") == ["A: {line}", "B: "]
+  expect sections_of("# A\n{each("", "- ")}Mind\n{line}\nit\n# B") == ["A: Mind {line} it", "B: "]
 }
 
 test "runs of tildes with no words between them are prose too" {
-  expect outline("~~~ ~~~ ~~~\n# B") == [": ~~~ ~~~ ~~~", "B: "]
+  expect sections_of("~~~ ~~~ ~~~\n# B") == [": ~~~ ~~~ ~~~", "B: "]
 }
 
 test "tildes still open a fence if no more follow the words" {
   opening = each("~~~", "~~~ sh", "~~~sh title=a", "~~~ ~/.profile")
-  expect outline("{opening}\n# a\n~~~ b ~~~\n~~~\n# B") == [": # a|~~~ b ~~~", "B: "]
+  expect sections_of("{opening}\n# a\n~~~ b ~~~\n~~~\n# B") == [": # a|~~~ b ~~~", "B: "]
 }
 
 test "any target reads back as it was, once its punctuation is escaped" (choices: List<u8>) {
@@ -251,11 +252,11 @@ test "a line underlines text just if it has two marks and is in the same item or
   marks = each("-", "=").repeat(each(1..5))
   source = "{first_marks(containers)}Motor\n{later_marks(containers[..kept])}{marks}"
   if kept == containers.size and marks.size >= 2 {
-    expect outline(source) == ["Motor: "]
+    expect sections_of(source) == ["Motor: "]
   } else if marks.starts_with("---") {
     expect kinds(source) == [:prose, :rule]
   } else {
-    expect outline(source) == [": Motor {marks}"]
+    expect sections_of(source) == [": Motor {marks}"]
   }
 }
 
@@ -319,8 +320,8 @@ test "other HTML is read as any text is" (inside: List<u8>) {
 }
 
 test "HTML may be indented, and under a sentence even as far as code" {
-  expect outline("  <!--\n# a\n-->") == [":   <!--|# a|-->"]
-  expect outline("<div>\n    <pre>\n# a\n    </pre>") == [": <div>|    <pre>|# a|    </pre>"]
+  expect sections_of("  <!--\n# a\n-->") == [":   <!--|# a|-->"]
+  expect sections_of("<div>\n    <pre>\n# a\n    </pre>") == [": <div>|    <pre>|# a|    </pre>"]
 }
 
 test "a line inside HTML defines no link" {

@@ -1,17 +1,15 @@
-import ./helpers { any_page, library_with, pick, plant }
-import ./plain_text
-import ./screens { Screen, down, escape, left, page_down, page_up, up }
+import ./helpers { any_page, pick, plant }
+import ./screens { Screen, down, escape, left, page_down, page_up, text_of, up }
 
 // Returns the heading that's drawn as chosen after these keys.
 fn Screen.chosen_after(edit self, keys: Str) -> Text {
-  shown = @press(keys)
-  rows = shown.lines()
-  row = rows.first_where(each => each.starts_with("▌")) else panic("the choice is on the screen")
-  row.trim_prefix("▌").trim_suffix("│").trim_suffix("┃").trim_suffix("█").trim()
+  _ = @press(keys)
+  [row] = @chosen_rows() else panic("the choice is on the screen")
+  text_of(row).trim()
 }
 
 test "the outline has each heading, indented by its trail, and closes without a trace" {
-  var screen = Screen.of(library_with("plant.md", plant), (80, 24))
+  var screen = Screen.of_files([("plant.md", plant)], (80, 24))
   opened = screen.press("pump grease\r")
   expect opened.contains("o outline")
   expect screen.press("o").lines()[2..13] == [
@@ -32,7 +30,7 @@ test "the outline has each heading, indented by its trail, and closes without a 
 }
 
 test "Enter goes to that very heading, and Left comes back" {
-  var screen = Screen.of(library_with("plant.md", plant), (80, 24))
+  var screen = Screen.of_files([("plant.md", plant)], (80, 24))
   listed = screen.press("pump grease")
   opened = screen.press("\r")
   _ = screen.press("o{down}{down}\r")
@@ -41,9 +39,8 @@ test "Enter goes to that very heading, and Left comes back" {
 }
 
 test "a page with no headings says so, and shows no outline" {
-  var manuals = library_with("plant.md", plant)
-  manuals.add(plain_text.parse("loose.txt", each("Spare belt", "")))
-  var screen = Screen.of(manuals, (80, 24))
+  var screen =
+    Screen.of_files([("plant.md", plant), ("spares.txt", each("Spare belt", ""))], (80, 24))
   _ = screen.press("{down}\r")
   rows = screen.page_rows()
   expect screen.press("o").ends_with("This page has no headings.") and screen.page_rows() == rows

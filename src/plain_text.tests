@@ -1,23 +1,17 @@
 // These tests load a file as the program does, and read it back from the screen.
-import system { FakeDisk }
 import unicode
-import ./folder
-import ./helpers { any_page, pick }
+import ./helpers { any_page, loaded, pick }
 import ./screens { Screen }
 import ./styles
 import ./words
 
-with Fs, Disk, FileInfo, FileControl = FakeDisk.new()
-
-fn screen_with(source: Str, size: (Int, Int) = (80, 40), name: Str = "a.txt") -> Screen {
-  Fs.write_file("help/{name}", source)
-  Screen.of(folder.load("help").library, size)
+fn screen_with(source: Str, size: (Int, Int) = (80, 40)) -> Screen {
+  Screen.of_files([("a.txt", source)], size)
 }
 
 // Returns the rows of the page that's opened from the list.
 fn rows_of(source: Str, size: (Int, Int) = (80, 40)) -> List<Text> {
-  var screen = screen_with(source, size)
-  _ = screen.press("\r")
+  var screen = screen_with(source, size).opened()
   screen.page_rows()
 }
 
@@ -45,7 +39,7 @@ const notes = """
   """
 
 test "a text file is shown as written, apart from its headings' underlines" {
-  var screen = screen_with(notes, name: each("notes.txt", "NOTES.TXT"))
+  var screen = Screen.of_files([(each("notes.txt", "NOTES.TXT"), notes)], (80, 40))
   opened = screen.press("\r")
   expect screen.page_rows() == [
     "Service notes",
@@ -111,8 +105,8 @@ test "tabs, control characters and a byte-order mark are treated as in Markdown"
 }
 
 test "a file whose lines end in CR alone keeps its headings and its paragraphs" {
-  var screen = screen_with("# Pump\r## Seal\rShut the main\r\rvalve first.\r", (100, 40), "old.md")
-  _ = screen.press("\r")
+  source = "# Pump\r## Seal\rShut the main\r\rvalve first.\r"
+  var screen = Screen.of_files([("old.md", source)], (100, 40)).opened()
   expect screen.outline_rows() == ["Pump", "Seal"]
   expect screen.listed("main valve") == ["Seal"] and screen.listed(`"main valve"`).is_empty()
 }
@@ -196,8 +190,8 @@ test "any lines are shown as written, and just the underlined ones are headings"
     expected += lines.map(line => "{line.trim_end()}")
   }
 
-  var screen = screen_with((written + ["end"]).join(if has_cr { "\r\n" } else { "\n" }), (80, 140))
-  _ = screen.press("\r")
+  var screen =
+    screen_with((written + ["end"]).join(if has_cr { "\r\n" } else { "\n" }), (80, 140)).opened()
   expect screen.page_rows() == expected + ["end"]
 
   page = screen.app.library.pages[0]
@@ -208,14 +202,15 @@ test "any lines are shown as written, and just the underlined ones are headings"
 test "any manual is the same page, whether its lines end in LF, CR LF or CR" (choices: List<u8>) {
   source = "{each("", "\u{feff}")}{any_page(choices).replace("\r", "")}"
   extension = each("md", "txt")
-  for number, ending in ["\n", "\r\n", "\r"] {
-    Fs.write_file("help/{number}.{extension}", source.replace("\n", ending))
-  }
+  library = loaded([
+    ("lf.{extension}", source),
+    ("cr-lf.{extension}", source.replace("\n", "\r\n")),
+    ("cr.{extension}", source.replace("\n", "\r")),
+  ])
 
-  loaded = folder.load("help").library.pages
-  expect loaded.size == 3
-  for page in loaded {
-    expect (page.text, page.blocks) == (loaded[0].text, loaded[0].blocks)
+  expect library.pages.size == 3
+  for page in library.pages {
+    expect (page.text, page.blocks) == (library.pages[0].text, library.pages[0].blocks)
   }
 }
 
@@ -232,8 +227,7 @@ test "at any width, every character is on the page in order, and every word is f
   source = "{" ".repeat(indent % 70)}{any_page(choices.first_items(30))}"
 
   // With a row for every byte, the whole page is in view.
-  var screen = screen_with(source, (4 + columns % 50, source.size + 4))
-  _ = screen.press("\r")
+  var screen = screen_with(source, (4 + columns % 50, source.size + 4)).opened()
   expect ink(screen.page_rows().join("")) == ink(source)
   for key in Set.of(words.split(source).map(word => word.key)) {
     screen.app.search_for("\"{key}\"")

@@ -1,8 +1,8 @@
 // Runs the view with no terminal, for the tests that press keys and read the screen.
 import extra/term_ui as ui
-import extra/tui { Frame }
+import extra/tui { Frame, Run }
 import ./app { App }
-import ./helpers { library_of }
+import ./helpers { library_of, loaded }
 import ./library { Library }
 import ./view
 
@@ -19,15 +19,26 @@ pub const clear_line = "\x15"
 
 pub data Screen { app: App, session: ui.Session }
 
-// The sources are Markdown.
+// The sources are Markdown, and their pages are named 0.md, 1.md and so on.
 pub fn Screen.new(sources: [Str], size: (Int, Int) = (50, 12)) -> Screen {
   Screen.of(library_of(sources), size)
 }
 
-pub fn Screen.of(take library: Library, size: (Int, Int)) -> Screen {
+// Starts on a folder that has just these files, each a path and its text.
+pub fn Screen.of_files(files: [(Str, Str)], size: (Int, Int)) -> Screen {
+  Screen.of(loaded(files), size)
+}
+
+fn Screen.of(take library: Library, size: (Int, Int)) -> Screen {
   var screen = Screen { app: App.new(library), session: ui.Session.new(size, view.theme) }
   _ = screen.frame()
   screen
+}
+
+// Opens the first page of the list.
+pub fn Screen.opened(take self) -> Screen {
+  _ = @press("\r")
+  self
 }
 
 pub fn Screen.frame(edit self) -> Frame {
@@ -60,10 +71,22 @@ pub fn Screen.page_rows(edit self) -> List<Text> {
   shown
 }
 
+// Returns the rows of a list's chosen item, without the bar to their left or the scrollbar.
+pub fn Screen.chosen_rows(edit self) -> List<List<Run>> {
+  @frame()
+    .runs()
+    .filter(row => row.first() is some(run) and run.text.starts_with("▌"))
+    .map(row => row.map(run => Run { ..run, text: without_scrollbar(run.text).trim_prefix("▌") }))
+}
+
+fn without_scrollbar(text: Str) -> Str { text.trim_suffix("│").trim_suffix("┃").trim_suffix("█") }
+
+pub fn text_of(runs: [Run]) -> Text { runs.map(run => run.text).join("") }
+
 // Returns the headings in the open page's outline, and closes it again.
 pub fn Screen.outline_rows(edit self) -> List<Text> {
   _ = @press("o")
-  rows = @page_rows().map(row => "{row.trim_prefix("▌").trim()}")
+  rows = @page_rows().map(row => "{without_scrollbar(row).trim_prefix("▌").trim()}")
   _ = @press("o")
   rows
 }

@@ -1,10 +1,8 @@
-import ./helpers { library_with, plant }
-import ./library { Library }
-import ./plain_text
+import ./helpers { plant }
 import ./screens { Screen, down }
 
 fn plant_screen(columns: Int = 80) -> Screen {
-  Screen.of(library_with("plant.md", plant), (columns, 24))
+  Screen.of_files([("plant.md", plant)], (columns, 24))
 }
 
 test "a result's row has its trail, with the matches marked" {
@@ -85,7 +83,7 @@ test "with no trail, or none that has any text, a row has only its file" {
 
 test "a row doesn't put a top section under its page's first heading" {
   parts = "# Boiler\n## Flue\nSeal it.\n# Pump A\nSeal kit."
-  var screen = Screen.of(library_with("parts.md", parts), (100, 40))
+  var screen = Screen.of_files([("parts.md", parts)], (100, 40))
   expect screen.press("seal").lines().filter(row => row.ends_with(".md"))
     == ["▌ Flue  Boiler · parts.md", "  Pump A  parts.md"]
 }
@@ -119,16 +117,14 @@ test "a section with no heading of its own goes by its page's title" {
 
 test "two sections that are alike are told apart by their trails" {
   venting = "## Venting\nVent the boiler loop.\n"
-  var screen = Screen.of(library_with("twins.md", "# Pump\n{venting}# Boiler\n{venting}"), (80, 24))
+  var screen = Screen.of_files([("twins.md", "# Pump\n{venting}# Boiler\n{venting}")], (80, 24))
   expect screen.press("boiler loop").lines().filter(row => row.ends_with(".md"))
     == ["▌ Venting  Boiler · twins.md", "  Venting  Pump · twins.md"]
 }
 
 test "a text file has trails, and a file's name is never part of one" {
-  var manuals = Library.new()
-  manuals.add(plain_text.parse("fan.txt", "Fan\n===\nBelt\n---\nTension\n~~~\nPress it 10 mm."))
-  manuals.add(plain_text.parse("loose.txt", "Spare belt"))
-  var screen = Screen.of(manuals, (80, 24))
+  fan = "Fan\n===\nBelt\n---\nTension\n~~~\nPress it 10 mm."
+  var screen = Screen.of_files([("fan.txt", fan), ("loose.txt", "Spare belt")], (80, 24))
   expect screen.listed("fan belt tension") == ["Tension"]
   expect screen.press("").lines()[3] == "▌ Tension  Fan › Belt · fan.txt"
   expect screen.listed("loose belt") == []

@@ -1,17 +1,10 @@
 // These tests type questions, and read the screen.
-import ./helpers { library_with }
-import ./library { Library }
-import ./markdown
 import ./screens { Screen }
 import ./styles
 
 const sample: [(Str, Str)] = embed "../sample/"
 
-fn sample_screen() -> Screen {
-  var manuals = Library.new()
-  for (path, source) in sample { manuals.add(markdown.parse(path, source)) }
-  Screen.of(manuals, (100, 40))
-}
+fn sample_screen() -> Screen { Screen.of_files(sample, (100, 40)) }
 
 const parts = """
   # Boiler
@@ -26,7 +19,7 @@ const parts = """
   """
 
 fn parts_screen(columns: Int = 100) -> Screen {
-  Screen.of(library_with("parts.md", parts), (columns, 40))
+  Screen.of_files([("parts.md", parts)], (columns, 40))
 }
 
 // Types `query` afresh, and returns the headings that it lists and the line under the search box.
@@ -125,7 +118,8 @@ table Piece       | typed: Str         | small: Str | is_subject: Bool {
 
 type Question = List<Piece> where it.size <= 7
 
-// Returns the question with spaces in place of what the ticket skips, and the words to name.
+// Returns the question with spaces in place of its skipped words, and the words to name. It goes by
+// "Small words" in README.md, and shares nothing with the code.
 fn plainly_skipped(question: [Piece]) -> (Text, List<Text>) {
   var kept = List<Text>(), named = List<Text>()
   for place, piece in question {

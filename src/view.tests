@@ -1,7 +1,7 @@
 import extra/tui
 import ./helpers { any_page, pick }
 import ./screens {
-  Screen, back_tab, backspace, clear_line, down, escape, left, page_down, page_up, up,
+  Screen, back_tab, backspace, clear_line, down, escape, left, page_down, page_up, text_of, up,
 }
 import ./words
 
@@ -186,7 +186,7 @@ test "a link that goes nowhere says so until the next key" {
   expect renamed.starts_with(" Boiler") and renamed.ends_with("No such heading: 1.md#old")
 }
 
-test "Esc leaves the whole trail" {
+test "Esc returns to the search, and forgets the links that were followed" {
   var screen = Screen.new([contents, gauge])
   _ = screen.press("\r\t\r")
   expect screen.press(escape).contains("2 pages") and screen.press("\r{left}").contains("2 pages")
@@ -259,16 +259,13 @@ test "whatever is pressed, an opened result or a hop shows its match" (
   }
 }
 
-// Returns the rows of the selected result's excerpt, without the bar to their left.
-fn Screen.excerpt_rows(edit self) -> List<List<tui.Run>> {
-  rows = @frame().runs().filter(row => row.first() is some(run) and run.text.starts_with("▌"))
-  rows[1..].map(row => copy row[1..])
-}
+// Returns the rows of the selected result's excerpt.
+fn Screen.excerpt_rows(edit self) -> List<List<tui.Run>> { copy @chosen_rows()[1..] }
 
-// Leaves out blanks, the scrollbar and the marks that an excerpt adds.
+// Leaves out blanks and the marks that an excerpt adds.
 fn squeezed(text: Str) -> Text {
   text.char_list()
-    .filter(char => not char.is_space() and char is not '…' | '·' | '│' | '┃' | '█')
+    .filter(char => not char.is_space() and char is not '…' | '·')
     .map(char => "{char}")
     .join("")
 }
@@ -296,8 +293,8 @@ test "each excerpt on the screen is a piece of its section, with a match marked 
   for found in screen.app.results.first_items(4).map(found => found.section) {
     runs = screen.excerpt_rows().flatten()
     section = library.pages[0].text_at(library.sections[found].section.span)
-    expect squeezed(section).contains(squeezed(runs.map(run => run.text).join("")))
-    marked = runs.filter(run => run.style == styles.found).map(run => run.text).join("")
+    expect squeezed(section).contains(squeezed(text_of(runs)))
+    marked = text_of(runs.filter(run => run.style == styles.found))
     expect words.split(marked).map(word => word.key).join("").contains(matched)
     _ = screen.press(down)
   }
@@ -374,8 +371,7 @@ test "a key's label and a warning between tildes can be seen and found" {
     "Let it cool.",
   ]
 
-  var screen = Screen.new([paragraphs.join("\n\n")], (80, 24))
-  _ = screen.press("\r")
+  var screen = Screen.new([paragraphs.join("\n\n")], (80, 24)).opened()
   expect screen.page_rows().filter(row => not row.is_empty()) == [
     "Keys",
     "════",
@@ -403,8 +399,7 @@ const fault_codes = """
   """
 
 test "a list's fault codes are shown as written, and can be found" {
-  var screen = Screen.new([fault_codes], (80, 24))
-  _ = screen.press("\r")
+  var screen = Screen.new([fault_codes], (80, 24)).opened()
   expect screen.page_rows().filter(row => row.contains(". ")) == [
     "007. No signal", "101. Overheat", "102. Low flow", "102. Low pressure", "1. Shut", "2. Drain",
   ]
@@ -451,13 +446,6 @@ test "a code is shown and found, though its item has no words" {
   expect screen.in_style(styles.focused_match) == ["101"]
 }
 
-// Returns a screen of 100 by 40 on which a page has been opened from the list.
-fn opened_page(source: Str) -> Screen {
-  var screen = Screen.new([source], (100, 40))
-  _ = screen.press("\r")
-  screen
-}
-
 test "a formula keeps its times signs and its powers" {
   formulas: List<Text> = [
     "Power = [flow]*[head]*[density]",
@@ -471,7 +459,7 @@ test "a formula keeps its times signs and its powers" {
     "f()*x*y",
   ]
 
-  var screen = opened_page(formulas.join("\n\n"))
+  var screen = Screen.new([formulas.join("\n\n")], (100, 40)).opened()
   expect screen.page_rows().filter(row => not row.is_empty()) == formulas
 }
 
@@ -485,7 +473,7 @@ test "a formula keeps them inside emphasis, which may still touch a word or a br
     ("**Note**[1]", "Note[1]", "Note"),
   )
 
-  var screen = opened_page(source)
+  var screen = Screen.new([source], (100, 40)).opened()
   expect screen.page_rows() == [shown] and screen.in_style(styles.strong).join("") == bold
 }
 
@@ -510,7 +498,8 @@ test "a hyphen right after a closing quote joins, and one after a space excludes
 test "an empty bullet doesn't make the item above it a heading" {
   mark = each("-", "--", "===")
   items = "- Shut the valve\n- Drain the bowl\n{mark}\n- Fit the gasket"
-  var screen = opened_page("# Pump\n## Service\n{items}\n### Torque\nUse 12 Nm.")
+  source = "# Pump\n## Service\n{items}\n### Torque\nUse 12 Nm."
+  var screen = Screen.new([source], (100, 40)).opened()
   expect screen.outline_rows() == ["Pump", "Service", "Torque"]
   expect screen.page_rows().has("• Drain the bowl {mark}")
   expect screen.listed("valve gasket") == ["Service"]
@@ -519,9 +508,8 @@ test "an empty bullet doesn't make the item above it a heading" {
 
 fn reset_page(opening: Str, closing: Str) -> Screen {
   html = "{opening}\n# ctl stop\n# ctl clear\n{closing}"
-  opened_page(
-    "# Pump\n## Reset\n\n{html}\n\nWait for the green lamp.\n## Bearings\nGrease monthly."
-  )
+  source = "# Pump\n## Reset\n\n{html}\n\nWait for the green lamp.\n## Bearings\nGrease monthly."
+  Screen.new([source], (100, 40)).opened()
 }
 
 test "a # line inside <pre> or a comment is shown as written, and isn't a heading" {
@@ -556,7 +544,7 @@ const relay = """
   """
 
 test "a drawing of bars and dashes is shown, and doesn't split the sentence above it" {
-  var screen = opened_page(relay)
+  var screen = Screen.new([relay], (100, 40)).opened()
   expect screen.page_rows()[3..] == [
     "This is a normally open contact: --| |--",
     "",
