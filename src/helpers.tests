@@ -19,6 +19,27 @@ pub fn loaded(files: [(Str, Str)]) -> Library {
   }
 }
 
+// Two short manuals, which share some words.
+pub const pump = """
+  # Pump
+  Prime the pump before the first start, and never let it run dry.
+  ## Filter
+  Shut the main valve, then unscrew the bowl and rinse the mesh in clean water until it runs clear.
+  Fit a new seal.
+  """
+
+pub const boiler = "# Boiler\nThe valve on the main line has a filter."
+
+// A manual whose matches are more than a screen apart.
+pub const long_page =
+  "# Boiler\nCheck the gauge.\n{"\nAnd so on.\n".repeat(30)}\nTap the stuck gauge glass."
+
+// A manual of links, of which only the first leads to a heading.
+pub const contents = """
+  # Contents
+  [Gauge](1.md#glass), [lost](9.md), [web](https://a.example), [renamed](1.md#old)
+  """
+
 // A manual that names each machine once, and has two sections called Seal.
 pub const plant = """
   # Plant

@@ -1,125 +1,11 @@
 import extra/tui
-import ./helpers { any_page, pick }
-import ./screens {
-  Screen, back_tab, backspace, clear_line, down, escape, left, page_down, page_up, text_of, up,
-}
+import ./helpers { any_page, boiler, contents, pick, pump }
+import ./screens { Screen, back_tab, backspace, clear_line, down, escape, left, text_of }
 import ./words
-
-const pump = """
-  # Pump
-  Prime the pump before the first start, and never let it run dry.
-  ## Filter
-  Shut the main valve, then unscrew the bowl and rinse the mesh in clean water until it runs clear.
-  Fit a new seal.
-  """
-
-const boiler = "# Boiler\nThe valve on the main line has a filter."
-
-test "it starts with a list of the pages" {
-  var screen = Screen.new([pump, boiler])
-  expect screen.press("").lines()[1..5]
-    == ["2 pages", "─".repeat(50), "▌ Pump  0.md", "  Boiler  1.md"]
-}
-
-test "a result has its heading, its page and an excerpt" {
-  var screen = Screen.new([pump, boiler])
-  expect screen.press("rinse").lines()[3..6] == [
-    "▌ Filter  Pump · 0.md",
-    "▌ …the bowl and rinse the mesh in clean water",
-    "▌ until it runs clear. Fit…",
-  ]
-}
 
 test "an excerpt shows where its blocks meet" {
   var screen = Screen.new(["# Codes\nCode | Fault\n-|-\nE2 | Low flow\n\nCall us."])
   expect screen.press("flow").lines()[4] == "▌ E2 · Low flow · Call us."
-}
-
-test "each key narrows the results, and the matches are marked" {
-  var screen = Screen.new([pump, boiler])
-  expect screen.press("fi").contains("3 sections")
-  expect screen.press("l").contains("2 sections")
-  expect screen.in_style(styles.found) == ["Filter", "Filter", "filter"]
-  expect screen.press("ter -bowl").contains("1 section\n")
-}
-
-test "the arrows choose a result, and typing goes back to the best" {
-  var screen = Screen.new([pump, boiler])
-  expect screen.press("filte{down}").contains("▌ Boiler")
-  expect screen.press("r").contains("▌ Filter")
-}
-
-test "it says why there are no results" {
-  var screen = Screen.new([pump, boiler])
-  expect screen.press("-pump").contains("Add a word to look for.")
-  expect screen.press(" prime").contains("No section matches.")
-}
-
-test "a misspelling draws a suggestion, and Tab takes it" {
-  var screen = Screen.new([pump, boiler])
-  expect screen.press("main vlave").contains("Did you mean main valve? Press Tab.")
-  expect screen.press("\t").starts_with("Search: main valve\n2 sections\n")
-  expect screen.press("\t mesh").starts_with("Search: main valve mesh\n1 section\n")
-}
-
-test "Esc clears the query, and then quits" {
-  var screen = Screen.new([pump, boiler])
-  _ = screen.press("pump")
-  expect screen.press(escape).contains("2 pages") and not screen.session.has_quit()
-  _ = screen.press(escape)
-  expect screen.session.has_quit()
-}
-
-const long_page =
-  "# Boiler\nCheck the gauge.\n{"\nAnd so on.\n".repeat(30)}\nTap the stuck gauge glass."
-
-test "Enter opens the formatted page at the match" {
-  var screen = Screen.new([pump, boiler])
-  expect screen.press("rinse\r").lines()[..11] == [
-    " Pump  0.md                    match 1 of 1 · 100%",
-    "─".repeat(50),
-    " Prime the pump before the first start, and never",
-    " let it run dry.",
-    "",
-    " Filter",
-    " ──────",
-    "",
-    " Shut the main valve, then unscrew the bowl and",
-    " rinse the mesh in clean water until it runs",
-    " clear. Fit a new seal.",
-  ]
-  expect screen.in_style(styles.focused_match) == ["rinse"]
-}
-
-test "it opens at the best passage, and n and p hop between the matches" {
-  var screen = Screen.new([long_page])
-  opened = screen.press("stuck gauge\r")
-  expect opened.contains("Tap the stuck gauge") and opened.contains("match 2 of 3")
-  expect screen.press("n").contains("match 3 of 3")
-  expect screen.press("n").contains("Check the gauge")
-  expect screen.press("p").contains("Tap the stuck gauge")
-}
-
-test "two terms that fit one word make one match" {
-  var screen = Screen.new([pump])
-  expect screen.press("\"main valve\" valve\r").contains("match 1 of 1")
-  expect screen.in_style(styles.focused_match) == ["main valve"]
-}
-
-test "a page from the list opens at its top, and scrolls" {
-  var screen = Screen.new([pump, long_page])
-  expect screen.press("{down}\r").lines()[2] == " Boiler"
-  expect screen.press(down).lines()[2] == " ══════"
-  expect screen.press("G").contains("gauge glass") and screen.press("g").contains("Check the gauge")
-  expect not screen.press(" ").contains("Check the gauge")
-}
-
-test "each key that scrolls up undoes one that scrolls down, and N goes back a match" {
-  var screen = Screen.new([long_page])
-  top = screen.press("\r")
-  (forward, back) = each((down, up), ("j", "k"), (" ", "b"), (page_down, page_up))
-  expect screen.press(forward) != top and screen.press(back) == top
-  expect screen.press("/stuck gauge\rN").contains("match 1 of 3")
 }
 
 test "Esc goes back to the results as they were" {
@@ -129,78 +15,11 @@ test "Esc goes back to the results as they were" {
   expect screen.press(" main").starts_with("Search: filter main\n")
 }
 
-test "the match stays on the screen through a resize" {
-  var screen = Screen.new([long_page])
-  _ = screen.press("glass\r")
-  screen.session.resize(each((12, 5), (200, 80)))
-  expect screen.in_style(styles.focused_match) == ["glass"]
-}
-
 test "Enter does nothing without a result, and q quits from a page" {
   var screen = Screen.new([pump])
   expect screen.press("zzz\rq").starts_with("Search: zzzq") and not screen.session.has_quit()
   _ = screen.press("{clear_line}\rq")
   expect screen.session.has_quit()
-}
-
-test "emphasis is drawn as a style, and a phrase is found across it" {
-  var screen = Screen.new(["Intro\n\n**Never** run `purge` with the *main* valve shut."])
-  expect screen.press("\"main valve\"\r").contains(" Never run purge with the main valve shut.")
-  expect screen.in_style(styles.strong) == ["Never"] and screen.in_style(styles.code) == ["purge"]
-}
-
-const contents = """
-  # Contents
-  [Gauge](1.md#glass), [lost](9.md), [web](https://a.example), [renamed](1.md#old)
-  """
-
-const gauge =
-  "# Boiler\n{"\nAnd so on.\n".repeat(30)}\n## Glass\n[Tap it](0.md).\n{"\nMore.\n".repeat(9)}"
-
-test "Tab and Shift-Tab go through the links" {
-  var screen = Screen.new([contents, gauge])
-  expect screen.press("\r\t\t").contains("Enter follows 9.md")
-  expect screen.in_style(styles.focused_link) == ["lost"]
-  _ = screen.press("{back_tab}{back_tab}")
-  expect screen.in_style(styles.focused_link) == ["renamed"]
-}
-
-test "Enter follows a link to its heading, and Left retraces each step" {
-  var screen = Screen.new([contents, gauge])
-  results = screen.press("renamed")
-  first = screen.press("\r\t\t")
-  expect screen.press("\r").lines()[2] == " Glass"
-  second = screen.press("\t")
-  expect screen.press("\r").starts_with(" Contents")
-    and screen.in_style(styles.found) == ["renamed"]
-  expect screen.press(left) == second and screen.press(left) == first
-  expect screen.press(left) == results
-}
-
-test "a link that goes nowhere says so until the next key" {
-  var screen = Screen.new([contents, gauge])
-  expect screen.press("\r\t\t\r").ends_with("No such page: 9.md")
-  expect screen.press("\t").ends_with("Enter follows https://a.example")
-  expect screen.press("\r").ends_with("Outside these manuals: https://a.example")
-  renamed = screen.press("\t\r")
-  expect renamed.starts_with(" Boiler") and renamed.ends_with("No such heading: 1.md#old")
-}
-
-test "Esc returns to the search, and forgets the links that were followed" {
-  var screen = Screen.new([contents, gauge])
-  _ = screen.press("\r\t\r")
-  expect screen.press(escape).contains("2 pages") and screen.press("\r{left}").contains("2 pages")
-}
-
-test "Tab goes from a match to the link beside it" {
-  var screen = Screen.new([contents, gauge])
-  expect screen.press("web\r\t").ends_with("Enter follows https://a.example")
-}
-
-test "a link to a page's last section puts that at the top" {
-  var screen = Screen.new(["[Seals](#seals)\n# Seals\nKeep them wet."])
-  expect screen.press("\r\t\r").lines()[2] == " Seals" and screen.press(down).lines()[2] == " Seals"
-  expect screen.press("g").lines()[2..4] == [" Seals", ""]
 }
 
 type Action = type_word(u8) | press(u8) | resize(columns: u8, rows: u8)
@@ -317,47 +136,6 @@ test "an excerpt's match is on the screen, whatever fills the text around it" {
   var screen = Screen.new(["{filler.repeat(600)} pump {filler.repeat(600)}"], (40, 10))
   _ = screen.press("pump")
   expect screen.in_style(styles.found) == ["pump"] and screen.excerpt_rows().size <= 4
-}
-
-test "an opened match is drawn whole, whatever is before it" {
-  filler = each(
-    "x ",
-    "x",
-    "滤",
-    "\x08",
-    "\u{200b}",
-    "\u{202e}",
-    "e\u{301}",
-    "☀\u{fe0f}",
-    "🇩🇪",
-    "\u{a0}",
-    "\t",
-    "\u{2028}",
-  )
-  opening = each("", "# ", "    ", "> - ", "a|b\n-|-\nc|", "a|b|c\n-|-|-\n")
-  var screen = Screen.new(["{opening}x{filler.repeat(300)} pump | end"], each((14, 4), (40, 10)))
-  _ = screen.press("pump\r")
-  expect screen.in_style(styles.focused_match).join("") == "pump"
-}
-
-test "n and p visit each match of the page once, and go around" (
-  choices: List<u8>,
-  is_backward: Bool,
-) {
-  var screen =
-    Screen.new(["{any_page(choices.first_items(40))}\nvalve", "# Other\nvalves"], (30, 6))
-  _ = screen.press("\"valve\"\r")
-  text = copy screen.app.library.pages[0].text
-  expected = words.split(text).filter(word => word.key == "valve").map(word => word.span)
-  first = screen.app.reader?.focus?.span
-  var visited = List<words.Span>()
-  for _ in expected {
-    _ = screen.press(if is_backward { "p" } else { "n" })
-    visited.push(screen.app.reader?.focus?.span else panic("a match has the focus"))
-    expect screen.in_style(styles.focused_match) == ["valve"]
-  }
-
-  expect visited.last() == first and visited.sorted_by(span => span.start) == expected
 }
 
 test "a key's label and a warning between tildes can be seen and found" {
