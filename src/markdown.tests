@@ -2,7 +2,7 @@ import ./helpers { any_page, jumble, pick }
 import ./words
 
 // Returns each section as "heading: the rest", with | between its blocks.
-fn sections_of(source: Str) -> List<Text> {
+pub fn sections_of(source: Str) -> List<Text> {
   page = parse("a.md", source)
   page.sections.map(section => {
     heading = page.text_at(section.heading)
@@ -12,9 +12,28 @@ fn sections_of(source: Str) -> List<Text> {
   })
 }
 
-fn kinds(source: Str) -> List<pages.BlockKind> {
+pub fn kinds(source: Str) -> List<pages.BlockKind> {
   parse("a.md", source).blocks.map(block => block.kind)
 }
+
+// Returns each block's kind and text.
+pub fn blocks_of(source: Str) -> List<(pages.BlockKind, Text)> {
+  page = parse("a.md", source)
+  page.blocks.map(block => (block.kind, "{page.text_at(block.span)}"))
+}
+
+// What a list item or a quote puts before its first line, and before its other lines.
+pub table Container | first: Str | rest: Str {
+  quote             | "> "       | "> "
+  bullet            | "- "       | "  "
+  step              | "1. "      | "   "
+}
+
+pub type Containers = List<Container> where it.size <= 3
+
+pub fn first_marks(containers: [Container]) -> Text { containers.map(each => each.first).join("") }
+
+pub fn later_marks(containers: [Container]) -> Text { containers.map(each => each.rest).join("") }
 
 test "a page is split at headings of every level" {
   expect sections_of("Intro\n# Pump\nOne\ntwo\n\nThree\n### Filter ###\n## C#\nLast")
@@ -91,7 +110,7 @@ test "blocks and sections cover the text, whatever the source" (choices: List<u8
 }
 
 // These aren't in any fragment's link target, which is rightly hidden.
-fn marker_words(text: Str) -> List<Text> {
+pub fn marker_words(text: Str) -> List<Text> {
   words.split(text.replace("valve", " valve "))
     .map(word => "{word.key}")
     .filter(key => key is "valve" | "滤" | "芯")
@@ -232,19 +251,6 @@ test "a backslash in a target stays if no punctuation follows it" {
   expect parse("a.md", "[go]\n\n[go]: a.md\\").links[0].target == "a.md\\"
 }
 
-// What a list item or a quote puts before its first line, and before its other lines.
-table Container | first: Str | rest: Str {
-  quote         | "> "       | "> "
-  bullet        | "- "       | "  "
-  step          | "1. "      | "   "
-}
-
-type Containers = List<Container> where it.size <= 3
-
-fn first_marks(containers: [Container]) -> Text { containers.map(each => each.first).join("") }
-
-fn later_marks(containers: [Container]) -> Text { containers.map(each => each.rest).join("") }
-
 test "a line underlines text just if it has two marks and is in the same item or quote" (
   containers: Containers,
 ) {
@@ -258,74 +264,6 @@ test "a line underlines text just if it has two marks and is in the same item or
   } else {
     expect sections_of(source) == [": Motor {marks}"]
   }
-}
-
-table Html   | opening: Str         | closing: Str {
-  comment    | "<!--"               | "-->"
-  worded     | "<!--Old </pre> *a*" | "*b*--> # c"
-  pre        | "<pre>"              | "</pre>"
-  attributes | `<PRE class="x">-->` | "  # a</code></Pre >b"
-  wrapped    | "<pre"               | "</pre>"
-}
-
-// Returns each block's kind and text.
-fn blocks_of(source: Str) -> List<(pages.BlockKind, Text)> {
-  page = parse("a.md", source)
-  page.blocks.map(block => (block.kind, "{page.text_at(block.span)}"))
-}
-
-fn as_code(lines: [Text]) -> List<(pages.BlockKind, Text)> {
-  lines.map(line => (pages.BlockKind.code, line))
-}
-
-test "closed HTML is code as written, whatever it holds, and what's around it is unchanged" (
-  html: Html,
-  containers: Containers,
-  inside: List<u8>,
-  after: List<u8>,
-) {
-  before = each("", "Mind it\n", "a|b\n-|-\n", "* Mind it\n", "<pre>\n</pre>\n")
-  later = plain_text.lines_of("# stop\n{any_page(inside)}\n{html.closing}")
-  marked = later.map(line => "{later_marks(containers)}{line}\n").join("")
-  rest = "# Next\n{any_page(after)}"
-  expect blocks_of("{before}{first_marks(containers)}{html.opening}\n{marked}{rest}")
-    == blocks_of(before) + as_code(["{html.opening}"] + later) + blocks_of(rest)
-}
-
-test "HTML runs to its closing line, even if its lines leave the item or quote that it's in" (
-  html: Html,
-  containers: Containers,
-  inside: List<u8>,
-) {
-  later = plain_text.lines_of("# stop\n{any_page(inside)}\n{html.closing}")
-  source = "{first_marks(containers)}{html.opening}\n{later.join("\n")}\n# Next"
-  expect blocks_of(source) == as_code(["{html.opening}"] + later) + [(:heading(1), "Next")]
-}
-
-test "other HTML is read as any text is" (inside: List<u8>) {
-  (opening, closing) = each(
-    ("<!--", "</pre>"),
-    ("<pre>", "--> </pressure> </pre"),
-    ("<!-- a -->", "-->"),
-    ("<pre>a</PRE>", "</pre>"),
-    ("<pressure>", "</pre>"),
-    ("See <pre>", "</pre>"),
-    ("    <!--", "-->"),
-    ("```\n<pre>\n```", "</pre>"),
-  )
-
-  source = "{opening}\n# stop\n{any_page(inside).replace("<", "")}\n{closing}"
-  expect blocks_of(source.replace("<", "‹"))
-    == blocks_of(source).map(((kind, text)) => (kind, text.replace("<", "‹")))
-}
-
-test "HTML may be indented, and under a sentence even as far as code" {
-  expect sections_of("  <!--\n# a\n-->") == [":   <!--|# a|-->"]
-  expect sections_of("<div>\n    <pre>\n# a\n    </pre>") == [": <div>|    <pre>|# a|    </pre>"]
-}
-
-test "a line inside HTML defines no link" {
-  expect parse("a.md", "[a]\n\n<!--\n\n[a]: a.md\n-->").links.is_empty()
 }
 
 const divider_cells: List<Text> = ["--", ":-:", " --- ", "--:", " ", ":", ""]

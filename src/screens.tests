@@ -90,3 +90,11 @@ pub fn Screen.outline_rows(edit self) -> List<Text> {
   _ = @press("o")
   rows
 }
+
+// Leaves out blanks and the marks that an excerpt adds.
+pub fn squeezed(text: Str) -> Text {
+  text.char_list()
+    .filter(char => not char.is_space() and char is not '…' | '·')
+    .map(char => "{char}")
+    .join("")
+}

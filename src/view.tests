@@ -1,6 +1,6 @@
 import extra/tui
 import ./helpers { any_page, boiler, contents, pick, pump }
-import ./screens { Screen, back_tab, backspace, clear_line, down, escape, left, text_of }
+import ./screens { Screen, back_tab, backspace, clear_line, down, escape, left, squeezed, text_of }
 import ./words
 
 test "an excerpt shows where its blocks meet" {
@@ -81,14 +81,6 @@ test "whatever is pressed, an opened result or a hop shows its match" (
 // Returns the rows of the selected result's excerpt.
 fn Screen.excerpt_rows(edit self) -> List<List<tui.Run>> { copy @chosen_rows()[1..] }
 
-// Leaves out blanks and the marks that an excerpt adds.
-fn squeezed(text: Str) -> Text {
-  text.char_list()
-    .filter(char => not char.is_space() and char is not '…' | '·')
-    .map(char => "{char}")
-    .join("")
-}
-
 // What's typed, and how each of its matches begins once it's squeezed and has no punctuation.
 const searches: List<(Text, Text)> = [
   ("pump", "pump"),
@@ -165,65 +157,6 @@ test "a key's label and a warning between tildes can be seen and found" {
   expect screen.listed("cool") == ["Cooling"]
 }
 
-const fault_codes = """
-  # Codes
-  007. No signal
-  101. Overheat
-  102. Low flow
-  102. Low pressure
-  # Steps
-  1. Shut
-  1. Drain
-  """
-
-test "a list's fault codes are shown as written, and can be found" {
-  var screen = Screen.new([fault_codes], (80, 24)).opened()
-  expect screen.page_rows().filter(row => row.contains(". ")) == [
-    "007. No signal", "101. Overheat", "102. Low flow", "102. Low pressure", "1. Shut", "2. Drain",
-  ]
-  expect screen.listed(`"101 overheat"`) == ["Codes"]
-  _ = screen.press("\r")
-  expect screen.in_style(styles.focused_match) == ["101. Overheat"]
-  expect screen.listed(each("103", `"1 shut"`)).is_empty()
-}
-
-// What a list item may start with. Each `>` at a line's start stands for the item's indent.
-table Opening | lines: Str {
-  prose       | "*Hot* [oil](a.md) that wraps"
-  heading     | "## Hot"
-  underlined  | "Hot\n>==="
-  indented    | "    Hot"
-  fenced      | "```\n>Hot\n>```"
-  cells       | "Hot | oil\n>-|-\n>a | b"
-  bullet      | "- Hot"
-  step        | "1. Hot"
-  quoted      | "> Hot"
-  defined     | "[a]: a.md\n>Hot"
-}
-
-test "a code is its item's first word and opens in view, whatever the item holds" (
-  opening: Opening,
-  number: u16,
-  columns: u8,
-) {
-  code = number.zero_pad(3)
-  (outer, indent) = each(("", ""), ("- ", "  "), ("> > 12. ", "> >     "))
-  marker = "{code}{each(".", ")")} "
-  item = opening.lines.replace("\n>", "\n{indent}{" ".repeat(marker.size)}")
-  var screen = Screen.new(["{"Intro\n\n".repeat(20)}{outer}{marker}{item}"], (5 + columns % 60, 20))
-  expect screen.listed("\"{code} hot\"").size == 1
-  _ = screen.press("\r")
-  expect squeezed(screen.in_style(styles.focused_match).join("")) == squeezed("{marker}Hot")
-  expect squeezed(screen.page_rows().join("")).count(marker.trim()) == 1
-}
-
-test "a code is shown and found, though its item has no words" {
-  item = each("[a]: a.md", "```\n     ```", "---", "![](a.png)")
-  var screen = Screen.new(["101. {item}{each("", "\n102. Hot", "\n# End")}"], each((9, 9), (40, 9)))
-  _ = screen.press("101\r")
-  expect screen.in_style(styles.focused_match) == ["101"]
-}
-
 test "a formula keeps its times signs and its powers" {
   formulas: List<Text> = [
     "Power = [flow]*[head]*[density]",
@@ -282,29 +215,6 @@ test "an empty bullet doesn't make the item above it a heading" {
   expect screen.page_rows().has("• Drain the bowl {mark}")
   expect screen.listed("valve gasket") == ["Service"]
   expect screen.listed(each("service torque", "torque -bowl")) == ["Torque"]
-}
-
-fn reset_page(opening: Str, closing: Str) -> Screen {
-  html = "{opening}\n# ctl stop\n# ctl clear\n{closing}"
-  source = "# Pump\n## Reset\n\n{html}\n\nWait for the green lamp.\n## Bearings\nGrease monthly."
-  Screen.new([source], (100, 40)).opened()
-}
-
-test "a # line inside <pre> or a comment is shown as written, and isn't a heading" {
-  (opening, closing) = each(("<pre>", "</pre>"), ("<!--", "-->"), (`<PRE class="x">`, "</PRE>"))
-  var screen = reset_page(opening, closing)
-  expect screen.outline_rows() == ["Pump", "Reset", "Bearings"]
-  expect screen.page_rows().filter(row => row.starts_with("▏"))
-    == ["▏ {opening}", "▏ # ctl stop", "▏ # ctl clear", "▏ {closing}"]
-  expect screen.listed(each("reset lamp", `"ctl stop"`)) == ["Reset"]
-  expect screen.listed(`"stop ctl"`).is_empty()
-  expect screen.listed("pump bearings") == ["Bearings"]
-}
-
-test "another tag, or a <pre> that never closes, doesn't keep a # line from being a heading" {
-  (opening, closing) = each(("<pressure>", "</pre>"), ("<pre>", ""))
-  var screen = reset_page(opening, closing)
-  expect screen.outline_rows() == ["Pump", "Reset", "ctl stop", "ctl clear", "Bearings"]
 }
 
 const relay = """
