@@ -1,4 +1,6 @@
 import ./helpers { jumble, pick }
+import ./screens { Screen }
+import ./styles
 
 // Returns the text, with each marked piece as <text:looks>.
 fn marked(source: Str) -> Text {
@@ -81,6 +83,37 @@ test "no letter is lost or added, however the marks fall" (choices: List<u8>) {
   source = jumble(alphabet, choices)
   expect parse(source, Map()).text.count("a") == source.count("a")
   expect marked(source).count("é") == source.count("é")
+}
+
+test "a formula keeps its times signs and its powers" {
+  formulas: List<Text> = [
+    "Power = [flow]*[head]*[density]",
+    "Power is V[1]*I*3.",
+    "Length is a[i]**2 + b[i]**2.",
+    "Flow = (p1-p2)**(1/2) + (p3-p4)**(1/2)",
+    "(1+r)**n / ((1+r)**n - 1)",
+    "(a)**-1 + (b)**-1",
+    "(a)**.5 + (b)**.5",
+    `{a}*b*c`,
+    "f()*x*y",
+  ]
+
+  var screen = Screen.new([formulas.join("\n\n")], (100, 40)).opened()
+  expect screen.page_rows().filter(row => not row.is_empty()) == formulas
+}
+
+test "a formula keeps them inside emphasis, which may still touch a word or a bracket" {
+  (source, shown, bold) = each(
+    ("**Keep below 10**-3 mbar**", "Keep below 10**-3 mbar", "Keep below 10**-3 mbar"),
+    ("*Use a*[b] here*", "Use a*[b] here", ""),
+    ("**P**ump", "Pump", "P"),
+    ("**Torque:**12 Nm", "Torque:12 Nm", "Torque:"),
+    ("(**hot**)", "(hot)", "hot"),
+    ("**Note**[1]", "Note[1]", "Note"),
+  )
+
+  var screen = Screen.new([source], (100, 40)).opened()
+  expect screen.page_rows() == [shown] and screen.in_style(styles.strong).join("") == bold
 }
 
 table Term | written: Str {

@@ -1,4 +1,6 @@
 import ./helpers { any_page, jumble, pick }
+import ./screens { Screen }
+import ./styles
 import ./words
 
 // Returns each section as "heading: the rest", with | between its blocks.
@@ -218,6 +220,33 @@ test "a line defines a link just if its target looks like an address" (first: u8
   expect page.links.size == Int(not sign.is_empty())
 }
 
+test "a key's label and a warning between tildes can be seen and found" {
+  paragraphs = [
+    "# Keys",
+    "Press [F1], or see [care].",
+    "[F1]: Help",
+    "[care]: care.md",
+    "~~~ Hot surface ~~~",
+    "# Cooling",
+    "Let it cool.",
+  ]
+
+  var screen = Screen.new([paragraphs.join("\n\n")], (80, 24)).opened()
+  expect screen.page_rows().filter(row => not row.is_empty()) == [
+    "Keys",
+    "════",
+    "Press [F1], or see care.",
+    "[F1]: Help",
+    "~~~ Hot surface ~~~",
+    "Cooling",
+    "═══════",
+    "Let it cool.",
+  ]
+  expect screen.in_style(styles.link) == ["care"]
+  expect screen.listed(each("help", `"hot surface"`)) == ["Keys"]
+  expect screen.listed("cool") == ["Cooling"]
+}
+
 test "a line between tildes is prose, wherever it is" (first: u8, more: List<u8>) {
   title = jumble(["Hot", " surface", "~ 90", "滤芯", "!"], [first] + more.first_items(3))
   line = "{each("~~~", "~~~~~ ")}{title}{each("~", " ~~~", " ~~ oil")}"
@@ -251,6 +280,17 @@ test "a backslash in a target stays if no punctuation follows it" {
   expect parse("a.md", "[go]\n\n[go]: a.md\\").links[0].target == "a.md\\"
 }
 
+test "an empty bullet doesn't make the item above it a heading" {
+  mark = each("-", "--", "===")
+  items = "- Shut the valve\n- Drain the bowl\n{mark}\n- Fit the gasket"
+  source = "# Pump\n## Service\n{items}\n### Torque\nUse 12 Nm."
+  var screen = Screen.new([source], (100, 40)).opened()
+  expect screen.outline_rows() == ["Pump", "Service", "Torque"]
+  expect screen.page_rows().has("• Drain the bowl {mark}")
+  expect screen.listed("valve gasket") == ["Service"]
+  expect screen.listed(each("service torque", "torque -bowl")) == ["Torque"]
+}
+
 test "a line underlines text just if it has two marks and is in the same item or quote" (
   containers: Containers,
 ) {
@@ -264,6 +304,36 @@ test "a line underlines text just if it has two marks and is in the same item or
   } else {
     expect sections_of(source) == [": Motor {marks}"]
   }
+}
+
+const relay = """
+  # Relay
+  This is a normally
+  open contact:
+  --| |--
+
+  Wire it so:
+  --|--
+
+  Bolt | Nm
+  --|:-:
+  M6 | 10
+  """
+
+test "a drawing of bars and dashes is shown, and doesn't split the sentence above it" {
+  var screen = Screen.new([relay], (100, 40)).opened()
+  expect screen.page_rows()[3..] == [
+    "This is a normally open contact: --| |--",
+    "",
+    "Wire it so: --|--",
+    "",
+    "Bolt  Nm",
+    "────  ──",
+    "M6    10",
+  ]
+  expect screen.in_style(styles.strong) == ["Bolt", "Nm"]
+  expect screen.listed(`"normally open"`) == ["Relay"]
+  expect screen.listed(`"m6 10"`).is_empty()
 }
 
 const divider_cells: List<Text> = ["--", ":-:", " --- ", "--:", " ", ":", ""]

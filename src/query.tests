@@ -1,11 +1,12 @@
 import ./helpers { jumble }
+import ./screens { Screen }
 
 fn written(phrase: Phrase) -> Text {
   phrase.map(pattern => "{pattern.key}{if pattern.is_prefix { "*" } else { "" }}").join(" ")
 }
 
 // Returns each phrase in brackets, with * after a prefix and - before an exclusion.
-fn meaning(text: Str) -> Text {
+pub fn meaning(text: Str) -> Text {
   query = parse(text)
   wanted = query.wanted.map(phrase => "[{written(phrase)}]")
   (wanted + query.excluded.map(phrase => "-[{written(phrase)}]")).join(" ")
@@ -46,6 +47,24 @@ test "a minus after a quote joins what follows as far as a space, small words an
   expect meaning(`oil " the "- `) == "[oil] [the]" and meaning(`"O"-the oil `) == "[o the] [oil]"
   expect meaning(each(`"O"--ring `, `"O"-(ring) `)) == "[o ring*]"
   expect meaning(`"O"--"ring" --"force"`) == "[o ring] [force]"
+}
+
+const rings = """
+  # Pump
+  ## Seal
+  Fit a new "O"-ring.
+  ## Switch
+  Turn it to O.
+  ## Clamp
+  Turn the ring to O.
+  """
+
+test "a hyphen right after a closing quote joins, and one after a space excludes" {
+  var screen = Screen.new([rings], (100, 40))
+  expect screen.listed(each(`"O"-ring`, "“O”-ring", `"O"-"ring"`, `Fit a new "O"-ring.`))
+    == ["Seal"]
+  expect screen.listed(`"O" -ring`) == ["Switch"]
+  expect screen.listed(`turn -"O"-ring`).sorted() == ["Clamp", "Switch"]
 }
 
 test "marks alone and repeats add nothing" {
@@ -149,62 +168,4 @@ test "a size in inches changes nothing about the terms after it" (entries: List<
 test "a phrase may end with a number, or open after one with a mark that only opens" {
   expect meaning("P200“滤芯”") == "[p200*] [滤 芯]"
   expect meaning(`"step 2" oil -"P 200" `) == "[step 2] [oil] -[p 200]"
-}
-
-// Returns what's asked for, and then the skipped words.
-fn reading(text: Str) -> (Text, Text) { (meaning(text), parse(text).skipped.join(" ")) }
-
-const small: List<Text> = [
-  "a", "an", "are", "do", "does", "for", "how", "I", "is", "my", "of", "the", "to", "what", "when",
-  "where", "why",
-]
-
-test "each small word is skipped, in any case" {
-  for word in small {
-    for typed in [word, word.lower_ascii(), word.upper_ascii()] {
-      if typed != "A" { expect reading("{typed} oil ") == ("[oil]", typed) }
-    }
-  }
-}
-
-test "a capital A isn't small, and nor is a word that's only like a small one" {
-  expect parse("oil {each("A", "A?", "and", "then", "thé", "à", "ｔｈｅ")} cap").wanted.size == 3
-}
-
-test "a small word may have one mark after it, and any kind of space around it" {
-  (space, mark) = (each(" ", "\t", "\u{a0}", "\u{3000}"), each("", "?", ",", "."))
-  expect reading("oil{space}the{mark}{space}cap ") == ("[oil] [cap]", "the")
-}
-
-test "a small word that's joined to anything else is read like any word" {
-  expect reading("oil a-12 I/O -the ") == ("[oil] [a 12] [i o] -[the]", "")
-  joined =
-    each("the??", "the.,", "the!", "the:", "?the", "(the)", "--the", `"the"`, `""the`, `the?""`)
-  expect reading("oil {joined} ") == ("[oil] [the]", "")
-}
-
-test "a small word is kept while it's the last thing typed" {
-  expect reading("boiler the") == ("[boiler*] [the*]", "")
-  expect reading("boiler the{each(" ", "?", ",", ".")}") == ("[boiler*]", "the")
-  expect reading("the boiler the") == ("[boiler*] [the*]", "the")
-}
-
-test "none is skipped if the query wants nothing else" {
-  expect reading("what is the") == ("[what*] [is] [the*]", "")
-  expect reading("the -flue") == ("[the] -[flue]", "")
-  expect reading(`how? - "" ! `) == ("[how]", "")
-  expect reading(`the " of "`) == ("[the] [of]", "")
-  expect reading(`the "of"`) == ("[of]", "the") and reading("the A") == ("[a*]", "the")
-}
-
-test "a quote keeps its small words" {
-  expect reading(`how "replace the filter" `) == ("[replace the filter]", "how")
-  expect reading(`oil -“top of the tank”`) == ("[oil] -[top of the tank]", "")
-  expect reading(`oil "top of the `) == ("[oil] [top of the]", "")
-  expect reading(`oil " the "`) == ("[oil] [the]", "")
-  expect reading(`1/2" is the size `) == ("[1 2] [size*]", "is the")
-}
-
-test "skipped words are named in order, each once, as first typed" {
-  expect reading("The seal of, the pump OF my?") == ("[seal*] [pump*]", "The of my")
 }

@@ -1,7 +1,67 @@
-// These tests type questions, and read the screen.
+import ./query { meaning }
 import ./screens { Screen }
 import ./styles
 
+// Returns what's asked for, and then the skipped words.
+fn reading(text: Str) -> (Text, Text) { (meaning(text), query.parse(text).skipped.join(" ")) }
+
+const small: List<Text> = [
+  "a", "an", "are", "do", "does", "for", "how", "I", "is", "my", "of", "the", "to", "what", "when",
+  "where", "why",
+]
+
+test "each small word is skipped, in any case" {
+  for word in small {
+    for typed in [word, word.lower_ascii(), word.upper_ascii()] {
+      if typed != "A" { expect reading("{typed} oil ") == ("[oil]", typed) }
+    }
+  }
+}
+
+test "a capital A isn't small, and nor is a word that's only like a small one" {
+  expect query.parse("oil {each("A", "A?", "and", "then", "thé", "à", "ｔｈｅ")} cap").wanted.size
+    == 3
+}
+
+test "a small word may have one mark after it, and any kind of space around it" {
+  (space, mark) = (each(" ", "\t", "\u{a0}", "\u{3000}"), each("", "?", ",", "."))
+  expect reading("oil{space}the{mark}{space}cap ") == ("[oil] [cap]", "the")
+}
+
+test "a small word that's joined to anything else is read like any word" {
+  expect reading("oil a-12 I/O -the ") == ("[oil] [a 12] [i o] -[the]", "")
+  joined =
+    each("the??", "the.,", "the!", "the:", "?the", "(the)", "--the", `"the"`, `""the`, `the?""`)
+  expect reading("oil {joined} ") == ("[oil] [the]", "")
+}
+
+test "a small word is kept while it's the last thing typed" {
+  expect reading("boiler the") == ("[boiler*] [the*]", "")
+  expect reading("boiler the{each(" ", "?", ",", ".")}") == ("[boiler*]", "the")
+  expect reading("the boiler the") == ("[boiler*] [the*]", "the")
+}
+
+test "none is skipped if the query wants nothing else" {
+  expect reading("what is the") == ("[what*] [is] [the*]", "")
+  expect reading("the -flue") == ("[the] -[flue]", "")
+  expect reading(`how? - "" ! `) == ("[how]", "")
+  expect reading(`the " of "`) == ("[the] [of]", "")
+  expect reading(`the "of"`) == ("[of]", "the") and reading("the A") == ("[a*]", "the")
+}
+
+test "a quote keeps its small words" {
+  expect reading(`how "replace the filter" `) == ("[replace the filter]", "how")
+  expect reading(`oil -“top of the tank”`) == ("[oil] -[top of the tank]", "")
+  expect reading(`oil "top of the `) == ("[oil] [top of the]", "")
+  expect reading(`oil " the "`) == ("[oil] [the]", "")
+  expect reading(`1/2" is the size `) == ("[1 2] [size*]", "is the")
+}
+
+test "skipped words are named in order, each once, as first typed" {
+  expect reading("The seal of, the pump OF my?") == ("[seal*] [pump*]", "The of my")
+}
+
+// The tests from here on type questions, and read the screen.
 const sample: [(Str, Str)] = embed "../sample/"
 
 fn sample_screen() -> Screen { Screen.of_files(sample, (100, 40)) }

@@ -129,120 +129,3 @@ test "an excerpt's match is on the screen, whatever fills the text around it" {
   _ = screen.press("pump")
   expect screen.in_style(styles.found) == ["pump"] and screen.excerpt_rows().size <= 4
 }
-
-test "a key's label and a warning between tildes can be seen and found" {
-  paragraphs = [
-    "# Keys",
-    "Press [F1], or see [care].",
-    "[F1]: Help",
-    "[care]: care.md",
-    "~~~ Hot surface ~~~",
-    "# Cooling",
-    "Let it cool.",
-  ]
-
-  var screen = Screen.new([paragraphs.join("\n\n")], (80, 24)).opened()
-  expect screen.page_rows().filter(row => not row.is_empty()) == [
-    "Keys",
-    "════",
-    "Press [F1], or see care.",
-    "[F1]: Help",
-    "~~~ Hot surface ~~~",
-    "Cooling",
-    "═══════",
-    "Let it cool.",
-  ]
-  expect screen.in_style(styles.link) == ["care"]
-  expect screen.listed(each("help", `"hot surface"`)) == ["Keys"]
-  expect screen.listed("cool") == ["Cooling"]
-}
-
-test "a formula keeps its times signs and its powers" {
-  formulas: List<Text> = [
-    "Power = [flow]*[head]*[density]",
-    "Power is V[1]*I*3.",
-    "Length is a[i]**2 + b[i]**2.",
-    "Flow = (p1-p2)**(1/2) + (p3-p4)**(1/2)",
-    "(1+r)**n / ((1+r)**n - 1)",
-    "(a)**-1 + (b)**-1",
-    "(a)**.5 + (b)**.5",
-    `{a}*b*c`,
-    "f()*x*y",
-  ]
-
-  var screen = Screen.new([formulas.join("\n\n")], (100, 40)).opened()
-  expect screen.page_rows().filter(row => not row.is_empty()) == formulas
-}
-
-test "a formula keeps them inside emphasis, which may still touch a word or a bracket" {
-  (source, shown, bold) = each(
-    ("**Keep below 10**-3 mbar**", "Keep below 10**-3 mbar", "Keep below 10**-3 mbar"),
-    ("*Use a*[b] here*", "Use a*[b] here", ""),
-    ("**P**ump", "Pump", "P"),
-    ("**Torque:**12 Nm", "Torque:12 Nm", "Torque:"),
-    ("(**hot**)", "(hot)", "hot"),
-    ("**Note**[1]", "Note[1]", "Note"),
-  )
-
-  var screen = Screen.new([source], (100, 40)).opened()
-  expect screen.page_rows() == [shown] and screen.in_style(styles.strong).join("") == bold
-}
-
-const rings = """
-  # Pump
-  ## Seal
-  Fit a new "O"-ring.
-  ## Switch
-  Turn it to O.
-  ## Clamp
-  Turn the ring to O.
-  """
-
-test "a hyphen right after a closing quote joins, and one after a space excludes" {
-  var screen = Screen.new([rings], (100, 40))
-  expect screen.listed(each(`"O"-ring`, "“O”-ring", `"O"-"ring"`, `Fit a new "O"-ring.`))
-    == ["Seal"]
-  expect screen.listed(`"O" -ring`) == ["Switch"]
-  expect screen.listed(`turn -"O"-ring`).sorted() == ["Clamp", "Switch"]
-}
-
-test "an empty bullet doesn't make the item above it a heading" {
-  mark = each("-", "--", "===")
-  items = "- Shut the valve\n- Drain the bowl\n{mark}\n- Fit the gasket"
-  source = "# Pump\n## Service\n{items}\n### Torque\nUse 12 Nm."
-  var screen = Screen.new([source], (100, 40)).opened()
-  expect screen.outline_rows() == ["Pump", "Service", "Torque"]
-  expect screen.page_rows().has("• Drain the bowl {mark}")
-  expect screen.listed("valve gasket") == ["Service"]
-  expect screen.listed(each("service torque", "torque -bowl")) == ["Torque"]
-}
-
-const relay = """
-  # Relay
-  This is a normally
-  open contact:
-  --| |--
-
-  Wire it so:
-  --|--
-
-  Bolt | Nm
-  --|:-:
-  M6 | 10
-  """
-
-test "a drawing of bars and dashes is shown, and doesn't split the sentence above it" {
-  var screen = Screen.new([relay], (100, 40)).opened()
-  expect screen.page_rows()[3..] == [
-    "This is a normally open contact: --| |--",
-    "",
-    "Wire it so: --|--",
-    "",
-    "Bolt  Nm",
-    "────  ──",
-    "M6    10",
-  ]
-  expect screen.in_style(styles.strong) == ["Bolt", "Nm"]
-  expect screen.listed(`"normally open"`) == ["Relay"]
-  expect screen.listed(`"m6 10"`).is_empty()
-}
