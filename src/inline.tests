@@ -46,6 +46,17 @@ test "escapes and entities stand for their characters" {
   expect marked("\\*a\\* &lt;5&deg; &amp;lt;") == "*a* <5° &lt;"
 }
 
+test "an entity is searched as it's shown, and one that isn't known is shown as written" {
+  var screen = Screen.new(["Set &quot;A&quot; &gt; 5&nbsp;bar &copy;"], (100, 40)).opened()
+  expect screen.page_rows() == ["Set \"A\" > 5\u{a0}bar &copy;"]
+  expect screen.listed(`"5 bar"`).size == 1 and screen.listed("nbsp").is_empty()
+}
+
+test "a forced line break is a space, and keeps its backslash" {
+  var screen = Screen.new(["Shut it\\\nnow"], (100, 40)).opened()
+  expect screen.page_rows() == [`Shut it\ now`] and screen.listed(`"it now"`).size == 1
+}
+
 // Returns the text, and then each link as "label -> target".
 fn linked(source: Str) -> List<Text> {
   rich = parse(source, Map.of_pairs([("oil", "oil.md")]))

@@ -280,6 +280,21 @@ test "a backslash in a target stays if no punctuation follows it" {
   expect parse("a.md", "[go]\n\n[go]: a.md\\").links[0].target == "a.md\\"
 }
 
+test "a line with no quote mark carries a quote's paragraph on, unless it has marks of its own" {
+  (line, expected): (Str, List<pages.BlockKind>) = each(
+    ("it", [:prose]),
+    ("    it", [:prose]),
+    ("[a]: a.md", [:prose]),
+    ("# Pump", [:prose, :heading(1)]),
+    ("***", [:prose, :rule]),
+    ("    # Pump", [:prose, :code]),
+    ("    ***", [:prose, :code]),
+    ("    ```", [:prose, :code]),
+  )
+
+  expect kinds("> Shut\n{line}") == expected
+}
+
 test "an empty bullet doesn't make the item above it a heading" {
   mark = each("-", "--", "===")
   items = "- Shut the valve\n- Drain the bowl\n{mark}\n- Fit the gasket"

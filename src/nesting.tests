@@ -8,6 +8,12 @@ test "a number or a dash in a sentence doesn't start a list" {
   expect rows_of("* * *", 3) == ["───"]
 }
 
+test "only the number 1 starts a list right under a sentence, however it's written" {
+  number = each("1", "01", "001")
+  expect rows_of("Faults:\n{number}. Dry", 40) == ["Faults:", "{number}. Dry"]
+  expect rows_of("Faults:\n002. Dry", 40) == ["Faults: 002. Dry"]
+}
+
 test "quotes and code may be inside an item, and end with it" {
   expect rows_of("- > Hot oil\n  > burns\n  ```\n  # cool\n- Next", 12)
     == ["• │ Hot oil", "  │ burns", "", "  ▏ # cool", "• Next"]
@@ -35,6 +41,14 @@ test "steps whose numbers never fall are shown rising, and as written if they ri
   expect shown[..steps].is_sorted() and Set.of(shown[..steps]).size == steps
   expect shown[steps..] == written[steps..]
   if Set.of(written).size == written.size { expect shown == written }
+}
+
+test "a step that's counted up to 100 isn't searched, and ten digits start no item" {
+  source = "99. Shut\n99. Drain\n\nEnd\n\n123456789. Pump\n\n1234567890. Seal\n1234567890. Kit"
+  var screen = Screen.new([source], (100, 40)).opened()
+  expect screen.page_rows().filter(row => not row.is_empty())
+    == ["99. Shut", "100. Drain", "End", "123456789. Pump", "1234567890. Seal 1234567890. Kit"]
+  expect screen.listed(each("99", "100")).is_empty()
 }
 
 const fault_codes = """

@@ -1,5 +1,7 @@
 import ./helpers { any_page, boiler, contents, long_page, pump }
-import ./screens { Screen, back_tab, down, escape, left, page_down, page_up, up }
+import ./screens {
+  Screen, back_tab, backspace, down, end, escape, home, left, page_down, page_up, right, up,
+}
 
 test "Enter opens the formatted page at the match" {
   var screen = Screen.new([pump, boiler])
@@ -98,6 +100,31 @@ test "each key that scrolls up undoes one that scrolls down, and N goes back a m
   expect screen.press("/stuck gauge\rN").contains("match 1 of 3")
 }
 
+// Returns how the top row ends, after the page's title and its file.
+fn Screen.place(edit self) -> Text {
+  shown = @press("")
+  (shown.lines()[0].split_text("  ").last() else panic("a row has text")).trim()
+}
+
+test "End, Home and PgDn scroll, and the top row says how far" {
+  lines = List.filled_by(100, at => "line {at + 1}")
+  var screen = Screen.of_files([("a.txt", lines.join("\n"))], (100, 40))
+  for (key, first, place) in [
+    ("\r", 1, "37%"),
+    (end, 64, "100%"),
+    (home, 1, "37%"),
+    (page_down, 37, "73%"),
+  ] {
+    _ = screen.press(key)
+    expect screen.page_rows() == lines[first - 1..first + 36] and screen.place() == place
+  }
+}
+
+test "a page is no wider than 100 columns" {
+  var screen = Screen.new(["abcd ".repeat(30)], (200, 40)).opened()
+  expect screen.page_rows().map(row => row.words().count()) == [20, 10]
+}
+
 test "emphasis is drawn as a style, and a phrase is found across it" {
   var screen = Screen.new(["Intro\n\n**Never** run `purge` with the *main* valve shut."])
   expect screen.press("\"main valve\"\r").contains(" Never run purge with the main valve shut.")
@@ -125,6 +152,19 @@ test "Enter follows a link to its heading, and Left retraces each step" {
     and screen.in_style(styles.found) == ["renamed"]
   expect screen.press(left) == second and screen.press(left) == first
   expect screen.press(left) == results
+}
+
+test "Right follows a link, Backspace retraces each step, and the top row counts the matches" {
+  files = [("a.md", "# Pump\nPrime the pump. See [care](b.md)."), ("b.md", "# Care\nOil the pump.")]
+  var screen = Screen.of_files(files, (100, 40))
+  results = screen.press("prime pump")
+  _ = screen.press("\r")
+  expect screen.place() == "match 2 of 3 · 100%"
+  first = screen.press("\t")
+  expect screen.place() == "3 matches · 100%"
+  expect screen.press(right).starts_with(" Care  b.md") and screen.place() == "1 match · 100%"
+  expect screen.press(backspace) == first and screen.in_style(styles.focused_link) == ["care"]
+  expect screen.press(backspace) == results
 }
 
 test "a link that goes nowhere says so until the next key" {

@@ -67,6 +67,12 @@ test "a hyphen right after a closing quote joins, and one after a space excludes
   expect screen.listed(`turn -"O"-ring`).sorted() == ["Clamp", "Switch"]
 }
 
+test "a joined word finds longer ones unless it's quoted or excluded" {
+  var screen = Screen.new(["# Seals\nKeep spare O-rings."], (100, 40))
+  expect screen.listed(each(`"O"-ring`, `spare -"O"-ring`)) == ["Seals"]
+  expect screen.listed(`"O"-"ring"`).is_empty() and screen.app.suggestion == `"O"-"rings"`
+}
+
 test "marks alone and repeats add nothing" {
   expect meaning(`- "" ?! -"`) == "" and meaning("oil oil ") == "[oil]"
 }

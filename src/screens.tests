@@ -9,9 +9,12 @@ import ./view
 // What a terminal sends for each key that has no character of its own.
 pub const up = "\x1b[A"
 pub const down = "\x1b[B"
+pub const right = "\x1b[C"
 pub const left = "\x1b[D"
 pub const page_up = "\x1b[5~"
 pub const page_down = "\x1b[6~"
+pub const home = "\x1b[H"
+pub const end = "\x1b[F"
 pub const back_tab = "\x1b[Z"
 pub const backspace = "\x7f"
 pub const escape = "\x1b"
