@@ -1,8 +1,8 @@
 import ./helpers { any_page }
 import ./markdown { Containers, blocks_of, first_marks, later_marks, sections_of }
 import ./pages
-import ./plain_text
 import ./screens { Screen }
+import ./source_lines
 
 fn reset_page(opening: Str, closing: Str) -> Screen {
   html = "{opening}\n# ctl stop\n# ctl clear\n{closing}"
@@ -46,7 +46,7 @@ test "closed HTML is code as written, whatever it holds, and what's around it is
   after: List<u8>,
 ) {
   before = each("", "Mind it\n", "a|b\n-|-\n", "* Mind it\n", "<pre>\n</pre>\n")
-  later = plain_text.lines_of("# stop\n{any_page(inside)}\n{html.closing}")
+  later = source_lines.split("# stop\n{any_page(inside)}\n{html.closing}")
   marked = later.map(line => "{later_marks(containers)}{line}\n").join("")
   rest = "# Next\n{any_page(after)}"
   expect blocks_of("{before}{first_marks(containers)}{html.opening}\n{marked}{rest}")
@@ -58,7 +58,7 @@ test "HTML runs to its closing line, even if its lines leave the item or quote t
   containers: Containers,
   inside: List<u8>,
 ) {
-  later = plain_text.lines_of("# stop\n{any_page(inside)}\n{html.closing}")
+  later = source_lines.split("# stop\n{any_page(inside)}\n{html.closing}")
   source = "{first_marks(containers)}{html.opening}\n{later.join("\n")}\n# Next"
   expect blocks_of(source) == as_code(["{html.opening}"] + later) + [(:heading(1), "Next")]
 }

@@ -4,7 +4,7 @@ import ./html
 import ./inline
 import ./nesting { Nesting, is_rule }
 import ./pages { Cell, Page, RichText }
-import ./plain_text
+import ./source_lines
 
 const code_indent = 4
 const min_underline = 2
@@ -28,7 +28,7 @@ type Parser {
 }
 
 pub fn parse(path: Str, source: Str) -> Page {
-  lines = plain_text.lines_of(source)
+  lines = source_lines.split(source)
   body = lines[front_matter_size(lines)..]
 
   // A link may come before its definition, so a page that has any is read again.

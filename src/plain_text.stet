@@ -1,13 +1,13 @@
 // Reads a .txt file, whose only markup is the line under a heading.
 import unicode
 import ./pages { Line, Margin, Page, RichText }
+import ./source_lines
 import ./words { Span }
 
-const tab_width = 4
 const min_underline = 3
 
 pub fn parse(path: Str, source: Str) -> Page {
-  lines = lines_of(source)
+  lines = source_lines.split(source)
   var page = Page(path), at = 0, blank_rows = 0, is_after_heading = false
   while at < lines.size {
     if is_blank(lines[at]) {
@@ -26,31 +26,6 @@ pub fn parse(path: Str, source: Str) -> Page {
   }
 
   page
-}
-
-// Splits a file into lines, each of which is safe to put on one row. In one that has no LF, each CR
-// ends a line.
-pub fn lines_of(source: Str) -> List<Text> {
-  if not source.has('\n') and source.has('\r') { return lines_of(source.replace("\r", "\n")) }
-  source.trim_prefix("\u{feff}").lines().map(line => with_plain_spaces(line))
-}
-
-// Expands tabs, and turns the other characters that could break a row into spaces.
-fn with_plain_spaces(line: Str) -> Text {
-  var plain = "", column = 0
-  for char in line.chars {
-    if char == '\t' {
-      spaces = tab_width - column % tab_width
-      plain.add(" ".repeat(spaces))
-      column += spaces
-    } else {
-      is_break = char is '\n'..='\r' | '\u{85}' | '\u{2028}' | '\u{2029}'
-      plain.push_char(if is_break { ' ' } else { char })
-      column += 1
-    }
-  }
-
-  plain.trim_end()
 }
 
 fn is_blank(line: Str) -> Bool { unicode.trim(line).is_empty() }

@@ -1,16 +1,16 @@
 // These tests load a file as the program does, and read it back from the screen.
 import unicode
-import ./helpers { any_page, loaded, pick }
+import ./helpers { any_page, pick }
 import ./screens { Screen }
 import ./styles
 import ./words
 
-fn screen_with(source: Str, size: (Int, Int) = (80, 40)) -> Screen {
+pub fn screen_with(source: Str, size: (Int, Int) = (80, 40)) -> Screen {
   Screen.of_files([("a.txt", source)], size)
 }
 
 // Returns the rows of the page that's opened from the list.
-fn rows_of(source: Str, size: (Int, Int) = (80, 40)) -> List<Text> {
+pub fn opened_rows(source: Str, size: (Int, Int) = (80, 40)) -> List<Text> {
   var screen = screen_with(source, size).opened()
   screen.page_rows()
 }
@@ -79,7 +79,7 @@ test "a phrase crosses a line's end, but not a blank line or a heading" {
 
 test "there's no front matter or list, and a heading has no words right above it" {
   lines: List<Text> = ["---", "WARNING: hot", "Wear gloves", "---", "1. Shut the valve"]
-  expect rows_of(lines.join("\n")) == lines
+  expect opened_rows(lines.join("\n")) == lines
   var screen = screen_with(lines.join("\n"))
   expect screen.listed(each("warning gloves", `"1 shut"`)) == [""]
 }
@@ -92,7 +92,8 @@ test "a match deep in a long paragraph opens on its own line" {
 }
 
 test "a line that's too wide wraps, and the next still has its own row" {
-  expect rows_of("  Shut the main valve\n  now", (14, 10)) == ["  Shut the", "main valve", "  now"]
+  expect opened_rows("  Shut the main valve\n  now", (14, 10))
+    == ["  Shut the", "main valve", "  now"]
 }
 
 test "an excerpt shows a line's end as one space, however the lines are indented" {
@@ -100,25 +101,8 @@ test "an excerpt shows a line's end as one space, however the lines are indented
   expect screen.press("valve").contains("▌ Shut the main valve first.\n")
 }
 
-test "tabs, control characters and a byte-order mark are treated as in Markdown" {
-  expect rows_of("\u{feff}F1\t2 A\r\n\tF2\x1b\rx\n\x0c\nend") == ["F1  2 A", "    F2? x", "", "end"]
-}
-
-test "a file whose lines end in CR alone keeps its headings and its paragraphs" {
-  source = "# Pump\r## Seal\rShut the main\r\rvalve first.\r"
-  var screen = Screen.of_files([("old.md", source)], (100, 40)).opened()
-  expect screen.outline_rows() == ["Pump", "Seal"]
-  expect screen.listed("main valve") == ["Seal"] and screen.listed(`"main valve"`).is_empty()
-}
-
-test "a CR by itself ends a text file's line, unless the file has an LF" {
-  var screen = screen_with("Pump\r====\rShut it.\r", (100, 40))
-  expect screen.listed("shut") == ["Pump"]
-  expect rows_of("Pump\r====\rShut it.\n") == ["Pump ==== Shut it."]
-}
-
 test "blank lines are kept, and a heading has at least one on each side" {
-  expect rows_of("\n~~~\nPump\n~~~\nSeal\n~~~\n\n\na\n\n\n\nb\n\n")
+  expect opened_rows("\n~~~\nPump\n~~~\nSeal\n~~~\n\n\na\n\n\n\nb\n\n")
     == ["~~~", "", "Pump", "", "Seal", "", "", "a", "", "", "", "b"]
   var screen = screen_with("main\n\u{3000}\nvalve")
   expect screen.listed(`"main valve"`).is_empty()
@@ -197,21 +181,6 @@ test "any lines are shown as written, and just the underlined ones are headings"
   page = screen.app.library.pages[0]
   expect page.sections.map(section => "{page.text_at(section.heading)}") == headings
   expect page.links.is_empty() and page.marks.is_empty()
-}
-
-test "any manual is the same page, whether its lines end in LF, CR LF or CR" (choices: List<u8>) {
-  source = "{each("", "\u{feff}")}{any_page(choices).replace("\r", "")}"
-  extension = each("md", "txt")
-  library = loaded([
-    ("lf.{extension}", source),
-    ("cr-lf.{extension}", source.replace("\n", "\r\n")),
-    ("cr.{extension}", source.replace("\n", "\r")),
-  ])
-
-  expect library.pages.size == 3
-  for page in library.pages {
-    expect (page.text, page.blocks) == (library.pages[0].text, library.pages[0].blocks)
-  }
 }
 
 // Leaves out blank space, and the marks that may be a heading's underline.
