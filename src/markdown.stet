@@ -2,25 +2,19 @@
 // file is refused and its words can always be found.
 import ./html
 import ./inline
-import ./nesting { Nesting, is_rule }
+import ./line_kinds { Above, Fence, LineKind }
+import ./nesting { Line, Nesting }
 import ./pages { Cell, Page, RichText }
 import ./source_lines
-
-const code_indent = 4
-const min_underline = 2
-const address_marks = ascii_set("./#")
-const banner_edge = ascii_set("~ ")
-
-// The line that opened a block of code: its run of backticks or tildes, and its indent.
-type Fence { marks: Text, indent: Size }
 
 type Parser {
   page: Page,
   references: inline.References,
+  // The lines that haven't been read yet.
+  rest: [Text],
   // The lines of the paragraph that's being read.
   paragraph: List<Text> = [],
   is_in_table: Bool = false,
-  fence: Fence? = none,
   html: html.Finder = html.Finder.new(),
   nesting: Nesting = Nesting.new(),
   // Whether the next block gets a blank row above it.
@@ -38,11 +32,8 @@ pub fn parse(path: Str, source: Str) -> Page {
 }
 
 fn read_all(path: Str, lines: [Text], take references: inline.References) -> Parser {
-  var parser = Parser { page: Page(path), references }, at = 0
-  while at < lines.size {
-    at += 1 + parser.read_line(lines[at], later: lines[at + 1..])
-  }
-
+  var parser = Parser { page: Page(path), references, rest: lines }
+  while not parser.rest.is_empty() { parser.read_line() }
   parser.end_containers(kept: 0)
   parser
 }
@@ -69,61 +60,70 @@ fn front_matter_size(lines: [Text]) -> Size {
 
 fn is_setting(line: Str) -> Bool { line.contains(": ") or line.ends_with(":") }
 
-// Returns how many of the `later` lines were read along with this one, as HTML that it opens.
-fn Parser.read_line(edit self, text: Str, later: [Text]) -> Size {
-  var line = @nesting.strip(text)
-  if @fence is some(fence) and @nesting.continues(line) and fence.can_hold(line.content) {
-    @read_code(line.content, fence)
-    return 0
+// Reads the next line, along with the rest of any fence or HTML that it opens.
+fn Parser.read_line(edit self) {
+  var line = @nesting.strip(@take_lines(1)[0])
+  @nesting.read_marks(edit line, is_in_paragraph: not @paragraph.is_empty())
+  kind = line_kinds.of(line.content, @above(line))
+  @is_in_table = false
+
+  if kind is not :indented_code(_) and @html.lines_to_close(line.content, @rest) is some(count) {
+    @enter(line)
+    return @read_html(line.content, later: @take_lines(count))
   }
 
-  @fence = none
+  if not kind.joins_paragraph() { @enter(line) }
+  @read_content(kind)
+}
 
-  is_in_paragraph = not @paragraph.is_empty()
-  @nesting.read_marks(edit line, is_in_paragraph)
+fn Parser.take_lines(edit self, count: Size) -> [Text] {
+  taken = @rest[..count]
+  @rest = @rest[count..]
+  taken
+}
 
-  is_under_text = is_in_paragraph and not line.opens_container()
-  is_code = not is_under_text and line.content.skip(0, " ") >= code_indent
-  html_size = if is_code { none } else { @html.lines_to_close(line.content, later) }
-
-  // The later lines of a paragraph may leave out their indent or their quote mark.
-  is_carried_on = is_under_text and html_size is none and is_prose(line.content.trim())
+fn Parser.above(self, line: Line) -> Above {
+  if line.opens_container() { return :other }
   is_inside = @nesting.continues(line)
-  if not is_inside and not is_carried_on {
-    @end_containers(line.kept)
-    @nesting.enter(line)
-    @is_in_table = false
+  if @paragraph.last() is some(last) {
+    return if is_inside { :paragraph(last) } else { :left_paragraph(last) }
   }
 
-  if html_size is some(size) {
-    @read_html(line.content, later[..size])
-    return size
+  if @is_in_table and is_inside { :table } else { :other }
+}
+
+// Ends the items and quotes that a line has left, and begins those that it opens.
+fn Parser.enter(edit self, line: Line) {
+  if @nesting.continues(line) { return }
+  @end_containers(line.kept)
+  @nesting.enter(line)
+}
+
+fn Parser.read_content(edit self, kind: LineKind) {
+  match kind {
+    :blank => @leave_space()
+    :indented_code(code) => @add(:code, code)
+    :fence(fence) => @read_fenced(fence)
+    :heading(level, title) => @add_heading(level, title)
+    :underline(level) => @add_heading(level, @take_paragraph())
+    :rule => @add_rule()
+    :table_divider => @start_table()
+    :table_row(row) => @add_cells(row, is_header: false)
+    :prose(text) | :more_prose(text) => @paragraph.push(text)
+    // If a label is defined twice, the first one counts.
+    :definition(label, target) => if not @references.has(label) { @references[label] = target }
   }
-
-  @read_content(line.content, is_inside)
-  0
 }
 
-fn is_prose(content: Str) -> Bool {
-  not content.is_empty()
-    and opening_fence(content) is none
-    and marked_heading(content) is none
-    and not is_rule(content)
-}
-
-// A fence that's itself indented as code holds only the lines that are too.
-fn Fence.can_hold(self, line: Str) -> Bool {
-  @indent < code_indent or line.is_empty() or line.skip(0, " ") >= code_indent
-}
-
-fn Parser.read_code(edit self, line: Str, fence: Fence) {
-  content = line.trim_start()
-  indent = line.size - content.size
-  can_close = indent < code_indent or indent <= fence.indent
-  if can_close and content.starts_with(fence.marks) and is_run_of(content, fence.marks[0]) {
-    (@fence, @is_spaced) = (none, true)
-  } else {
-    @add(:code, line[min(indent, fence.indent)..])
+// Reads through the closing fence, or up to the first line that can't be inside this one.
+fn Parser.read_fenced(edit self, fence: Fence) {
+  @leave_space()
+  while not @rest.is_empty() {
+    line = @nesting.strip(@rest[0])
+    if not @nesting.continues(line) or not fence.can_hold(line.content) { return }
+    @rest = @rest[1..]
+    if fence.is_closed_by(line.content) { return @leave_space() }
+    @add(:code, fence.unindented(line.content))
   }
 }
 
@@ -137,48 +137,7 @@ fn Parser.read_html(edit self, first: Str, later: [Text]) {
     @add(:code, if is_inside { @nesting.strip(text).content } else { text[..] })
   }
 
-  (@is_in_table, @is_spaced) = (false, true)
-}
-
-// A line `is_inside` if it has the marks and indents of the items and quotes that were open.
-fn Parser.read_content(edit self, line: Str, is_inside: Bool) {
-  content = line.trim_start()
-  indent = line.size - content.size
-  is_indented = indent >= code_indent
-  was_in_table = replace(edit @is_in_table, false)
-  if content.is_empty() {
-    @leave_space()
-  } else if is_indented and @paragraph.is_empty() {
-    @add(:code, line[code_indent..])
-  } else if opening_fence(content) is some(marks) {
-    @leave_space()
-    @fence = Fence { marks, indent }
-  } else if not is_indented and marked_heading(content) is some((level, title)) {
-    @end_paragraph()
-    @add_heading(level, title)
-  } else if not is_indented
-      and is_inside
-      and not @paragraph.is_empty()
-      and underline_level(content) is some(level) {
-    @add_heading(level, @take_paragraph())
-  } else if is_table_divider(content)
-      and @paragraph.last() is some(above)
-      and above.has('|')
-      and @paragraph.pop() is some(header) {
-    @leave_space()
-    @add_cells(header, is_header: true)
-  } else if was_in_table and content.has('|') {
-    @add_cells(content, is_header: false)
-  } else if is_rule(content) {
-    @leave_space()
-    @add(:rule, "")
-    @is_spaced = true
-  } else if @paragraph.is_empty() and definition(content) is some((label, target)) {
-    // If a label is defined twice, the first one counts.
-    if not @references.has(label) { @references[label] = target }
-  } else {
-    @paragraph.push(content)
-  }
+  @leave_space()
 }
 
 fn Parser.add(edit self, kind: pages.BlockKind, content: Str) {
@@ -188,13 +147,25 @@ fn Parser.add(edit self, kind: pages.BlockKind, content: Str) {
 }
 
 fn Parser.add_heading(edit self, level: Int, title: Str) {
-  @is_spaced = true
+  @leave_space()
   @add(:heading(level), title)
-  @is_spaced = true
+  @leave_space()
+}
+
+fn Parser.add_rule(edit self) {
+  @leave_space()
+  @add(:rule, "")
+  @leave_space()
+}
+
+fn Parser.start_table(edit self) {
+  header = @paragraph.pop() else panic("a divider is under a paragraph")
+  @leave_space()
+  @add_cells(header, is_header: true)
 }
 
 fn Parser.add_cells(edit self, row: Str, is_header: Bool) {
-  for column, text in cells(row) { @add(:cell(Cell { column, is_header }), text.trim()) }
+  for column, text in line_kinds.cells(row) { @add(:cell(Cell { column, is_header }), text.trim()) }
   @is_in_table = true
 }
 
@@ -213,67 +184,4 @@ fn Parser.end_containers(edit self, kept: Size) {
 fn Parser.leave_space(edit self) {
   @end_paragraph()
   @is_spaced = true
-}
-
-fn is_run_of(content: Str, mark: u8) -> Bool { content.bytes.all(byte => byte == mark) }
-
-fn opening_fence(content: Str) -> Str? {
-  tildes = content.skip(0, "~")
-  if tildes >= 3 and not is_banner(content[tildes..]) { return content[..tildes] }
-  ticks = content.skip(0, "`")
-  if ticks >= 3 and not content[ticks..].has('`') { content[..ticks] } else { none }
-}
-
-// Returns whether more tildes follow the words after a line's first tildes, as in `~~~ Hot ~~~`.
-fn is_banner(rest: Str) -> Bool {
-  rest.ends_with("~") or rest.trim_start_chars(banner_edge).has('~')
-}
-
-// Reads a line such as `## Title`, which may end with more # marks.
-fn marked_heading(content: Str) -> (Int, Str)? {
-  level = content.skip(0, "#")
-  if level is not 1..=6 or content.get(level) != ' ' { return none }
-  title = content[level..].trim()
-  unclosed = title.trim_end_chars("#")
-  (level, if unclosed.ends_with(" ") { unclosed.trim_end() } else { title })
-}
-
-// Reads a line such as `[label]: target`. A footnote is prose, and so is a line with a sentence or
-// a plain word after the colon, such as `[F1]: Help`.
-fn definition(content: Str) -> (Text, Text)? {
-  (label, rest) = (try content.strip_prefix("[")).cut_text("]:")
-  target = try inline.destination(try rest)
-  if label.starts_with("^") or label.has(']') or target.find_in(address_marks) is none {
-    return none
-  }
-
-  (inline.label_key(label), target)
-}
-
-// Returns whether this is the line under a table's header, such as `|---|:-:|`.
-fn is_table_divider(content: Str) -> Bool {
-  content.has('|')
-    and content.bytes.all(byte => byte is '|' | '-' | ':' | ' ')
-    and cells(content).all(cell => cell.has('-'))
-}
-
-// Splits a table's row at each bar that has no backslash before it.
-fn cells(row: Str) -> List<Text> {
-  var found = List<Text>()
-  for part in row.trim_prefix("|").split('|') {
-    if edit found.last() is some(last) and last.ends_with("\\") {
-      _ = last.pop()
-      last.add("|{part}")
-    } else {
-      found.push(part)
-    }
-  }
-
-  if found.size > 1 and found.last() == "" { found.pop() }
-  found
-}
-
-fn underline_level(content: Str) -> Int? {
-  if content.size < min_underline { return none }
-  if is_run_of(content, '=') { 1 } else if is_run_of(content, '-') { 2 } else { none }
 }

@@ -1,4 +1,5 @@
 // Tracks the list items and quotes that a line of Markdown is inside.
+import ./line_kinds { is_indented_as_code, is_rule }
 import ./pages { Code, Margin }
 
 // No screen has room for more, so deeper marks are left in the text.
@@ -48,7 +49,7 @@ pub fn Nesting.strip(self, text: Str) -> Line {
 
 // Takes off the marks that begin new containers.
 pub fn Nesting.read_marks(self, edit line: Line, is_in_paragraph: Bool) {
-  while line.kept + line.opened.size < max_depth and line.content.skip(0, " ") < 4 {
+  while line.kept + line.opened.size < max_depth and not is_indented_as_code(line.content) {
     if after_quote_mark(line.content) is some(inside) {
       line.opened.push(:quote)
       line.content = inside
@@ -116,11 +117,11 @@ fn after_quote_mark(content: Str) -> Str? {
 
 fn list_item(content: Str) -> Item? {
   text = content.trim_start()
-  (mark, rest) = text.cut(' ')
-  spaces = (try rest).skip(0, " ")
+  (mark, some(rest)) = text.cut(' ') else return none
 
-  // After more spaces than this, the item starts with indented code.
-  indent = content.size - text.size + mark.size + 1 + (if spaces < 4 { spaces } else { 0 })
+  // If the item starts with indented code, the spaces are the code's.
+  spaces = if is_indented_as_code(rest) { 0 } else { rest.skip(0, " ") }
+  indent = content.size - rest.size + spaces
   if mark is "-" | "*" | "+" {
     return if is_rule(text) { none } else { Item { indent, marker: "• " } }
   }
@@ -130,12 +131,4 @@ fn list_item(content: Str) -> Item? {
   number = Int(try digits.parse_digits(10))
   step = Step { written: number, shown: number }
   Item { indent, marker: "{mark} ", step, is_code: digits.size >= min_code_digits }
-}
-
-// Returns whether `text` is a line such as `---` or `* * *`.
-pub fn is_rule(text: Str) -> Bool {
-  mark = text.get(0) else return false
-  mark is '-' | '*' | '_'
-    and text.bytes.all(byte => byte == mark or byte == ' ')
-    and text.bytes.count(byte => byte == mark) >= 3
 }
