@@ -11,13 +11,26 @@ const min_code_digits = 3
 // A numbered item. Authors often write 1 for every step, and leave the counting to the viewer.
 type Step { written: Int, shown: Int }
 
-// `indent` is how far an item's content is from its marker's line. `marker` is drawn only once.
+type ItemKind = bullet | step(Step) | code
+
+// `indent` is how far an item's content is from its marker's line. `marker` is drawn only once. A
+// sentence may wrap just before a number that ends it, so only a bullet or the number 1
+// `can_interrupt` a paragraph.
 type Item {
+  kind: ItemKind,
   indent: Size,
   marker: Text,
-  step: Step? = none,
-  is_code: Bool = false,
+  can_interrupt: Bool,
   is_drawn: Bool = false,
+}
+
+// Counts a step up from the item before it, if its number repeats one that has been shown.
+fn Item.count_from(edit self, before: Item) {
+  (:step(step), :step(previous)) = (@kind, before.kind) else return
+  if previous.written <= step.written <= previous.shown {
+    @kind = :step(Step { ..step, shown: previous.shown + 1 })
+    @marker = "{previous.shown + 1}. "
+  }
 }
 
 type Container = quote | item(Item)
@@ -57,15 +70,9 @@ pub fn Nesting.read_marks(self, edit line: Line, is_in_paragraph: Bool) {
     }
 
     var item = list_item(line.content) else return
-    if item.step is some(step) and line.opened.is_empty() {
-      // A sentence may wrap just before a number that ends it.
-      if is_in_paragraph and line.kept == @open.size and step.written != 1 { return }
-      if not item.is_code
-          and @open.get(line.kept) is some(:item(Item { step: some(previous), is_code: false, .. }))
-          and previous.written <= step.written <= previous.shown {
-        item.step = Step { ..step, shown: previous.shown + 1 }
-        item.marker = "{previous.shown + 1}. "
-      }
+    if is_in_paragraph and @continues(line) and not item.can_interrupt { return }
+    if not line.opens_container() and @open.get(line.kept) is some(:item(before)) {
+      item.count_from(before)
     }
 
     line.content = line.content[item.indent..]
@@ -86,7 +93,7 @@ pub fn Nesting.enter(edit self, line: Line) {
 
 // Returns whether a container after the first `kept` has a code that no block has drawn yet.
 pub fn Nesting.has_undrawn_code(self, kept: Size) -> Bool {
-  @open[kept..].any(container => container is :item(Item { is_code: true, is_drawn: false, .. }))
+  @open[kept..].any(container => container is :item(Item { kind: :code, is_drawn: false, .. }))
 }
 
 // Returns what to draw to the left of the next block.
@@ -95,11 +102,11 @@ pub fn Nesting.next_margin(edit self) -> Margin {
   for edit container in @open {
     if edit container is :item(item) {
       blank = " ".repeat(item.marker.char_count())
-      if item.is_code and not item.is_drawn {
+      if item.kind is :code and not item.is_drawn {
         margin.codes.push(Code { column: margin.first.char_count(), marker: item.marker })
       }
 
-      margin.first.add(if item.is_drawn or item.is_code { blank } else { item.marker })
+      margin.first.add(if item.is_drawn or item.kind is :code { blank } else { item.marker })
       margin.rest.add(blank)
       item.is_drawn = true
     } else {
@@ -123,12 +130,21 @@ fn list_item(content: Str) -> Item? {
   spaces = if is_indented_as_code(rest) { 0 } else { rest.skip(0, " ") }
   indent = content.size - rest.size + spaces
   if mark is "-" | "*" | "+" {
-    return if is_rule(text) { none } else { Item { indent, marker: "• " } }
+    return if is_rule(text) {
+      none
+    } else {
+      Item { kind: :bullet, indent, marker: "• ", can_interrupt: true }
+    }
   }
 
   digits = try (mark.strip_suffix(".") else mark.strip_suffix(")"))
   if digits.size > 9 { return none }  // CommonMark's limit
   number = Int(try digits.parse_digits(10))
-  step = Step { written: number, shown: number }
-  Item { indent, marker: "{mark} ", step, is_code: digits.size >= min_code_digits }
+  kind: ItemKind = if digits.size >= min_code_digits {
+    :code
+  } else {
+    :step(Step { written: number, shown: number })
+  }
+
+  Item { kind, indent, marker: "{mark} ", can_interrupt: number == 1 }
 }
