@@ -7,7 +7,7 @@ Searches a folder of manuals as you type, with no connection. It ranks their sec
 
 It reads the .md, .markdown and .txt files in the folder and below it, in UTF-8. Two million words take about a second and 120 MB to load, and a key then takes up to about a tenth of a second.
 
-A file must be named .md or .markdown to be read as Markdown. There, a list's number that's written with three digits or more is a code: it's shown as written, never counted up, and searched as its item's first word. From a line that starts with `<!--` or a `<pre>` tag, in any case and with any attributes, through the later line that closes it, every line is shown as written and searched as code is.
+A file must be named .md or .markdown to be read as Markdown. There, a list's number that's written with three digits or more is a fault number: it's shown as written, never counted up, and searched as its item's first word. From a line that starts with `<!--` or a `<pre>` tag, in any case and with any attributes, through the later line that closes it, every line is shown as written and searched as code is.
 
 A .txt file is plain text:
 - Each line is shown as it's written, on a row of its own, and wraps if it's too wide.
@@ -136,7 +136,7 @@ Proved:
 Enforced as it runs: it can read only the folder that you name, and can't write a file, connect or run a program. Code that would change a file doesn't build.
 
 Only tested, though the rules above depend on them:
-- Loading the folder, and reading Markdown and plain text. That decides what's a heading and what text is kept, including every character of a .txt file, a list's codes and the lines of a `<pre>` or a comment.
+- Loading the folder, and reading Markdown and plain text. That decides what's a heading and what text is kept, including every character of a .txt file, a list's fault numbers and the lines of a `<pre>` or a comment.
 - Reading the query: its quotes, which words a minus excludes or joins, and which words also find longer ones.
 - That the proofs' trail is the one under "Trails". They count a heading if every later one in its page, up to and including the section's own, has a larger level number.
 - Links, keys and what reaches the screen.

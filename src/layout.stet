@@ -12,8 +12,8 @@ const column_gap = 2
 const min_column_width = 6
 
 // A `decoration` is drawn but isn't part of the page's text, and so can't be searched for. A
-// `marker` is a list's code, which is.
-pub type Content = words(BlockKind, Span) | marker(Span) | decoration(Text)
+// `fault_number` is, though it's drawn in the margin.
+pub type Content = words(BlockKind, Span) | fault_number(Span) | decoration(Text)
 pub data Piece { column: Size, content: Content }
 
 // The row that shows the text from `offset` on.
@@ -73,7 +73,7 @@ fn Layout.add_block(edit self, page: Page, block: Block) {
 
   left = @margin_width(margin)
   room = @width - left
-  first = @add_codes(page, block, left)
+  first = @add_fault_numbers(page, block, left)
   if block.kind is :verbatim {
     for line in words.overlapping(page.lines, block.span, each => each.span) {
       @flow(page, block.kind, line.span, @rows.size, left, room, line.indent)
@@ -94,21 +94,21 @@ fn Layout.add_block(edit self, page: Page, block: Block) {
   @add_margin(margin, first, left)
 }
 
-// Draws a block's codes in a margin of this many columns, and returns the row on which its content
-// starts. Codes that don't fit go on the rows above, since a match mustn't be cut off.
-fn Layout.add_codes(edit self, page: Page, block: Block, columns: Size) -> Size {
+// Draws a block's fault numbers in a margin of this many columns, and returns the row on which its
+// content starts. If they don't fit they go on the rows above, since a match mustn't be cut off.
+fn Layout.add_fault_numbers(edit self, page: Page, block: Block, columns: Size) -> Size {
   row = @rows.size
-  if block.margin.codes.any(code => code.column + code.marker.size > columns) {
-    codes = Span { start: block.span.start, end: block.content().start }
-    @flow(page, :prose, codes, row, 0, @width)
+  if block.margin.fault_numbers.any(number => number.column + number.marker.size > columns) {
+    numbers = Span { start: block.span.start, end: block.content().start }
+    @flow(page, :prose, numbers, row, 0, @width)
     return @rows.size
   }
 
   var offset = block.span.start
-  for code in block.margin.codes {
-    span = Span { start: offset, end: offset + code.marker.size }
+  for number in block.margin.fault_numbers {
+    span = Span { start: offset, end: offset + number.marker.size }
     @places.push(Place { offset, row })
-    @put(row, Piece { column: code.column, content: :marker(span) })
+    @put(row, Piece { column: number.column, content: :fault_number(span) })
     offset = span.end
   }
 
@@ -131,7 +131,7 @@ fn Layout.add_table(edit self, page: Page, cells: [Block]) {
   left = @margin_width(margin)
   widths = column_widths(page, cells, @width - left) else return @stack_cells(page, cells)
 
-  first = @add_codes(page, cells[0], left)
+  first = @add_fault_numbers(page, cells[0], left)
   var row = first, column = left
   for number, block in cells {
     cell = cell_of(block)
@@ -185,7 +185,8 @@ fn Layout.margin_width(self, margin: Margin) -> Size {
   min(margin.first.char_count(), (@width - 1) / 2)
 }
 
-// Draws a margin beside every row from `first_row` on. It's drawn first, or it would cover a code.
+// Draws a margin beside every row from `first_row` on. It's drawn first, or it would cover a fault
+// number.
 fn Layout.add_margin(edit self, margin: Margin, first_row: Size, columns: Size) {
   if columns == 0 { return }
   for row in first_row..@rows.size {

@@ -6,7 +6,7 @@ fn drawn(page: Page, layout: Layout) -> List<Text> {
   for row, pieces in layout.rows {
     for piece in pieces {
       text = match piece.content {
-        :words(_, span) | :marker(span) => page.text_at(span).trim_end()
+        :words(_, span) | :fault_number(span) => page.text_at(span).trim_end()
         :decoration(marks) => marks[..]
       }
 
@@ -44,7 +44,7 @@ test "list items hang from their markers, and nest" {
     ]
 }
 
-test "an item hangs from its code, as it does from any marker" {
+test "an item hangs from its fault number, as it does from any marker" {
   expect rows_of("101. Too hot to touch\n\n     Wait.", 14)
     == ["101. Too hot", "     to touch", "", "     Wait."]
   expect rows_of("101. - 102. oil", 30) == ["101. • 102. oil"]

@@ -48,7 +48,7 @@ test "an anchor names a heading" {
   expect followed("#%C3%A9tape-1") == "pump/care.md: Étape 1 "
 }
 
-test "a list's code isn't part of the name of its item's heading" {
+test "a fault number isn't part of the name of its item's heading" {
   expect resolve([markdown.parse("a.md", "101. ## Overheat")], 0, "#overheat").is_exact
 }
 

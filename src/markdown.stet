@@ -175,10 +175,10 @@ fn Parser.end_paragraph(edit self) {
   if not @paragraph.is_empty() { @add(:prose, @take_paragraph()) }
 }
 
-// An item's code is shown even if all of the item was hidden, as a link's definition is.
+// An item's fault number is shown even if all of the item was hidden, as a link's definition is.
 fn Parser.end_containers(edit self, kept: Size) {
   @end_paragraph()
-  if @nesting.has_undrawn_code(kept) { @add(:prose, "") }
+  if @nesting.has_undrawn_fault_number(kept) { @add(:prose, "") }
 }
 
 fn Parser.leave_space(edit self) {

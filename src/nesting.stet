@@ -1,17 +1,17 @@
 // Tracks the list items and quotes that a line of Markdown is inside.
 import ./line_kinds { is_indented_as_code, is_rule }
-import ./pages { Code, Margin }
+import ./pages { FaultNumber, Margin }
 
 // No screen has room for more, so deeper marks are left in the text.
 const max_depth = 32
 
-// A number that's written with this many digits is a code, such as a fault's, and isn't counted.
-const min_code_digits = 3
+// A list's number that's written with this many digits is a fault number, and isn't counted.
+const min_fault_digits = 3
 
 // A numbered item. Authors often write 1 for every step, and leave the counting to the viewer.
 type Step { written: Int, shown: Int }
 
-type ItemKind = bullet | step(Step) | code
+type ItemKind = bullet | step(Step) | fault_number
 
 // `indent` is how far an item's content is from its marker's line. `marker` is drawn only once. A
 // sentence may wrap just before a number that ends it, so only a bullet or the number 1
@@ -91,9 +91,11 @@ pub fn Nesting.enter(edit self, line: Line) {
   @open.extend(line.opened)
 }
 
-// Returns whether a container after the first `kept` has a code that no block has drawn yet.
-pub fn Nesting.has_undrawn_code(self, kept: Size) -> Bool {
-  @open[kept..].any(container => container is :item(Item { kind: :code, is_drawn: false, .. }))
+// Returns whether a container after the first `kept` has a fault number that no block has drawn.
+pub fn Nesting.has_undrawn_fault_number(self, kept: Size) -> Bool {
+  @open[kept..].any(
+    container => container is :item(Item { kind: :fault_number, is_drawn: false, .. })
+  )
 }
 
 // Returns what to draw to the left of the next block.
@@ -102,11 +104,16 @@ pub fn Nesting.next_margin(edit self) -> Margin {
   for edit container in @open {
     if edit container is :item(item) {
       blank = " ".repeat(item.marker.char_count())
-      if item.kind is :code and not item.is_drawn {
-        margin.codes.push(Code { column: margin.first.char_count(), marker: item.marker })
+      if item.kind is :fault_number and not item.is_drawn {
+        margin.fault_numbers.push(FaultNumber {
+          column: margin.first.char_count(),
+          marker: item.marker,
+        })
       }
 
-      margin.first.add(if item.is_drawn or item.kind is :code { blank } else { item.marker })
+      margin.first.add(
+        if item.is_drawn or item.kind is :fault_number { blank } else { item.marker }
+      )
       margin.rest.add(blank)
       item.is_drawn = true
     } else {
@@ -140,8 +147,8 @@ fn list_item(content: Str) -> Item? {
   digits = try (mark.strip_suffix(".") else mark.strip_suffix(")"))
   if digits.size > 9 { return none }  // CommonMark's limit
   number = Int(try digits.parse_digits(10))
-  kind: ItemKind = if digits.size >= min_code_digits {
-    :code
+  kind: ItemKind = if digits.size >= min_fault_digits {
+    :fault_number
   } else {
     :step(Step { written: number, shown: number })
   }

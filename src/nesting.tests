@@ -36,7 +36,7 @@ test "steps whose numbers never fall are shown rising, and as written if they ri
   shown = rows.filter_map(row => row.cut('.').0.to_int())
   expect shown.size == written.size
 
-  // From 100 on they're codes.
+  // From 100 on they're fault numbers.
   steps = written.count(number => number < 100)
   expect shown[..steps].is_sorted() and Set.of(shown[..steps]).size == steps
   expect shown[steps..] == written[steps..]
@@ -51,7 +51,7 @@ test "a step that's counted up to 100 isn't searched, and ten digits start no it
   expect screen.listed(each("99", "100")).is_empty()
 }
 
-const fault_codes = """
+const faults = """
   # Codes
   007. No signal
   101. Overheat
@@ -62,8 +62,8 @@ const fault_codes = """
   1. Drain
   """
 
-test "a list's fault codes are shown as written, and can be found" {
-  var screen = Screen.new([fault_codes], (80, 24)).opened()
+test "a list's fault numbers are shown as written, and can be found" {
+  var screen = Screen.new([faults], (80, 24)).opened()
   expect screen.page_rows().filter(row => row.contains(". ")) == [
     "007. No signal", "101. Overheat", "102. Low flow", "102. Low pressure", "1. Shut", "2. Drain",
   ]
@@ -73,12 +73,12 @@ test "a list's fault codes are shown as written, and can be found" {
   expect screen.listed(each("103", `"1 shut"`)).is_empty()
 }
 
-test "a step isn't counted up from a code" {
+test "a step isn't counted up from a fault number" {
   expect rows_of("007. No signal\n7. Shut\n7. Drain", 100)
     == ["007. No signal", "7. Shut", "8. Drain"]
 }
 
-test "a code is shown as written, whatever numbers come before it" (choices: List<u8>) {
+test "a fault number is shown as written, whatever numbers come before it" (choices: List<u8>) {
   numbers = ["1", "2", "99", "001", "002", "099", "100", "0100"]
   written = choices.map(choice => "{pick(numbers, choice)}. a")
   rows = rows_of(written.join("\n"), 40)
@@ -87,7 +87,7 @@ test "a code is shown as written, whatever numbers come before it" (choices: Lis
   }
 }
 
-test "the items after a code are numbered as they'd be in a list of their own" (
+test "the items after a fault number are numbered as they'd be in a list of their own" (
   before: List<u8>,
   after: List<u8>,
 ) {
@@ -113,23 +113,23 @@ table Opening | lines: Str {
   defined     | "[a]: a.md\n>Hot"
 }
 
-test "a code is its item's first word and opens in view, whatever the item holds" (
+test "a fault number is its item's first word and opens in view, whatever the item holds" (
   opening: Opening,
   number: u16,
   columns: u8,
 ) {
-  code = number.zero_pad(3)
+  digits = number.zero_pad(3)
   (outer, indent) = each(("", ""), ("- ", "  "), ("> > 12. ", "> >     "))
-  marker = "{code}{each(".", ")")} "
+  marker = "{digits}{each(".", ")")} "
   item = opening.lines.replace("\n>", "\n{indent}{" ".repeat(marker.size)}")
   var screen = Screen.new(["{"Intro\n\n".repeat(20)}{outer}{marker}{item}"], (5 + columns % 60, 20))
-  expect screen.listed("\"{code} hot\"").size == 1
+  expect screen.listed("\"{digits} hot\"").size == 1
   _ = screen.press("\r")
   expect squeezed(screen.in_style(styles.focused_match).join("")) == squeezed("{marker}Hot")
   expect squeezed(screen.page_rows().join("")).count(marker.trim()) == 1
 }
 
-test "a code is shown and found, though its item has no words" {
+test "a fault number is shown and found, though its item has no words" {
   item = each("[a]: a.md", "```\n     ```", "---", "![](a.png)")
   var screen = Screen.new(["101. {item}{each("", "\n102. Hot", "\n# End")}"], each((9, 9), (40, 9)))
   _ = screen.press("101\r")

@@ -100,7 +100,7 @@ fn draw_rows(edit frame: Frame, page: Page, open: Reader) {
           runs = tui.styled_runs(page.text_at(span), ranges(page, open, kind, span), span.start)
           frame.put_row(margin + piece.column, row, runs)
         }
-        :marker(span) => {
+        :fault_number(span) => {
           // `put_row` would drop the space after it, and leave a gap in a match that runs on.
           runs = tui.styled_runs(page.text_at(span), ranges(page, open, :prose, span), span.start)
           var column = margin + piece.column

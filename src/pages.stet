@@ -8,21 +8,21 @@ pub data Cell { column: Size, is_header: Bool }
 pub type BlockKind = heading(level: Int) | prose | verbatim | code | rule | cell(Cell)
 
 // The bullets, numbers and quote bars to the left of a block's first row, and of its other rows.
-// `first` is blank where the `codes` go.
-pub data Margin { first: Text = "", rest: Text = "", codes: List<Code> = [] }
+// `first` is blank where the `fault_numbers` go.
+pub data Margin { first: Text = "", rest: Text = "", fault_numbers: List<FaultNumber> = [] }
 
 // A list's marker such as "101. ". It's drawn in the margin, but it's also the start of its block's
 // text, so that it can be found.
-pub data Code { column: Size, marker: Text }
+pub data FaultNumber { column: Size, marker: Text }
 
-fn Margin.code_text(self) -> Text { @codes.map(code => code.marker).join("") }
+fn Margin.fault_number_text(self) -> Text { @fault_numbers.map(number => number.marker).join("") }
 
 // A heading, a paragraph, a table's cell or one line of code. `blank_rows` go above it.
 pub data Block { kind: BlockKind, span: Span, margin: Margin, blank_rows: Size }
 
-// Returns where a block's text is, apart from the codes in its margin.
+// Returns where a block's text is, apart from the fault numbers in its margin.
 pub fn Block.content(self) -> Span {
-  Span { start: @span.start + @margin.code_text().size, end: @span.end }
+  Span { start: @span.start + @margin.fault_number_text().size, end: @span.end }
 }
 
 // One line of a verbatim block. The spaces of its indent aren't in the text.
@@ -108,7 +108,7 @@ pub fn Page.add_block(
   blank_rows: Size,
 ) {
   claim @text.bytes
-    == old @text.bytes + (old margin).code_text().bytes + content.text.bytes + ['\n']
+    == old @text.bytes + (old margin).fault_number_text().bytes + content.text.bytes + ['\n']
 
   // A heading starts a section, and nothing else does but the page's top.
   claim @sections.size == old @sections.size + Int(kind is :heading(_) or old @text.is_empty())
@@ -118,10 +118,10 @@ pub fn Page.add_block(
       and last.level == level
   }
 
-  codes = margin.code_text()
-  offset = @text.size + codes.size
+  numbers = margin.fault_number_text()
+  offset = @text.size + numbers.size
   span = Span { start: @text.size, end: offset + content.text.size }
-  @text.add("{codes}{content.text}\n")
+  @text.add("{numbers}{content.text}\n")
   @blocks.push(Block { kind, span, margin, blank_rows })
   for mark in content.marks {
     @marks.push(Marked { ..mark, span: mark.span.moved(offset) })
