@@ -1,5 +1,6 @@
 // Reads the markup inside one block: emphasis, code, links and escapes.
 import unicode
+import ./emphasis { Opener, Run }
 import ./pages { Link, Look, Marked, RichText }
 import ./words { Span }
 
@@ -148,8 +149,7 @@ fn Scanner.read_code(edit self) {
   @at = closing.end
 }
 
-// A mark inside a word or a formula isn't markup, because max_flow_rate and 2*3*4 have to be shown
-// as written.
+// A run of marks closes as much emphasis as it can, and what's left of it may open some more.
 fn Scanner.read_emphasis(edit self) {
   // Stars right after a closing bracket never start emphasis.
   claim if old @source.get(old @at - 1) is some(')' | ']' | '}') {
@@ -158,12 +158,15 @@ fn Scanner.read_emphasis(edit self) {
 
   is_star = @source[@at] == '*'
   end = if is_star { @source.skip(@at, "*") } else { @source.skip(@at, "_") }
-  before = @source.get(@at - 1) else ' '
-  after = @source.get(end) else ' '
-  can_open = after != ' ' and if is_star { @can_stars_open(end) } else { not is_in_name(before) }
-  can_close = before != ' ' and if is_star { @can_stars_close(end) } else { not is_in_name(after) }
+  run = Run {
+    mark: if is_star { :star } else { :underscore },
+    size: end - @at,
+    before: @source[..@at],
+    after: @source[end..],
+  }
 
   edit openers = if is_star { @stars } else { @underscores }
+  can_close = openers.last() is some(latest) and run.can_close(opener_of(@tokens[latest..]))
   while can_close and @at < end and openers.last() is some(number) {
     edit opener = @tokens[number]
     used = min(min(opener.text.size, end - @at), 2)
@@ -176,64 +179,16 @@ fn Scanner.read_emphasis(edit self) {
     @at += used
   }
 
-  if can_open and @at < end { openers.push(@tokens.size) }
+  if @at < end and run.can_open() { openers.push(@tokens.size) }
   @keep(end - @at)
 }
 
-fn is_in_name(byte: u8) -> Bool { byte.is_letter() or byte.is_digit() or byte >= 128 }
-
-// The stars run up to `end`. After a term, one is a times sign, and two before a number are a
-// power. A longer run is part of a formula only before a digit.
-fn Scanner.is_operator(self, end: Size) -> Bool {
-  ends_in_term(@source[..@at]) and match end - @at {
-    1 => true
-    2 => starts_with_number(@source[end..])
-    else => @source.get(end) is some('0'..='9')
+// `tokens` are an opener's own, and all that have followed it.
+fn opener_of(tokens: [Token]) -> Opener {
+  Opener {
+    size: tokens[0].text.size,
+    emphasized: if tokens is [_, only] { only.text } else { none },
   }
-}
-
-fn Scanner.can_stars_open(self, end: Size) -> Bool {
-  not ends_in_operand(@source[..@at]) and not @is_operator(end)
-}
-
-// Stars that have a term right after them close only in ways that a formula isn't written, as in
-// **P**ump and *un*likely. Scripts that have no spaces put them right against the next character.
-fn Scanner.can_stars_close(self, end: Size) -> Bool {
-  opener = @stars.last() else return false
-  (next, _) = @source.bytes.decode_char(end) else return true
-  role = words.role(next)
-  is_bracket = next is '(' | '[' | '{'
-  if role is :separator and not is_bracket and not starts_with_number(@source[end..]) {
-    return true
-  }
-
-  if end - @at < @tokens[opener].text.size { return false }
-  if end - @at > 1 { return not @is_operator(end) }
-
-  role is :standalone or (@tokens[opener + 1..] is [only] and is_all_letters(only.text))
-}
-
-fn is_all_letters(text: Str) -> Bool { text.chars.all(char => unicode.is_letter(char)) }
-
-fn ends_in_word(text: Str) -> Bool {
-  var (rest, _) = unicode.split_suffix_where(text, char => words.role(char) is :accent)
-  rest.next_back() is some(last) and words.role(last) is :letter
-}
-
-// An operand is a word, a number or anything in brackets.
-fn ends_in_operand(text: Str) -> Bool {
-  text.bytes.last() is some(')' | ']' | '}') or ends_in_word(text)
-}
-
-// A term is an operand, and may have a unit's sign after it.
-fn ends_in_term(text: Str) -> Bool {
-  ends_in_operand(unicode.split_suffix_where(text, char => char is '°' | '%' | '"' | '\'').0)
-}
-
-// A number may have a sign, a leading point or both.
-fn starts_with_number(text: Str) -> Bool {
-  unsigned = text.strip_prefix("-") else text.strip_prefix("+") else text.trim_prefix("−")
-  unsigned.trim_prefix(".").get(0) is some('0'..='9')
 }
 
 fn Scanner.open_bracket(edit self) {
