@@ -22,6 +22,12 @@ pub data Query {
 // phrase. It `is_quoted` if any part of it is.
 type Term { is_quoted: Bool = false, is_excluded: Bool = false, typed: List<Typed> = [] }
 
+// What comes just before a part of the query. The query's start counts as a space.
+type Break = space | opening_quote | closing_quote
+
+// What's `written` from one break to the next. `start` is where that is in the query.
+type Part { follows: Break, start: Size, written: Str }
+
 pub fn parse(text: Str) -> Query {
   spec written = split_terms(text)
   spec has_a_subject = written.any(term => term.wants_more_than_small_words(text))
@@ -129,66 +135,96 @@ fn Query.add(edit self, term: Term) {
   if term.is_excluded { @excluded.push_unique(phrase) } else { @wanted.push_unique(phrase) }
 }
 
-// The text is read in parts, each of which runs to a quote mark or a space that isn't in quotes.
 fn split_terms(text: Str) -> List<Term> {
   claim every term in result {
     if term.is_excluded { has_leading_minus(text) }
   }
 
-  var terms = List<Term>(), term = Term { is_excluded: has_minus(text) }
-  var start = 0, at = 0, is_in_quotes = false
+  parts = split_parts(text)
+  var terms = List<Term>(), term = Term { is_excluded: parts[0].excludes() }
+  for place, part in parts {
+    if place > 0 and not part.joins(parts[place - 1]) {
+      terms.push(replace(edit term, Term { is_excluded: part.excludes() }))
+    }
+
+    term.read(part, is_last: place == parts.size - 1)
+  }
+
+  terms.push(term)
+  terms
+}
+
+// Only a single minus after a space does. Someone who types --force is looking for that option.
+fn Part.excludes(self) -> Bool {
+  @follows is :space and @written.starts_with("-") and not @written.starts_with("--")
+}
+
+// A quote is one term with a minus that touches it, as in -"main valve" and "O"-ring.
+fn Part.joins(self, before: Part) -> Bool {
+  match @follows {
+    :space => false
+    :opening_quote =>
+      not before.written.is_empty() and before.written.bytes.all(byte => byte == '-')
+    :closing_quote => @written.starts_with("-")
+  }
+}
+
+// Adds a part's words.
+fn Term.read(edit self, part: Part, is_last: Bool) {
+  claim @is_excluded == old @is_excluded
+
+  is_in_quotes = part.follows is :opening_quote
+  if is_in_quotes { @is_quoted = true }
+  found = words.split(part.written)
+  for number, word in found {
+    is_being_typed = is_last and word.span.end == part.written.size
+    is_stem = not is_in_quotes and number == found.size - 1 and is_long(word)
+
+    // An exclusion is exact, or its first letter would hide nearly every section.
+    pattern = Pattern { key: word.key, is_prefix: not @is_excluded and (is_being_typed or is_stem) }
+    @typed.push(Typed { span: word.span.moved(part.start), pattern })
+  }
+}
+
+// There's always at least one part, and any of them may be empty.
+fn split_parts(text: Str) -> List<Part> {
+  claim every part in result {
+    if part.excludes() { has_leading_minus(text) }
+  }
+
+  var parts = List<Part>(), follows = Break.space, start = 0, at = 0
   for char in text.chars {
     invariant at + _rest.size == text.size and _rest.bytes == text.bytes[at..]
-    invariant has_leading_minus(text)
-      or (not term.is_excluded and every earlier in terms { not earlier.is_excluded })
+    invariant if follows is :space { start == 0 or ends_in_space(text[..start]) }
+    invariant every part in parts {
+      if part.excludes() { has_leading_minus(text) }
+    }
 
     next = at + char.utf8_size()
-    is_inch_mark = char is '"' | '”' and not is_in_quotes and ends_in_number(text[..at])
-    is_quote = char is '"' | '“' | '”' | '„' and not is_inch_mark
-    if is_quote {
-      term.read(text, Span { start, end: at }, is_in_quotes)
-
-      // A quote is one term with a minus that touches it, as in -"main valve" and "O"-ring.
-      is_joined = if is_in_quotes { text.get(next) == '-' } else { is_dashes(text[start..at]) }
-      if not is_joined { terms.push(replace(edit term, Term {})) }
-      (start, is_in_quotes) = (next, not is_in_quotes)
-    } else if char.is_space() and not is_in_quotes {
-      term.read(text, Span { start, end: at }, is_in_quotes)
-      terms.push(replace(edit term, Term { is_excluded: has_minus(text[next..]) }))
-      start = next
+    if break_at(char, text[..at], is_in_quotes: follows is :opening_quote) is some(found) {
+      parts.push(Part { follows, start, written: text[start..at] })
+      (follows, start) = (found, next)
     }
 
     at = next
   }
 
-  term.read(text, Span { start, end: text.size }, is_in_quotes)
-  terms.push(term)
-  terms
+  parts.push(Part { follows, start, written: text[start..] })
+  parts
 }
 
-// Adds the words that were typed at `part`.
-fn Term.read(edit self, text: Str, part: Span, is_in_quotes: Bool) {
-  claim @is_excluded == old @is_excluded
-
-  if is_in_quotes { @is_quoted = true }
-  found = words.split(text[part.start..part.end])
-  for number, word in found {
-    span = word.span.moved(part.start)
-    is_being_typed = span.end == text.size
-    is_stem = not is_in_quotes and number == found.size - 1 and is_long(word)
-
-    // An exclusion is exact, or its first letter would hide nearly every section.
-    pattern = Pattern { key: word.key, is_prefix: not @is_excluded and (is_being_typed or is_stem) }
-    @typed.push(Typed { span, pattern })
+// Any quote mark closes a quote, and nothing else does.
+fn break_at(char: Char, before: Str, is_in_quotes: Bool) -> Break? {
+  is_quote_mark = char is '"' | '“' | '”' | '„'
+  if is_in_quotes {
+    return if is_quote_mark { :closing_quote } else { none }
   }
+
+  if is_quote_mark and not is_inch_mark(char, before) { return :opening_quote }
+  if char.is_space() { :space } else { none }
 }
 
-fn is_dashes(written: Str) -> Bool {
-  not written.is_empty() and written.bytes.all(byte => byte == '-')
-}
-
-// Someone who types --force is looking for that option.
-fn has_minus(written: Str) -> Bool { written.starts_with("-") and not written.starts_with("--") }
+fn is_inch_mark(char: Char, before: Str) -> Bool { char is '"' | '”' and ends_in_number(before) }
 
 // A fraction such as ½ counts too.
 fn ends_in_number(text: Str) -> Bool {
