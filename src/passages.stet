@@ -15,8 +15,8 @@ pub spec fn are_in_order(matches: [Match]) -> Bool {
   }
 }
 
-// What the choice needs to know about one wanted phrase.
-pub data Term { rarity: Size, is_in_heading: Bool }
+// What the choice needs to know about one of the query's wanted terms.
+pub data TermFacts { rarity: Size, is_in_heading: Bool }
 
 // Passages are compared by these fields, in this order.
 // - `answered`: how much of the query it has, counting what the heading above it already says.
@@ -37,12 +37,12 @@ pub spec fn passage_at(matches: [Match], position: Int) -> [Match] {
 }
 
 // How much of the query `passage` adds to the heading, with rare terms counting for more.
-pub spec fn answered(passage: [Match], terms: [Term]) -> Int {
-  range_list(0, terms.size).sum(term => answered_of(passage, terms, term))
+pub spec fn answered(passage: [Match], facts: [TermFacts]) -> Int {
+  range_list(0, facts.size).sum(term => answered_of(passage, facts, term))
 }
 
-pub spec fn answered_of(passage: [Match], terms: [Term], term: Int) -> Int {
-  if terms.get(term) is some(known) and not known.is_in_heading and has_term(passage, term) {
+pub spec fn answered_of(passage: [Match], facts: [TermFacts], term: Int) -> Int {
+  if facts.get(term) is some(known) and not known.is_in_heading and has_term(passage, term) {
     known.rarity
   } else {
     0
@@ -51,7 +51,7 @@ pub spec fn answered_of(passage: [Match], terms: [Term], term: Int) -> Int {
 
 // Returns the matches of the best passage, and the earliest if several tie. `matches` are those of
 // the section's body.
-pub fn best(matches: [Match], terms: [Term]) -> [Match] {
+pub fn best(matches: [Match], facts: [TermFacts]) -> [Match] {
   from matches
   proved require are_in_order(matches) and every found in matches { found.weight > 0 }
   claim result.is_empty() == matches.is_empty()
@@ -59,33 +59,33 @@ pub fn best(matches: [Match], terms: [Term]) -> [Match] {
 
   // No passage has more of the query.
   claim every position: Int {
-    answered(passage_at(matches, position), terms) <= answered(result, terms)
+    answered(passage_at(matches, position), facts) <= answered(result, facts)
   }
 
-  var start = 0, end = 0, best_merit = Merit {}, weights = List.filled(terms.size, 0)
+  var start = 0, end = 0, best_merit = Merit {}, weights = List.filled(facts.size, 0)
   for from, first in matches {
     invariant every place in start..end {
       matches[place].position < matches[start].position + max_words
     }
 
-    invariant best_merit.answered == answered(matches[start..end], terms)
+    invariant best_merit.answered == answered(matches[start..end], facts)
     invariant every position: Int {
       if from == matches.size or (from > 0 and position <= matches[from - 1].position) {
-        answered(passage_at(matches, position), terms) <= best_merit.answered
+        answered(passage_at(matches, position), facts) <= best_merit.answered
       }
     }
 
     var to = from + 1
     while to < matches.size and matches[to].position < first.position + max_words { to += 1 }
 
-    merit = merit_of(matches[from..to], terms, edit weights)
+    merit = merit_of(matches[from..to], facts, edit weights)
     prove every position: Int {
       if (from == 0 or position > matches[from - 1].position)
           and (position <= first.position or from == matches.size - 1) {
-        answered(passage_at(matches, position), terms) <= merit.answered
+        answered(passage_at(matches, position), facts) <= merit.answered
       }
     } by {
-      more_answers_more(passage_at(matches, position), matches[from..to], terms)
+      more_answers_more(passage_at(matches, position), matches[from..to], facts)
     }
 
     if from == 0 or merit > best_merit { (start, end, best_merit) = (from, to, merit) }
@@ -95,25 +95,25 @@ pub fn best(matches: [Match], terms: [Term]) -> [Match] {
 }
 
 // `weights` is scratch space for each term's best weight so far.
-fn merit_of(passage: [Match], terms: [Term], edit weights: [Int]) -> Merit {
-  proved require weights.size == terms.size and every weight in weights { weight == 0 }
+fn merit_of(passage: [Match], facts: [TermFacts], edit weights: [Int]) -> Merit {
+  proved require weights.size == facts.size and every weight in weights { weight == 0 }
   proved require every found in passage { found.weight > 0 }
-  claim result.answered == answered(passage, terms)
+  claim result.answered == answered(passage, facts)
   claim every weight in weights { weight == 0 }
 
   var merit = Merit { matches: passage.size }
   for done, found in passage {
-    invariant merit.answered == answered(passage[..done], terms)
+    invariant merit.answered == answered(passage[..done], facts)
     invariant every term, weight in weights {
       weight >= 0 and (weight > 0) == has_term(passage[..done], term)
     }
 
-    term = terms[found.term]
-    proof one_more_match(passage[..done], found, terms)
+    known = facts[found.term]
+    proof one_more_match(passage[..done], found, facts)
     had = weights[found.term]
     if found.weight <= had { continue }
-    if had == 0 and not term.is_in_heading { merit.answered += term.rarity }
-    merit.own += term.rarity * (found.weight - had)
+    if had == 0 and not known.is_in_heading { merit.answered += known.rarity }
+    merit.own += known.rarity * (found.weight - had)
     merit.tightness = passage[0].position - found.position
     weights[found.term] = found.weight
   }

@@ -5,7 +5,7 @@ import ./counts
 import ./index { Index, Phrase }
 import ./library { IndexedSection, Library, has_span, index_agrees_with_text }
 import ./lookups { Lookup, are_all_between, are_from, exact_weight_of, has_match_at, phrases_of }
-import ./passages { Match, Term }
+import ./passages { Match, TermFacts }
 import ./ranking { Shape, Tally }
 
 // `passage` has the matches of the body's best passage.
@@ -38,26 +38,31 @@ pub fn weigh(
   claim result.passage.is_empty() == body.is_empty()
     and every found in result.passage { body.has(found) }
 
-  terms = List.filled_by(wanted.size, term => Term {
+  facts = List.filled_by(wanted.size, term => TermFacts {
     rarity: wanted[term].rarity,
     is_in_heading: wanted[term].is_in_heading[number],
   })
 
-  passage = passages.best(body, terms)
-  tallies = tallies_of(terms, heading, body, passage)
-  proof tallies_are_right(library, number, wanted, heading, body, terms, passage, tallies)
+  passage = passages.best(body, facts)
+  tallies = tallies_of(facts, heading, body, passage)
+  proof tallies_are_right(library, number, wanted, heading, body, facts, passage, tallies)
   shape = shape_of(library, number, wanted, heading)
   Reading { score: ranking.score(tallies, shape), passage }
 }
 
-fn tallies_of(terms: [Term], heading: [Match], body: [Match], passage: [Match]) -> List<Tally> {
-  claim are_tallied(result, terms, heading, body, passage)
+fn tallies_of(
+  facts: [TermFacts],
+  heading: [Match],
+  body: [Match],
+  passage: [Match],
+) -> List<Tally> {
+  claim are_tallied(result, facts, heading, body, passage)
 
-  List.filled_by(terms.size, term => Tally {
-    rarity: terms[term].rarity,
+  List.filled_by(facts.size, term => Tally {
+    rarity: facts[term].rarity,
     heading: weight_of(heading, term),
     body: weight_of(body, term),
-    is_near: terms[term].is_in_heading or passage.any(found => found.term == term),
+    is_near: facts[term].is_in_heading or passage.any(found => found.term == term),
   })
 }
 
@@ -87,19 +92,19 @@ fn unmatched_words(section: IndexedSection, wanted: [Lookup], matches: [Match]) 
   spec last = section.first + section.heading_words()
   proved require passages.are_in_order(matches)
     and every found in matches { first <= found.position and end_of(found, wanted) <= last }
-  claim result == last - first - covered_between(matches, wanted, first, last)
+  claim result == last - first - words_in_matches(matches, wanted, first, last)
 
-  var count = 0, covered_to = 0
+  var count = 0, counted_to = 0
   for done, found in matches {
-    // It has counted the words of the earlier matches, the last of which is before `covered_to`.
-    invariant count == covered_between(matches[..done], wanted, first, last)
-    invariant every earlier in matches[..done] { end_of(earlier, wanted) <= covered_to }
+    // It has counted the words of the earlier matches, the last of which is before `counted_to`.
+    invariant count == words_in_matches(matches[..done], wanted, first, last)
+    invariant every earlier in matches[..done] { end_of(earlier, wanted) <= counted_to }
 
     end = found.position + wanted[found.term].phrase.size
-    proof one_more_covers(matches[..done], found, wanted, covered_to, first, last)
-    if end <= covered_to { continue }
-    count += end - max(found.position, covered_to)
-    covered_to = end
+    proof one_more_match_adds(matches[..done], found, wanted, counted_to, first, last)
+    if end <= counted_to { continue }
+    count += end - max(found.position, counted_to)
+    counted_to = end
   }
 
   section.heading_words() - count

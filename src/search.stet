@@ -97,10 +97,10 @@ pub spec fn Found.points_at_matches(self, library: Library, phrases: [Phrase]) -
   opaque
   is_match_in(library, @section, phrases, @opening)
     and is_match_in(library, @section, phrases, @quoted)
-    and is_covered(@matches, @quoted)
+    and is_inside_any(@matches, @quoted)
 }
 
-pub spec fn is_covered(spans: [Span], span: Span) -> Bool {
+pub spec fn is_inside_any(spans: [Span], span: Span) -> Bool {
   any outer in spans { outer.covers(span) }
 }
 
@@ -289,7 +289,7 @@ pub spec fn covers_matches(
   spans: [Span],
 ) -> Bool {
   every span: Span {
-    if is_match_in(library, section, phrases, span) { is_covered(spans, span) }
+    if is_match_in(library, section, phrases, span) { is_inside_any(spans, span) }
   }
 }
 
@@ -330,7 +330,7 @@ fn merged(matches: [Match]) -> List<Span> {
     matches[place - 1].span.start <= matches[place].span.start
   }
 
-  claim every found in matches { is_covered(result, found.span) }
+  claim every found in matches { is_inside_any(result, found.span) }
   claim every span in result {
     any found in matches { found.span.start == span.start }
   }

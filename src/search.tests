@@ -156,20 +156,24 @@ test "a result opens at its heading only if that has the whole query" {
 
 type Word = oil | cap | fan
 type Sample { heading: Word, paragraphs: List<List<Word>> }
-type Term { first: Word, second: Word?, is_excluded: Bool }
+type SampleTerm { first: Word, second: Word?, is_excluded: Bool }
 
 fn spaced(words: [Word]) -> Text { words.map(word => word.name).join(" ") }
 
-fn Term.words(self) -> Text {
+fn SampleTerm.words(self) -> Text {
   if @second is some(second) { spaced([@first, second]) } else { spaced([@first]) }
 }
 
-fn Sample.has(self, term: Term) -> Bool {
+fn Sample.has(self, term: SampleTerm) -> Bool {
   ([[@heading]] + @paragraphs).any(block => spaced(block).contains(term.words()))
 }
 
-test "it lists what a plain text search does" (samples: List<Sample>, first: Term, second: Term?) {
-  var terms: List<Term> = [Term { ..first, is_excluded: false }]
+test "it lists what a plain text search does" (
+  samples: List<Sample>,
+  first: SampleTerm,
+  second: SampleTerm?,
+) {
+  var terms: List<SampleTerm> = [SampleTerm { ..first, is_excluded: false }]
   if second is some(term) { terms.push(term) }
   source = samples
     .map(sample => {
@@ -323,11 +327,11 @@ fn source_of(page: [Nested]) -> Text {
     .join("")
 }
 
-fn Term.typed(self) -> Text { "{if @is_excluded { "-" } else { "" }}\"{@words()}\" " }
+fn SampleTerm.typed(self) -> Text { "{if @is_excluded { "-" } else { "" }}\"{@words()}\" " }
 
-fn Term.is_in(self, words: [Word]) -> Bool { spaced(words).contains(@words()) }
+fn SampleTerm.is_in(self, words: [Word]) -> Bool { spaced(words).contains(@words()) }
 
-fn Term.is_in_trail(self, page: [Nested], place: Size) -> Bool {
+fn SampleTerm.is_in_trail(self, page: [Nested], place: Size) -> Bool {
   above =
     page[..place].find_last_where(each => each.marks() < page[place].marks()) else return false
   @is_in(page[above].heading) or @is_in_trail(page, above)
@@ -335,10 +339,10 @@ fn Term.is_in_trail(self, page: [Nested], place: Size) -> Bool {
 
 test "it lists what a plain search of each section and its trail does" (
   page: List<Nested>,
-  first: Term,
-  others: List<Term>,
+  first: SampleTerm,
+  others: List<SampleTerm>,
 ) {
-  var terms: List<Term> = [Term { ..first, is_excluded: false }]
+  var terms: List<SampleTerm> = [SampleTerm { ..first, is_excluded: false }]
   terms.extend(others.first_items(each(1, 2)))
   results =
     run(library_of([source_of(page)]), query.parse(terms.map(term => term.typed()).join("")))
@@ -388,7 +392,7 @@ test "a result opens at its own heading if its trail has the rest, and otherwise
 }
 
 // Returns the number of a listed section's group, as README.md gives them.
-fn plain_group(page: [Nested], place: Size, terms: [Term]) -> Int {
+fn plain_group(page: [Nested], place: Size, terms: [SampleTerm]) -> Int {
   rest = terms.filter(term => not term.is_in(page[place].heading))
   if rest.is_empty() { return 1 }
   if rest.size < terms.size and rest.all(term => term.is_in_trail(page, place)) { 2 } else { 3 }
@@ -398,7 +402,7 @@ test "the three groups are in order, and just the first two open at their headin
   page: List<Nested>,
   asked: Few,
 ) {
-  terms = asked.map(first => Term { first, second: none, is_excluded: false })
+  terms = asked.map(first => SampleTerm { first, second: none, is_excluded: false })
   library = library_of([source_of(page)])
   results = run(library, query.parse(spaced(asked)))
   groups = results.map(found => plain_group(page, found.section, terms))

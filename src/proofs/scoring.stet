@@ -5,37 +5,37 @@ spec fn end_of(found: Match, wanted: [Lookup]) -> Int {
   found.position + if wanted.get(found.term) is some(lookup) { lookup.phrase.size } else { 0 }
 }
 
-spec fn is_covered(matches: [Match], wanted: [Lookup], position: Int) -> Bool {
+spec fn is_in_a_match(matches: [Match], wanted: [Lookup], position: Int) -> Bool {
   any found in matches { found.position <= position < end_of(found, wanted) }
 }
 
-spec fn covered_between(matches: [Match], wanted: [Lookup], first: Int, last: Int) -> Int {
-  range_list(first, last).count(position => is_covered(matches, wanted, position))
+spec fn words_in_matches(matches: [Match], wanted: [Lookup], first: Int, last: Int) -> Int {
+  range_list(first, last).count(position => is_in_a_match(matches, wanted, position))
 }
 
-// A match that starts no earlier than the others adds just its words from `covered_to` on.
-proof fn one_more_covers(
+// A match that starts no earlier than the others adds just its words from `counted_to` on.
+proof fn one_more_match_adds(
   matches: [Match],
   found: Match,
   wanted: [Lookup],
-  covered_to: Int,
+  counted_to: Int,
   first: Int,
   last: Int,
 ) {
   decreases last - first
   require first <= found.position
   require every earlier in matches {
-    earlier.position <= found.position and end_of(earlier, wanted) <= covered_to
+    earlier.position <= found.position and end_of(earlier, wanted) <= counted_to
   }
 
-  require covered_to == 0 or any earlier in matches { end_of(earlier, wanted) == covered_to }
+  require counted_to == 0 or any earlier in matches { end_of(earlier, wanted) == counted_to }
 
-  added = min(end_of(found, wanted), last) - max(found.position, covered_to)
-  claim covered_between(matches + [found], wanted, first, last)
-    == covered_between(matches, wanted, first, last) + max(added, 0)
+  added = min(end_of(found, wanted), last) - max(found.position, counted_to)
+  claim words_in_matches(matches + [found], wanted, first, last)
+    == words_in_matches(matches, wanted, first, last) + max(added, 0)
 
   if first < last {
-    one_more_covers(matches, found, wanted, covered_to, first, last - 1)
+    one_more_match_adds(matches, found, wanted, counted_to, first, last - 1)
   }
 }
 
@@ -56,13 +56,13 @@ proof fn unmatched_are_the_rest(library: Library, number: Int, wanted: [Lookup],
   }
 
   claim counts.unmatched_between(library.index, phrases_of(wanted), section.first, last)
-    == section.heading_words() - covered_between(heading, wanted, section.first, last)
+    == section.heading_words() - words_in_matches(heading, wanted, section.first, last)
 
   phrases = phrases_of(wanted)
 
   // The code and the claims agree on which of the heading's words are matched.
   prove every position in section.first..last {
-    is_covered(heading, wanted, position)
+    is_in_a_match(heading, wanted, position)
       == counts.is_matched(library.index, phrases, section.first, position)
   }
 
@@ -80,11 +80,11 @@ proof fn counts_add_up(
   decreases last - first
   require first <= last
   require every position in first..last {
-    is_covered(matches, wanted, position) == counts.is_matched(index, phrases, first, position)
+    is_in_a_match(matches, wanted, position) == counts.is_matched(index, phrases, first, position)
   }
 
   claim counts.unmatched_between(index, phrases, first, last)
-      + covered_between(matches, wanted, first, last)
+      + words_in_matches(matches, wanted, first, last)
     == last - first
 
   if first < last {
@@ -94,23 +94,23 @@ proof fn counts_add_up(
 
 spec fn are_tallied(
   tallies: [Tally],
-  terms: [Term],
+  facts: [TermFacts],
   heading: [Match],
   body: [Match],
   passage: [Match],
 ) -> Bool {
-  tallies.size == terms.size and every term, tally in tallies {
-    tally.rarity == terms[term].rarity
+  tallies.size == facts.size and every term, tally in tallies {
+    tally.rarity == facts[term].rarity
       and tally.heading == exact_weight_of(heading, term)
       and tally.body == exact_weight_of(body, term)
-      and tally.is_near == (terms[term].is_in_heading or passages.has_term(passage, term))
+      and tally.is_near == (facts[term].is_in_heading or passages.has_term(passage, term))
   }
 }
 
-spec fn are_terms_of(terms: [Term], wanted: [Lookup], number: Int) -> Bool {
-  terms.size == wanted.size and every term, lookup in wanted {
-    terms[term].rarity == lookup.rarity
-      and lookup.is_in_heading.get(number) == terms[term].is_in_heading
+spec fn are_facts_of(facts: [TermFacts], wanted: [Lookup], number: Int) -> Bool {
+  facts.size == wanted.size and every term, lookup in wanted {
+    facts[term].rarity == lookup.rarity
+      and lookup.is_in_heading.get(number) == facts[term].is_in_heading
   }
 }
 
@@ -121,16 +121,16 @@ proof fn near_is_in_passage(
   wanted: [Lookup],
   heading: [Match],
   body: [Match],
-  terms: [Term],
+  facts: [TermFacts],
   position: Int,
   term: Int,
 ) {
   require are_matches_of(library, number, wanted, heading, body),
-    are_terms_of(terms, wanted, number)
+    are_facts_of(facts, wanted, number)
   require 0 <= term < wanted.size
 
   claim counts.is_near(library.index, library.sections[number], wanted[term].phrase, position)
-    == (terms[term].is_in_heading or passages.has_term(passages.passage_at(body, position), term))
+    == (facts[term].is_in_heading or passages.has_term(passages.passage_at(body, position), term))
 
   index_agrees_with_text(library, number, wanted[term].phrase)
   section = library.sections[number]
@@ -145,17 +145,17 @@ proof fn tallies_are_right(
   wanted: [Lookup],
   heading: [Match],
   body: [Match],
-  terms: [Term],
+  facts: [TermFacts],
   passage: [Match],
   tallies: [Tally],
 ) {
   require are_matches_of(library, number, wanted, heading, body),
-    are_terms_of(terms, wanted, number)
-  require are_tallied(tallies, terms, heading, body, passage)
+    are_facts_of(facts, wanted, number)
+  require are_tallied(tallies, facts, heading, body, passage)
   require every found in passage { passages.passage_at(body, passage[0].position).has(found) }
   require every position: Int {
-    passages.answered(passages.passage_at(body, position), terms)
-      <= passages.answered(passage, terms)
+    passages.answered(passages.passage_at(body, position), facts)
+      <= passages.answered(passage, facts)
   }
 
   claim counts.are_tallies_of(library, library.sections[number], phrases_of(wanted), tallies)
@@ -167,7 +167,7 @@ proof fn tallies_are_right(
   prove every term, tally in tallies {
     if tally.is_near { counts.is_near(library.index, section, phrases[term], best) }
   } by {
-    near_is_in_passage(library, number, wanted, heading, body, terms, best, term)
+    near_is_in_passage(library, number, wanted, heading, body, facts, best, term)
   }
 
   prove every position in section.body..section.end + 1 {
@@ -177,14 +177,14 @@ proof fn tallies_are_right(
     other = passages.passage_at(body, position)
     prove every term in 0..tallies.size {
       counts.nearness_of(library.index, section, phrases, tallies, position, term)
-          - passages.answered_of(other, terms, term)
-        == ranking.nearness(tallies[term]) - passages.answered_of(passage, terms, term)
+          - passages.answered_of(other, facts, term)
+        == ranking.nearness(tallies[term]) - passages.answered_of(passage, facts, term)
     } by {
-      near_is_in_passage(library, number, wanted, heading, body, terms, position, term)
+      near_is_in_passage(library, number, wanted, heading, body, facts, position, term)
     }
 
     nearness_follows_answers(
-      library.index, section, phrases, tallies, position, terms, other, passage, tallies.size,
+      library.index, section, phrases, tallies, position, facts, other, passage, tallies.size,
     )
   }
 }
@@ -196,7 +196,7 @@ proof fn nearness_follows_answers(
   phrases: [Phrase],
   tallies: [Tally],
   position: Int,
-  terms: [Term],
+  facts: [TermFacts],
   other: [Match],
   passage: [Match],
   count: Int,
@@ -205,15 +205,15 @@ proof fn nearness_follows_answers(
   require 0 <= count <= tallies.size
   require every term in 0..count {
     counts.nearness_of(index, section, phrases, tallies, position, term)
-        - passages.answered_of(other, terms, term)
-      == ranking.nearness(tallies[term]) - passages.answered_of(passage, terms, term)
+        - passages.answered_of(other, facts, term)
+      == ranking.nearness(tallies[term]) - passages.answered_of(passage, facts, term)
   }
 
   done = range_list(0, count)
   claim done.sum(term => counts.nearness_of(index, section, phrases, tallies, position, term))
-      - done.sum(term => passages.answered_of(other, terms, term))
+      - done.sum(term => passages.answered_of(other, facts, term))
     == tallies[..count].sum(ranking.nearness)
-      - done.sum(term => passages.answered_of(passage, terms, term))
+      - done.sum(term => passages.answered_of(passage, facts, term))
 
   if count > 0 {
     nearness_follows_answers(
@@ -222,7 +222,7 @@ proof fn nearness_follows_answers(
       phrases,
       tallies,
       position,
-      terms,
+      facts,
       other,
       passage,
       count - 1,
