@@ -3,9 +3,9 @@ import extra/term_ui as ui
 import extra/tui { Run }
 import ./app { App }
 import ./library { Library }
+import ./list_rows { list_row, title_style }
 import ./outline { Outline }
 import ./reader { Window }
-import ./search_view { list_row, title_style }
 import ./styles
 import ./trails
 

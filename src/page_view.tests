@@ -1,4 +1,4 @@
-import ./helpers { any_page, boiler, contents, long_page, pump }
+import ./helpers { any_page, boiler, contents, long_page, plant, pump }
 import ./screens {
   Screen, back_tab, backspace, down, end, escape, home, left, page_down, page_up, right, up,
 }
@@ -28,6 +28,16 @@ test "it opens at the best passage, and n and p hop between the matches" {
   expect screen.press("n").contains("match 3 of 3")
   expect screen.press("n").contains("Check the gauge")
   expect screen.press("p").contains("Tap the stuck gauge")
+}
+
+test "a result opens at its own match, and hops go on to its trail's" {
+  var screen = Screen.of_files([("plant.md", plant)], (80, 24))
+  expect screen.press("boiler seal{down}\r").contains("match 3 of 6")
+  expect screen.in_style(styles.focused_match) == ["Seal"]
+  _ = screen.press("p")
+  expect screen.in_style(styles.focused_match) == ["Boiler"]
+  expect screen.press("/{down}\r").contains("match 4 of 6")
+  expect screen.in_style(styles.focused_match) == ["seal"]
 }
 
 test "two terms that fit one word make one match" {

@@ -34,6 +34,11 @@ pub data Found {
   quoted: Span,
 }
 
+// Returns its matches that share some text with `span`.
+pub fn Found.matches_at(self, span: Span) -> [Span] {
+  words.overlapping(@matches, span, each => each)
+}
+
 // A section needs a match of its own to show, so a query that only excludes has no answers.
 spec fn answers(library: Library, number: Int, query: Query) -> Bool {
   opaque

@@ -1,13 +1,14 @@
 // The search screen: the query, and below it the ranked sections.
 import extra/term_ui as ui
-import extra/tui { Run, StyledRange }
+import extra/tui { Run }
 import ./app { App }
 import ./excerpts { Excerpt }
+import ./list_rows { list_row, title_style }
 import ./pages { Page }
 import ./reader { Window }
+import ./result_title
 import ./search { Found }
 import ./styles
-import ./trails
 import ./words { Span }
 
 // The columns beside a result, for the selection's bar and the scrollbar.
@@ -15,8 +16,6 @@ const margins = 4
 
 // A result's first row may run right up to the scrollbar's column, which a list always keeps free.
 const title_margins = 3
-
-const trail_separator = " › "
 
 // An excerpt is meant to take two rows, and wrapping wastes a little of each.
 const rows_per_excerpt = 2
@@ -98,11 +97,13 @@ fn page_list(edit app: App) {
 }
 
 fn result_list(edit app: App, columns: Size) {
+  title_width = max(columns - title_margins, 0)
   width = (columns - margins).clamp(1, max_excerpt_width)
   app.selected = ui.list("results", app.results.size, app.selected, takes_focus: false, place => {
     found = app.results[place]
     is_selected = place == app.selected
-    list_row(is_selected, title_runs(app, found, is_selected, max(columns - title_margins, 0)))
+    style = title_style(is_selected)
+    list_row(is_selected, result_title.runs(app.library, app.query, found, style, title_width))
     var rows = excerpt_rows(app, place, width)
     for edit row in rows {
       tui.trim_row_end(edit row)
@@ -112,59 +113,6 @@ fn result_list(edit app: App, columns: Size) {
     ui.label("")
   })
 }
-
-pub fn list_row(is_selected: Bool, take runs: List<Run>) {
-  runs.insert(0, Run { text: if is_selected { "▌ " } else { "  " }, style: styles.accent })
-  ui.styled_text(runs, wraps: false)
-}
-
-pub fn title_style(is_selected: Bool) -> tui.Style {
-  if is_selected { styles.accent } else { styles.strong }
-}
-
-// The heading or else its page's title, then any trail, and then the file.
-fn title_runs(app: App, found: Found, is_selected: Bool, columns: Size) -> List<Run> {
-  page = app.library.page_of(found.section)
-  style = title_style(is_selected)
-  text = app.library.heading_of(found.section)
-  var runs = with_matches(text, app.library.sections[found.section].section.heading, style, found)
-  if text.is_empty() { runs.push(Run { text: page.title(), style }) }
-
-  trail = trails.of(app.library.sections, found.section)
-    .filter_map(above => trail_heading(app, above, columns))
-  if trail.is_empty() { return runs + [muted("  {page.path}")] }
-
-  with_trail(runs + [muted("  ")], trail, muted(" · {page.path}"), columns)
-}
-
-// Returns a heading with its matches marked, or none if it has no text. It may be huge, so what
-// couldn't be seen in a row of `columns` is cut off first.
-fn trail_heading(app: App, number: Size, columns: Size) -> List<Run>? {
-  heading = app.library.sections[number].section.heading
-  if heading.start == heading.end { return none }
-  text = tui.truncate(app.library.heading_of(number), columns)
-  with_marks(
-    text,
-    heading,
-    styles.muted,
-    search.matches_in_heading(app.library, app.query, number, text.size),
-  )
-}
-
-// Puts the trail between `before` and `after`. The fewest outermost headings that make the row fit
-// give way to an ellipsis, but never the nearest.
-fn with_trail(before: [Run], trail: [List<Run>], after: Run, columns: Size) -> List<Run> {
-  var dropped = 0
-  loop {
-    var kept = copy trail[dropped..]
-    if dropped > 0 { kept.insert(0, [muted(excerpts.ellipsis)]) }
-    row = before + kept.join([muted(trail_separator)]) + [after]
-    dropped += 1
-    if dropped == trail.size or tui.row_width(row) <= columns { return row }
-  }
-}
-
-fn muted(text: Str) -> Run { Run { text, style: styles.muted } }
 
 spec fn text_of(runs: [Run]) -> [u8] { runs.flat_map(run => run.text.bytes) }
 
@@ -206,7 +154,8 @@ fn excerpt_runs(page: Page, excerpt: Excerpt, found: Found) -> List<Run> {
     and excerpt.text.bytes == page.text.bytes[excerpt.span.start..excerpt.span.end]
   claim text_of(result) == excerpts.shown(page.text.bytes, excerpt.span)
 
-  marked = with_matches(excerpt.text, excerpt.span, styles.plain, found)
+  marked =
+    styles.with_matches(excerpt.text, excerpt.span, styles.plain, found.matches_at(excerpt.span))
   if joined(marked) != excerpt.text { panic("styling keeps the text") }
 
   ellipsis = Run { text: excerpts.ellipsis, style: styles.muted }
@@ -230,15 +179,4 @@ fn joined(runs: [Run]) -> Text {
   var text = ""
   for run in runs { text.add(run.text) }
   text
-}
-
-// `text` is what the page has at `span`.
-fn with_matches(text: Str, span: Span, style: tui.Style, found: Found) -> List<Run> {
-  with_marks(text, span, style, words.overlapping(found.matches, span, each => each))
-}
-
-fn with_marks(text: Str, span: Span, style: tui.Style, matches: [Span]) -> List<Run> {
-  var ranges: List<StyledRange> = [styles.over(span, style)]
-  for matched in matches { ranges.push(styles.over(matched, styles.found)) }
-  tui.styled_runs(text, ranges, span.start)
 }
