@@ -31,7 +31,6 @@ pub spec fn with_breaks(text: [u8]) -> [u8] {
 // Returns about `columns` of `section`, around `found`. A match that's wider than that is kept
 // whole.
 pub fn around(page: Page, section: Span, found: Span, columns: Size) -> Excerpt {
-  require section.start <= found.start, found.end <= section.end <= page.text.size
   proved require section.covers(found) and section.end <= page.text.size
   claim result.text.bytes == page.text.bytes[result.span.start..result.span.end]
   claim section.start <= result.span.start and result.span.end <= section.end

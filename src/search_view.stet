@@ -2,14 +2,11 @@
 import extra/term_ui as ui
 import extra/tui { Run }
 import ./app { App }
-import ./excerpts { Excerpt }
+import ./excerpt_view
 import ./list_rows { list_row, title_style }
-import ./pages { Page }
 import ./reader { Window }
 import ./result_title
-import ./search { Found }
 import ./styles
-import ./words { Span }
 
 // The columns beside a result, for the selection's bar and the scrollbar.
 const margins = 4
@@ -17,9 +14,6 @@ const margins = 4
 // A result's first row may run right up to the scrollbar's column, which a list always keeps free.
 const title_margins = 3
 
-// An excerpt is meant to take two rows, and wrapping wastes a little of each.
-const rows_per_excerpt = 2
-const wrapping_slack = 12
 const max_excerpt_width = 110
 
 // `window` is the room that a page would have if one were opened.
@@ -104,7 +98,7 @@ fn result_list(edit app: App, columns: Size) {
     is_selected = place == app.selected
     style = title_style(is_selected)
     list_row(is_selected, result_title.runs(app.library, app.query, found, style, title_width))
-    var rows = excerpt_rows(app, place, width)
+    var rows = excerpt_view.rows(app, place, width)
     for edit row in rows {
       tui.trim_row_end(edit row)
       list_row(is_selected, row)
@@ -112,71 +106,4 @@ fn result_list(edit app: App, columns: Size) {
 
     ui.label("")
   })
-}
-
-spec fn text_of(runs: [Run]) -> [u8] { runs.flat_map(run => run.text.bytes) }
-
-// Returns the excerpt of the result at `place`, wrapped to `width`.
-fn excerpt_rows(app: App, place: Size, width: Size) -> List<List<Run>> {
-  spec found = app.results[place]
-  spec indexed = app.library.sections[found.section]
-
-  // They read as one continuous piece of the section, and have a match of the query as it's
-  // written.
-  claim any piece: Span {
-    indexed.section.span.covers(piece)
-      and piece.covers(found.quoted)
-      and text_of(result.flatten())
-        == excerpts.shown(app.library.pages[indexed.page].text.bytes, piece)
-  }
-
-  claim search.is_match_in(app.library, found.section, app.query.wanted, found.quoted)
-  claim text_of(result.flatten())
-    .contains(app.library.text_of(indexed).bytes[found.quoted.start..found.quoted.end])
-
-  listed = app.results[place]
-  section = app.library.sections[listed.section]
-  page = app.library.pages[section.page]
-  columns = rows_per_excerpt * max(width - wrapping_slack, 0)
-  excerpt = excerpts.around(page, section.section.span, listed.quoted, columns)
-  runs = excerpt_runs(page, excerpt, listed)
-  rows = tui.wrap(runs, width)
-
-  // The terminal library says that it keeps the text, here and in styling, but doesn't prove it.
-  if joined(rows.flatten()) != joined(runs) { panic("wrapping keeps the text") }
-  proof search.is_in_one_block(app.library, listed.section, app.query.wanted, listed.quoted)
-  proof excerpts.shown_has(page.text.bytes, excerpt.span, listed.quoted)
-  rows
-}
-
-fn excerpt_runs(page: Page, excerpt: Excerpt, found: Found) -> List<Run> {
-  proved require excerpt.span.end < page.text.size
-    and excerpt.text.bytes == page.text.bytes[excerpt.span.start..excerpt.span.end]
-  claim text_of(result) == excerpts.shown(page.text.bytes, excerpt.span)
-
-  marked =
-    styles.with_matches(excerpt.text, excerpt.span, styles.plain, found.matches_at(excerpt.span))
-  if joined(marked) != excerpt.text { panic("styling keeps the text") }
-
-  ellipsis = Run { text: excerpts.ellipsis, style: styles.muted }
-  var runs = List<Run>()
-  if not page.starts_block(excerpt.span.start) { runs.push(ellipsis) }
-  spec lead = text_of(runs)
-  for done, run in marked {
-    invariant text_of(runs) == lead + excerpts.with_breaks(text_of(marked[..done]))
-
-    proof excerpts.replace_marks_breaks(run.text.bytes)
-    runs.push(Run { ..run, text: run.text.replace("\n", excerpts.block_break) })
-  }
-
-  if not page.ends_block(excerpt.span.end) { runs.push(ellipsis) }
-  runs
-}
-
-fn joined(runs: [Run]) -> Text {
-  claim result.bytes == text_of(runs)
-
-  var text = ""
-  for run in runs { text.add(run.text) }
-  text
 }
