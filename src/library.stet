@@ -276,103 +276,3 @@ pub fn Library.written_at(self, position: Size) -> Str {
 
   @pages[section.page].text_at(@spans[position])
 }
-
-// Whatever the index finds in a section is a match in that section's text.
-pub proof fn found_is_written(
-  library: Library,
-  number: Int,
-  phrase: Phrase,
-  position: Int,
-  span: Span,
-) {
-  require 0 <= number < library.sections.size
-  require library.sections[number].first <= position < library.sections[number].end
-  require library.index.has_phrase_at(phrase, position),
-    library.is_span_of(position, phrase.size, span)
-
-  indexed = library.sections[number]
-  claim slots.is_match(library.text_of(indexed), phrase, span) and indexed.section.span.covers(span)
-  claim indexed.section.heading.covers(span) == (position < indexed.body)
-
-  text = library.text_of(indexed)
-  Section { heading, span: whole, .. } = indexed.section
-  if position < indexed.body {
-    found_in_part(
-      library, text, indexed.first, indexed.body, heading.start, heading.end, phrase, position,
-      span,
-    )
-  } else {
-    found_in_part(
-      library, text, indexed.body, indexed.end, heading.end, whole.end, phrase, position, span,
-    )
-  }
-}
-
-// The index finds every match in a section's text.
-pub proof fn written_is_found(library: Library, number: Int, phrase: Phrase, span: Span) {
-  require 0 <= number < library.sections.size
-  require library.sections[number].section.span.covers(span)
-  require slots.is_match(library.text_of(library.sections[number]), phrase, span)
-
-  indexed = library.sections[number]
-  claim any position in indexed.first..indexed.end {
-    library.index.has_phrase_at(phrase, position)
-      and library.is_span_of(position, phrase.size, span)
-  }
-
-  text = library.text_of(indexed)
-  Section { heading, span: whole, .. } = indexed.section
-  if span.start < heading.end {
-    written_in_part(
-      library, text, indexed.first, indexed.body, heading.start, heading.end, phrase, span,
-    )
-  } else {
-    written_in_part(library, text, indexed.body, indexed.end, heading.end, whole.end, phrase, span)
-  }
-}
-
-// So a section or its heading has a phrase just when the index says that it does.
-pub proof fn index_agrees_with_text(library: Library, number: Int, phrase: Phrase) {
-  require 0 <= number < library.sections.size
-
-  indexed = library.sections[number]
-  claim library.has_match(indexed, phrase)
-    == any start in indexed.first..indexed.end { library.index.has_phrase_at(phrase, start) }
-  claim library.heading_has_match(indexed, phrase)
-    == any start in indexed.first..indexed.body { library.index.has_phrase_at(phrase, start) }
-
-  text = library.text_of(indexed)
-  prove every start in indexed.first..indexed.end {
-    if library.index.has_phrase_at(phrase, start) {
-      library.has_match(indexed, phrase)
-        and (start >= indexed.body or library.heading_has_match(indexed, phrase))
-    }
-  } by {
-    has_span(library, number, phrase, start)
-    span = Span {
-      start: library.spans[start].start,
-      end: library.spans[start + phrase.size - 1].end,
-    }
-
-    found_is_written(library, number, phrase, start, span)
-  }
-
-  prove every span: Span {
-    if indexed.section.span.covers(span) and slots.is_match(text, phrase, span) {
-      any start in indexed.first..indexed.end {
-        library.index.has_phrase_at(phrase, start)
-          and (start < indexed.body or not indexed.section.heading.covers(span))
-      }
-    }
-  } by {
-    written_is_found(library, number, phrase, span)
-    prove every start in indexed.first..indexed.end {
-      if library.index.has_phrase_at(phrase, start)
-          and library.is_span_of(start, phrase.size, span) {
-        indexed.section.heading.covers(span) == (start < indexed.body)
-      }
-    } by {
-      found_is_written(library, number, phrase, start, span)
-    }
-  }
-}

@@ -1,6 +1,5 @@
-// What it means for two sections to differ only in that a match has moved into the heading, and the
-// proof that it then scores more. Sections that are alike are the case where nothing has moved.
-// Only claims use this.
+// What it means for two sections to differ only in that a match has moved into the heading.
+// Sections that are alike are the case where nothing has moved. Only claims use this.
 part proofs/moves
 
 import ./counts { is_near, is_matched, unmatched_between, weight_at, weight_between }
@@ -88,58 +87,4 @@ spec fn is_crossed(index: Index, phrases: [Phrase], position: Int) -> Bool {
   any phrase in phrases {
     any start in position - phrase.size + 1..position { index.has_phrase_at(phrase, start) }
   }
-}
-
-// The move raises the score, and takes no phrase out of the heading.
-pub proof fn move_raises_score(
-  library: Library,
-  phrases: [Phrase],
-  higher: Int,
-  lower: Int,
-  high_score: Int,
-  low_score: Int,
-) {
-  require has_moved_match(library, phrases, higher, lower)
-  require counts.is_score_of(library, higher, phrases, high_score)
-  require counts.is_score_of(library, lower, phrases, low_score)
-
-  (after, before) = (library.sections[higher], library.sections[lower])
-  claim high_score > low_score
-  claim every phrase in phrases {
-    if library.heading_has_match(before, phrase) { library.heading_has_match(after, phrase) }
-  }
-
-  prove every move: Move {
-    if is_move(library, phrases, higher, lower, move) {
-      high_score > low_score and every phrase in phrases {
-        if library.heading_has_match(before, phrase) { library.heading_has_match(after, phrase) }
-      }
-    }
-  } by {
-    heading_keeps_phrases(library, phrases, higher, lower, move)
-    score_improves(library, phrases, higher, lower, move, high_score, low_score)
-  }
-}
-
-// A section scores no less than one that's alike, and its heading has all that the other's does.
-pub proof fn alike_scores_no_less(
-  library: Library,
-  phrases: [Phrase],
-  higher: Int,
-  lower: Int,
-  high_score: Int,
-  low_score: Int,
-) {
-  require are_alike(library, higher, lower)
-  require counts.is_score_of(library, higher, phrases, high_score)
-  require counts.is_score_of(library, lower, phrases, low_score)
-
-  (after, before) = (library.sections[higher], library.sections[lower])
-  claim high_score >= low_score
-  claim every phrase in phrases {
-    if library.heading_has_match(before, phrase) { library.heading_has_match(after, phrase) }
-  }
-
-  heading_keeps_phrases(library, phrases, higher, lower, no_move)
-  score_improves(library, phrases, higher, lower, no_move, high_score, low_score)
 }

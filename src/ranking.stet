@@ -89,41 +89,6 @@ pub spec fn nearness(tally: Tally) -> Int {
   if tally.is_near { tally.rarity } else { 0 }
 }
 
-// No match has left the heading, and the body only has fewer if the heading has more.
-pub spec fn Tally.is_no_worse_than(self, other: Tally) -> Bool {
-  @rarity == other.rarity
-    and (@heading > other.heading or (@heading == other.heading and @body >= other.body))
-}
-
-pub spec fn Shape.is_no_longer_than(self, other: Shape) -> Bool {
-  @query_words == other.query_words
-    and @unmatched_words <= other.unmatched_words
-    and @length_percent <= other.length_percent
-}
-
-// Moving a match of `term` from the body into the heading raises the score, whatever the rarities.
-// Other terms' matches may move with it, as the words of a phrase do. The rest of the body closes
-// up, so another passage may become the best, and the section may get shorter.
-pub proof fn heading_outranks_body(
-  higher: [Tally],
-  lower: [Tally],
-  a: Shape,
-  b: Shape,
-  term: Size,
-) {
-  require higher.size == lower.size, term < higher.size, a.is_no_longer_than(b)
-  require every at, tally in higher { tally.is_no_worse_than(lower[at]) }
-  require higher[term].heading > lower[term].heading, higher[term].rarity > 0
-  require higher.sum(nearness) + higher[term].rarity >= lower.sum(nearness)
-
-  claim exact_score(higher, a) > exact_score(lower, b)
-
-  term_keeps_its_worth(higher[term], lower[term], a, b)
-  terms_keep_their_worth(higher.without(term), lower.without(term), a, b)
-  prove higher[term].rarity * exact_matches(higher[term], a)
-    > lower[term].rarity * exact_matches(lower[term], b) + near_bonus * higher[term].rarity
-}
-
 // Repeating a word in the body can't bury the section that's named after it, whatever their sizes.
 pub proof fn repeats_never_bury_a_heading(named: Tally, repeating: Tally, a: Shape, b: Shape) {
   require named.rarity == repeating.rarity, named.rarity > 0

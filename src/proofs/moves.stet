@@ -1,7 +1,61 @@
-// The lemmas behind `move_raises_score`. A move cuts a section into five runs of words: the
-// heading's two parts, the words that move, and the body's two parts. Each run keeps all of its
+// The proof that a move raises a section's score. A move cuts a section into five runs of words:
+// the heading's two parts, the words that move, and the body's two parts. Each run keeps all of its
 // matches.
 part of moves
+
+// The move raises the score, and takes no phrase out of the heading.
+pub proof fn move_raises_score(
+  library: Library,
+  phrases: [Phrase],
+  higher: Int,
+  lower: Int,
+  high_score: Int,
+  low_score: Int,
+) {
+  require has_moved_match(library, phrases, higher, lower)
+  require counts.is_score_of(library, higher, phrases, high_score)
+  require counts.is_score_of(library, lower, phrases, low_score)
+
+  (after, before) = (library.sections[higher], library.sections[lower])
+  claim high_score > low_score
+  claim every phrase in phrases {
+    if library.heading_has_match(before, phrase) { library.heading_has_match(after, phrase) }
+  }
+
+  prove every move: Move {
+    if is_move(library, phrases, higher, lower, move) {
+      high_score > low_score and every phrase in phrases {
+        if library.heading_has_match(before, phrase) { library.heading_has_match(after, phrase) }
+      }
+    }
+  } by {
+    heading_keeps_phrases(library, phrases, higher, lower, move)
+    score_improves(library, phrases, higher, lower, move, high_score, low_score)
+  }
+}
+
+// A section scores no less than one that's alike, and its heading has all that the other's does.
+pub proof fn alike_scores_no_less(
+  library: Library,
+  phrases: [Phrase],
+  higher: Int,
+  lower: Int,
+  high_score: Int,
+  low_score: Int,
+) {
+  require are_alike(library, higher, lower)
+  require counts.is_score_of(library, higher, phrases, high_score)
+  require counts.is_score_of(library, lower, phrases, low_score)
+
+  (after, before) = (library.sections[higher], library.sections[lower])
+  claim high_score >= low_score
+  claim every phrase in phrases {
+    if library.heading_has_match(before, phrase) { library.heading_has_match(after, phrase) }
+  }
+
+  heading_keeps_phrases(library, phrases, higher, lower, no_move)
+  score_improves(library, phrases, higher, lower, no_move, high_score, low_score)
+}
 
 const no_move = Move { from: 0, size: 0, to: 0, takes_gap: false }
 
