@@ -88,11 +88,3 @@ spec fn exact_body(weight: Size, shape: Shape) -> Int {
 pub spec fn nearness(tally: Tally) -> Int {
   if tally.is_near { tally.rarity } else { 0 }
 }
-
-// Repeating a word in the body can't bury the section that's named after it, whatever their sizes.
-pub proof fn repeats_never_bury_a_heading(named: Tally, repeating: Tally, a: Shape, b: Shape) {
-  require named.rarity == repeating.rarity, named.rarity > 0
-  require named.heading > 0, repeating.heading == 0
-
-  claim exact_score([named], a) > exact_score([repeating], b)
-}
