@@ -8,6 +8,7 @@ import ./lookups {
   Lookup, are_all_between, are_from, has_match_at, is_between, look_up, matches_between, phrases_of,
 }
 import ./moves
+import ./ordering { group_of, terms_in_trail, trail_covers, trail_has_more }
 import ./passages { Match }
 import ./query { Query }
 import ./scoring
@@ -52,44 +53,6 @@ spec fn answers(library: Library, number: Int, query: Query) -> Bool {
     })
 }
 
-spec fn heading_has_all(library: Library, section: Size, phrases: [Phrase]) -> Bool {
-  opaque
-  library.sections.get(section) is some(indexed)
-    and every phrase in phrases { library.heading_has_match(indexed, phrase) }
-}
-
-// Whether the heading has some of the query, and the trail has whatever it lacks.
-spec fn headings_have_all(library: Library, section: Size, phrases: [Phrase]) -> Bool {
-  opaque
-  library.sections.get(section) is some(indexed)
-    and (any phrase in phrases { library.heading_has_match(indexed, phrase) })
-    and every phrase in phrases {
-      library.heading_has_match(indexed, phrase) or library.trail_has_match(section, phrase)
-    }
-}
-
-spec fn group_of(library: Library, section: Size, phrases: [Phrase]) -> Group {
-  if heading_has_all(library, section, phrases) { return :heading }
-  if headings_have_all(library, section, phrases) { :heading_and_trail } else { :body }
-}
-
-// Whether the trail of `higher` has each of the phrases that the trail of `lower` has.
-spec fn trail_covers(library: Library, phrases: [Phrase], higher: Size, lower: Size) -> Bool {
-  opaque
-  every phrase in phrases {
-    if library.trail_has_match(lower, phrase) { library.trail_has_match(higher, phrase) }
-  }
-}
-
-spec fn trail_has_more(library: Library, phrases: [Phrase], higher: Size, lower: Size) -> Bool {
-  trail_covers(library, phrases, higher, lower)
-    and not trail_covers(library, phrases, lower, higher)
-}
-
-spec fn terms_in_trail(library: Library, section: Size, phrases: [Phrase]) -> Int {
-  phrases.count(phrase => library.trail_has_match(section, phrase))
-}
-
 // Whether `span` is inside this section, and matches one of the phrases.
 pub spec fn is_match_in(library: Library, section: Int, phrases: [Phrase], span: Span) -> Bool {
   library.sections.get(section) is some(indexed)
@@ -120,92 +83,14 @@ pub fn run(library: Library, query: Query) -> List<Found> {
     counts.is_score_of(library, found.section, query.wanted, found.score)
   }
 
-  // A heading with the whole query is never below one that lacks some of it.
-  claim every place, found in result {
-    every above in result[..place] {
-      if heading_has_all(library, found.section, query.wanted) {
-        heading_has_all(library, above.section, query.wanted)
-      }
-    }
-  }
-
-  // A heading whose trail has the rest of the query is never below a section that needs its body.
-  claim every place, found in result {
-    every above in result[..place] {
-      if headings_have_all(library, found.section, query.wanted) {
-        headings_have_all(library, above.section, query.wanted)
-      }
-    }
-  }
-
-  // Moving a match into the heading puts a section above one that's otherwise the same, trail
-  // included.
-  claim every place, found in result {
-    every other in result[..place + 1] {
-      not (moves.has_moved_match(library, query.wanted, found.section, other.section)
-        and trail_covers(library, query.wanted, found.section, other.section))
-    }
-  }
-
-  // Of two sections that are alike, the one whose trail has all of the other's terms and more is
-  // first.
-  claim every place, found in result {
-    every other in result[..place + 1] {
-      not (moves.are_alike(library, found.section, other.section)
-        and trail_has_more(library, query.wanted, found.section, other.section))
-    }
-  }
-
-  // Otherwise the higher score comes first, then the trail with more of the query, and then the
-  // earlier section.
-  claim every place in 1..result.size {
-    (above, below) = (result[place - 1], result[place])
-    lead = terms_in_trail(library, above.section, query.wanted)
-      - terms_in_trail(library, below.section, query.wanted)
-    if group_of(library, above.section, query.wanted)
-        == group_of(library, below.section, query.wanted) {
-      above.score > below.score
-        or (above.score == below.score
-          and (lead > 0 or (lead == 0 and above.section <= below.section)))
-    }
-  }
+  claim ordering.whole_headings_are_first(library, query.wanted, result)
+  claim ordering.bodies_are_last(library, query.wanted, result)
+  claim ordering.moved_matches_are_higher(library, query.wanted, result)
+  claim ordering.fuller_trails_are_higher(library, query.wanted, result)
+  claim ordering.groups_go_by_score(library, query.wanted, result)
 
   var results = unranked(library, query)
-  prove every higher in results {
-    every lower in results {
-      if moves.has_moved_match(library, query.wanted, higher.section, lower.section)
-          and trail_covers(library, query.wanted, higher.section, lower.section) {
-        higher.score > lower.score and Int(higher.group) <= Int(lower.group)
-      }
-    }
-  } by {
-    moves.move_raises_score(
-      library, query.wanted, higher.section, lower.section, higher.score, lower.score,
-    )
-    group_is_no_later(library, query.wanted, higher.section, lower.section)
-  }
-
-  prove every higher in results {
-    every lower in results {
-      if moves.are_alike(library, higher.section, lower.section)
-          and trail_has_more(library, query.wanted, higher.section, lower.section) {
-        higher.score >= lower.score
-          and higher.trail_terms > lower.trail_terms
-          and Int(higher.group) <= Int(lower.group)
-      }
-    }
-  } by {
-    moves.alike_scores_no_less(
-      library, query.wanted, higher.section, lower.section, higher.score, lower.score,
-    )
-
-    // Neither the score nor the group is against it.
-    group_is_no_later(library, query.wanted, higher.section, lower.section)
-
-    // If they both tie, the trail decides.
-    fuller_trail_counts_more(library, query.wanted, higher.section, lower.section)
-  }
-
+  proof keys_follow_the_rules(library, query.wanted, results)
   results.sort_by(found => (Int(found.group), -found.score, -found.trail_terms, found.section))
   results
 }

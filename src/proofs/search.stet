@@ -90,6 +90,50 @@ proof fn lookups_give_the_answer(
   prove every term, phrase in query.excluded { excluded[term].phrase == phrase }
 }
 
+// What `run` sorts by puts the bodies last, a moved match higher, and a fuller trail higher too.
+proof fn keys_follow_the_rules(library: Library, phrases: [Phrase], results: [Found]) {
+  require every found in results { found.is_right(library, phrases) }
+
+  claim every found in results {
+    (found.group is :body) == not ordering.headings_have_all(library, found.section, phrases)
+  }
+
+  claim every higher in results {
+    every lower in results {
+      if moves.has_moved_match(library, phrases, higher.section, lower.section)
+          and trail_covers(library, phrases, higher.section, lower.section) {
+        higher.score > lower.score and Int(higher.group) <= Int(lower.group)
+      }
+    }
+  } by {
+    moves.move_raises_score(
+      library, phrases, higher.section, lower.section, higher.score, lower.score,
+    )
+    group_is_no_later(library, phrases, higher.section, lower.section)
+  }
+
+  claim every higher in results {
+    every lower in results {
+      if moves.are_alike(library, higher.section, lower.section)
+          and trail_has_more(library, phrases, higher.section, lower.section) {
+        higher.score >= lower.score
+          and higher.trail_terms > lower.trail_terms
+          and Int(higher.group) <= Int(lower.group)
+      }
+    }
+  } by {
+    moves.alike_scores_no_less(
+      library, phrases, higher.section, lower.section, higher.score, lower.score,
+    )
+
+    // Neither the score nor the group is against it.
+    group_is_no_later(library, phrases, higher.section, lower.section)
+
+    // If they both tie, the trail decides.
+    fuller_trail_counts_more(library, phrases, higher.section, lower.section)
+  }
+}
+
 // A heading and a trail that have all that another's do can't be in a later group.
 proof fn group_is_no_later(library: Library, phrases: [Phrase], higher: Size, lower: Size) {
   require higher < library.sections.size, lower < library.sections.size
