@@ -31,6 +31,10 @@ test "there's none for a known word, a far one, a short one or a number" {
   expect suggestion(each("value", "calib", "turbine", "vxlxe", "iz ", "4472", "")) is none
 }
 
+test "a code that has a letter may be corrected to another" {
+  expect suggest(library_of(["E101"]), "E102", query.parse("E102")) == "e101"
+}
+
 type Letter = a | b | c
 
 fn spelled(letters: [Letter]) -> Text { letters.first_items(6).map(letter => letter.name).join("") }

@@ -27,6 +27,11 @@ test "emphasis may end inside a word, or touch what isn't one" {
   }
 }
 
+test "one star doesn't end a phrase's emphasis before a bracket" {
+  source = each("*see this*[1]", "*see this*(1)")
+  expect marked(source) == source
+}
+
 test "a times sign stays, whatever is around it" {
   expect marked("**Use a 2*3 mm shim**") == "<Use a 2:S><*:S><3 mm shim:S>"
   expect marked("**2*-1**") == "<2:S><*:S><-1:S>"

@@ -38,6 +38,10 @@ fn Screen.of(take library: Library, size: (Int, Int)) -> Screen {
   screen
 }
 
+const sample: [(Str, Str)] = embed "../sample/"
+
+pub fn Screen.of_sample(size: (Int, Int) = (100, 40)) -> Screen { Screen.of_files(sample, size) }
+
 // Opens the first page of the list.
 pub fn Screen.opened(take self) -> Screen {
   _ = @press("\r")

@@ -62,10 +62,6 @@ test "skipped words are named in order, each once, as first typed" {
 }
 
 // The tests from here on type questions, and read the screen.
-const sample: [(Str, Str)] = embed "../sample/"
-
-fn sample_screen() -> Screen { Screen.of_files(sample, (100, 40)) }
-
 const parts = """
   # Boiler
   ## Thermostat
@@ -88,7 +84,7 @@ fn Screen.answer(edit self, query: Str) -> (Text, Text) {
 }
 
 test "a question finds what its other words do, and its small words aren't marked or visited" {
-  var screen = sample_screen()
+  var screen = Screen.of_sample()
   expect screen.answer("how do I replace the filter")
     == ("Replacing the filter", "1 section  (skipped: how, do, I, the)")
   expect screen.in_style(styles.found) == ["filter", "Replace", "filter"]
@@ -97,7 +93,7 @@ test "a question finds what its other words do, and its small words aren't marke
 }
 
 test "skipped words are named once each, as first typed and without their punctuation" {
-  var screen = sample_screen()
+  var screen = Screen.of_sample()
   expect screen.answer("What is the relief valve for?")
     == ("Relief valve", "1 section  (skipped: What, is, the, for)")
   expect screen.press("\r").contains("match 2 of 5")
@@ -107,7 +103,7 @@ test "skipped words are named once each, as first typed and without their punctu
 }
 
 test "a suggestion keeps the skipped words, and they're named after it" {
-  var screen = sample_screen()
+  var screen = Screen.of_sample()
   start = "Did you mean how do I replace the filter? Press Tab.  No section matches."
 
   // The line takes 101 columns, which is one more than this screen has.
@@ -116,7 +112,7 @@ test "a suggestion keeps the skipped words, and they're named after it" {
   expect screen.press("").lines()[1] == "{start}  (skipped: how, do, I, the)"
 
   screen.session.resize((100, 40))
-  var wanted = sample_screen()
+  var wanted = Screen.of_sample()
   expect screen.press("\t") == wanted.press("how do I replace the filter")
 }
 
@@ -203,7 +199,7 @@ test "a question is answered as if spaces had been typed for its skipped words" 
   question: Question,
 ) {
   (spaced, named) = plainly_skipped(question)
-  var asked = sample_screen(), plain = sample_screen()
+  var asked = Screen.of_sample(), plain = Screen.of_sample()
   asked.app.search_for(question.map(piece => piece.typed).join(" "))
   plain.app.search_for(spaced)
   expect asked.app.query.skipped == named and plain.app.query.skipped.is_empty()
