@@ -20,7 +20,7 @@ Searching:
 - A minus, or a run of them, right after a closing quote joins the quote and the word or quote that follows into one phrase. So `"O"-ring` finds "O-rings", and `"O"-"ring"` finds only "O-ring".
 - A quote that isn't closed runs to the end of the query. Curly quotes work too. The mark in `1/2"` means inches, and doesn't open one.
 - A small word is in plain letters, unlike `thé` and `à`, and any kind of space sets it apart. It's skipped or kept at each place where it's typed, so `the boiler the` skips just the first, and any quote keeps it, even one that's excluded or isn't closed. One that's kept, as the last thing typed or with spaces around it between quotes, still counts as small, so `what is the` skips nothing.
-- A phrase may cross punctuation or a wrapped line, but not the end of a heading, a paragraph, a list item, a table's cell or a line of code.
+- A phrase may cross punctuation or a line's end inside a paragraph, but not the end of a heading, a paragraph, a list item, a table's cell or a line of code.
 - In Chinese, Japanese, Thai, Lao, Khmer and Burmese, each character counts as a word.
 - A section runs to the next heading of any level. Text above the first heading is a section too.
 - In a score, only the words that don't match make a heading long.

@@ -71,7 +71,7 @@ test "blocks and sections cover the text, whatever the source" (choices: List<u8
 }
 
 // These aren't in any fragment's link target, which is rightly hidden.
-pub fn marker_words(text: Str) -> List<Text> {
+fn marker_words(text: Str) -> List<Text> {
   words.split(text.replace("valve", " valve "))
     .map(word => "{word.key}")
     .filter(key => key is "valve" | "滤" | "芯")
