@@ -105,17 +105,18 @@ pub fn Fence.can_hold(self, line: Str) -> Bool {
   not is_indented_as_code(@indent) or line.is_empty() or is_indented_as_code(line)
 }
 
+// Marks that are indented as code, and further than the fence is, are only a sample of a fence.
 pub fn Fence.is_closed_by(self, line: Str) -> Bool {
-  content = line.trim_start()
-  is_sample = is_indented_as_code(line) and line.skip(0, " ") > @indent.size
-  not is_sample and content.starts_with(@marks) and is_run_of(content, @marks[0])
+  if not line.ends_with(@marks) { return false }
+  indent = line.skip(0, " ")
+  is_run_of(line[indent..], @marks[0]) and (indent <= @indent.size or not is_indented_as_code(line))
 }
 
 // Takes as much of the fence's own indent off a line inside it as that line has.
 pub fn Fence.unindented(self, line: Str) -> Str {
   from line
 
-  line[min(line.skip(0, " "), @indent.size)..]
+  line.strip_prefix(@indent) else line.trim_start()
 }
 
 fn is_run_of(content: Str, mark: u8) -> Bool { content.bytes.all(byte => byte == mark) }
